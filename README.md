@@ -1,0 +1,3 @@
+# Quilt Design Circle
+
+A TCP server on which embroiderers design one kantha quilt together.

@@ -1,0 +1,14 @@
+// The requests that write. Each one edits a draft of the State, which is discarded if the command
+// is rejected, so a command doesn't have to undo its earlier edits.
+import ./protocol { Command }
+import ./state { State }
+
+// Returns the lines of the reply.
+pub fn run(edit state: State, command: Command) -> List<Text> {
+  match command {
+    :set_color(name, rgb) => state.set_color(name, rgb)
+  }
+
+  state.finish_change()
+  []
+}

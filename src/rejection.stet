@@ -1,0 +1,10 @@
+// Why a request was refused. The client gets "ERR", the reason's name and the message.
+
+pub type Reason =
+  | unknown  // There's no such command.
+  | bad      // An argument is missing, malformed or out of range.
+  | full     // The quilt would go over one of its limits.
+
+pub data Rejection { reason: Reason, message: Text }
+
+pub fn Rejection.new(reason: Reason, message: Str) -> Rejection { Rejection { reason, message } }
