@@ -13,6 +13,15 @@ pub type Request = command(Command)
 // A request that changes the quilt.
 pub type Command = | set_color(name: Name, rgb: Rgb)
 
+// Returns the token from a connection's first line.
+pub fn parse_hello(line: [u8]) -> Text {
+  if line.utf8()?.words().list() is some([verb, token]) and verb.equals_no_case_ascii("HELLO") {
+    return token
+  }
+
+  fail Rejection(:denied, "begin with HELLO and your token")
+}
+
 pub fn parse(line: [u8]) -> Request {
   words = (line.utf8() else fail unknown_command()).words().list()
   verb = parse_verb(words)

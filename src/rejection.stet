@@ -3,6 +3,7 @@
 pub type Reason =
   | unknown  // There's no such command.
   | bad      // An argument is missing, malformed or out of range.
+  | denied   // The token is wrong, or this member may not do that.
   | full     // The quilt would go over one of its limits.
 
 pub data Rejection { reason: Reason, message: Text }

@@ -5,20 +5,30 @@ import net
 import server/listener
 import server/rules
 import ./commands
+import ./members { Members }
 import ./protocol
 import ./rejection { Rejection }
 import ./state { database }
 
+const max_hello_size = 1 << 10
 const max_line_size = 64 << 10
 
 pub const options: listener.Options = listener.Options {
-  idle_timeout: 30m,
+  idle_timeout: 1m,
   request_read_timeout: 2m,
   shutdown_timeout: 4s,
   files_per_connection: 0,
 }
 
-pub fn handle_connection(edit connection: listener.Connection) {
+pub fn handle_connection(edit connection: listener.Connection, circle: Members) {
+  connection.mark_idle()
+  hello = connection.read_line(max_hello_size)
+  member = circle.sign_in(connection.socket, protocol.parse_hello(hello)) catch rejection {
+    return connection.send(refusal(rejection))
+  }
+
+  connection.send(success(database.state().revision, ["welcome {member}"]))
+  connection.idle_timeout = 30m
   loop {
     connection.mark_idle()  // A shutdown doesn't wait for a connection that is between requests.
     line = connection.read_line(max_line_size)
