@@ -5,10 +5,15 @@ import ./state { State }
 
 // Returns the lines of the reply.
 pub fn run(edit state: State, command: Command) -> List<Text> {
+  var lines = List<Text>()
   match command {
     :set_color(name, rgb) => state.set_color(name, rgb)
+    :remove_color(name) => state.remove_color(name)
+    :add_motif(name, color, points) => state.add_motif(name, color, points)
+    :edit_motif(name, change) => lines.push("stroke {state.edit_motif(name, change)}")
+    :remove_motif(name) => state.remove_motif(name)
   }
 
   state.finish_change()
-  []
+  lines
 }

@@ -1,4 +1,6 @@
 // Parses a line into a request.
+import ./geometry { Coordinate, Point }
+import ./motifs
 import ./names { Name }
 import ./rejection { Rejection }
 import ./state { Rgb }
@@ -6,12 +8,28 @@ import ./state { Rgb }
 // How each request is written. The first word of a line is the verb's name, in either case.
 pub table Verb | usage: Str {
   color        | "COLOR name #rrggbb"
+  motif        | "MOTIF name color x,y x,y ..."
+  draw         | "DRAW motif color x,y x,y ..."
+  move         | "MOVE motif stroke point x,y"
+  dye          | "DYE motif stroke color"
+  erase        | "ERASE motif stroke"
+  remove       | "REMOVE COLOR|MOTIF name"
+  design       | "DESIGN"
+  show         | "SHOW motif"
+  help         | "HELP"
 }
 
-pub type Request = command(Command)
+pub type Request = query(Query) | command(Command)
+
+pub type Query = help | design | show(motif: Name)
 
 // A request that changes the quilt.
-pub type Command = | set_color(name: Name, rgb: Rgb)
+pub type Command =
+  | set_color(name: Name, rgb: Rgb)
+  | remove_color(name: Name)
+  | add_motif(name: Name, color: Name, points: List<Point>)
+  | edit_motif(motif: Name, change: motifs.Edit)
+  | remove_motif(name: Name)
 
 // Returns the token from a connection's first line.
 pub fn parse_hello(line: [u8]) -> Text {
@@ -26,10 +44,41 @@ pub fn parse(line: [u8]) -> Request {
   words = (line.utf8() else fail unknown_command()).words().list()
   verb = parse_verb(words)
   match (verb, words[1..]) {
-    (:color, [name, rgb]) => :command(:set_color(parse_name(name), parse_rgb(rgb)))
-    else => fail Rejection(:bad, "write {verb.usage}")
+    (:help, []) => :query(:help)
+    (:design, []) => :query(:design)
+    (:show, [motif]) => :query(:show(parse_name(motif)))
+    else => :command(parse_command(verb, words[1..]))
   }
 }
+
+fn parse_command(verb: Verb, words: [Str]) -> Command {
+  match (verb, words) {
+    (:color, [name, rgb]) => :set_color(parse_name(name), parse_rgb(rgb))
+    (:motif, [name, color, ..]) =>
+      :add_motif(parse_name(name), parse_name(color), parse_points(words[2..]))
+    (:draw | :move | :dye | :erase, [motif, ..]) =>
+      :edit_motif(parse_name(motif), parse_edit(verb, words[1..]))
+    (:remove, [kind, name]) => match kind.lower_ascii() {
+      "color" => :remove_color(parse_name(name))
+      "motif" => :remove_motif(parse_name(name))
+      else => fail misuse(verb)
+    }
+    else => fail misuse(verb)
+  }
+}
+
+fn parse_edit(verb: Verb, words: [Str]) -> motifs.Edit {
+  match (verb, words) {
+    (:draw, [color, ..]) => :draw(parse_name(color), parse_points(words[1..]))
+    (:move, [stroke, position, to]) =>
+      :move(parse_number(stroke), parse_number(position), parse_point(to))
+    (:dye, [stroke, color]) => :dye(parse_number(stroke), parse_name(color))
+    (:erase, [stroke]) => :erase(parse_number(stroke))
+    else => fail misuse(verb)
+  }
+}
+
+fn misuse(verb: Verb) -> Rejection { Rejection(:bad, "write {verb.usage}") }
 
 fn unknown_command() -> Rejection { Rejection(:unknown, "that isn't a command") }
 
@@ -48,4 +97,20 @@ fn parse_name(word: Str) -> Name {
 fn parse_rgb(word: Str) -> Rgb {
   if word.size == 7 and word.strip_prefix("#")?.parse_digits(16) is some(rgb) { return rgb }
   fail Rejection(:bad, "write a shade as #rrggbb")
+}
+
+fn parse_number(word: Str) -> Int {
+  word.parse_digits(10) else fail Rejection(:bad, "a number is written with the digits 0 to 9")
+}
+
+fn parse_points(words: [Str]) -> List<Point> { words.map(word => parse_point(word)) }
+
+fn parse_point(word: Str) -> Point {
+  (x, y) = word.cut(',')
+  Point { x: parse_coordinate(x), y: parse_coordinate(y else "") }
+}
+
+fn parse_coordinate(text: Str) -> Coordinate {
+  number = text.to_int() else fail Rejection(:bad, "write a point as x,y in whole millimeters")
+  Coordinate.of(number) else fail Rejection(:bad, "{number} mm is too far from the center")
 }

@@ -4,6 +4,9 @@ pub type Reason =
   | unknown  // There's no such command.
   | bad      // An argument is missing, malformed or out of range.
   | denied   // The token is wrong, or this member may not do that.
+  | missing  // Nothing has that name or number.
+  | exists   // The name is taken.
+  | used     // It can't be removed, since something needs it.
   | full     // The quilt would go over one of its limits.
 
 pub data Rejection { reason: Reason, message: Text }

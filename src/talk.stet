@@ -7,6 +7,7 @@ import server/rules
 import ./commands
 import ./members { Members }
 import ./protocol
+import ./queries
 import ./rejection { Rejection }
 import ./state { database }
 
@@ -52,6 +53,10 @@ pub fn handle_connection(edit connection: listener.Connection, circle: Members) 
 
 fn respond(line: [u8]) -> Text {
   match protocol.parse(line) {
+    :query(query) => {
+      state = database.state()
+      success(state.revision, queries.run(state, query))
+    }
     :command(command) => database.change(rules.no_caller(), (state, _) => {
       lines = commands.run(edit state, command)
       success(state.revision, lines)

@@ -1,0 +1,97 @@
+// A motif is a drawing that all of its copies share.
+import server/store
+import ./geometry { MotifPoint, Point, Pose }
+import ./names { Name }
+import ./rejection { Rejection }
+
+const max_points = 2_000
+
+// One line of running stitch. It keeps its number when others are erased, so that two people who
+// edit a motif at once don't change the wrong stroke.
+pub data Stroke { number: Int, color: Name, points: List<MotifPoint> } where points.size >= 2
+
+pub type Motif { pub readonly strokes: List<Stroke>, strokes_drawn: Int } where strokes.size >= 1
+
+pub Motif is store.Row, Equal
+
+// The points are on the cloth, as they're seen on the copy that's being edited.
+pub type Edit =
+  | draw(color: Name, points: List<Point>)
+  | move(stroke: Int, position: Int, to: Point)
+  | dye(stroke: Int, color: Name)
+  | erase(stroke: Int)
+
+pub fn Motif.new(color: Name, points: [Point]) -> Motif {
+  check_size(points.size)
+  Motif { strokes: [new_stroke(1, color, points, geometry.upright)], strokes_drawn: 1 }
+}
+
+pub fn Motif.point_count(self) -> Int { @strokes.sum(stroke => stroke.points.size) }
+
+pub fn Motif.has_color(self, color: Name) -> Bool { @strokes.any(stroke => stroke.color == color) }
+
+// Makes an edit as it's seen on a copy in this pose, and returns the number of its stroke.
+pub fn Motif.apply(edit self, change: Edit, pose: Pose) -> Int {
+  match change {
+    :draw(color, points) => {
+      check_size(@point_count() + points.size)
+      @strokes.push(new_stroke(@strokes_drawn + 1, color, points, pose))
+      @strokes_drawn += 1
+      @strokes_drawn
+    }
+    :move(number, position, to) => {
+      index = @index_of(number)
+      @strokes[index].move_point(position, locate(pose, to))
+      number
+    }
+    :dye(number, color) => {
+      index = @index_of(number)
+      @strokes[index].color = color
+      number
+    }
+    :erase(number) => {
+      index = @index_of(number)
+      if @strokes.size == 1 { fail Rejection(:used, "a motif needs at least one stroke") }
+      _ = @strokes.remove(index)
+      number
+    }
+  }
+}
+
+fn Motif.index_of(self, number: Int) -> Size {
+  @strokes.find_where(stroke => stroke.number == number)
+    else fail Rejection(:missing, "there's no stroke {number}")
+}
+
+// Positions count from 1. A stroke that ends where it began stays closed.
+fn Stroke.move_point(edit self, position: Int, to: MotifPoint) {
+  last = @points.size
+  if not (1 <= position <= last) { fail Rejection(:missing, "that stroke has {last} points") }
+  if (position == 1 or position == last) and @is_closed() {
+    @points[0] = to
+    @points[last - 1] = to
+  } else {
+    @points[position - 1] = to
+  }
+}
+
+fn Stroke.is_closed(self) -> Bool { @points.size > 2 and @points.first() == @points.last() }
+
+// Returns the stroke's points as they fall on a copy in this pose.
+pub fn Stroke.placed(self, pose: Pose) -> List<Point> { @points.map(point => pose.place(point)) }
+
+fn new_stroke(number: Int, color: Name, points: [Point], pose: Pose) -> Stroke {
+  if points.size < 2 { fail Rejection(:bad, "a stroke needs at least two points") }
+  Stroke { number, color, points: points.map(point => locate(pose, point)) }
+}
+
+fn locate(pose: Pose, point: Point) -> MotifPoint {
+  pose.locate(point)
+    else fail Rejection(:bad, "{point} is over {geometry.max_reach} mm from the motif's origin")
+}
+
+fn check_size(points: Int) {
+  if points > max_points {
+    fail Rejection(:full, "the most is {max_points} points in a motif")
+  }
+}
