@@ -12,6 +12,8 @@ pub type Coordinate = Int where -8 * max_reach <= it <= 8 * max_reach
 // A place on the cloth, in millimeters from its center.
 pub data Point { x: Coordinate, y: Coordinate }
 
+pub Point is store.Row
+
 pub Point is Shown {
   fn text(self) -> Text { "{@x},{@y}" }
 }

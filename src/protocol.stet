@@ -1,35 +1,43 @@
 // Parses a line into a request.
-import ./geometry { Coordinate, Point }
+import ./geometry { Coordinate, Point, max_reach }
+import ./layouts { Cloth, Degrees, Distance, Extent, Layout, Placement, Ring, RingCount }
 import ./motifs
 import ./names { Name }
 import ./rejection { Rejection }
-import ./state { Rgb }
+import ./state { CopyId, Rgb, Target }
 
 // How each request is written. The first word of a line is the verb's name, in either case.
 pub table Verb | usage: Str {
+  cloth        | "CLOTH width height"
   color        | "COLOR name #rrggbb"
   motif        | "MOTIF name color x,y x,y ..."
-  draw         | "DRAW motif color x,y x,y ..."
-  move         | "MOVE motif stroke point x,y"
-  dye          | "DYE motif stroke color"
-  erase        | "ERASE motif stroke"
-  remove       | "REMOVE COLOR|MOTIF name"
+  draw         | "DRAW motif|copy color x,y x,y ..."
+  move         | "MOVE motif|copy stroke point x,y"
+  dye          | "DYE motif|copy stroke color"
+  erase        | "ERASE motif|copy stroke"
+  ring         | "RING name motif x,y radius count degrees [MIRRORED]"
+  corners      | "CORNERS name motif inset [MIRRORED]"
+  remove       | "REMOVE COLOR|MOTIF|PLACEMENT name"
   design       | "DESIGN"
-  show         | "SHOW motif"
+  copies       | "COPIES [placement]"
+  show         | "SHOW motif|copy"
   help         | "HELP"
 }
 
 pub type Request = query(Query) | command(Command)
 
-pub type Query = help | design | show(motif: Name)
+pub type Query = help | design | copies(placement: Name?) | show(Target)
 
 // A request that changes the quilt.
 pub type Command =
+  | set_cloth(Cloth)
   | set_color(name: Name, rgb: Rgb)
   | remove_color(name: Name)
   | add_motif(name: Name, color: Name, points: List<Point>)
-  | edit_motif(motif: Name, change: motifs.Edit)
+  | edit_motif(target: Target, change: motifs.Edit)
   | remove_motif(name: Name)
+  | place(name: Name, placement: Placement)
+  | remove_placement(name: Name)
 
 // Returns the token from a connection's first line.
 pub fn parse_hello(line: [u8]) -> Text {
@@ -46,21 +54,28 @@ pub fn parse(line: [u8]) -> Request {
   match (verb, words[1..]) {
     (:help, []) => :query(:help)
     (:design, []) => :query(:design)
-    (:show, [motif]) => :query(:show(parse_name(motif)))
+    (:copies, []) => :query(:copies(none))
+    (:copies, [placement]) => :query(:copies(parse_name(placement)))
+    (:show, [target]) => :query(:show(parse_target(target)))
     else => :command(parse_command(verb, words[1..]))
   }
 }
 
 fn parse_command(verb: Verb, words: [Str]) -> Command {
   match (verb, words) {
+    (:cloth, [width, height]) =>
+      :set_cloth(Cloth { width: parse_extent(width), height: parse_extent(height) })
     (:color, [name, rgb]) => :set_color(parse_name(name), parse_rgb(rgb))
     (:motif, [name, color, ..]) =>
       :add_motif(parse_name(name), parse_name(color), parse_points(words[2..]))
-    (:draw | :move | :dye | :erase, [motif, ..]) =>
-      :edit_motif(parse_name(motif), parse_edit(verb, words[1..]))
+    (:draw | :move | :dye | :erase, [target, ..]) =>
+      :edit_motif(parse_target(target), parse_edit(verb, words[1..]))
+    (:ring | :corners, [name, motif, ..]) =>
+      :place(parse_name(name), parse_placement(verb, parse_name(motif), words[2..]))
     (:remove, [kind, name]) => match kind.lower_ascii() {
       "color" => :remove_color(parse_name(name))
       "motif" => :remove_motif(parse_name(name))
+      "placement" => :remove_placement(parse_name(name))
       else => fail misuse(verb)
     }
     else => fail misuse(verb)
@@ -75,6 +90,32 @@ fn parse_edit(verb: Verb, words: [Str]) -> motifs.Edit {
     (:dye, [stroke, color]) => :dye(parse_number(stroke), parse_name(color))
     (:erase, [stroke]) => :erase(parse_number(stroke))
     else => fail misuse(verb)
+  }
+}
+
+fn parse_placement(verb: Verb, motif: Name, words: [Str]) -> Placement {
+  is_mirrored = words.last() is some(word) and word.equals_no_case_ascii("MIRRORED")
+  layout: Layout = match (verb, if is_mirrored { words[..words.size - 1] } else { words }) {
+    (:ring, [center, radius, count, start]) => :ring(parse_ring(center, radius, count, start))
+    (:corners, [inset]) => :corners(parse_distance(inset))
+    else => fail misuse(verb)
+  }
+
+  Placement { motif, layout, is_mirrored }
+}
+
+fn parse_ring(center: Str, radius: Str, count: Str, start: Str) -> Ring {
+  point = parse_point(center)
+  if point.x.abs() > max_reach or point.y.abs() > max_reach {
+    fail Rejection(:bad, "{point} is beyond the largest cloth")
+  }
+
+  Ring {
+    center: point,
+    radius: parse_distance(radius),
+    count: RingCount.of(parse_number(count))
+      else fail Rejection(:bad, "a ring has 1 to 360 copies"),
+    start: Degrees.of(parse_number(start)) else fail Rejection(:bad, "an angle is from 0 to 359"),
   }
 }
 
@@ -94,6 +135,10 @@ fn parse_name(word: Str) -> Name {
   )
 }
 
+fn parse_target(word: Str) -> Target {
+  if word.parse_digits(10) is some(id) { :instance(CopyId(id)) } else { :motif(parse_name(word)) }
+}
+
 fn parse_rgb(word: Str) -> Rgb {
   if word.size == 7 and word.strip_prefix("#")?.parse_digits(16) is some(rgb) { return rgb }
   fail Rejection(:bad, "write a shade as #rrggbb")
@@ -101,6 +146,15 @@ fn parse_rgb(word: Str) -> Rgb {
 
 fn parse_number(word: Str) -> Int {
   word.parse_digits(10) else fail Rejection(:bad, "a number is written with the digits 0 to 9")
+}
+
+fn parse_distance(word: Str) -> Distance {
+  Distance.of(parse_number(word)) else fail Rejection(:bad, "a distance is at most {max_reach} mm")
+}
+
+fn parse_extent(word: Str) -> Extent {
+  Extent.of(parse_number(word))
+    else fail Rejection(:bad, "a side is an even number of millimeters, up to {2 * max_reach}")
 }
 
 fn parse_points(words: [Str]) -> List<Point> { words.map(word => parse_point(word)) }

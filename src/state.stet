@@ -1,24 +1,46 @@
 // The saved quilt, and the rules that every change to it has to follow.
 import server/saved_state
 import server/store
-import ./geometry { Point }
+import ./geometry { Point, Pose }
+import ./layouts { Cloth, Placement, Spot }
 import ./motifs { Motif }
 import ./names { Name }
 import ./rejection { Rejection }
 
 const max_colors = 1_000
 const max_motifs = 1_000
+const max_placements = 1_000
+const max_copies = 5_000
 
 pub type Rgb = Int where 0 <= it <= 0xffffff
 
 // One color of thread.
 pub data Color { rgb: Rgb }
 
+// A copy's number. It's never given to another.
+pub type CopyId = distinct Int
+
+// One linked copy of a motif. It isn't called Copy, since that name belongs to the language.
+pub data Instance { placement: Name, spot: Spot }
+
+// A motif, either by itself or as it's seen on one of its copies.
+pub type Target = motif(Name) | instance(CopyId)
+
+data ByPlacement { placement: store.Index<Text> }
+
+ByPlacement is store.Indexes<CopyId, Instance> {
+  fn add_keys(edit self, _id: CopyId, instance: Instance) { @placement.add(instance.placement) }
+}
+
 pub type State {
   // How many changes have been made.
   pub readonly revision: Size = 0,
+  pub readonly cloth: Cloth = Cloth { width: 1_200, height: 1_800 },
   pub readonly colors: store.Table<Name, Color> = store.Table(),
   pub readonly motifs: store.Table<Name, Motif> = store.Table(),
+  pub readonly placements: store.Table<Name, Placement> = store.Table(),
+  pub readonly copies: store.Table<CopyId, Instance, store.InMemory, ByPlacement> = store.Table(),
+  copies_made: Size = 0,
 }
 
 pub State is store.Tables
@@ -34,6 +56,11 @@ pub State is saved_state.Stored {
 
 // Every command ends with this.
 pub fn State.finish_change(edit self) { @revision += 1 }
+
+pub fn State.set_cloth(edit self, cloth: Cloth) {
+  @cloth = cloth
+  for name in @placements.all().keys() { @refit(name) }
+}
 
 // ## Colors
 
@@ -68,16 +95,96 @@ pub fn State.add_motif(edit self, name: Name, color: Name, points: [Point]) {
   @motifs.insert(name, Motif(color, points))
 }
 
-// Returns the number of the stroke that was edited.
-pub fn State.edit_motif(edit self, name: Name, change: motifs.Edit) -> Int {
+// Returns the name of a target's motif, and the pose in which it's seen.
+pub fn State.resolve(self, target: Target) -> (Name, Pose) {
+  match target {
+    :motif(name) => (name, geometry.upright)
+    :instance(id) => {
+      instance = @instance(id)
+      (@placement(instance.placement).motif, instance.spot.pose)
+    }
+  }
+}
+
+// Returns the number of the stroke that was edited. A copy has no strokes of its own, so editing
+// the motif edits them all.
+pub fn State.edit_motif(edit self, target: Target, change: motifs.Edit) -> Int {
   if change is :draw(color, _) | :dye(_, color) { @check_color(color) }
+  (name, pose) = @resolve(target)
   var motif = @motif(name)
-  stroke = motif.apply(change, geometry.upright)
+  stroke = motif.apply(change, pose)
   @motifs.put(name, motif)
   stroke
 }
 
 pub fn State.remove_motif(edit self, name: Name) {
   _ = @motif(name)
+  if @placements_of(name).first() is some(placement) {
+    fail Rejection(:used, "placement {placement} has that motif")
+  }
+
   @motifs.remove(name)
+}
+
+// ## Placements
+
+pub fn State.placement(self, name: Name) -> Placement {
+  @placements.get(name) else fail Rejection(:missing, "there's no placement {name}")
+}
+
+fn State.placements_of(self, motif: Name) -> List<Name> {
+  @placements.all().to_list().filter(((_, each)) => each.motif == motif).map(((name, _)) => name)
+}
+
+pub fn State.place(edit self, name: Name, placement: Placement) {
+  if @placements.has(name) {
+    fail Rejection(:exists, "there's already a placement {name}")
+  }
+
+  if @placements.size() >= max_placements {
+    fail Rejection(:full, "the most is {max_placements} placements")
+  }
+
+  _ = @motif(placement.motif)
+  @placements.insert(name, placement)
+  @refit(name)
+}
+
+pub fn State.remove_placement(edit self, name: Name) {
+  _ = @placement(name)
+  for (id, _) in @copies_in(name) { @copies.remove(id) }
+  @placements.remove(name)
+}
+
+// Lays a placement out afresh. A copy that's already in a seat keeps its number.
+fn State.refit(edit self, name: Name) {
+  placement = @placement(name)
+  if not placement.layout.fits(@cloth) { fail Rejection(:cramped, "{name} doesn't fit the cloth") }
+
+  spots = placement.spots(@cloth)
+  earlier = @copies_in(name)
+  for (id, _) in earlier { @copies.remove(id) }
+  if @copies.size() + spots.size > max_copies {
+    fail Rejection(:full, "the most is {max_copies} copies")
+  }
+
+  for spot in spots {
+    id = earlier.first_where(((_, each)) => each.spot.seat == spot.seat)?.0 else @new_copy_id()
+    @copies.insert(id, Instance { placement: name, spot })
+  }
+}
+
+// ## Copies
+
+pub fn State.instance(self, id: CopyId) -> Instance {
+  @copies.get(id) else fail Rejection(:missing, "there's no copy {id}")
+}
+
+pub fn State.copies_in(self, placement: Name) -> List<(CopyId, Instance)> {
+  @copies.all_with_key(it => it.placement, placement).to_list()
+}
+
+fn State.new_copy_id(edit self) -> CopyId {
+  @copies_made += 1
+  CopyId(@copies_made)
 }
