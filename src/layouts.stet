@@ -1,5 +1,7 @@
 // Where a placement's copies go on the cloth.
+import ./borders { Stretch }
 import ./geometry { MotifPoint, Point, Pose, Turn, max_reach }
+import ./motifs { Motif }
 import ./names { Name }
 
 // A width or a height in millimeters. It's even, so that each edge is at a whole coordinate.
@@ -8,6 +10,7 @@ pub type Extent = Int where 2 <= it <= 2 * max_reach and it % 2 == 0
 pub data Cloth { width: Extent, height: Extent }
 
 pub type Distance = Int where 0 <= it <= max_reach  // In millimeters.
+pub type Gap = Int where 1 <= it <= max_reach
 pub type RingCount = Int where 1 <= it <= 360
 pub type Degrees = Int where 0 <= it < 360
 
@@ -16,33 +19,69 @@ pub type Degrees = Int where 0 <= it < 360
 pub data Ring { center: Point, radius: Distance, count: RingCount, start: Degrees }
   where center.x.abs() <= max_reach and center.y.abs() <= max_reach
 
+// The copies' origins are `inset` from the cloth's edge, and their tops point inward. Each side
+// leaves `margin` free at both ends, for the corners, and at least `gap` between its copies.
+pub data Border { inset: Distance, margin: Distance, gap: Gap }
+
 pub type Layout =
   | ring(Ring)
   | corners(inset: Distance)  // Each is `inset` from both edges, and its top points into the cloth.
+  | border(Border)
 
 // One motif, laid out as a set of linked copies. With `is_mirrored`, every other one is mirrored.
 pub data Placement { motif: Name, layout: Layout, is_mirrored: Bool }
 
-// A place for one copy. Its seat tells it from the placement's other spots.
-pub data Spot { seat: Int, pose: Pose }
+// A border runs counterclockwise. `degrees` is how far the copies on each side are turned.
+pub table Side | degrees: F64 {
+  bottom       | 0.0
+  right        | 90.0
+  top          | 180.0
+  left         | 270.0
+}
 
-pub fn Layout.fits(self, cloth: Cloth) -> Bool {
-  match self {
-    :ring(_) => true
-    :corners(inset) => 2 * inset < min(cloth.width, cloth.height)
+// Tells a copy's place from the others in its placement.
+pub type Seat = numbered(Int) | along(side: Side, cell: Stretch)
+
+// A place for one copy.
+pub data Spot { seat: Seat, pose: Pose }
+
+// Returns whether a seat in a new layout is where this one was.
+pub fn Seat.covers(self, other: Seat) -> Bool {
+  match (self, other) {
+    (:along(side, cell), :along(other_side, other_cell)) =>
+      side == other_side and cell.has_middle_of(other_cell)
+    else => self == other
   }
 }
 
-pub fn Placement.spots(self, cloth: Cloth) -> List<Spot> {
+pub fn Layout.fits(self, cloth: Cloth) -> Bool {
+  narrowest = min(cloth.width, cloth.height)
+  match self {
+    :ring(_) => true
+    :corners(inset) => 2 * inset < narrowest
+    :border(border) => 2 * border.inset < narrowest and 2 * border.margin < narrowest
+  }
+}
+
+pub fn Placement.spots(self, cloth: Cloth, motif: Motif) -> List<Spot> {
+  require @layout.fits(cloth)
+
   match @layout {
     :ring(ring) => @number(List.filled_by(ring.count, index => ring.pose(index)))
     :corners(inset) => @number(corner_poses(cloth, inset))
+    :border(border) => {
+      span = span_of(motif)
+      Side.all.flat_map(side => border.spots(cloth, side, span, @is_mirrored))
+    }
   }
 }
 
+// ## Rings and corners
+
 fn Placement.number(self, poses: [Pose]) -> List<Spot> {
-  List.filled_by(poses.size, seat => {
-    Spot { seat, pose: Pose { ..poses[seat], is_mirrored: @is_mirrored and seat % 2 == 1 } }
+  List.filled_by(poses.size, index => Spot {
+    seat: :numbered(index),
+    pose: Pose { ..poses[index], is_mirrored: @is_mirrored and index % 2 == 1 },
   })
 }
 
@@ -61,4 +100,51 @@ fn corner_poses(cloth: Cloth, inset: Distance) -> List<Pose> {
     Pose { origin: Point { x, y }, turn: Turn.of_degrees(135.0) },
     Pose { origin: Point { x: -x, y }, turn: Turn.of_degrees(225.0) },
   ]
+}
+
+// ## Borders
+
+// How far a motif reaches to the left and the right of its origin.
+fn span_of(motif: Motif) -> Stretch {
+  xs = motif.strokes.flat_map(stroke => stroke.placed(geometry.upright).map(point => point.x))
+  (some(from), some(to)) = (xs.min(), xs.max()) else panic("a motif has points")
+  Stretch { from, to }
+}
+
+fn Border.spots(self, cloth: Cloth, side: Side, span: Stretch, alternates: Bool) -> List<Spot> {
+  var spots = List<Spot>(), is_mirrored = false
+  for cell in borders.divide(@run(cloth, side), span.length() + @gap) {
+    spots.push(@spot(cloth, side, cell, span, is_mirrored))
+    is_mirrored = alternates and not is_mirrored
+  }
+
+  spots
+}
+
+// The part of a side that's between the margins.
+fn Border.run(self, cloth: Cloth, side: Side) -> Stretch {
+  half = (if side is :bottom | :top { cloth.width } else { cloth.height }) / 2 - @margin
+  Stretch { from: -half, to: half }
+}
+
+fn Border.spot(
+  self,
+  cloth: Cloth,
+  side: Side,
+  cell: Stretch,
+  span: Stretch,
+  is_mirrored: Bool,
+) -> Spot {
+  seen_span = if is_mirrored { Stretch { from: -span.to, to: -span.from } } else { span }
+  along = borders.center_in(cell, seen_span)
+  (x, y) = (cloth.width / 2 - @inset, cloth.height / 2 - @inset)
+  origin = match side {
+    :bottom => Point { x: along, y: -y }
+    :right => Point { x, y: along }
+    :top => Point { x: -along, y }
+    :left => Point { x: -x, y: -along }
+  }
+
+  turn = Turn.of_degrees(side.degrees)
+  Spot { seat: :along(side, cell), pose: Pose { origin, turn, is_mirrored } }
 }

@@ -1,6 +1,8 @@
 // Parses a line into a request.
 import ./geometry { Coordinate, Point, max_reach }
-import ./layouts { Cloth, Degrees, Distance, Extent, Layout, Placement, Ring, RingCount }
+import ./layouts {
+  Border, Cloth, Degrees, Distance, Extent, Gap, Layout, Placement, Ring, RingCount,
+}
 import ./motifs
 import ./names { Name }
 import ./rejection { Rejection }
@@ -17,6 +19,7 @@ pub table Verb | usage: Str {
   erase        | "ERASE motif|copy stroke"
   ring         | "RING name motif x,y radius count degrees [MIRRORED]"
   corners      | "CORNERS name motif inset [MIRRORED]"
+  border       | "BORDER name motif inset margin gap [MIRRORED]"
   remove       | "REMOVE COLOR|MOTIF|PLACEMENT name"
   design       | "DESIGN"
   copies       | "COPIES [placement]"
@@ -70,7 +73,7 @@ fn parse_command(verb: Verb, words: [Str]) -> Command {
       :add_motif(parse_name(name), parse_name(color), parse_points(words[2..]))
     (:draw | :move | :dye | :erase, [target, ..]) =>
       :edit_motif(parse_target(target), parse_edit(verb, words[1..]))
-    (:ring | :corners, [name, motif, ..]) =>
+    (:ring | :corners | :border, [name, motif, ..]) =>
       :place(parse_name(name), parse_placement(verb, parse_name(motif), words[2..]))
     (:remove, [kind, name]) => match kind.lower_ascii() {
       "color" => :remove_color(parse_name(name))
@@ -98,6 +101,11 @@ fn parse_placement(verb: Verb, motif: Name, words: [Str]) -> Placement {
   layout: Layout = match (verb, if is_mirrored { words[..words.size - 1] } else { words }) {
     (:ring, [center, radius, count, start]) => :ring(parse_ring(center, radius, count, start))
     (:corners, [inset]) => :corners(parse_distance(inset))
+    (:border, [inset, margin, gap]) => :border(Border {
+      inset: parse_distance(inset),
+      margin: parse_distance(margin),
+      gap: Gap.of(parse_distance(gap)) else fail Rejection(:bad, "a gap is at least 1 mm"),
+    })
     else => fail misuse(verb)
   }
 

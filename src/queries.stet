@@ -39,6 +39,7 @@ fn placement_line(name: Name, placement: Placement) -> Text {
   (kind, measures): (Str, Text) = match placement.layout {
     :ring(ring) => ("ring", "{ring.center} {ring.radius} {ring.count} {ring.start}")
     :corners(inset) => ("corners", "{inset}")
+    :border(border) => ("border", "{border.inset} {border.margin} {border.gap}")
   }
 
   "{kind} {name} {placement.motif} {measures}{if placement.is_mirrored { " mirrored" } else { "" }}"

@@ -114,6 +114,7 @@ pub fn State.edit_motif(edit self, target: Target, change: motifs.Edit) -> Int {
   var motif = @motif(name)
   stroke = motif.apply(change, pose)
   @motifs.put(name, motif)
+  for placement in @placements_of(name) { @refit(placement) }
   stroke
 }
 
@@ -156,12 +157,12 @@ pub fn State.remove_placement(edit self, name: Name) {
   @placements.remove(name)
 }
 
-// Lays a placement out afresh. A copy that's already in a seat keeps its number.
+// Lays a placement out afresh. A copy keeps its number if there's still one where it was.
 fn State.refit(edit self, name: Name) {
   placement = @placement(name)
   if not placement.layout.fits(@cloth) { fail Rejection(:cramped, "{name} doesn't fit the cloth") }
 
-  spots = placement.spots(@cloth)
+  spots = placement.spots(@cloth, @motif(placement.motif))
   earlier = @copies_in(name)
   for (id, _) in earlier { @copies.remove(id) }
   if @copies.size() + spots.size > max_copies {
@@ -169,7 +170,8 @@ fn State.refit(edit self, name: Name) {
   }
 
   for spot in spots {
-    id = earlier.first_where(((_, each)) => each.spot.seat == spot.seat)?.0 else @new_copy_id()
+    forerunner = earlier.first_where(((_, each)) => each.spot.seat.covers(spot.seat))
+    id = if forerunner is some((used, _)) and not @copies.has(used) { used } else { @new_copy_id() }
     @copies.insert(id, Instance { placement: name, spot })
   }
 }

@@ -1,0 +1,54 @@
+// Fits a whole number of motifs along one side of a border. Distances are in millimeters.
+
+// A part of a side, measured from the side's middle.
+pub data Stretch { from: Int, to: Int } where from <= to
+
+pub fn Stretch.length(self) -> Int { @to - @from }
+
+pub fn Stretch.has_middle_of(self, other: Stretch) -> Bool {
+  2 * @from <= other.from + other.to < 2 * @to
+}
+
+// Divides a stretch into one cell for each motif. `pitch` is the motif's width plus its gap.
+pub fn divide(stretch: Stretch, pitch: Int) -> List<Stretch> {
+  require pitch > 0
+
+  // **Whole motifs.** There are as many cells as fit, and none is too small for its motif.
+  claim result.size * pitch <= stretch.to - stretch.from < (result.size + 1) * pitch
+  claim every cell in result {
+    stretch.from <= cell.from and cell.from + pitch <= cell.to <= stretch.to
+  }
+
+  // They fill the stretch from end to end, and are even to within a millimeter.
+  claim if result.size > 0 {
+    result[0].from == stretch.from and result[result.size - 1].to == stretch.to
+  }
+
+  claim every i in 1..result.size { result[i - 1].to == result[i].from }
+  claim every a in result {
+    every b in result { a.to - a.from <= b.to - b.from + 1 }
+  }
+
+  count = stretch.length() / pitch
+  if count == 0 { return [] }
+
+  // The spare millimeters go to the first cells. Then any run of these cells divides into the same
+  // cells again, so marking one as sewn doesn't shift its neighbors.
+  (size, spare) = (stretch.length() / count, stretch.length() % count)
+  List.filled_by(count, i => Stretch {
+    from: stretch.from + i * size + min(i, spare),
+    to: stretch.from + (i + 1) * size + min(i + 1, spare),
+  })
+}
+
+// Returns where to put a motif's origin so that it's in the middle of its cell. `span` is how far
+// the motif reaches to each side of its origin.
+pub fn center_in(cell: Stretch, span: Stretch) -> Int {
+  require span.length() <= cell.length()
+
+  // None of the motif sticks out, and the room at its two ends differs by a millimeter at most.
+  claim cell.from <= result + span.from and result + span.to <= cell.to
+  claim ((result + span.from - cell.from) - (cell.to - result - span.to)).abs() <= 1
+
+  cell.from + (cell.length() - span.length()) / 2 - span.from
+}
