@@ -1,22 +1,33 @@
 // The requests that write. Each one edits a draft of the State, which is discarded if the command
 // is rejected, so a command doesn't have to undo its earlier edits.
+import ./layouts { Placement }
+import ./names { Name }
 import ./protocol { Command }
+import ./queries
+import ./rejection { Rejection }
 import ./state { State }
 
-// Returns the lines of the reply.
-pub fn run(edit state: State, command: Command) -> List<Text> {
+// Carries out a command from `author`, who is one of `members`. Returns the lines of the reply.
+pub fn run(edit state: State, command: Command, author: Name, members: [Name]) -> List<Text> {
   var lines = List<Text>()
   match command {
     :set_cloth(cloth) => state.set_cloth(cloth)
+    :set_stitch(length) => state.set_stitch(length)
     :set_color(name, rgb) => state.set_color(name, rgb)
     :remove_color(name) => state.remove_color(name)
     :add_motif(name, color, points) => state.add_motif(name, color, points)
     :edit_motif(target, change) => lines.push("stroke {state.edit_motif(target, change)}")
     :remove_motif(name) => state.remove_motif(name)
-    :place(name, placement) => state.place(name, placement)
+    :place(name, motif, layout, is_mirrored) =>
+      state.place(name, Placement { motif, layout, is_mirrored, maker: author })
     :remove_placement(name) => state.remove_placement(name)
+    :assign(maker, selections) => {
+      if not members.has(maker) { fail Rejection(:missing, "there's no member {maker}") }
+      state.assign(maker, selections)
+    }
   }
 
   state.finish_change()
+  lines.push(queries.status_line(state))
   lines
 }

@@ -1,20 +1,23 @@
 // Runs requests on a plain State, with no server.
 import ./commands
+import ./names { Name }
 import ./protocol
 import ./queries
 import ./state { State }
 
+pub const circle: List<Name> = ["rina", "mala", "শেফালি"]
+
 // Returns the lines of the reply. As in the server, a refused command's edits are discarded.
-pub fn send(edit state: State, line: Str) -> List<Text> {
-  respond(edit state, line) catch e { ["ERR {e.reason.name} {e.message}"] }
+pub fn send(edit state: State, line: Str, by: Name = "rina") -> List<Text> {
+  respond(edit state, line, by) catch e { ["ERR {e.reason.name} {e.message}"] }
 }
 
-fn respond(edit state: State, line: Str) -> List<Text> {
+fn respond(edit state: State, line: Str, author: Name) -> List<Text> {
   match protocol.parse(line) {
     :query(query) => queries.run(state, query)
     :command(command) => {
       var draft = copy state
-      lines = commands.run(edit draft, command)
+      lines = commands.run(edit draft, command, author, circle)
       state = draft
       lines
     }
@@ -27,8 +30,8 @@ pub fn send_all(edit state: State, lines: [Str]) {
 }
 
 // Returns the name of the reason that a request is refused for, or "" if it succeeds.
-pub fn refusal(edit state: State, line: Str) -> Text {
-  _ = respond(edit state, line) catch e { return e.reason.name }
+pub fn refusal(edit state: State, line: Str, by: Name = "rina") -> Text {
+  _ = respond(edit state, line, by) catch e { return e.reason.name }
   ""
 }
 

@@ -29,7 +29,8 @@ pub type Layout =
   | border(Border)
 
 // One motif, laid out as a set of linked copies. With `is_mirrored`, every other one is mirrored.
-pub data Placement { motif: Name, layout: Layout, is_mirrored: Bool }
+// `maker` gets any copy that's added where there wasn't one before.
+pub data Placement { motif: Name, layout: Layout, is_mirrored: Bool, maker: Name }
 
 // A border runs counterclockwise. `degrees` is how far the copies on each side are turned.
 pub table Side | degrees: F64 {

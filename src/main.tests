@@ -38,11 +38,11 @@ test "a stranger can neither see nor change anything" {
 test "a confirmed change survives a power failure" {
   with_server(() => {
     sign_in("before", "rina")
-    expect send("before", "COLOR লাল #b3261e") == "OK 1 0"
+    expect send("before", "COLOR লাল #b3261e").starts_with("OK 1 1\n")
     power_loss()
     start([])
     sign_in("after", "mala")
-    expect send("after", "color indigo #27346b") == "OK 2 0"
+    expect send("after", "color indigo #27346b").starts_with("OK 2 1\n")
   })
 }
 
@@ -56,7 +56,7 @@ test "a mistake is explained, but a line that isn't a command closes the connect
     expect reply.bytes() == "ERR unknown that isn't a command\n"
     expect reply.is_closed()
     sign_in("b", "rina")
-    expect send("b", "COLOR red #ff0000") == "OK 1 0"
+    expect send("b", "COLOR red #ff0000").starts_with("OK 1 1\n")
   })
 }
 

@@ -1,16 +1,16 @@
 // Parses a line into a request.
 import ./geometry { Coordinate, Point, max_reach }
-import ./layouts {
-  Border, Cloth, Degrees, Distance, Extent, Gap, Layout, Placement, Ring, RingCount,
-}
+import ./layouts { Border, Cloth, Degrees, Distance, Extent, Gap, Layout, Ring, RingCount }
 import ./motifs
 import ./names { Name }
 import ./rejection { Rejection }
-import ./state { CopyId, Rgb, Target }
+import ./state { CopyId, Rgb, Selection, Target }
+import ./work { StitchLength }
 
 // How each request is written. The first word of a line is the verb's name, in either case.
 pub table Verb | usage: Str {
   cloth        | "CLOTH width height"
+  stitch       | "STITCH length"
   color        | "COLOR name #rrggbb"
   motif        | "MOTIF name color x,y x,y ..."
   draw         | "DRAW motif|copy color x,y x,y ..."
@@ -20,27 +20,33 @@ pub table Verb | usage: Str {
   ring         | "RING name motif x,y radius count degrees [MIRRORED]"
   corners      | "CORNERS name motif inset [MIRRORED]"
   border       | "BORDER name motif inset margin gap [MIRRORED]"
+  assign       | "ASSIGN maker copy|placement ..."
   remove       | "REMOVE COLOR|MOTIF|PLACEMENT name"
+  status       | "STATUS"
   design       | "DESIGN"
   copies       | "COPIES [placement]"
   show         | "SHOW motif|copy"
+  thread       | "THREAD"
+  makers       | "MAKERS"
   help         | "HELP"
 }
 
 pub type Request = query(Query) | command(Command)
 
-pub type Query = help | design | copies(placement: Name?) | show(Target)
+pub type Query = help | status | design | copies(placement: Name?) | show(Target) | thread | makers
 
 // A request that changes the quilt.
 pub type Command =
   | set_cloth(Cloth)
+  | set_stitch(StitchLength)
   | set_color(name: Name, rgb: Rgb)
   | remove_color(name: Name)
   | add_motif(name: Name, color: Name, points: List<Point>)
   | edit_motif(target: Target, change: motifs.Edit)
   | remove_motif(name: Name)
-  | place(name: Name, placement: Placement)
+  | place(name: Name, motif: Name, layout: Layout, is_mirrored: Bool)
   | remove_placement(name: Name)
+  | assign(maker: Name, selections: List<Selection>)
 
 // Returns the token from a connection's first line.
 pub fn parse_hello(line: [u8]) -> Text {
@@ -56,10 +62,13 @@ pub fn parse(line: [u8]) -> Request {
   verb = parse_verb(words)
   match (verb, words[1..]) {
     (:help, []) => :query(:help)
+    (:status, []) => :query(:status)
     (:design, []) => :query(:design)
     (:copies, []) => :query(:copies(none))
     (:copies, [placement]) => :query(:copies(parse_name(placement)))
     (:show, [target]) => :query(:show(parse_target(target)))
+    (:thread, []) => :query(:thread)
+    (:makers, []) => :query(:makers)
     else => :command(parse_command(verb, words[1..]))
   }
 }
@@ -68,13 +77,17 @@ fn parse_command(verb: Verb, words: [Str]) -> Command {
   match (verb, words) {
     (:cloth, [width, height]) =>
       :set_cloth(Cloth { width: parse_extent(width), height: parse_extent(height) })
+    (:stitch, [length]) => :set_stitch(
+      StitchLength.of(parse_number(length)) else fail Rejection(:bad, "a stitch is 1 to 50 mm")
+    )
     (:color, [name, rgb]) => :set_color(parse_name(name), parse_rgb(rgb))
     (:motif, [name, color, ..]) =>
       :add_motif(parse_name(name), parse_name(color), parse_points(words[2..]))
     (:draw | :move | :dye | :erase, [target, ..]) =>
       :edit_motif(parse_target(target), parse_edit(verb, words[1..]))
     (:ring | :corners | :border, [name, motif, ..]) =>
-      :place(parse_name(name), parse_placement(verb, parse_name(motif), words[2..]))
+      parse_placement(verb, parse_name(name), parse_name(motif), words[2..])
+    (:assign, [maker, _, ..]) => :assign(parse_name(maker), parse_selections(words[1..]))
     (:remove, [kind, name]) => match kind.lower_ascii() {
       "color" => :remove_color(parse_name(name))
       "motif" => :remove_motif(parse_name(name))
@@ -96,7 +109,7 @@ fn parse_edit(verb: Verb, words: [Str]) -> motifs.Edit {
   }
 }
 
-fn parse_placement(verb: Verb, motif: Name, words: [Str]) -> Placement {
+fn parse_placement(verb: Verb, name: Name, motif: Name, words: [Str]) -> Command {
   is_mirrored = words.last() is some(word) and word.equals_no_case_ascii("MIRRORED")
   layout: Layout = match (verb, if is_mirrored { words[..words.size - 1] } else { words }) {
     (:ring, [center, radius, count, start]) => :ring(parse_ring(center, radius, count, start))
@@ -109,7 +122,7 @@ fn parse_placement(verb: Verb, motif: Name, words: [Str]) -> Placement {
     else => fail misuse(verb)
   }
 
-  Placement { motif, layout, is_mirrored }
+  :place(name, motif, layout, is_mirrored)
 }
 
 fn parse_ring(center: Str, radius: Str, count: Str, start: Str) -> Ring {
@@ -145,6 +158,13 @@ fn parse_name(word: Str) -> Name {
 
 fn parse_target(word: Str) -> Target {
   if word.parse_digits(10) is some(id) { :instance(CopyId(id)) } else { :motif(parse_name(word)) }
+}
+
+fn parse_selections(words: [Str]) -> List<Selection> { words.map(word => parse_selection(word)) }
+
+fn parse_selection(word: Str) -> Selection {
+  if word.parse_digits(10) is some(id) { return :instance(CopyId(id)) }
+  :placement(parse_name(word))
 }
 
 fn parse_rgb(word: Str) -> Rgb {

@@ -6,11 +6,13 @@ import ./layouts { Cloth, Placement, Spot }
 import ./motifs { Motif }
 import ./names { Name }
 import ./rejection { Rejection }
+import ./work { Job, StitchLength }
 
 const max_colors = 1_000
 const max_motifs = 1_000
 const max_placements = 1_000
 const max_copies = 5_000
+const max_points = 250_000  // In all of the copies together.
 
 pub type Rgb = Int where 0 <= it <= 0xffffff
 
@@ -21,10 +23,19 @@ pub data Color { rgb: Rgb }
 pub type CopyId = distinct Int
 
 // One linked copy of a motif. It isn't called Copy, since that name belongs to the language.
-pub data Instance { placement: Name, spot: Spot }
+pub data Instance { placement: Name, spot: Spot, maker: Name }
+
+// A copy, with the strokes that it shows.
+pub data Figure { id: CopyId, instance: Instance, motif: Frozen<Motif> }
+
+// What was counted after the latest change. Thread is in millimeters.
+pub data Survey { copies: Int = 0, stitches: Int = 0, thread: Int = 0 }
 
 // A motif, either by itself or as it's seen on one of its copies.
 pub type Target = motif(Name) | instance(CopyId)
+
+// One copy, or all of a placement's.
+pub type Selection = placement(Name) | instance(CopyId)
 
 data ByPlacement { placement: store.Index<Text> }
 
@@ -36,11 +47,13 @@ pub type State {
   // How many changes have been made.
   pub readonly revision: Size = 0,
   pub readonly cloth: Cloth = Cloth { width: 1_200, height: 1_800 },
+  pub readonly stitch: StitchLength = 5,
   pub readonly colors: store.Table<Name, Color> = store.Table(),
   pub readonly motifs: store.Table<Name, Motif> = store.Table(),
   pub readonly placements: store.Table<Name, Placement> = store.Table(),
   pub readonly copies: store.Table<CopyId, Instance, store.InMemory, ByPlacement> = store.Table(),
   copies_made: Size = 0,
+  pub readonly survey: Survey = Survey {},
 }
 
 pub State is store.Tables
@@ -55,12 +68,28 @@ pub State is saved_state.Stored {
 }
 
 // Every command ends with this.
-pub fn State.finish_change(edit self) { @revision += 1 }
+pub fn State.finish_change(edit self) {
+  figures = @figures()
+  if figures.sum(figure => figure.motif.point_count()) > max_points {
+    fail Rejection(:full, "the most is {max_points} points in all of the copies together")
+  }
+
+  jobs = @jobs_for(figures)
+  @survey = Survey {
+    copies: figures.size,
+    stitches: work.stitches_by_maker(jobs).total,
+    thread: work.thread_by_color(jobs).total,
+  }
+
+  @revision += 1
+}
 
 pub fn State.set_cloth(edit self, cloth: Cloth) {
   @cloth = cloth
   for name in @placements.all().keys() { @refit(name) }
 }
+
+pub fn State.set_stitch(edit self, length: StitchLength) { @stitch = length }
 
 // ## Colors
 
@@ -157,7 +186,8 @@ pub fn State.remove_placement(edit self, name: Name) {
   @placements.remove(name)
 }
 
-// Lays a placement out afresh. A copy keeps its number if there's still one where it was.
+// Lays a placement out afresh. Each copy takes over the maker of the one that was in its place, and
+// its number too, unless another has already.
 fn State.refit(edit self, name: Name) {
   placement = @placement(name)
   if not placement.layout.fits(@cloth) { fail Rejection(:cramped, "{name} doesn't fit the cloth") }
@@ -172,7 +202,8 @@ fn State.refit(edit self, name: Name) {
   for spot in spots {
     forerunner = earlier.first_where(((_, each)) => each.spot.seat.covers(spot.seat))
     id = if forerunner is some((used, _)) and not @copies.has(used) { used } else { @new_copy_id() }
-    @copies.insert(id, Instance { placement: name, spot })
+    maker = forerunner?.1.maker else placement.maker
+    @copies.insert(id, Instance { placement: name, spot, maker })
   }
 }
 
@@ -186,7 +217,64 @@ pub fn State.copies_in(self, placement: Name) -> List<(CopyId, Instance)> {
   @copies.all_with_key(it => it.placement, placement).to_list()
 }
 
+// Returns each selected copy once.
+fn State.select(self, selections: [Selection]) -> List<CopyId> {
+  var ids = Set<CopyId>()
+  for selection in Set.of(selections) {
+    match selection {
+      :instance(id) => {
+        _ = @instance(id)
+        ids.add(id)
+      }
+      :placement(name) => {
+        _ = @placement(name)
+        for (id, _) in @copies_in(name) { ids.add(id) }
+      }
+    }
+  }
+
+  ids.keys()
+}
+
+// Every copy on the quilt, by number.
+pub fn State.figures(self) -> List<Figure> {
+  var figures = List<Figure>(), shared = Map<Name, Frozen<Motif>>()
+  for row in @copies.all() {
+    placement = @placements.get(row.value().placement) else panic("a copy has a placement")
+    motif = shared.get_or_insert_by(placement.motif, () => {
+      Frozen.of(@motifs.get(placement.motif) else panic("a placement has a motif"))
+    })
+
+    figures.push(Figure { id: row.key(), instance: row.value(), motif })
+  }
+
+  figures
+}
+
 fn State.new_copy_id(edit self) -> CopyId {
   @copies_made += 1
   CopyId(@copies_made)
+}
+
+// ## Work
+
+pub fn State.assign(edit self, maker: Name, selections: [Selection]) {
+  for id in @select(selections) {
+    _ = @copies.update(id, instance => { instance.maker = maker })
+  }
+
+  for selection in selections {
+    if selection is :placement(name) {
+      _ = @placements.update(name, placement => { placement.maker = maker })
+    }
+  }
+}
+
+// All the sewing on the quilt.
+pub fn State.jobs(self) -> List<Job> { @jobs_for(@figures()) }
+
+fn State.jobs_for(self, figures: [Figure]) -> List<Job> {
+  figures.flat_map(figure => {
+    figure.motif.strokes.map(stroke => Job(stroke, figure.instance.maker, @stitch))
+  })
 }

@@ -6,6 +6,7 @@ import server/listener
 import server/rules
 import ./commands
 import ./members { Members }
+import ./names { Name }
 import ./protocol
 import ./queries
 import ./rejection { Rejection }
@@ -33,7 +34,7 @@ pub fn handle_connection(edit connection: listener.Connection, circle: Members) 
   loop {
     connection.mark_idle()  // A shutdown doesn't wait for a connection that is between requests.
     line = connection.read_line(max_line_size)
-    reply = respond(line) catch e {
+    reply = respond(line, member, circle) catch e {
       match e {
         Rejection(rejection) => {
           // The client may be speaking another protocol, so its later lines mustn't run.
@@ -51,14 +52,14 @@ pub fn handle_connection(edit connection: listener.Connection, circle: Members) 
   }
 }
 
-fn respond(line: [u8]) -> Text {
+fn respond(line: [u8], member: Name, circle: Members) -> Text {
   match protocol.parse(line) {
     :query(query) => {
       state = database.state()
       success(state.revision, queries.run(state, query))
     }
     :command(command) => database.change(rules.no_caller(), (state, _) => {
-      lines = commands.run(edit state, command)
+      lines = commands.run(edit state, command, member, circle.names)
       success(state.revision, lines)
     })
   }
