@@ -9,6 +9,31 @@ pub fn Stretch.has_middle_of(self, other: Stretch) -> Bool {
   2 * @from <= other.from + other.to < 2 * @to
 }
 
+// Returns the stretches before, between and after the cells that are taken by sewn copies. Some may
+// be empty.
+pub fn free_stretches(run: Stretch, taken: [Stretch]) -> List<Stretch> {
+  require every cell in taken { run.from <= cell.from and cell.to <= run.to }
+  require every j in 0..taken.size {
+    every i in 0..j { taken[i].to <= taken[j].from }
+  }
+
+  // Nothing new is fitted outside the run or over a sewn copy, and no room is forgotten.
+  claim every free in result {
+    run.from <= free.from
+      and free.to <= run.to
+      and every cell in taken { free.to <= cell.from or cell.to <= free.from }
+  }
+
+  claim result.size == taken.size + 1
+  claim result[0].from == run.from and result[taken.size].to == run.to
+  claim every i, cell in taken { result[i].to == cell.from and result[i + 1].from == cell.to }
+
+  List.filled_by(taken.size + 1, i => Stretch {
+    from: if i == 0 { run.from } else { taken[i - 1].to },
+    to: if i == taken.size { run.to } else { taken[i].from },
+  })
+}
+
 // Divides a stretch into one cell for each motif. `pitch` is the motif's width plus its gap.
 pub fn divide(stretch: Stretch, pitch: Int) -> List<Stretch> {
   require pitch > 0

@@ -5,7 +5,7 @@ import ./names { Name }
 import ./protocol { Command }
 import ./queries
 import ./rejection { Rejection }
-import ./state { State }
+import ./state { Change, State }
 
 // Carries out a command from `author`, who is one of `members`. Returns the lines of the reply.
 pub fn run(edit state: State, command: Command, author: Name, members: [Name]) -> List<Text> {
@@ -25,9 +25,24 @@ pub fn run(edit state: State, command: Command, author: Name, members: [Name]) -
       if not members.has(maker) { fail Rejection(:missing, "there's no member {maker}") }
       state.assign(maker, selections)
     }
+    :sew(selections) => lines.push("marked {state.sew(selections, author)}")
+    :unpick(selections) => lines.push("marked {state.unpick(selections, author)}")
   }
 
-  state.finish_change()
+  state.finish_change(Change { author, action: action_of(command) })
   lines.push(queries.status_line(state))
   lines
+}
+
+table action_of(command: Command) -> Str {
+  :set_cloth(_)       => "cloth"
+  :set_stitch(_)      => "stitch"
+  :set_color(_, _)    => "color"
+  :add_motif(_, _, _) => "motif"
+  :edit_motif(_, _)   => "edit"
+  :place(_, _, _, _)  => "place"
+  :remove_color(_) or :remove_motif(_) or :remove_placement(_) => "remove"
+  :assign(_, _)       => "assign"
+  :sew(_)             => "sew"
+  :unpick(_)          => "unpick"
 }

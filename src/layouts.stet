@@ -64,26 +64,29 @@ pub fn Layout.fits(self, cloth: Cloth) -> Bool {
   }
 }
 
-pub fn Placement.spots(self, cloth: Cloth, motif: Motif) -> List<Spot> {
+// Returns the spots for the copies that are still to be sewn, given those of the sewn ones.
+pub fn Placement.spots(self, cloth: Cloth, motif: Motif, sewn: [Spot]) -> List<Spot> {
   require @layout.fits(cloth)
 
   match @layout {
-    :ring(ring) => @number(List.filled_by(ring.count, index => ring.pose(index)))
-    :corners(inset) => @number(corner_poses(cloth, inset))
+    :ring(ring) => @number(List.filled_by(ring.count, index => ring.pose(index)), sewn)
+    :corners(inset) => @number(corner_poses(cloth, inset), sewn)
     :border(border) => {
       span = span_of(motif)
-      Side.all.flat_map(side => border.spots(cloth, side, span, @is_mirrored))
+      Side.all.flat_map(side => border.spots(cloth, side, span, @is_mirrored, sewn))
     }
   }
 }
 
 // ## Rings and corners
 
-fn Placement.number(self, poses: [Pose]) -> List<Spot> {
-  List.filled_by(poses.size, index => Spot {
+fn Placement.number(self, poses: [Pose], sewn: [Spot]) -> List<Spot> {
+  spots = List.filled_by(poses.size, index => Spot {
     seat: :numbered(index),
     pose: Pose { ..poses[index], is_mirrored: @is_mirrored and index % 2 == 1 },
   })
+
+  spots.filter(spot => not sewn.any(taken => taken.seat == spot.seat))
 }
 
 fn Ring.pose(self, index: Int) -> Pose {
@@ -112,14 +115,40 @@ fn span_of(motif: Motif) -> Stretch {
   Stretch { from, to }
 }
 
-fn Border.spots(self, cloth: Cloth, side: Side, span: Stretch, alternates: Bool) -> List<Spot> {
-  var spots = List<Spot>(), is_mirrored = false
-  for cell in borders.divide(@run(cloth, side), span.length() + @gap) {
-    spots.push(@spot(cloth, side, cell, span, is_mirrored))
-    is_mirrored = alternates and not is_mirrored
+// Each stretch between sewn copies is fitted by itself.
+fn Border.spots(
+  self,
+  cloth: Cloth,
+  side: Side,
+  span: Stretch,
+  alternates: Bool,
+  sewn: [Spot],
+) -> List<Spot> {
+  taken = cells_on(side, sewn)
+  var spots = List<Spot>()
+  for i, stretch in borders.free_stretches(@run(cloth, side), taken.map(each => each.cell)) {
+    var is_mirrored = alternates and i > 0 and not taken[i - 1].is_mirrored
+    for cell in borders.divide(stretch, span.length() + @gap) {
+      spots.push(@spot(cloth, side, cell, span, is_mirrored))
+      is_mirrored = alternates and not is_mirrored
+    }
   }
 
   spots
+}
+
+data TakenCell { cell: Stretch, is_mirrored: Bool }
+
+// Returns the cells of the spots that are on one side, in order.
+fn cells_on(side: Side, spots: [Spot]) -> List<TakenCell> {
+  var found = List<TakenCell>()
+  for spot in spots {
+    if spot.seat is :along(its_side, cell) and its_side == side {
+      found.push(TakenCell { cell, is_mirrored: spot.pose.is_mirrored })
+    }
+  }
+
+  found.sorted_by(each => each.cell.from)
 }
 
 // The part of a side that's between the margins.

@@ -55,8 +55,8 @@ test "a placement is listed as it was made, and its numbers aren't used again" {
   send_all(edit quilt, ["RING pair hook 0,0 50 2 90 MIRRORED"])
   expect send(edit quilt, "DESIGN").last() == "ring pair hook 0,0 50 2 90 mirrored"
   expect send(edit quilt, "COPIES") == [
-    "copy 5 pair at=-50,0 turn=90.0 mirrored=no maker=rina",
-    "copy 6 pair at=50,0 turn=270.0 mirrored=yes maker=rina",
+    "copy 5 pair at=-50,0 turn=90.0 mirrored=no maker=rina sewn=no",
+    "copy 6 pair at=50,0 turn=270.0 mirrored=yes maker=rina sewn=no",
   ]
 }
 

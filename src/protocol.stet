@@ -21,6 +21,8 @@ pub table Verb | usage: Str {
   corners      | "CORNERS name motif inset [MIRRORED]"
   border       | "BORDER name motif inset margin gap [MIRRORED]"
   assign       | "ASSIGN maker copy|placement ..."
+  sew          | "SEW copy|placement ..."
+  unpick       | "UNPICK copy|placement ..."
   remove       | "REMOVE COLOR|MOTIF|PLACEMENT name"
   status       | "STATUS"
   design       | "DESIGN"
@@ -47,6 +49,8 @@ pub type Command =
   | place(name: Name, motif: Name, layout: Layout, is_mirrored: Bool)
   | remove_placement(name: Name)
   | assign(maker: Name, selections: List<Selection>)
+  | sew(selections: List<Selection>)
+  | unpick(selections: List<Selection>)
 
 // Returns the token from a connection's first line.
 pub fn parse_hello(line: [u8]) -> Text {
@@ -88,6 +92,8 @@ fn parse_command(verb: Verb, words: [Str]) -> Command {
     (:ring | :corners | :border, [name, motif, ..]) =>
       parse_placement(verb, parse_name(name), parse_name(motif), words[2..])
     (:assign, [maker, _, ..]) => :assign(parse_name(maker), parse_selections(words[1..]))
+    (:sew, [_, ..]) => :sew(parse_selections(words))
+    (:unpick, [_, ..]) => :unpick(parse_selections(words))
     (:remove, [kind, name]) => match kind.lower_ascii() {
       "color" => :remove_color(parse_name(name))
       "motif" => :remove_motif(parse_name(name))

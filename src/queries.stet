@@ -1,11 +1,11 @@
 // The requests that only read.
 import ./geometry { Pose }
 import ./layouts { Placement }
-import ./motifs { Stroke }
+import ./motifs { Motif }
 import ./names { Name }
 import ./protocol { Query }
 import ./state { CopyId, Instance, State }
-import ./work { Shares }
+import ./work { Job, Shares }
 
 // Returns the lines of the reply.
 pub fn run(state: State, query: Query) -> List<Text> {
@@ -18,12 +18,13 @@ pub fn run(state: State, query: Query) -> List<Text> {
       _ = state.placement(name)
       state.copies_in(name).map(((id, instance)) => copy_line(id, instance))
     }
-    :show(target) => {
-      (name, pose) = state.resolve(target)
-      state.motif(name).strokes.map(stroke => stroke_line(stroke, pose))
+    :show(:motif(name)) => stroke_lines(state.motif(name), geometry.upright)
+    :show(:instance(id)) => {
+      instance = state.instance(id)
+      stroke_lines(state.motif_of(instance), instance.spot.pose)
     }
-    :thread => share_lines("thread", "mm", work.thread_by_color(state.jobs()))
-    :makers => share_lines("maker", "stitches", work.stitches_by_maker(state.jobs()))
+    :thread => share_lines(state, "thread", "mm", work.thread_by_color)
+    :makers => share_lines(state, "maker", "stitches", work.stitches_by_maker)
   }
 }
 
@@ -32,13 +33,16 @@ pub fn status_line(state: State) -> Text {
   "quilt copies={survey.copies} stitches={survey.stitches} thread={survey.thread}"
 }
 
-fn share_lines(kind: Str, unit: Str, shares: Shares) -> List<Text> {
+// Lists each name's share of all the work, and of the work that's left.
+fn share_lines(state: State, kind: Str, unit: Str, add_up: fn([Job]) -> Shares) -> List<Text> {
+  jobs = state.jobs()
+  (whole, left) = (add_up(jobs), add_up(jobs.filter(job => not job.is_done)))
   var lines = List<Text>()
-  for name in shares.by_name.keys().sorted() {
-    lines.push("{kind} {name} {unit}={shares.of(name)}")
+  for name in whole.by_name.keys().sorted() {
+    lines.push("{kind} {name} {unit}={whole.of(name)} left={left.of(name)}")
   }
 
-  lines.push("total {unit}={shares.total}")
+  lines.push("total {unit}={whole.total} left={left.total}")
   lines
 }
 
@@ -71,13 +75,16 @@ fn copy_line(id: CopyId, instance: Instance) -> Text {
   pose = instance.spot.pose
   "copy {id} {instance.placement} at={pose.origin} turn={pose.turn.degrees().to_fixed(1)}"
     + " mirrored={yes_or_no(pose.is_mirrored)} maker={instance.maker}"
+    + " sewn={yes_or_no(instance.is_sewn())}"
 }
 
 fn yes_or_no(answer: Bool) -> Str {
   if answer { "yes" } else { "no" }
 }
 
-fn stroke_line(stroke: Stroke, pose: Pose) -> Text {
-  points: List<Text> = stroke.placed(pose).map(point => "{point}")
-  "stroke {stroke.number} {stroke.color} {points.join(" ")}"
+fn stroke_lines(motif: Motif, pose: Pose) -> List<Text> {
+  motif.strokes.map(stroke => {
+    points: List<Text> = stroke.placed(pose).map(point => "{point}")
+    "stroke {stroke.number} {stroke.color} {points.join(" ")}"
+  })
 }

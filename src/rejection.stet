@@ -7,6 +7,7 @@ pub type Reason =
   | missing  // Nothing has that name or number.
   | exists   // The name is taken.
   | used     // It can't be removed, since something needs it.
+  | sewn     // It would disturb something that's sewn.
   | cramped  // The cloth is too small for a placement.
   | full     // The quilt would go over one of its limits.
 

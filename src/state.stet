@@ -23,10 +23,20 @@ pub data Color { rgb: Rgb }
 pub type CopyId = distinct Int
 
 // One linked copy of a motif. It isn't called Copy, since that name belongs to the language.
-pub data Instance { placement: Name, spot: Spot, maker: Name }
+pub data Instance {
+  placement: Name,
+  spot: Spot,
+  maker: Name,
+  sewn: Frozen<Motif>? = none,  // The motif as it was when this copy was marked as sewn.
+}
+
+pub fn Instance.is_sewn(self) -> Bool { @sewn is not none }
 
 // A copy, with the strokes that it shows.
 pub data Figure { id: CopyId, instance: Instance, motif: Frozen<Motif> }
+
+// Who changed the quilt, and a word for what she did.
+pub data Change { author: Name, action: Text }
 
 // What was counted after the latest change. Thread is in millimeters.
 pub data Survey { copies: Int = 0, stitches: Int = 0, thread: Int = 0 }
@@ -46,10 +56,11 @@ ByPlacement is store.Indexes<CopyId, Instance> {
 pub type State {
   // How many changes have been made.
   pub readonly revision: Size = 0,
+  pub readonly latest: Change? = none,
   pub readonly cloth: Cloth = Cloth { width: 1_200, height: 1_800 },
   pub readonly stitch: StitchLength = 5,
   pub readonly colors: store.Table<Name, Color> = store.Table(),
-  pub readonly motifs: store.Table<Name, Motif> = store.Table(),
+  pub readonly motifs: store.Table<Name, Frozen<Motif>> = store.Table(),
   pub readonly placements: store.Table<Name, Placement> = store.Table(),
   pub readonly copies: store.Table<CopyId, Instance, store.InMemory, ByPlacement> = store.Table(),
   copies_made: Size = 0,
@@ -64,11 +75,17 @@ pub fn State.new() -> State { State {} }
 
 pub State is saved_state.Stored {
   // This runs after every change, and nothing is saved if a rule is broken.
-  fn rules(_before: State, _after: State, edit _tx: saved_state.Tx) {}
+  fn rules(before: State, after: State, edit tx: saved_state.Tx) {
+    sewn_is_kept = after.copies.all_old_rows(before.copies, instance => {
+      not instance.is_sewn() or after.latest == Change { author: instance.maker, action: "unpick" }
+    })
+
+    tx.guard_rule("a sewn copy stays as it is until its maker unpicks it", sewn_is_kept)
+  }
 }
 
 // Every command ends with this.
-pub fn State.finish_change(edit self) {
+pub fn State.finish_change(edit self, change: Change) {
   figures = @figures()
   if figures.sum(figure => figure.motif.point_count()) > max_points {
     fail Rejection(:full, "the most is {max_points} points in all of the copies together")
@@ -81,15 +98,26 @@ pub fn State.finish_change(edit self) {
     thread: work.thread_by_color(jobs).total,
   }
 
+  @latest = change
   @revision += 1
 }
 
 pub fn State.set_cloth(edit self, cloth: Cloth) {
+  @check_nothing_is_sewn()
   @cloth = cloth
   for name in @placements.all().keys() { @refit(name) }
 }
 
-pub fn State.set_stitch(edit self, length: StitchLength) { @stitch = length }
+pub fn State.set_stitch(edit self, length: StitchLength) {
+  @check_nothing_is_sewn()
+  @stitch = length
+}
+
+fn State.check_nothing_is_sewn(self) {
+  for row in @copies.all() {
+    if row.value().is_sewn() { fail Rejection(:sewn, "copy {row.key()} is already sewn") }
+  }
+}
 
 // ## Colors
 
@@ -104,6 +132,12 @@ pub fn State.remove_color(edit self, name: Name) {
     if row.value().has_color(name) { fail Rejection(:used, "motif {row.key()} has that color") }
   }
 
+  for row in @copies.all() {
+    if row.value().sewn is some(motif) and motif.has_color(name) {
+      fail Rejection(:used, "copy {row.key()} is sewn with that color")
+    }
+  }
+
   @colors.remove(name)
 }
 
@@ -113,7 +147,7 @@ fn State.check_color(self, name: Name) {
 
 // ## Motifs
 
-pub fn State.motif(self, name: Name) -> Motif {
+pub fn State.motif(self, name: Name) -> Frozen<Motif> {
   @motifs.get(name) else fail Rejection(:missing, "there's no motif {name}")
 }
 
@@ -121,27 +155,31 @@ pub fn State.add_motif(edit self, name: Name, color: Name, points: [Point]) {
   if @motifs.has(name) { fail Rejection(:exists, "there's already a motif {name}") }
   if @motifs.size() >= max_motifs { fail Rejection(:full, "the most is {max_motifs} motifs") }
   @check_color(color)
-  @motifs.insert(name, Motif(color, points))
+  @motifs.insert(name, Frozen.of(Motif(color, points)))
 }
 
-// Returns the name of a target's motif, and the pose in which it's seen.
-pub fn State.resolve(self, target: Target) -> (Name, Pose) {
+// Returns the name of the motif to edit, and the pose in which it's seen.
+fn State.resolve(self, target: Target) -> (Name, Pose) {
   match target {
     :motif(name) => (name, geometry.upright)
     :instance(id) => {
       instance = @instance(id)
+      if instance.is_sewn() {
+        fail Rejection(:sewn, "copy {id} is sewn, so edit a sibling")
+      }
+
       (@placement(instance.placement).motif, instance.spot.pose)
     }
   }
 }
 
-// Returns the number of the stroke that was edited. A copy has no strokes of its own, so editing
-// the motif edits them all.
+// Returns the number of the stroke that was edited. A copy has no strokes of its own until it's
+// sewn, so editing the motif edits all of the others.
 pub fn State.edit_motif(edit self, target: Target, change: motifs.Edit) -> Int {
   if change is :draw(color, _) | :dye(_, color) { @check_color(color) }
   (name, pose) = @resolve(target)
   var motif = @motif(name)
-  stroke = motif.apply(change, pose)
+  stroke = motif.edit_value(value => value.apply(change, pose))
   @motifs.put(name, motif)
   for placement in @placements_of(name) { @refit(placement) }
   stroke
@@ -182,18 +220,24 @@ pub fn State.place(edit self, name: Name, placement: Placement) {
 
 pub fn State.remove_placement(edit self, name: Name) {
   _ = @placement(name)
-  for (id, _) in @copies_in(name) { @copies.remove(id) }
+  for (id, instance) in @copies_in(name) {
+    if instance.is_sewn() { fail Rejection(:sewn, "copy {id} is sewn") }
+    @copies.remove(id)
+  }
+
   @placements.remove(name)
 }
 
-// Lays a placement out afresh. Each copy takes over the maker of the one that was in its place, and
-// its number too, unless another has already.
+// Lays out a placement's unsewn copies afresh. Each copy takes over the maker of the one that was
+// in its place, and its number too, unless another has already.
 fn State.refit(edit self, name: Name) {
   placement = @placement(name)
   if not placement.layout.fits(@cloth) { fail Rejection(:cramped, "{name} doesn't fit the cloth") }
 
-  spots = placement.spots(@cloth, @motif(placement.motif))
-  earlier = @copies_in(name)
+  present = @copies_in(name)
+  sewn = present.filter(((_, each)) => each.is_sewn()).map(((_, each)) => each.spot)
+  spots = placement.spots(@cloth, @motif(placement.motif), sewn)
+  earlier = present.filter(((_, each)) => not each.is_sewn())
   for (id, _) in earlier { @copies.remove(id) }
   if @copies.size() + spots.size > max_copies {
     fail Rejection(:full, "the most is {max_copies} copies")
@@ -217,8 +261,8 @@ pub fn State.copies_in(self, placement: Name) -> List<(CopyId, Instance)> {
   @copies.all_with_key(it => it.placement, placement).to_list()
 }
 
-// Returns each selected copy once.
-fn State.select(self, selections: [Selection]) -> List<CopyId> {
+// Returns each selected copy once. A placement stands for those of its copies that `applies` to.
+fn State.select(self, selections: [Selection], applies: fn(Instance) -> Bool) -> List<CopyId> {
   var ids = Set<CopyId>()
   for selection in Set.of(selections) {
     match selection {
@@ -228,7 +272,9 @@ fn State.select(self, selections: [Selection]) -> List<CopyId> {
       }
       :placement(name) => {
         _ = @placement(name)
-        for (id, _) in @copies_in(name) { ids.add(id) }
+        for (id, instance) in @copies_in(name) {
+          if applies(instance) { ids.add(id) }
+        }
       }
     }
   }
@@ -236,19 +282,18 @@ fn State.select(self, selections: [Selection]) -> List<CopyId> {
   ids.keys()
 }
 
+// Returns the strokes that a copy shows.
+pub fn State.motif_of(self, instance: Instance) -> Frozen<Motif> {
+  if instance.sewn is some(motif) { return motif }
+  placement = @placements.get(instance.placement) else panic("a copy has a placement")
+  @motifs.get(placement.motif) else panic("a placement has a motif")
+}
+
 // Every copy on the quilt, by number.
 pub fn State.figures(self) -> List<Figure> {
-  var figures = List<Figure>(), shared = Map<Name, Frozen<Motif>>()
-  for row in @copies.all() {
-    placement = @placements.get(row.value().placement) else panic("a copy has a placement")
-    motif = shared.get_or_insert_by(placement.motif, () => {
-      Frozen.of(@motifs.get(placement.motif) else panic("a placement has a motif"))
-    })
-
-    figures.push(Figure { id: row.key(), instance: row.value(), motif })
-  }
-
-  figures
+  @copies.all()
+    .to_list()
+    .map(((id, instance)) => Figure { id, instance, motif: @motif_of(instance) })
 }
 
 fn State.new_copy_id(edit self) -> CopyId {
@@ -259,8 +304,13 @@ fn State.new_copy_id(edit self) -> CopyId {
 // ## Work
 
 pub fn State.assign(edit self, maker: Name, selections: [Selection]) {
-  for id in @select(selections) {
-    _ = @copies.update(id, instance => { instance.maker = maker })
+  for id in @select(selections, each => not each.is_sewn()) {
+    instance = @instance(id)
+    if instance.is_sewn() {
+      fail Rejection(:sewn, "copy {id} was sewn by {instance.maker}")
+    }
+
+    @copies.put(id, Instance { ..instance, maker })
   }
 
   for selection in selections {
@@ -270,11 +320,46 @@ pub fn State.assign(edit self, maker: Name, selections: [Selection]) {
   }
 }
 
+// Returns how many copies were marked. One that's sewn already keeps the strokes that it has.
+pub fn State.sew(edit self, selections: [Selection], maker: Name) -> Int {
+  var marked = 0
+  for id in @select(selections, each => each.maker == maker) {
+    instance = @own_instance(id, maker)
+    if instance.is_sewn() { continue }
+    @copies.put(id, Instance { ..instance, sewn: @motif_of(instance) })
+    marked += 1
+  }
+
+  marked
+}
+
+// Returns how many copies were unmarked. They catch up with their motifs.
+pub fn State.unpick(edit self, selections: [Selection], maker: Name) -> Int {
+  var marked = 0, touched = Set<Name>()
+  for id in @select(selections, each => each.maker == maker) {
+    instance = @own_instance(id, maker)
+    if not instance.is_sewn() { continue }
+    @copies.put(id, Instance { ..instance, sewn: none })
+    touched.add(instance.placement)
+    marked += 1
+  }
+
+  for placement in touched { @refit(placement) }
+  marked
+}
+
+fn State.own_instance(self, id: CopyId, maker: Name) -> Instance {
+  instance = @instance(id)
+  if instance.maker != maker { fail Rejection(:denied, "copy {id} is {instance.maker}'s") }
+  instance
+}
+
 // All the sewing on the quilt.
 pub fn State.jobs(self) -> List<Job> { @jobs_for(@figures()) }
 
 fn State.jobs_for(self, figures: [Figure]) -> List<Job> {
   figures.flat_map(figure => {
-    figure.motif.strokes.map(stroke => Job(stroke, figure.instance.maker, @stitch))
+    instance = figure.instance
+    figure.motif.strokes.map(stroke => Job(stroke, instance.maker, @stitch, instance.is_sewn()))
   })
 }

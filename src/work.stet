@@ -10,12 +10,12 @@ pub type StitchLength = Int where 1 <= it <= 50
 const tails = 100
 
 // The sewing of one stroke of one copy. Its thread is in millimeters.
-pub data Job { maker: Name, color: Name, stitches: Size, thread: Size }
+pub data Job { maker: Name, color: Name, stitches: Size, thread: Size, is_done: Bool }
 
 // The stroke is measured in its motif, so all of its copies take the same work however they're
 // turned. A running stitch begins and ends on top of the cloth, and so has one more stitch than
 // gaps.
-pub fn Job.new(stroke: Stroke, maker: Name, stitch: StitchLength) -> Job {
+pub fn Job.new(stroke: Stroke, maker: Name, stitch: StitchLength, is_done: Bool) -> Job {
   var length = 0
   for i in 1..stroke.points.size { length += distance(stroke.points[i - 1], stroke.points[i]) }
   Job {
@@ -23,6 +23,7 @@ pub fn Job.new(stroke: Stroke, maker: Name, stitch: StitchLength) -> Job {
     color: stroke.color,
     stitches: length / (stitch * units_per_mm) + 1,
     thread: length.ceil_div(units_per_mm) + tails,
+    is_done,
   }
 }
 

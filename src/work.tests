@@ -12,8 +12,10 @@ fn flowered() -> State {
 
 test "every copy takes the same stitches and thread, however it's turned" {
   var quilt = flowered()
-  expect send(edit quilt, "THREAD") == ["thread blue mm=854", "thread red mm=1050", "total mm=1904"]
-  expect send(edit quilt, "MAKERS") == ["maker rina stitches=112", "total stitches=112"]
+  expect send(edit quilt, "THREAD")
+    == ["thread blue mm=854 left=854", "thread red mm=1050 left=1050", "total mm=1904 left=1904"]
+  expect send(edit quilt, "MAKERS")
+    == ["maker rina stitches=112 left=112", "total stitches=112 left=112"]
 }
 
 test "the work is counted again after each change" {
@@ -29,24 +31,27 @@ test "a copy belongs to whoever placed it, until it's assigned" {
   expect refusal(edit quilt, "CORNERS tips petal 50", by: "mala") == ""
   send_all(edit quilt, ["ASSIGN শেফালি 1 2 2 8"])
   expect send(edit quilt, "MAKERS") == [
-    "maker mala stitches=48",
-    "maker rina stitches=80",
-    "maker শেফালি stitches=48",
-    "total stitches=176",
+    "maker mala stitches=48 left=48",
+    "maker rina stitches=80 left=80",
+    "maker শেফালি stitches=48 left=48",
+    "total stitches=176 left=176",
   ]
 
   send_all(edit quilt, ["ASSIGN mala flower tips"])
-  expect send(edit quilt, "MAKERS") == ["maker mala stitches=176", "total stitches=176"]
+  expect send(edit quilt, "MAKERS")
+    == ["maker mala stitches=176 left=176", "total stitches=176 left=176"]
 }
 
 test "a maker keeps her part of a border through a refit, and new ground goes to its own maker" {
   var quilt =
     quilt_after(["CLOTH 400 400", "MOTIF wave red 0,0 80,0", "BORDER edge wave 30 100 20"])
   send_all(edit quilt, ["ASSIGN শেফালি edge", "ASSIGN mala 1", "MOVE wave 1 2 30,0"])
-  expect send(edit quilt, "MAKERS")[..2] == ["maker mala stitches=14", "maker শেফালি stitches=98"]
+  expect send(edit quilt, "MAKERS")[..2]
+    == ["maker mala stitches=14 left=14", "maker শেফালি stitches=98 left=98"]
 
   send_all(edit quilt, ["CLOTH 500 400"])
-  expect send(edit quilt, "MAKERS")[..2] == ["maker mala stitches=14", "maker শেফালি stitches=126"]
+  expect send(edit quilt, "MAKERS")[..2]
+    == ["maker mala stitches=14 left=14", "maker শেফালি stitches=126 left=126"]
 }
 
 test "a bad assignment is refused whole" {
@@ -62,7 +67,7 @@ test "a bad assignment is refused whole" {
     expect (line, refusal(edit quilt, line)) == (line, reason)
   }
 
-  expect send(edit quilt, "MAKERS")[0] == "maker rina stitches=112"
+  expect send(edit quilt, "MAKERS")[0] == "maker rina stitches=112 left=112"
 }
 
 test "a quilt has at most 250,000 points" {

@@ -1,0 +1,104 @@
+import ./helpers { quilt_after, refusal, send, send_all }
+
+// The bottom of the border has five cells of 100 mm, which hold copies 1 to 5.
+fn bordered(ending: Str = "") -> State {
+  quilt_after(["CLOTH 700 400", "MOTIF wave red 0,0 80,20", "BORDER edge wave 30 100 20 {ending}"])
+}
+
+// Where the first stroke of each copy on the bottom side starts and ends, from left to right.
+fn bottom_side(quilt: State) -> List<(Int, Int)> {
+  var ends = List<(Int, Int)>()
+  for figure in quilt.figures() {
+    points = figure.motif.strokes[0].placed(figure.instance.spot.pose)
+    if figure.instance.spot.seat is :along(:bottom, _) { ends.push((points[0].x, points[1].x)) }
+  }
+
+  ends.sorted()
+}
+
+test "an edit reaches every sibling but the sewn one, until that's unpicked" {
+  var quilt = quilt_after(["MOTIF hook red 0,0 0,30", "RING flower hook 0,0 50 4 0"])
+  expect send(edit quilt, "SEW 2")[0] == "marked 1"
+  send_all(edit quilt, ["MOVE 1 1 2 0,99", "DYE hook 1 blue", "SEW 2"])
+  expect send(edit quilt, "SHOW 2") == ["stroke 1 red -50,0 -80,0"]
+  expect send(edit quilt, "SHOW 3") == ["stroke 1 blue 0,-50 0,-99"]
+  expect send(edit quilt, "THREAD")
+    == ["thread blue mm=447 left=447", "thread red mm=130 left=0", "total mm=577 left=447"]
+  expect send(edit quilt, "MAKERS")[0] == "maker rina stitches=37 left=30"
+  expect refusal(edit quilt, "REMOVE COLOR red") == "used"
+
+  expect send(edit quilt, "UNPICK flower")[0] == "marked 1"
+  expect send(edit quilt, "SHOW 2") == ["stroke 1 blue -50,0 -99,0"]
+}
+
+test "a border is refitted on each side of its sewn copies" {
+  var quilt = bordered()
+  send_all(edit quilt, ["SEW 3", "MOVE wave 1 2 40,20"])
+  expect bottom_side(quilt)
+    == [(-237, -197), (-170, -130), (-103, -63), (-40, 40), (63, 103), (130, 170), (197, 237)]
+
+  send_all(edit quilt, ["MOVE wave 1 2 100,20"])
+  expect bottom_side(quilt) == [(-200, -100), (-40, 40), (100, 200)]
+
+  send_all(edit quilt, ["UNPICK 3"])
+  expect bottom_side(quilt) == [(-238, -138), (-113, -13), (12, 112), (137, 237)]
+}
+
+test "sewing a copy doesn't disturb the others at the next refit" {
+  var quilt = bordered("MIRRORED")
+  send_all(edit quilt, ["MOVE wave 1 2 51,20"])
+  (before, ids) = (bottom_side(quilt), quilt.copies.all().keys())
+  send_all(edit quilt, ["SEW {each(ids)}", "DYE wave 1 blue"])
+  expect (bottom_side(quilt), quilt.copies.all().keys()) == (before, ids)
+}
+
+test "nothing else can be done to a sewn copy, or to the cloth under it" {
+  var quilt = bordered()
+  send_all(edit quilt, ["SEW 3"])
+  for line in [
+    "MOVE 3 1 1 0,0",
+    "ASSIGN mala 3",
+    "REMOVE PLACEMENT edge",
+    "CLOTH 900 900",
+    "STITCH 3",
+  ] {
+    expect (line, refusal(edit quilt, line)) == (line, "sewn")
+  }
+
+  send_all(edit quilt, ["ASSIGN mala edge"])
+  expect quilt.copies.all().values().count(instance => instance.maker == "rina") == 1
+}
+
+test "only a copy's maker marks it" {
+  var quilt = bordered()
+  send_all(edit quilt, ["ASSIGN mala 1 2", "SEW 3"])
+  expect refusal(edit quilt, "SEW 4 1") == "denied"
+  expect refusal(edit quilt, "UNPICK 3", by: "mala") == "denied"
+  expect send(edit quilt, "SEW edge", by: "mala")[0] == "marked 2"
+  expect send(edit quilt, "UNPICK edge", by: "mala")[0] == "marked 2"
+  expect quilt.figures().filter(figure => figure.instance.is_sewn()).map(figure => figure.id)
+    == [CopyId(3)]
+}
+
+// Returns whether the store's rules allow an edit to a quilt on which Rina has sewn copy 3. The
+// commands never break those rules, so the test below does it by hand.
+fn is_allowed(author: Name, action: Str, make_edit: fn(edit State)) -> Bool {
+  var before = bordered()
+  send_all(edit before, ["SEW 3"])
+
+  var after = copy before, tx = saved_state.fake_tx("", Moment.epoch())
+  make_edit(edit after)
+  after.latest = Change { author, action }
+  saved_state.run_rules(before, after, edit tx)
+  tx.broken_rule is none
+}
+
+test "the store refuses any change to what's sewn, apart from its maker's unpicking" {
+  expect is_allowed("mala", "remove", quilt => quilt.copies.remove(CopyId(2)))
+  expect is_allowed("rina", "unpick", quilt => quilt.copies.remove(CopyId(3)))
+  expect not is_allowed("mala", "unpick", quilt => quilt.copies.remove(CopyId(3)))
+  expect not is_allowed("rina", "remove", quilt => quilt.copies.remove(CopyId(3)))
+  expect not is_allowed("rina", "edit", quilt => {
+    _ = quilt.copies.update(CopyId(3), instance => { instance.spot.pose.origin.x += 1 })
+  })
+}
