@@ -1,0 +1,170 @@
+// Finds the copies whose stitching lines touch or come too close. All of its arithmetic is exact.
+import ./geometry { Point }
+import ./rejection { Rejection }
+
+// Lines that are less than this many millimeters apart are crowded.
+pub type Clearance = Int where 0 <= it <= 100
+
+pub type Contact =
+  | crowded  // Their lines come closer than the clearance.
+  | overlap  // Their lines touch or cross.
+
+// `first` and `second` are positions in the list of outlines, and `first` is the lower.
+pub data Clash { first: Size, second: Size, contact: Contact }
+
+// These keep a pile of copies from holding up the server. Each pair of copies counts the same
+// whatever else is on the quilt, so removing a copy never takes the rest over a limit.
+pub data Limits { clashes: Int = 100_000, comparisons: Int = 50_000_000 }
+
+// ## Outlines
+
+data Bounds { left: Int, right: Int, bottom: Int, top: Int }
+data Segment { a: Point, b: Point }
+
+// Neighboring segments are grouped, so that most can be ruled out a group at a time.
+const group_size = 16
+
+data Group { bounds: Bounds, segments: List<Segment> }
+
+// The lines of one copy.
+pub type Outline { bounds: Bounds, groups: List<Group> }
+
+// There has to be at least one line, of two points or more.
+pub fn Outline.new(lines: [List<Point>]) -> Outline {
+  var segments = List<Segment>(), groups = List<Group>()
+  for line in lines {
+    for i in 1..line.size { segments.push(Segment { a: line[i - 1], b: line[i] }) }
+  }
+
+  for chunk in segments.chunks(group_size) {
+    groups.push(Group { bounds: enclose(chunk.map(each => each.bounds())), segments: copy chunk })
+  }
+
+  Outline { bounds: enclose(groups.map(group => group.bounds)), groups }
+}
+
+// Returns whether it's all on a cloth of this size. The edge counts as on it.
+pub fn Outline.is_within(self, width: Int, height: Int) -> Bool {
+  2 * max(-@bounds.left, @bounds.right) <= width and 2 * max(-@bounds.bottom, @bounds.top) <= height
+}
+
+fn Segment.bounds(self) -> Bounds {
+  Bounds {
+    left: min(@a.x, @b.x),
+    right: max(@a.x, @b.x),
+    bottom: min(@a.y, @b.y),
+    top: max(@a.y, @b.y),
+  }
+}
+
+fn enclose(parts: [Bounds]) -> Bounds {
+  var whole = parts[0]
+  for part in parts {
+    whole.left = min(whole.left, part.left)
+    whole.right = max(whole.right, part.right)
+    whole.bottom = min(whole.bottom, part.bottom)
+    whole.top = max(whole.top, part.top)
+  }
+
+  whole
+}
+
+fn Bounds.is_near(self, other: Bounds, clearance: Clearance) -> Bool {
+  @left - clearance <= other.right
+    and other.left - clearance <= @right
+    and @bottom - clearance <= other.top
+    and other.bottom - clearance <= @top
+}
+
+// ## The search
+
+// Returns every pair of outlines that clash, in order.
+pub fn find(outlines: [Outline], clearance: Clearance, limits: Limits = Limits {}) -> List<Clash> {
+  var clashes = List<Clash>(), search = Search { clearance, comparisons_left: limits.comparisons }
+  for first, outline in outlines {
+    for second in first + 1..outlines.size {
+      if not outline.bounds.is_near(outlines[second].bounds, clearance) { continue }
+      contact = search.compare(outline, outlines[second]) else continue
+      if clashes.size >= limits.clashes {
+        fail Rejection(:full, "the most is {limits.clashes} pairs of copies that clash")
+      }
+
+      clashes.push(Clash { first, second, contact })
+    }
+  }
+
+  clashes
+}
+
+type Search { clearance: Clearance, comparisons_left: Int }
+
+// Returns the closest contact between two outlines.
+fn Search.compare(edit self, one: Outline, other: Outline) -> Contact? {
+  var closest: Contact? = none
+  @spend(one.groups.size)
+  for group in one.groups {
+    if not group.bounds.is_near(other.bounds, @clearance) { continue }
+    @spend(other.groups.size)
+    for other_group in other.groups {
+      if not group.bounds.is_near(other_group.bounds, @clearance) { continue }
+      @spend(group.segments.size * other_group.segments.size)
+      closest = group.contact_with(other_group, @clearance) else closest
+      if closest == :overlap { return closest }
+    }
+  }
+
+  closest
+}
+
+fn Search.spend(edit self, comparisons: Int) {
+  @comparisons_left -= comparisons
+  if @comparisons_left < 0 {
+    fail Rejection(:full, "the copies would be too tangled to check")
+  }
+}
+
+fn Group.contact_with(self, other: Group, clearance: Clearance) -> Contact? {
+  var closest: Contact? = none
+  for segment in @segments {
+    bounds = segment.bounds()
+    for other_segment in other.segments {
+      if not bounds.is_near(other_segment.bounds(), clearance) { continue }
+      closest = segment.contact_with(other_segment, clearance) else closest
+      if closest == :overlap { return closest }
+    }
+  }
+
+  closest
+}
+
+// ## Two segments
+
+// Segments that don't cross are closest at one of their four ends.
+fn Segment.contact_with(self, other: Segment, clearance: Clearance) -> Contact? {
+  if @separates(other.a, other.b) and other.separates(@a, @b) { return :overlap }
+  gaps = [@gap_to(other.a), @gap_to(other.b), other.gap_to(@a), other.gap_to(@b)]
+  if gaps.any(gap => gap.square == 0) { return :overlap }
+  if gaps.any(gap => gap.square < clearance * clearance * gap.divisor) { :crowded } else { none }
+}
+
+// Returns whether the points are on opposite sides of this segment's line.
+fn Segment.separates(self, p: Point, q: Point) -> Bool { @cross(p).sign() * @cross(q).sign() < 0 }
+
+fn Segment.cross(self, p: Point) -> Int {
+  (@b.x - @a.x) * (p.y - @a.y) - (@b.y - @a.y) * (p.x - @a.x)
+}
+
+// A distance, whose square is `square / divisor`.
+data Gap { square: Int, divisor: Int = 1 }
+
+fn Segment.gap_to(self, p: Point) -> Gap {
+  along = (@b.x - @a.x) * (p.x - @a.x) + (@b.y - @a.y) * (p.y - @a.y)
+  length_squared = distance_squared(@a, @b)
+  if along <= 0 { return Gap { square: distance_squared(@a, p) } }
+  if along >= length_squared { return Gap { square: distance_squared(@b, p) } }
+  Gap { square: @cross(p) * @cross(p), divisor: length_squared }
+}
+
+fn distance_squared(p: Point, q: Point) -> Int {
+  (p.x - q.x) * (p.x - q.x) + (p.y - q.y) * (p.y - q.y)
+}
