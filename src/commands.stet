@@ -13,6 +13,7 @@ pub fn run(edit state: State, command: Command, author: Name, members: [Name]) -
   match command {
     :set_cloth(cloth) => state.set_cloth(cloth)
     :set_stitch(length) => state.set_stitch(length)
+    :set_clearance(distance) => state.clearance = distance
     :set_color(name, rgb) => state.set_color(name, rgb)
     :remove_color(name) => state.remove_color(name)
     :add_motif(name, color, points) => state.add_motif(name, color, points)
@@ -37,6 +38,7 @@ pub fn run(edit state: State, command: Command, author: Name, members: [Name]) -
 table action_of(command: Command) -> Str {
   :set_cloth(_)       => "cloth"
   :set_stitch(_)      => "stitch"
+  :set_clearance(_)   => "clearance"
   :set_color(_, _)    => "color"
   :add_motif(_, _, _) => "motif"
   :edit_motif(_, _)   => "edit"

@@ -137,6 +137,12 @@ fn Border.spots(
   spots
 }
 
+// Returns the parts of a side that none of the border's spots is in.
+pub fn Border.bare_stretches(self, cloth: Cloth, side: Side, spots: [Spot]) -> List<Stretch> {
+  cells = cells_on(side, spots).map(each => each.cell)
+  borders.free_stretches(@run(cloth, side), cells).filter(stretch => stretch.length() > 0)
+}
+
 data TakenCell { cell: Stretch, is_mirrored: Bool }
 
 // Returns the cells of the spots that are on one side, in order.

@@ -1,4 +1,5 @@
 // Parses a line into a request.
+import ./crowding { Clearance }
 import ./geometry { Coordinate, Point, max_reach }
 import ./layouts { Border, Cloth, Degrees, Distance, Extent, Gap, Layout, Ring, RingCount }
 import ./motifs
@@ -11,6 +12,7 @@ import ./work { StitchLength }
 pub table Verb | usage: Str {
   cloth        | "CLOTH width height"
   stitch       | "STITCH length"
+  clearance    | "CLEARANCE distance"
   color        | "COLOR name #rrggbb"
   motif        | "MOTIF name color x,y x,y ..."
   draw         | "DRAW motif|copy color x,y x,y ..."
@@ -28,6 +30,7 @@ pub table Verb | usage: Str {
   design       | "DESIGN"
   copies       | "COPIES [placement]"
   show         | "SHOW motif|copy"
+  flags        | "FLAGS"
   thread       | "THREAD"
   makers       | "MAKERS"
   help         | "HELP"
@@ -35,12 +38,21 @@ pub table Verb | usage: Str {
 
 pub type Request = query(Query) | command(Command)
 
-pub type Query = help | status | design | copies(placement: Name?) | show(Target) | thread | makers
+pub type Query =
+  | help
+  | status
+  | design
+  | copies(placement: Name?)
+  | show(Target)
+  | flags
+  | thread
+  | makers
 
 // A request that changes the quilt.
 pub type Command =
   | set_cloth(Cloth)
   | set_stitch(StitchLength)
+  | set_clearance(Clearance)
   | set_color(name: Name, rgb: Rgb)
   | remove_color(name: Name)
   | add_motif(name: Name, color: Name, points: List<Point>)
@@ -71,6 +83,7 @@ pub fn parse(line: [u8]) -> Request {
     (:copies, []) => :query(:copies(none))
     (:copies, [placement]) => :query(:copies(parse_name(placement)))
     (:show, [target]) => :query(:show(parse_target(target)))
+    (:flags, []) => :query(:flags)
     (:thread, []) => :query(:thread)
     (:makers, []) => :query(:makers)
     else => :command(parse_command(verb, words[1..]))
@@ -83,6 +96,9 @@ fn parse_command(verb: Verb, words: [Str]) -> Command {
       :set_cloth(Cloth { width: parse_extent(width), height: parse_extent(height) })
     (:stitch, [length]) => :set_stitch(
       StitchLength.of(parse_number(length)) else fail Rejection(:bad, "a stitch is 1 to 50 mm")
+    )
+    (:clearance, [distance]) => :set_clearance(
+      Clearance.of(parse_number(distance)) else fail Rejection(:bad, "a clearance is 0 to 100 mm")
     )
     (:color, [name, rgb]) => :set_color(parse_name(name), parse_rgb(rgb))
     (:motif, [name, color, ..]) =>

@@ -5,6 +5,7 @@ import ./motifs { Motif }
 import ./names { Name }
 import ./protocol { Query }
 import ./state { CopyId, Instance, State }
+import ./surveys { Flag }
 import ./work { Job, Shares }
 
 // Returns the lines of the reply.
@@ -23,6 +24,7 @@ pub fn run(state: State, query: Query) -> List<Text> {
       instance = state.instance(id)
       stroke_lines(state.motif_of(instance), instance.spot.pose)
     }
+    :flags => state.survey.flags.map(flag => flag_line(flag))
     :thread => share_lines(state, "thread", "mm", work.thread_by_color)
     :makers => share_lines(state, "maker", "stitches", work.stitches_by_maker)
   }
@@ -31,6 +33,18 @@ pub fn run(state: State, query: Query) -> List<Text> {
 pub fn status_line(state: State) -> Text {
   survey = state.survey
   "quilt copies={survey.copies} stitches={survey.stitches} thread={survey.thread}"
+    + " overlap={survey.flags.count(flag => flag is :clash(:overlap, _, _))}"
+    + " crowded={survey.flags.count(flag => flag is :clash(:crowded, _, _))}"
+    + " outside={survey.flags.count(flag => flag is :outside(_))}"
+    + " bare={survey.flags.count(flag => flag is :bare(_, _, _))}"
+}
+
+fn flag_line(flag: Flag) -> Text {
+  match flag {
+    :clash(contact, first, second) => "{contact.name} {first} {second}"
+    :outside(id) => "outside {id}"
+    :bare(placement, side, stretch) => "bare {placement} {side.name} {stretch.from} {stretch.to}"
+  }
 }
 
 // Lists each name's share of all the work, and of the work that's left.
@@ -50,6 +64,7 @@ fn design(state: State) -> List<Text> {
   var lines: List<Text> = [
     "cloth {state.cloth.width} {state.cloth.height}",
     "stitch {state.stitch}",
+    "clearance {state.clearance}",
   ]
   for row in state.colors.all() { lines.push("color {row.key()} #{row.value().rgb.hex(6)}") }
   for row in state.motifs.all() {

@@ -1,18 +1,19 @@
 // The saved quilt, and the rules that every change to it has to follow.
 import server/saved_state
 import server/store
+import ./crowding { Clearance }
 import ./geometry { Point, Pose }
 import ./layouts { Cloth, Placement, Spot }
 import ./motifs { Motif }
 import ./names { Name }
 import ./rejection { Rejection }
+import ./surveys { Survey }
 import ./work { Job, StitchLength }
 
 const max_colors = 1_000
 const max_motifs = 1_000
 const max_placements = 1_000
 const max_copies = 5_000
-const max_points = 250_000  // In all of the copies together.
 
 pub type Rgb = Int where 0 <= it <= 0xffffff
 
@@ -35,11 +36,12 @@ pub fn Instance.is_sewn(self) -> Bool { @sewn is not none }
 // A copy, with the strokes that it shows.
 pub data Figure { id: CopyId, instance: Instance, motif: Frozen<Motif> }
 
+pub fn Figure.jobs(self, stitch: StitchLength) -> List<Job> {
+  @motif.strokes.map(stroke => Job(stroke, @instance.maker, stitch, @instance.is_sewn()))
+}
+
 // Who changed the quilt, and a word for what she did.
 pub data Change { author: Name, action: Text }
-
-// What was counted after the latest change. Thread is in millimeters.
-pub data Survey { copies: Int = 0, stitches: Int = 0, thread: Int = 0 }
 
 // A motif, either by itself or as it's seen on one of its copies.
 pub type Target = motif(Name) | instance(CopyId)
@@ -59,6 +61,7 @@ pub type State {
   pub readonly latest: Change? = none,
   pub readonly cloth: Cloth = Cloth { width: 1_200, height: 1_800 },
   pub readonly stitch: StitchLength = 5,
+  pub clearance: Clearance = 3,
   pub readonly colors: store.Table<Name, Color> = store.Table(),
   pub readonly motifs: store.Table<Name, Frozen<Motif>> = store.Table(),
   pub readonly placements: store.Table<Name, Placement> = store.Table(),
@@ -86,18 +89,7 @@ pub State is saved_state.Stored {
 
 // Every command ends with this.
 pub fn State.finish_change(edit self, change: Change) {
-  figures = @figures()
-  if figures.sum(figure => figure.motif.point_count()) > max_points {
-    fail Rejection(:full, "the most is {max_points} points in all of the copies together")
-  }
-
-  jobs = @jobs_for(figures)
-  @survey = Survey {
-    copies: figures.size,
-    stitches: work.stitches_by_maker(jobs).total,
-    thread: work.thread_by_color(jobs).total,
-  }
-
+  @survey = surveys.of(self)
   @latest = change
   @revision += 1
 }
@@ -355,11 +347,4 @@ fn State.own_instance(self, id: CopyId, maker: Name) -> Instance {
 }
 
 // All the sewing on the quilt.
-pub fn State.jobs(self) -> List<Job> { @jobs_for(@figures()) }
-
-fn State.jobs_for(self, figures: [Figure]) -> List<Job> {
-  figures.flat_map(figure => {
-    instance = figure.instance
-    figure.motif.strokes.map(stroke => Job(stroke, instance.maker, @stitch, instance.is_sewn()))
-  })
-}
+pub fn State.jobs(self) -> List<Job> { @figures().flat_map(figure => figure.jobs(@stitch)) }

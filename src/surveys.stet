@@ -1,0 +1,69 @@
+// After each change the whole quilt is counted and checked afresh, so nothing here can be stale.
+import ./borders { Stretch }
+import ./crowding { Contact, Outline }
+import ./layouts { Side }
+import ./names { Name }
+import ./rejection { Rejection }
+import ./state { CopyId, Figure, State }
+import ./work
+
+const max_points = 250_000  // In all of the copies together.
+
+// Something for the designers to look at.
+pub type Flag =
+  | clash(contact: Contact, first: CopyId, second: CopyId)
+  | outside(CopyId)  // Some of it is off the cloth.
+  // No whole motif fits this part of a border.
+  | bare(placement: Name, side: Side, stretch: Stretch)
+
+// Thread is in millimeters.
+pub data Survey { copies: Int = 0, stitches: Int = 0, thread: Int = 0, flags: List<Flag> = [] }
+
+pub fn of(state: State) -> Survey {
+  figures = state.figures()
+  if figures.sum(figure => figure.motif.point_count()) > max_points {
+    fail Rejection(:full, "the most is {max_points} points in all of the copies together")
+  }
+
+  jobs = figures.flat_map(figure => figure.jobs(state.stitch))
+  Survey {
+    copies: figures.size,
+    stitches: work.stitches_by_maker(jobs).total,
+    thread: work.thread_by_color(jobs).total,
+    flags: copy_flags(state, figures) + border_flags(state),
+  }
+}
+
+fn copy_flags(state: State, figures: [Figure]) -> List<Flag> {
+  outlines = figures.map(figure => {
+    Outline(figure.motif.strokes.map(stroke => stroke.placed(figure.instance.spot.pose)))
+  })
+
+  var flags = List<Flag>()
+  for clash in crowding.find(outlines, state.clearance) {
+    flags.push(:clash(clash.contact, figures[clash.first].id, figures[clash.second].id))
+  }
+
+  for i, outline in outlines {
+    if not outline.is_within(state.cloth.width, state.cloth.height) {
+      flags.push(:outside(figures[i].id))
+    }
+  }
+
+  flags
+}
+
+fn border_flags(state: State) -> List<Flag> {
+  var flags = List<Flag>()
+  for (name, placement) in state.placements.all().to_list() {
+    :border(border) = placement.layout else continue
+    spots = state.copies_in(name).map(((_, instance)) => instance.spot)
+    for side in Side.all {
+      for stretch in border.bare_stretches(state.cloth, side, spots) {
+        flags.push(:bare(name, side, stretch))
+      }
+    }
+  }
+
+  flags
+}
