@@ -14,8 +14,10 @@ pub fn send(edit state: State, line: Str, by: Name = "rina") -> List<Text> {
 
 fn respond(edit state: State, line: Str, author: Name) -> List<Text> {
   match protocol.parse(line) {
+    :watch => panic("WATCH needs a connection")
     :query(query) => queries.run(state, query)
-    :command(command) => {
+    :command(command, based_on) => {
+      state.check_revision(based_on)
       var draft = copy state
       lines = commands.run(edit draft, command, author, circle)
       state = draft

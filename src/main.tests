@@ -1,5 +1,8 @@
 // These tests run the real main on a simulated network, disk and clock.
-import server/scenarios { checkpoint, power_loss, send_sigterm, start, write_bytes }
+import tasks
+import server/scenarios {
+  checkpoint, power_loss, send_sigterm, set_disk_fault, start, wait, write_bytes,
+}
 
 with scenarios
 
@@ -17,6 +20,16 @@ fn send(connection: Str, request: Str) -> Text {
 
 fn sign_in(connection: Str, member: Str) {
   expect send(connection, "HELLO secret-token-of-{member}").ends_with("\nwelcome {member}")
+}
+
+fn receive(connection: Str) -> Text { write_bytes(connection, "", 1s).bytes().utf8_lossy() }
+
+// Signs Rina in on a connection of that name, and takes the quilt to revision 3.
+fn draw_flower() {
+  sign_in("rina", "rina")
+  for request in ["COLOR red #ff0000", "MOTIF petal red 0,0 0,50", "RING flower petal 0,0 20 4 0"] {
+    expect send("rina", request).starts_with("OK ")
+  }
 }
 
 test "a stranger can neither see nor change anything" {
@@ -67,5 +80,96 @@ test "a shutdown doesn't wait for an idle client" {
     send_sigterm()
     expect since.exit_codes() == [0]
     expect checkpoint().at - since.at < 1000
+  })
+}
+
+test "a watcher hears of each change, however long she's been silent, but not of a refused one" {
+  with_server(() => {
+    draw_flower()
+    sign_in("watcher", "mala")
+    expect send("watcher", "\nWATCH").starts_with("OK 3 1\nquilt copies=4 ")
+    wait(2h)
+
+    sign_in("editor", "rina")
+    expect send("editor", "MOVE 1 1 1 0,-30").starts_with("OK 4 ")
+    expect receive("watcher")
+      == "NEWS 4 rina edit quilt copies=4 stitches=84 thread=800 overlap=6 crowded=0 outside=0 bare=0\n"
+
+    expect send("editor", "ERASE 1 1").starts_with("ERR used ")
+    expect receive("watcher") == ""
+    expect send("watcher", "SHOW 3") == "OK 4 1\nstroke 1 red 0,30 0,-70"
+  })
+}
+
+test "when members draw at once, no stroke is lost, and they all end up seeing the same" {
+  with_server(() => {
+    draw_flower()
+    simulate(only: [], () => {
+      for i in 0..3 {
+        sign_in("client-{i}", "mala")
+        _ = send("client-{i}", "WATCH")
+      }
+
+      heard = tasks.map_index(3, i => {
+        send("client-{i}", "DRAW {i + 1} red 0,0 {i},9") + "\n" + receive("client-{i}")
+      })
+
+      for i in 0..3 {
+        expect heard[i].lines().last_where(line => line.starts_with("NEWS"))?.starts_with("NEWS 6 ")
+          == true
+        expect send("client-{i}", "SHOW {i + 1}").contains(" red 0,0 {i},9")
+        expect send("client-{i}", "SHOW petal") == send("rina", "SHOW petal")
+      }
+
+      expect send("rina", "SHOW petal").starts_with("OK 6 4\n")
+    })
+  })
+}
+
+test "of two changes that were meant for the same revision, only one is made" {
+  with_server(() => {
+    draw_flower()
+    sign_in("mala", "mala")
+    expect send("mala", "AT 3 STATUS") == "ERR bad write AT revision command ..."
+    (sewing, editing) = simulate(only: [], () => {
+      tasks.all(() => send("rina", "AT 3 SEW 1"), () => send("mala", "AT 3 MOVE petal 1 2 0,99"))
+    })
+
+    stale = "ERR stale the quilt is at revision 4"
+    expect (sewing.starts_with("OK 4 ") and editing == stale)
+      or (editing.starts_with("OK 4 ") and sewing == stale)
+  })
+}
+
+test "a change that's refused partway, or can't be saved, leaves no trace" {
+  with_server(() => {
+    draw_flower()
+    sign_in("mala", "mala")
+    _ = send("mala", "WATCH")
+    expect send("rina", "ASSIGN mala 4").starts_with("OK 4 ")
+    expect receive("mala").starts_with("NEWS 4 rina assign ")
+    before = send("mala", "COPIES")
+
+    expect send("rina", "SEW 1 4") == "ERR denied copy 4 is mala's"
+    set_disk_fault(:full)
+    expect send("rina", "SEW 1") == "ERR down the change may not have been saved"
+    expect send("mala", "COPIES") == before
+  })
+}
+
+// This runs many times, each with a different fault: a crash, a power loss, a full disk or a failed
+// sync, at each write and sync in turn.
+test "whatever fails, an edit and its recount are saved whole or not at all, and sewn work stays" {
+  with_server(() => {
+    draw_flower()
+    expect send("rina", "SEW 1").starts_with("OK 4 ")
+    reply = simulate(() => send("rina", "MOVE petal 1 2 0,100"))
+
+    sign_in("reader", "mala")
+    (sibling, status) = (send("reader", "SHOW 3"), send("reader", "STATUS"))
+    was_saved = sibling == "OK 5 1\nstroke 1 red 0,-20 0,-120" and status.contains(" stitches=74 ")
+    was_dropped = sibling == "OK 4 1\nstroke 1 red 0,-20 0,-70" and status.contains(" stitches=44 ")
+    expect was_saved or (was_dropped and not reply.starts_with("OK"))
+    expect send("reader", "SHOW 1").ends_with("\nstroke 1 red 0,20 0,70")
   })
 }

@@ -9,34 +9,39 @@ import ./state { CopyId, Rgb, Selection, Target }
 import ./work { StitchLength }
 
 // How each request is written. The first word of a line is the verb's name, in either case.
-pub table Verb | usage: Str {
-  cloth        | "CLOTH width height"
-  stitch       | "STITCH length"
-  clearance    | "CLEARANCE distance"
-  color        | "COLOR name #rrggbb"
-  motif        | "MOTIF name color x,y x,y ..."
-  draw         | "DRAW motif|copy color x,y x,y ..."
-  move         | "MOVE motif|copy stroke point x,y"
-  dye          | "DYE motif|copy stroke color"
-  erase        | "ERASE motif|copy stroke"
-  ring         | "RING name motif x,y radius count degrees [MIRRORED]"
-  corners      | "CORNERS name motif inset [MIRRORED]"
-  border       | "BORDER name motif inset margin gap [MIRRORED]"
-  assign       | "ASSIGN maker copy|placement ..."
-  sew          | "SEW copy|placement ..."
-  unpick       | "UNPICK copy|placement ..."
-  remove       | "REMOVE COLOR|MOTIF|PLACEMENT name"
-  status       | "STATUS"
-  design       | "DESIGN"
-  copies       | "COPIES [placement]"
-  show         | "SHOW motif|copy"
-  flags        | "FLAGS"
-  thread       | "THREAD"
-  makers       | "MAKERS"
-  help         | "HELP"
+pub table Verb | is_change: Bool | usage: Str {
+  cloth        | true            | "CLOTH width height"
+  stitch       | true            | "STITCH length"
+  clearance    | true            | "CLEARANCE distance"
+  color        | true            | "COLOR name #rrggbb"
+  motif        | true            | "MOTIF name color x,y x,y ..."
+  draw         | true            | "DRAW motif|copy color x,y x,y ..."
+  move         | true            | "MOVE motif|copy stroke point x,y"
+  dye          | true            | "DYE motif|copy stroke color"
+  erase        | true            | "ERASE motif|copy stroke"
+  ring         | true            | "RING name motif x,y radius count degrees [MIRRORED]"
+  corners      | true            | "CORNERS name motif inset [MIRRORED]"
+  border       | true            | "BORDER name motif inset margin gap [MIRRORED]"
+  assign       | true            | "ASSIGN maker copy|placement ..."
+  sew          | true            | "SEW copy|placement ..."
+  unpick       | true            | "UNPICK copy|placement ..."
+  remove       | true            | "REMOVE COLOR|MOTIF|PLACEMENT name"
+  at           | false           | "AT revision command ..."
+  watch        | false           | "WATCH"
+  status       | false           | "STATUS"
+  design       | false           | "DESIGN"
+  copies       | false           | "COPIES [placement]"
+  show         | false           | "SHOW motif|copy"
+  flags        | false           | "FLAGS"
+  thread       | false           | "THREAD"
+  makers       | false           | "MAKERS"
+  help         | false           | "HELP"
 }
 
-pub type Request = query(Query) | command(Command)
+pub type Request =
+  | watch
+  | query(Query)
+  | command(Command, based_on: Int?)  // With a revision, it's refused at any other.
 
 pub type Query =
   | help
@@ -77,6 +82,7 @@ pub fn parse(line: [u8]) -> Request {
   words = (line.utf8() else fail unknown_command()).words().list()
   verb = parse_verb(words)
   match (verb, words[1..]) {
+    (:watch, []) => :watch
     (:help, []) => :query(:help)
     (:status, []) => :query(:status)
     (:design, []) => :query(:design)
@@ -86,7 +92,12 @@ pub fn parse(line: [u8]) -> Request {
     (:flags, []) => :query(:flags)
     (:thread, []) => :query(:thread)
     (:makers, []) => :query(:makers)
-    else => :command(parse_command(verb, words[1..]))
+    (:at, [revision, _, ..]) => {
+      inner = parse_verb(words[2..])
+      if not inner.is_change { fail misuse(verb) }
+      :command(parse_command(inner, words[3..]), parse_number(revision))
+    }
+    else => :command(parse_command(verb, words[1..]), none)
   }
 }
 

@@ -8,6 +8,7 @@ pub type Reason =
   | exists   // The name is taken.
   | used     // It can't be removed, since something needs it.
   | sewn     // It would disturb something that's sewn.
+  | stale    // The quilt has changed since the revision that the command was meant for.
   | cramped  // The cloth is too small for a placement.
   | full     // The quilt would go over one of its limits.
 

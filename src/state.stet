@@ -87,6 +87,12 @@ pub State is saved_state.Stored {
   }
 }
 
+pub fn State.check_revision(self, based_on: Int?) {
+  if based_on is some(revision) and revision != @revision {
+    fail Rejection(:stale, "the quilt is at revision {@revision}")
+  }
+}
+
 // Every command ends with this.
 pub fn State.finish_change(edit self, change: Change) {
   @survey = surveys.of(self)

@@ -22,6 +22,12 @@ pub const options: listener.Options = listener.Options {
   files_per_connection: 0,
 }
 
+// A member who has signed in.
+type Session {
+  member: Name,
+  announced: Size? = none,  // After WATCH, the last revision that she's been told of.
+}
+
 pub fn handle_connection(edit connection: listener.Connection, circle: Members) {
   connection.mark_idle()
   hello = connection.read_line(max_hello_size)
@@ -30,11 +36,12 @@ pub fn handle_connection(edit connection: listener.Connection, circle: Members) 
   }
 
   connection.send(success(database.state().revision, ["welcome {member}"]))
-  connection.idle_timeout = 30m
+  var session = Session { member }
   loop {
-    connection.mark_idle()  // A shutdown doesn't wait for a connection that is between requests.
-    line = connection.read_line(max_line_size)
-    reply = respond(line, member, circle) catch e {
+    line = session.next_line(edit connection)
+    if line.trim().is_empty() { continue }
+
+    reply = session.respond(line, circle) catch e {
       match e {
         Rejection(rejection) => {
           // The client may be speaking another protocol, so its later lines mustn't run.
@@ -52,14 +59,46 @@ pub fn handle_connection(edit connection: listener.Connection, circle: Members) 
   }
 }
 
-fn respond(line: [u8], member: Name, circle: Members) -> Text {
+// Waits for a request, and meanwhile tells a watcher of each new revision. One who falls behind
+// skips ahead to the latest, so nothing piles up for her, and she holds up nobody else.
+fn Session.next_line(edit self, edit connection: listener.Connection) -> List<u8> {
+  // A watcher may only listen. TCP keepalive drops a dead one.
+  connection.idle_timeout = if @announced is none { 30m } else { forever }
+  loop {
+    if @take_news() is some(line) { connection.send(line) }
+
+    connection.mark_idle()  // A shutdown doesn't wait for a connection that is between requests.
+    announced = @announced else return connection.read_line(max_line_size)
+    news = database.watch(state => state.revision != announced) catch _ {
+      fail listener.EndReason.aborted
+    }
+
+    return connection.read_line_or(max_line_size, news.key, () => news.is_due()) else continue
+  }
+}
+
+fn Session.take_news(edit self) -> Text? {
+  state = database.state()
+  if @announced is none or @announced == state.revision { return none }
+  change = state.latest else panic("a new revision comes from a change")
+  @announced = state.revision
+  "NEWS {state.revision} {change.author} {change.action} {queries.status_line(state)}\n"
+}
+
+fn Session.respond(edit self, line: [u8], circle: Members) -> Text {
   match protocol.parse(line) {
+    :watch => {
+      state = database.state()
+      @announced = state.revision
+      success(state.revision, [queries.status_line(state)])
+    }
     :query(query) => {
       state = database.state()
       success(state.revision, queries.run(state, query))
     }
-    :command(command) => database.change(rules.no_caller(), (state, _) => {
-      lines = commands.run(edit state, command, member, circle.names)
+    :command(command, based_on) => database.change(rules.no_caller(), (state, _) => {
+      state.check_revision(based_on)
+      lines = commands.run(edit state, command, @member, circle.names)
       success(state.revision, lines)
     })
   }
