@@ -35,6 +35,7 @@ pub table Verb | is_change: Bool | usage: Str {
   flags        | false           | "FLAGS"
   thread       | false           | "THREAD"
   makers       | false           | "MAKERS"
+  picture      | false           | "PICTURE"
   help         | false           | "HELP"
 }
 
@@ -52,6 +53,7 @@ pub type Query =
   | flags
   | thread
   | makers
+  | picture
 
 // A request that changes the quilt.
 pub type Command =
@@ -92,6 +94,7 @@ pub fn parse(line: [u8]) -> Request {
     (:flags, []) => :query(:flags)
     (:thread, []) => :query(:thread)
     (:makers, []) => :query(:makers)
+    (:picture, []) => :query(:picture)
     (:at, [revision, _, ..]) => {
       inner = parse_verb(words[2..])
       if not inner.is_change { fail misuse(verb) }

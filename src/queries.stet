@@ -3,6 +3,7 @@ import ./geometry { Pose }
 import ./layouts { Placement }
 import ./motifs { Motif }
 import ./names { Name }
+import ./picture
 import ./protocol { Query }
 import ./state { CopyId, Instance, State }
 import ./surveys { Flag }
@@ -27,6 +28,7 @@ pub fn run(state: State, query: Query) -> List<Text> {
     :flags => state.survey.flags.map(flag => flag_line(flag))
     :thread => share_lines(state, "thread", "mm", work.thread_by_color)
     :makers => share_lines(state, "maker", "stitches", work.stitches_by_maker)
+    :picture => picture.draw(state)
   }
 }
 
