@@ -1,0 +1,152 @@
+// Takes random steps, and after each one checks the rules in NOTES.md by reading the replies, as a
+// member would.
+import random
+import ./helpers { circle, quilt_after, refusal, send }
+
+const border_margin = 60
+const border_gap = 7
+
+// What COPIES and SHOW say about one copy.
+data Seen { placement: Text, fields: Map<Text, Text>, strokes: List<Text> }
+
+fn Seen.field(self, name: Str) -> Text { @fields.get(name) else panic("COPIES has no {name}") }
+
+fn look(edit quilt: State) -> Map<Text, Seen> {
+  var copies = Map<Text, Seen>()
+  for line in send(edit quilt, "COPIES") {
+    words = line.words().list()
+    var fields = Map<Text, Text>()
+    for word in words[3..] { fields[word.cut('=').0] = word.cut('=').1 else "" }
+    strokes = send(edit quilt, "SHOW {words[1]}")
+    copies[words[1]] = Seen { placement: words[2], fields, strokes }
+  }
+
+  copies
+}
+
+fn number(text: Str) -> F64 { text.to_float() else panic("{text} isn't a number") }
+
+fn point(text: Str) -> (F64, F64) { (number(text.cut(',').0), number(text.cut(',').1 else "")) }
+
+fn points(strokes: [Text]) -> List<(F64, F64)> {
+  strokes.flat_map(line => line.words().list()[3..].map(word => point(word)))
+}
+
+fn turned(offset: (F64, F64), degrees: F64) -> (F64, F64) {
+  (x, y) = offset
+  (sin, cos) = (degrees.to_radians().sin(), degrees.to_radians().cos())
+  (x * cos - y * sin, x * sin + y * cos)
+}
+
+// Rule 3. An unsewn copy is its motif, mirrored, turned and moved as COPIES says.
+fn expect_linked(seen: Seen, motif: [Text]) {
+  (origin, actual, expected) = (point(seen.field("at")), points(seen.strokes), points(motif))
+  expect actual.size == expected.size
+  for i, (x, y) in expected {
+    (dx, dy) =
+      turned((if seen.field("mirrored") == "yes" { -x } else { x }, y), number(seen.field("turn")))
+    expect (origin.0 + dx - actual[i].0).abs() < 1.5 and (origin.1 + dy - actual[i].1).abs() < 1.5
+  }
+}
+
+// Rule 2. Along each side, whole copies lie between the margins, at least the gap apart. A side
+// with nothing sewn holds as many as fit.
+fn expect_whole_border(copies: [Seen], cloth: (Int, Int), motif: [Text]) {
+  xs = points(motif).map(((x, _)) => x).sorted_by(x => x)
+  pitch = xs[xs.size - 1] - xs[0] + F64(border_gap)
+  for (turn, extent) in [
+    ("0.0", cloth.0),
+    ("90.0", cloth.1),
+    ("180.0", cloth.0),
+    ("270.0", cloth.1),
+  ] {
+    side = copies.filter(seen => seen.placement == "edge" and seen.field("turn") == turn)
+    var spans = List<(F64, F64)>()
+    for seen in side {
+      along =
+        points(seen.strokes).map(each => turned(each, -number(turn)).0.round()).sorted_by(x => x)
+      spans.push((along[0], along[along.size - 1]))
+    }
+
+    spans.sort_by(span => span.0)
+    half = F64(extent / 2 - border_margin)
+    expect spans.all(span => -half <= span.0 and span.1 <= half)
+    for i in 1..spans.size { expect spans[i].0 - spans[i - 1].1 >= F64(border_gap) }
+    if side.all(seen => seen.field("sewn") == "no") {
+      expect F64(side.size) == (2.0 * half / pitch).floor()
+    }
+  }
+}
+
+// Rule 4. The lines of a listing add up to its last line, and that's the quilt's own total.
+fn expect_adds_up(lines: [Text], status: Str, total_name: Str) {
+  for column in 1..=2 {
+    amounts =
+      lines.map(line => number(line.words().list().reversed()[column - 1].cut('=').1 else ""))
+    expect amounts[..amounts.size - 1].sum() == amounts[amounts.size - 1]
+    if column == 2 {
+      expect status.contains(" {total_name}={amounts[amounts.size - 1]} ")
+    }
+  }
+}
+
+fn random_request(edit rng: random.Rng, ids: [Text]) -> Text {
+  id = rng.choice(ids) else "1"
+  placement = rng.choice(["edge", "flower", "tips"]) else ""
+  selection = if rng.below(6) == 0 { placement } else { id }
+  (a, b): (Text, Text) = ("{rng.below(120) - 60},{rng.below(60)}", "{rng.below(40) - 20},0")
+  match rng.below(14) {
+    0 | 1 | 2 => "MOVE leaf {1 + rng.below(2)} {1 + rng.below(2)} {a}"
+    3 => "DRAW leaf blue {a} {b}"
+    4 => "ERASE {id} {1 + rng.below(4)}"
+    5 => "DYE {id} 1 {rng.choice(["red", "blue"]) else ""}"
+    6 | 7 => "SEW {selection}"
+    8 => "UNPICK {selection}"
+    9 => "ASSIGN {rng.choice(circle) else ""} {selection}"
+    10 => "CLOTH {200 + 2 * rng.below(150)} {200 + 2 * rng.below(150)}"
+    11 => "REMOVE PLACEMENT {placement}"
+    12 => "RING flower leaf {b} {rng.below(90)} {1 + rng.below(7)} {rng.below(360)} MIRRORED"
+    else => "CORNERS tips leaf {rng.below(90)}"
+  }
+}
+
+test "whatever the members do, sewn work stays, siblings agree, borders are whole and totals add up" {
+  set_time_limit(120s)
+  border: Text = "BORDER edge leaf 20 {border_margin} {border_gap} MIRRORED"
+  var rng = random.new(each(0..12))
+  var quilt = quilt_after(["CLOTH 400 300", "MOTIF leaf red 0,0 30,20", border])
+  var before = look(edit quilt)
+  for _ in 0..60 {
+    (request, author) = (random_request(edit rng, before.keys()), circle[rng.below(4) % 3])
+    _ = send(edit quilt, request, author)
+    if not quilt.placements.has("edge") { expect refusal(edit quilt, border) == "" }
+    (after, motif) = (look(edit quilt), send(edit quilt, "SHOW leaf"))
+
+    for id, seen in before {
+      may_change = request.starts_with("UNPICK") and seen.field("maker") == author
+      if seen.field("sewn") == "yes" and not may_change { expect after.get(id) == seen }
+    }
+
+    for _, seen in after {
+      if seen.field("sewn") == "no" { expect_linked(seen, motif) }
+    }
+
+    expect_whole_border(after.values(), (quilt.cloth.width, quilt.cloth.height), motif)
+    status = send(edit quilt, "STATUS")[0]
+    expect_adds_up(send(edit quilt, "MAKERS"), status, "stitches")
+    expect_adds_up(send(edit quilt, "THREAD"), status, "thread")
+    before = after
+  }
+}
+
+test "no request makes the server panic" (verb: protocol.Verb, picks: List<u8>, noise: Text) {
+  words = [
+    "leaf", "flower", "red", "mala", "1", "2", "0", "360", "2500", "5000", "0,0", "-2500,2500",
+    "20000,-20000", "9223372036854775807", "-9223372036854775808,1", "#000000", "MIRRORED", "SEW",
+  ]
+  var quilt = quilt_after(["MOTIF leaf red 0,0 30,20", "RING flower leaf 0,0 50 3 0"])
+  request: Text =
+    "{verb.name} {picks.first_items(7).map(pick => words[pick % words.size]).join(" ")}"
+  if verb is not :watch { _ = send(edit quilt, request) }
+  _ = send(edit quilt, "{request} x{noise}")
+}
