@@ -100,16 +100,17 @@ type Search { clearance: Clearance, comparisons_left: Int }
 
 // Returns the closest contact between two outlines.
 fn Search.compare(edit self, one: Outline, other: Outline) -> Contact? {
-  var closest: Contact? = none
+  var closest: Contact? = none, reach = @clearance
   @spend(one.groups.size)
   for group in one.groups {
-    if not group.bounds.is_near(other.bounds, @clearance) { continue }
+    if not group.bounds.is_near(other.bounds, reach) { continue }
     @spend(other.groups.size)
     for other_group in other.groups {
-      if not group.bounds.is_near(other_group.bounds, @clearance) { continue }
+      if not group.bounds.is_near(other_group.bounds, reach) { continue }
       @spend(group.segments.size * other_group.segments.size)
-      closest = group.contact_with(other_group, @clearance) else closest
+      closest = group.contact_with(other_group, reach) else continue
       if closest == :overlap { return closest }
+      reach = 0  // They're crowded, so now only an overlap would change the answer.
     }
   }
 

@@ -32,6 +32,17 @@ pub fn run(state: State, query: Query) -> List<Text> {
   }
 }
 
+// Returns about how many bytes it may take to build a query's reply.
+pub fn memory_needed(state: State, query: Query) -> Int {
+  match query {
+    :help | :status | :show(_) => 0
+    :design => 500 * (state.colors.size() + state.motifs.size() + state.placements.size())
+    :flags => 200 * state.survey.flags.size
+    :copies(_) => 1_000 * state.survey.copies
+    :thread | :makers | :picture => 1_000 * state.survey.copies + 200 * state.survey.points
+  }
+}
+
 pub fn status_line(state: State) -> Text {
   survey = state.survey
   "quilt copies={survey.copies} stitches={survey.stitches} thread={survey.thread}"

@@ -236,6 +236,10 @@ fn State.refit(edit self, name: Name) {
   sewn = present.filter(((_, each)) => each.is_sewn()).map(((_, each)) => each.spot)
   spots = placement.spots(@cloth, @motif(placement.motif), sewn)
   earlier = present.filter(((_, each)) => not each.is_sewn())
+
+  // Most edits move no copy, and then there's nothing to write.
+  if Set.of(spots) == Set.of(earlier.map(((_, each)) => each.spot)) { return }
+
   for (id, _) in earlier { @copies.remove(id) }
   if @copies.size() + spots.size > max_copies {
     fail Rejection(:full, "the most is {max_copies} copies")

@@ -17,17 +17,25 @@ pub type Flag =
   | bare(placement: Name, side: Side, stretch: Stretch)
 
 // Thread is in millimeters.
-pub data Survey { copies: Int = 0, stitches: Int = 0, thread: Int = 0, flags: List<Flag> = [] }
+pub data Survey {
+  copies: Int = 0,
+  points: Int = 0,
+  stitches: Int = 0,
+  thread: Int = 0,
+  flags: List<Flag> = [],
+}
 
 pub fn of(state: State) -> Survey {
   figures = state.figures()
-  if figures.sum(figure => figure.motif.point_count()) > max_points {
+  points = figures.sum(figure => figure.motif.point_count())
+  if points > max_points {
     fail Rejection(:full, "the most is {max_points} points in all of the copies together")
   }
 
   jobs = figures.flat_map(figure => figure.jobs(state.stitch))
   Survey {
     copies: figures.size,
+    points,
     stitches: work.stitches_by_maker(jobs).total,
     thread: work.thread_by_color(jobs).total,
     flags: copy_flags(state, figures) + border_flags(state),

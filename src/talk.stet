@@ -20,6 +20,7 @@ pub const options: listener.Options = listener.Options {
   request_read_timeout: 2m,
   shutdown_timeout: 4s,
   files_per_connection: 0,
+  memory_per_connection: 2 * max_line_size,
 }
 
 // A member who has signed in.
@@ -41,13 +42,14 @@ pub fn handle_connection(edit connection: listener.Connection, circle: Members) 
     line = session.next_line(edit connection)
     if line.trim().is_empty() { continue }
 
-    reply = session.respond(line, circle) catch e {
+    reply = session.respond(edit connection, line, circle) catch e {
       match e {
         Rejection(rejection) => {
           // The client may be speaking another protocol, so its later lines mustn't run.
           if rejection.reason is :unknown { return connection.send(refusal(rejection)) }
           refusal(rejection)
         }
+        listener.EndReason(reason) => fail reason
         error.Error(failure) => {
           Log.line("can't save a change: {failure}")
           return connection.send("ERR down the change may not have been saved\n")
@@ -85,7 +87,12 @@ fn Session.take_news(edit self) -> Text? {
   "NEWS {state.revision} {change.author} {change.action} {queries.status_line(state)}\n"
 }
 
-fn Session.respond(edit self, line: [u8], circle: Members) -> Text {
+fn Session.respond(
+  edit self,
+  edit connection: listener.Connection,
+  line: [u8],
+  circle: Members,
+) -> Text {
   match protocol.parse(line) {
     :watch => {
       state = database.state()
@@ -93,6 +100,7 @@ fn Session.respond(edit self, line: [u8], circle: Members) -> Text {
       success(state.revision, [queries.status_line(state)])
     }
     :query(query) => {
+      connection.reserve_memory(queries.memory_needed(database.state(), query))
       state = database.state()
       success(state.revision, queries.run(state, query))
     }

@@ -1,0 +1,139 @@
+#!/usr/bin/env python3
+"""Runs the built server, for what a simulation can't show: real sockets, a real kill, and the
+largest quilt that the limits allow. The test runner sets PROGRAM and PORT."""
+import contextlib
+import os
+import pathlib
+import socket
+import subprocess
+import time
+import xml.etree.ElementTree as xml
+
+PORT = int(os.environ["PORT"])
+TOKEN = "a-token-that-is-only-for-tests"
+SAMPLE = pathlib.Path(__file__).resolve().parent.parent / "designs" / "lotus.txt"
+
+
+@contextlib.contextmanager
+def server(data):
+    command = [os.environ["PROGRAM"], "--listen", f"127.0.0.1:{PORT}", "--data", data]
+    environment = {**os.environ, "MEMBERS": f"রিনা:{TOKEN}"}
+    process = subprocess.Popen(command, env=environment, stdout=subprocess.PIPE)
+    try:
+        assert process.stdout.readline().startswith(b"listening"), "the server didn't start"
+        yield process
+    finally:
+        process.kill()
+        process.wait()
+
+
+class Client:
+    def __init__(self):
+        self.socket = socket.create_connection(("127.0.0.1", PORT), timeout=60)
+        self.input = self.socket.makefile(encoding="utf-8")
+        assert self.ask(f"HELLO {TOKEN}") == ["welcome রিনা"]
+
+    def send(self, request):
+        """Returns the first line of the reply, and the lines after it."""
+        started = time.monotonic()
+        self.socket.sendall(f"{request}\n".encode())
+        head = self.input.readline().strip()
+        count = int(head.split()[2]) if head.startswith("OK") else 0
+        lines = [self.input.readline().strip() for _ in range(count)]
+        if (seconds := time.monotonic() - started) > 0.25:
+            print(f"{seconds:.2f} s: {request[:40]}")
+        return head, lines
+
+    def ask(self, request):
+        head, lines = self.send(request)
+        assert head.startswith("OK"), f"{request[:60]} gave {head}"
+        return lines
+
+    def expect_full(self, request, word):
+        head, _ = self.send(request)
+        assert head.startswith("ERR full") and word in head, f"{request[:60]} gave {head}"
+
+
+def name(prefix, number):
+    return f"{prefix}{number}".ljust(100, "x")
+
+
+def sample_with_many_watchers():
+    with server("sample") as process:
+        client = Client()
+        for line in SAMPLE.read_text(encoding="utf-8").splitlines():
+            client.ask(line)
+        assert client.ask("FLAGS") == []
+        xml.fromstring("\n".join(client.ask("PICTURE")))
+
+        watchers = [Client() for _ in range(200)]
+        for watcher in watchers:
+            watcher.ask("WATCH")
+        status = client.ask("MOVE petal 3 2 0,100")[-1]
+        for watcher in watchers:
+            assert watcher.input.readline().endswith(f" রিনা edit {status}\n")
+
+        assert client.send("SHOW " + "x" * 70_000)[0] == "BYE that line is too long"
+        process.terminate()
+        assert process.wait(10) == 0
+        assert watchers[0].input.readline() == "BYE the server is stopping\n"
+
+
+def most_names():
+    with server("names"):
+        client = Client()
+        points = " ".join(f"{i % 2 * 2500},{i}" for i in range(2_000))
+        for i in range(1_000):
+            client.ask(f"COLOR {name('c', i)} #123456")
+            client.ask(f"MOTIF {name('m', i)} {name('c', i)} {points}")
+        for i in range(1_000):
+            client.ask(f"BORDER {name('p', i)} {name('m', 0)} 10 10 10")
+        client.expect_full("COLOR more #123456", "colors")
+        client.expect_full(f"MOTIF more {name('c', 0)} 0,0 1,1", "motifs")
+        client.expect_full(f"CORNERS more {name('m', 0)} 10", "placements")
+        client.expect_full("CLOTH 5000 5000", "points")
+        assert client.ask(f"MOVE {name('m', 0)} 1 1 5,5")[-1].endswith(" bare=4000")
+        assert len(client.ask("DESIGN")) == 3_003
+
+
+def most_copies_and_a_kill():
+    queries = ["STATUS", "COPIES", "FLAGS", "THREAD", "MAKERS", "PICTURE"]
+    with server("copies"):
+        client = Client()
+        client.ask("CLOTH 5000 5000")
+        for i in range(25):
+            client.ask(f"COLOR {name('c', i)} #123456")
+            client.ask(f"{'DRAW' if i else 'MOTIF'} comb {name('c', i)} 0,{i} 2,{i}")
+        client.ask("BORDER edge comb 10 0 2")
+        client.ask("CLEARANCE 60")
+        assert client.ask("MOVE 1 1 1 -2499,-2491")[-1].startswith("quilt copies=5000 ")
+        client.expect_full("RING more comb 0,0 0 1 0", "copies")
+        client.expect_full(f"DRAW comb {name('c', 0)} 0,0 1,1", "points")
+        client.expect_full("CLEARANCE 100", "pairs")
+        client.ask("ASSIGN রিনা" + " edge" * 13_000)
+        client.ask("SEW " + " ".join(str(i) for i in range(1, 5_001)))
+        before = [client.send(query) for query in queries]
+
+    with server("copies"):
+        client = Client()
+        assert [client.send(query) for query in queries] == before
+        client.ask("UNPICK edge")
+        client.ask("REMOVE PLACEMENT edge")
+
+
+def worst_tangle():
+    """Long diagonals that lie side by side are never ruled out by their bounds."""
+    with server("tangle"):
+        client = Client()
+        client.ask("COLOR red #ff0000")
+        client.ask("MOTIF zigzag red" + " -2000,-2000 2000,2000" * 1_000)
+        for i in range(5):
+            client.ask(f"RING r{i} zigzag {10 * i},0 0 1 0")
+        client.expect_full("RING more zigzag 90,0 0 1 0", "tangled")
+        client.ask("REMOVE PLACEMENT r0")
+
+
+sample_with_many_watchers()
+most_names()
+most_copies_and_a_kill()
+worst_tangle()
