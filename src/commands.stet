@@ -5,10 +5,17 @@ import ./names { Name }
 import ./protocol { Command }
 import ./queries
 import ./rejection { Rejection }
-import ./state { Change, State }
+import ./state { Change, CopyId, State }
 
 // Carries out a command from `author`, who is one of `members`. Returns the lines of the reply.
 pub fn run(edit state: State, command: Command, author: Name, members: [Name]) -> List<Text> {
+  // **Sewn work.** No command moves, changes or removes a sewn copy, but its own maker's UNPICK.
+  claim every id: CopyId {
+    if (old state).copies.row(id) is some(before) and before.is_sewn() {
+      state.copies.row(id) == before or (command is :unpick(_) and before.maker == author)
+    }
+  }
+
   var lines = List<Text>()
   match command {
     :set_cloth(cloth) => state.set_cloth(cloth)

@@ -55,6 +55,17 @@ ByPlacement is store.Indexes<CopyId, Instance> {
   fn add_keys(edit self, _id: CopyId, instance: Instance) { @placement.add(instance.placement) }
 }
 
+pub type Copies = store.Table<CopyId, Instance, store.InMemory, ByPlacement>
+
+// Every copy that was sewn is just as it was, unless `except` is its maker.
+pub spec fn keeps_sewn(before: Copies, after: Copies, except: Name?) -> Bool {
+  every id: CopyId {
+    if before.row(id) is some(was) and was.is_sewn() and except != was.maker {
+      after.row(id) is some(now) and identical(now, was)
+    }
+  }
+}
+
 pub type State {
   // How many changes have been made.
   pub readonly revision: Size = 0,
@@ -65,7 +76,7 @@ pub type State {
   pub readonly colors: store.Table<Name, Color> = store.Table(),
   pub readonly motifs: store.Table<Name, Frozen<Motif>> = store.Table(),
   pub readonly placements: store.Table<Name, Placement> = store.Table(),
-  pub readonly copies: store.Table<CopyId, Instance, store.InMemory, ByPlacement> = store.Table(),
+  pub readonly copies: Copies = store.Table(),
   copies_made: Size = 0,
   pub readonly survey: Survey = Survey {},
 }
@@ -101,6 +112,8 @@ pub fn State.finish_change(edit self, change: Change) {
 }
 
 pub fn State.set_cloth(edit self, cloth: Cloth) {
+  claim keeps_sewn(old @copies, @copies, except: none)
+
   @check_nothing_is_sewn()
   @cloth = cloth
   for name in @placements.all().keys() { @refit(name) }
@@ -174,6 +187,8 @@ fn State.resolve(self, target: Target) -> (Name, Pose) {
 // Returns the number of the stroke that was edited. A copy has no strokes of its own until it's
 // sewn, so editing the motif edits all of the others.
 pub fn State.edit_motif(edit self, target: Target, change: motifs.Edit) -> Int {
+  claim keeps_sewn(old @copies, @copies, except: none)
+
   if change is :draw(color, _) | :dye(_, color) { @check_color(color) }
   (name, pose) = @resolve(target)
   var motif = @motif(name)
@@ -203,6 +218,8 @@ fn State.placements_of(self, motif: Name) -> List<Name> {
 }
 
 pub fn State.place(edit self, name: Name, placement: Placement) {
+  claim keeps_sewn(old @copies, @copies, except: none)
+
   if @placements.has(name) {
     fail Rejection(:exists, "there's already a placement {name}")
   }
@@ -217,6 +234,8 @@ pub fn State.place(edit self, name: Name, placement: Placement) {
 }
 
 pub fn State.remove_placement(edit self, name: Name) {
+  claim keeps_sewn(old @copies, @copies, except: none)
+
   _ = @placement(name)
   for (id, instance) in @copies_in(name) {
     if instance.is_sewn() { fail Rejection(:sewn, "copy {id} is sewn") }
@@ -229,6 +248,8 @@ pub fn State.remove_placement(edit self, name: Name) {
 // Lays out a placement's unsewn copies afresh. Each copy takes over the maker of the one that was
 // in its place, and its number too, unless another has already.
 fn State.refit(edit self, name: Name) {
+  claim keeps_sewn(old @copies, @copies, except: none)
+
   placement = @placement(name)
   if not placement.layout.fits(@cloth) { fail Rejection(:cramped, "{name} doesn't fit the cloth") }
 
@@ -286,6 +307,9 @@ fn State.select(self, selections: [Selection], applies: fn(Instance) -> Bool) ->
 
 // Returns the strokes that a copy shows.
 pub fn State.motif_of(self, instance: Instance) -> Frozen<Motif> {
+  // A sewn copy shows what was sewn, whatever has happened to its motif since.
+  claim if instance.sewn is some(sewn) { identical(result, sewn) }
+
   if instance.sewn is some(motif) { return motif }
   placement = @placements.get(instance.placement) else panic("a copy has a placement")
   @motifs.get(placement.motif) else panic("a placement has a motif")
@@ -306,6 +330,8 @@ fn State.new_copy_id(edit self) -> CopyId {
 // ## Work
 
 pub fn State.assign(edit self, maker: Name, selections: [Selection]) {
+  claim keeps_sewn(old @copies, @copies, except: none)
+
   for id in @select(selections, each => not each.is_sewn()) {
     instance = @instance(id)
     if instance.is_sewn() {
@@ -324,6 +350,8 @@ pub fn State.assign(edit self, maker: Name, selections: [Selection]) {
 
 // Returns how many copies were marked. One that's sewn already keeps the strokes that it has.
 pub fn State.sew(edit self, selections: [Selection], maker: Name) -> Int {
+  claim keeps_sewn(old @copies, @copies, except: none)
+
   var marked = 0
   for id in @select(selections, each => each.maker == maker) {
     instance = @own_instance(id, maker)
@@ -337,6 +365,8 @@ pub fn State.sew(edit self, selections: [Selection], maker: Name) -> Int {
 
 // Returns how many copies were unmarked. They catch up with their motifs.
 pub fn State.unpick(edit self, selections: [Selection], maker: Name) -> Int {
+  claim keeps_sewn(old @copies, @copies, except: maker)
+
   var marked = 0, touched = Set<Name>()
   for id in @select(selections, each => each.maker == maker) {
     instance = @own_instance(id, maker)
