@@ -11,7 +11,7 @@ import ./state { Change, CopyId, State }
 pub fn run(edit state: State, command: Command, author: Name, members: [Name]) -> List<Text> {
   // **Sewn work.** No command moves, changes or removes a sewn copy, but its own maker's UNPICK.
   claim every id: CopyId {
-    if (old state).copies.row(id) is some(before) and before.is_sewn() {
+    if (old state).copies.row(id) is some(before) and before.sewn is not none {
       state.copies.row(id) == before or (command is :unpick(_) and before.maker == author)
     }
   }

@@ -84,7 +84,7 @@ pub fn Pose.locate(self, point: Point) -> MotifPoint? {
 }
 
 // If (x, y) is (dx, dy) turned back and rounded, then turning it again misses dx by under half a
-// millimeter. The miss is the turn's own error, plus the two roundings.
+// millimeter.
 proof fn turns_back(cos: Ratio, sin: Ratio, dx: Int, dy: Int, x: Int, y: Int) {
   require (cos * cos + sin * sin - one * one).abs() <= 2 * one
   require dx.abs() <= 16 * max_reach
@@ -96,10 +96,16 @@ proof fn turns_back(cos: Ratio, sin: Ratio, dx: Int, dy: Int, x: Int, y: Int) {
   spec stretch = cos * cos + sin * sin - one * one
   spec x_error = x * one - (cos * dx + sin * dy) * units_per_mm
   spec y_error = y * one - (cos * dy - sin * dx) * units_per_mm
+
+  // The miss has three parts: the turn's own error, and the two roundings.
   prove (cos * x - sin * y - dx * one * units_per_mm) * one
     == stretch * dx * units_per_mm + cos * x_error - sin * y_error
+
+  // Each is small.
   prove (stretch * dx).abs() <= 2 * one * 16 * max_reach
   prove (cos * x_error).abs() <= one * one / 2
+
+  // The second rounding is like the first.
   prove (sin * y_error).abs() <= one * one / 2
 }
 

@@ -60,7 +60,7 @@ pub type Copies = store.Table<CopyId, Instance, store.InMemory, ByPlacement>
 // Every copy that was sewn is just as it was, unless `except` is its maker.
 pub spec fn keeps_sewn(before: Copies, after: Copies, except: Name?) -> Bool {
   every id: CopyId {
-    if before.row(id) is some(was) and was.is_sewn() and except != was.maker {
+    if before.row(id) is some(was) and was.sewn is not none and except != was.maker {
       after.row(id) is some(now) and identical(now, was)
     }
   }

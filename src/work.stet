@@ -47,7 +47,8 @@ pub fn stitches_by_maker(jobs: [Job]) -> Shares {
   // Every stitch is counted once, and for its own maker.
   claim result.total == jobs.sum(job => job.stitches)
   claim every maker: Name {
-    result.of(maker) == jobs.sum(job => if job.maker == maker { job.stitches } else { 0 })
+    (result.by_name.get(maker) else 0)
+      == jobs.sum(job => if job.maker == maker { job.stitches } else { 0 })
   }
 
   var shares = Shares {}
@@ -59,7 +60,8 @@ pub fn thread_by_color(jobs: [Job]) -> Shares {
   // All of the thread is counted once, and under its own color.
   claim result.total == jobs.sum(job => job.thread)
   claim every color: Name {
-    result.of(color) == jobs.sum(job => if job.color == color { job.thread } else { 0 })
+    (result.by_name.get(color) else 0)
+      == jobs.sum(job => if job.color == color { job.thread } else { 0 })
   }
 
   var shares = Shares {}
