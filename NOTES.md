@@ -5,14 +5,39 @@
   keeps the shape and the place that it had when it was marked. The other reading, that one sewn copy
   locks the motif for everybody, would stop the design as soon as anyone began to sew.
 - **Is crowding forbidden, or only pointed out?** It's pointed out, since petals may be meant to touch.
+- **Who may do what?** Any member may change the design and assign work. Only a copy's maker may mark
+  or unpick it, so a maker who leaves has to keep her name in MEMBERS until her marks are final.
+- **How is thread estimated?** A stroke takes its own length, plus 100 mm to fasten on and off. The
+  cooperative may want another allowance, or to count doubled thread.
 
 ## Rules that must always hold
 1. Nothing that I've marked as sewn ever moves, changes or disappears, unless I unpick it myself.
 2. A border always holds a whole number of motifs. None is cut off, or squeezed into another's place.
 3. When I edit a copy, the point goes where I put it, and every unsewn sibling gets the same edit,
-   turned and mirrored as that sibling is.
+   turned and mirrored as that sibling is. (A border copy then shifts if the edit makes it refit.)
 4. The makers' stitch counts add up exactly to the quilt's total, and so do the colors' thread lengths.
 5. If two copies touch or come too close, we're told, as of the latest change.
 6. We all see the same design. A change that was confirmed is never lost, and one that was refused
    leaves no trace.
 7. Only the cooperative's members can see or change the quilt.
+
+## Other rules
+- A stroke has one stitch for each whole stitch length in it, and one more. All copies of it have the same count.
+- A stroke that ends where it began stays closed when either end is moved. A motif keeps at least one stroke.
+- A motif's points are within 2,500 mm of its origin, along x and y. SHOW rounds them to millimeters.
+- The numbers of removed strokes and copies are never used again.
+- A sewn copy can't be edited or reassigned. Once anything is sewn, CLOTH and STITCH are refused.
+- An unpicked copy catches up with its motif, and its border is refitted.
+- Each side of a border is fitted by itself, and so is each stretch between sewn copies. One that's too
+  short for a whole motif is left bare. Its flag measures counterclockwise from the side's middle.
+- In a refit, a copy takes the maker of the one that was at its middle, and that one's number unless
+  it's taken. So a number can come to mean a copy a little way along.
+- A copy in a new place goes to whoever made the placement, or was last assigned it by name.
+- In SEW and UNPICK, a placement means your own copies in it. In ASSIGN, it means its unsewn ones.
+- A border's inset and margin, and the corners' inset, have to be under half of the cloth's shorter side.
+- Only lines clash. A copy may sit inside another's outline, and a motif's own strokes may cross.
+- A watcher who falls behind gets only the latest NEWS.
+- A connection is closed after a minute without HELLO, or 30 silent minutes unless it's watching.
+- Commands may be in either case, and blank lines after HELLO are ignored. A line has up to 64 KB.
+- A name has up to 100 bytes, doesn't begin with 0 to 9, and is compared in Unicode's NFC form, case
+  and all. Numbers are written with 0 to 9.
