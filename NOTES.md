@@ -4,6 +4,9 @@
 - **What happens to a sewn copy when its motif is edited?** The edit goes ahead, and the sewn copy
   keeps the shape and the place that it had when it was marked. The other reading, that one sewn copy
   locks the motif for everybody, would stop the design as soon as anyone began to sew.
+- **What if a MIRRORED border can't alternate between two sewn copies?** When the number of motifs that
+  fit there is odd but has to be even, or the reverse, they all go in, and the last of them faces the
+  same way as the sewn copy after it. The other choice is to leave one out and space the rest wider.
 - **Is crowding forbidden, or only pointed out?** It's pointed out, since petals may be meant to touch.
 - **Who may do what?** Any member may change the design and assign work. Only a copy's maker may mark
   or unpick it, so a maker who leaves has to keep her name in MEMBERS until her marks are final.
@@ -30,6 +33,8 @@
 - An unpicked copy catches up with its motif, and its border is refitted.
 - Each side of a border is fitted by itself, and so is each stretch between sewn copies. One that's too
   short for a whole motif is left bare. Its flag measures counterclockwise from the side's middle.
+- A MIRRORED side alternates outward from its first sewn copy, and onward from each later one. With
+  nothing sewn, it starts with a plain copy. So a refit may turn an unsewn copy over.
 - In a refit, a copy takes the maker of the one that was at its middle, and that one's number unless
   it's taken. So a number can come to mean a copy a little way along.
 - A copy in a new place goes to whoever made the placement, or was last assigned it by name.

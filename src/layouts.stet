@@ -127,14 +127,22 @@ fn Border.spots(
   taken = cells_on(side, sewn)
   var spots = List<Spot>()
   for i, stretch in borders.free_stretches(@run(cloth, side), taken.map(each => each.cell)) {
-    var is_mirrored = alternates and i > 0 and not taken[i - 1].is_mirrored
-    for cell in borders.divide(stretch, span.length() + @gap) {
+    cells = borders.divide(stretch, span.length() + @gap)
+    var is_mirrored = alternates and starts_mirrored(taken, i, cells.size)
+    for cell in cells {
       spots.push(@spot(cloth, side, cell, span, is_mirrored))
       is_mirrored = alternates and not is_mirrored
     }
   }
 
   spots
+}
+
+// Returns whether the first of `count` alternating copies in a side's free stretch is mirrored.
+// They carry on from the sewn copy before them, or if there's none, they lead up to the one after.
+fn starts_mirrored(taken: [TakenCell], stretch: Size, count: Size) -> Bool {
+  if stretch > 0 { return not taken[stretch - 1].is_mirrored }
+  taken.first() is some(next) and next.is_mirrored != (count % 2 == 1)
 }
 
 // Returns the parts of a side that none of the border's spots is in.

@@ -102,3 +102,43 @@ test "the store refuses any change to what's sewn, apart from its maker's unpick
     _ = quilt.copies.update(CopyId(3), instance => { instance.spot.pose.origin.x += 1 })
   })
 }
+
+// ## Mirrored borders
+
+// The bottom side from left to right, as d for a plain copy and b for a mirrored one. Sewn copies
+// are in capitals.
+fn facings(quilt: State) -> Text {
+  copies = quilt.copies.all().values().filter(each => each.spot.seat is :along(:bottom, _))
+  letters: List<Text> = copies.sorted_by(each => each.spot.pose.origin.x).map(each => {
+    match (each.spot.pose.is_mirrored, each.is_sewn()) {
+      (false, false) => "d"
+      (false, true) => "D"
+      (true, false) => "b"
+      (true, true) => "B"
+    }
+  })
+
+  letters.join("")
+}
+
+// The bottom of the border starts with ten cells of 50 mm, which hold copies 1 to 10.
+fn mirrored_after(lines: [Str]) -> Text {
+  var quilt =
+    quilt_after(["CLOTH 600 600", "MOTIF f red 0,0 40,0 40,20", "BORDER b f 20 50 10 MIRRORED"])
+  send_all(edit quilt, lines)
+  facings(quilt)
+}
+
+test "a mirrored border alternates on both sides of a sewn copy" {
+  expect mirrored_after(["SEW 5"]) == "dbdbDbdbdb"
+  expect mirrored_after(["SEW 5", "MOVE f 1 2 50,0"]) == "bdbDbdbd"
+  expect mirrored_after(["SEW 6", "MOVE f 1 2 50,0"]) == "bdbdBdbd"
+  expect mirrored_after(["SEW 1", "MOVE f 1 2 50,0"]) == "Dbdbdbdb"
+  expect mirrored_after(["SEW 10", "MOVE f 1 2 50,0"]) == "dbdbdbdB"
+  expect mirrored_after(["SEW 5", "MOVE f 1 2 50,0", "UNPICK 5"]) == "dbdbdbdb"
+}
+
+test "where the copies between two sewn ones can't alternate, only the last pair is alike" {
+  expect mirrored_after(["SEW 2 7", "MOVE f 1 2 50,0"]) == "BdbdDbd"
+  expect mirrored_after(["SEW 2 7", "MOVE f 1 2 60,0"]) == "BdbDbd"
+}
