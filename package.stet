@@ -5,3 +5,5 @@ limits src/main.stet
   may listen on $--listen
   may read $BACKUP_SENT
   may edit $--data, data
+  // Nothing may get round the proofs in State.rules.
+  nobody may use saved_state.Tx.skip_proof

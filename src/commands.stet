@@ -5,14 +5,44 @@ import ./names { Name }
 import ./protocol { Command }
 import ./queries
 import ./rejection { Rejection }
-import ./state { Change, CopyId, State }
+import ./state { Change, CopyId, State, is_chosen }
 
 // Carries out a command from `author`, who is one of `members`. Returns the lines of the reply.
 pub fn run(edit state: State, command: Command, author: Name, members: [Name]) -> List<Text> {
-  // **Sewn work.** No command moves, changes or removes a sewn copy, but its own maker's UNPICK.
+  // **Sewn work.** No command moves, changes or removes a sewn copy, but an UNPICK from its own
+  // maker that names it or its placement.
   claim every id: CopyId {
     if (old state).copies.row(id) is some(before) and before.sewn is not none {
-      state.copies.row(id) == before or (command is :unpick(_) and before.maker == author)
+      state.copies.row(id) == before
+        or (command is :unpick(selections) and is_chosen(id, before, selections, author))
+    }
+  }
+
+  // SEW marks each copy that was chosen, where it is and with the strokes that it showed.
+  claim if succeeds and command is :sew(selections) {
+    every id: CopyId {
+      if (old state).copies.row(id) is some(before) and is_chosen(id, before, selections, author) {
+        state.copies.row(id) is some(after)
+          and after.sewn is some(strokes)
+          and (old state).shown(before) == strokes
+          and after.spot == before.spot
+          and after.maker == author
+      }
+    }
+  }
+
+  // Nothing else marks a copy, and UNPICK unmarks all that it names.
+  claim if succeeds {
+    every id: CopyId {
+      if state.copies.row(id) is some(after) and after.sewn is not none {
+        match command {
+          :sew(selections) =>
+            (old state).copies.row(id) == after or is_chosen(id, after, selections, author)
+          :unpick(selections) =>
+            (old state).copies.row(id) == after and not is_chosen(id, after, selections, author)
+          else => (old state).copies.row(id) == after
+        }
+      }
     }
   }
 

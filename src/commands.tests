@@ -123,8 +123,15 @@ test "whatever the members do, sewn work stays, siblings agree, borders are whol
     (after, motif) = (look(edit quilt), send(edit quilt, "SHOW leaf"))
 
     for id, seen in before {
-      may_change = request.starts_with("UNPICK") and seen.field("maker") == author
-      if seen.field("sewn") == "yes" and not may_change { expect after.get(id) == seen }
+      is_named = request.ends_with(" {id}") or request.ends_with(" {seen.placement}")
+      is_chosen = is_named and seen.field("maker") == author
+      if seen.field("sewn") == "yes" and not (is_chosen and request.starts_with("UNPICK")) {
+        expect after.get(id) == seen
+      }
+
+      if is_chosen and request.starts_with("SEW") {
+        expect after[id].field("sewn") == "yes" and after[id].strokes == seen.strokes
+      }
     }
 
     for _, seen in after {

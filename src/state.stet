@@ -57,13 +57,22 @@ ByPlacement is store.Indexes<CopyId, Instance> {
 
 pub type Copies = store.Table<CopyId, Instance, store.InMemory, ByPlacement>
 
-// Every copy that was sewn is just as it was, unless `except` is its maker.
-pub spec fn keeps_sewn(before: Copies, after: Copies, except: Name?) -> Bool {
+// Every copy that was sewn is just as it was.
+pub spec fn keeps_sewn(before: Copies, after: Copies) -> Bool {
   every id: CopyId {
-    if before.row(id) is some(was) and was.sewn is not none and except != was.maker {
-      after.row(id) is some(now) and identical(now, was)
-    }
+    if before.row(id) is some(was) and was.sewn is not none { identical(after.row(id), some(was)) }
   }
+}
+
+// A copy is this maker's, and she has named it or its placement.
+pub spec fn is_chosen(
+  id: CopyId,
+  instance: Instance,
+  selections: [Selection],
+  maker: Name,
+) -> Bool {
+  instance.maker == maker
+    and (selections.has(:instance(id)) or selections.has(:placement(instance.placement)))
 }
 
 pub type State {
@@ -94,7 +103,8 @@ pub State is saved_state.Stored {
       not instance.is_sewn() or after.latest == Change { author: instance.maker, action: "unpick" }
     })
 
-    tx.guard_rule("a sewn copy stays as it is until its maker unpicks it", sewn_is_kept)
+    kept = tx.keeps_rule("a sewn copy stays as it is until its maker unpicks it", sewn_is_kept)
+    proved require kept
   }
 }
 
@@ -112,7 +122,7 @@ pub fn State.finish_change(edit self, change: Change) {
 }
 
 pub fn State.set_cloth(edit self, cloth: Cloth) {
-  claim keeps_sewn(old @copies, @copies, except: none)
+  claim keeps_sewn(old @copies, @copies)
 
   @check_nothing_is_sewn()
   @cloth = cloth
@@ -187,7 +197,7 @@ fn State.resolve(self, target: Target) -> (Name, Pose) {
 // Returns the number of the stroke that was edited. A copy has no strokes of its own until it's
 // sewn, so editing the motif edits all of the others.
 pub fn State.edit_motif(edit self, target: Target, change: motifs.Edit) -> Int {
-  claim keeps_sewn(old @copies, @copies, except: none)
+  claim keeps_sewn(old @copies, @copies)
 
   if change is :draw(color, _) | :dye(_, color) { @check_color(color) }
   (name, pose) = @resolve(target)
@@ -218,7 +228,7 @@ fn State.placements_of(self, motif: Name) -> List<Name> {
 }
 
 pub fn State.place(edit self, name: Name, placement: Placement) {
-  claim keeps_sewn(old @copies, @copies, except: none)
+  claim keeps_sewn(old @copies, @copies)
 
   if @placements.has(name) {
     fail Rejection(:exists, "there's already a placement {name}")
@@ -234,7 +244,7 @@ pub fn State.place(edit self, name: Name, placement: Placement) {
 }
 
 pub fn State.remove_placement(edit self, name: Name) {
-  claim keeps_sewn(old @copies, @copies, except: none)
+  claim keeps_sewn(old @copies, @copies)
 
   _ = @placement(name)
   for (id, instance) in @copies_in(name) {
@@ -248,7 +258,7 @@ pub fn State.remove_placement(edit self, name: Name) {
 // Lays out a placement's unsewn copies afresh. Each copy takes over the maker of the one that was
 // in its place, and its number too, unless another has already.
 fn State.refit(edit self, name: Name) {
-  claim keeps_sewn(old @copies, @copies, except: none)
+  claim keeps_sewn(old @copies, @copies) and keeps_sewn(@copies, old @copies)
 
   placement = @placement(name)
   if not placement.layout.fits(@cloth) { fail Rejection(:cramped, "{name} doesn't fit the cloth") }
@@ -281,32 +291,78 @@ pub fn State.instance(self, id: CopyId) -> Instance {
 }
 
 pub fn State.copies_in(self, placement: Name) -> List<(CopyId, Instance)> {
+  claim every (id, instance) in result {
+    identical(@copies.row(id), some(instance)) and instance.placement == placement
+  }
+
+  claim every id: CopyId {
+    if @copies.row(id) is some(instance) and instance.placement == placement {
+      any (listed, _) in result { listed == id }
+    }
+  }
+
   @copies.all_with_key(it => it.placement, placement).to_list()
 }
 
 // Returns each selected copy once. A placement stands for those of its copies that `applies` to.
 fn State.select(self, selections: [Selection], applies: fn(Instance) -> Bool) -> List<CopyId> {
-  var ids = Set<CopyId>()
-  for selection in Set.of(selections) {
-    match selection {
-      :instance(id) => {
-        _ = @instance(id)
-        ids.add(id)
-      }
-      :placement(name) => {
-        _ = @placement(name)
-        for (id, instance) in @copies_in(name) {
-          if applies(instance) { ids.add(id) }
-        }
-      }
+  claim if succeeds {
+    every id: CopyId {
+      result.has(id)
+        == (@copies.row(id) is some(instance)
+          and (selections.has(:instance(id))
+            or (selections.has(:placement(instance.placement)) and applies(instance))))
     }
+  }
+
+  var ids = Set<CopyId>()
+  distinct = Set.of(selections).keys()
+  for at, selection in distinct {
+    invariant every id: CopyId {
+      ids.has(id)
+        == (@copies.row(id) is some(instance)
+          and (distinct[..at].has(:instance(id))
+            or (distinct[..at].has(:placement(instance.placement)) and applies(instance))))
+    }
+
+    ids.extend(@stands_for(selection, applies))
   }
 
   ids.keys()
 }
 
-// Returns the strokes that a copy shows.
+fn State.stands_for(self, selection: Selection, applies: fn(Instance) -> Bool) -> List<CopyId> {
+  claim if succeeds {
+    every id: CopyId {
+      result.has(id)
+        == (@copies.row(id) is some(instance)
+          and (selection == :instance(id)
+            or (selection == :placement(instance.placement) and applies(instance))))
+    }
+  }
+
+  match selection {
+    :instance(id) => {
+      _ = @instance(id)
+      [id]
+    }
+    :placement(name) => {
+      _ = @placement(name)
+      @copies_in(name).filter(((_, each)) => applies(each)).map(((id, _)) => id)
+    }
+  }
+}
+
+// The strokes that a copy shows: those that were sewn, or else its placement's motif as it is now.
+pub spec fn State.shown(self, instance: Instance) -> Frozen<Motif>? {
+  if instance.sewn is not none { return instance.sewn }
+  placement = @placements.row(instance.placement) else return none
+  @motifs.row(placement.motif)
+}
+
 pub fn State.motif_of(self, instance: Instance) -> Frozen<Motif> {
+  claim identical(@shown(instance), some(result))
+
   // A sewn copy shows what was sewn, whatever has happened to its motif since.
   claim if instance.sewn is some(sewn) { identical(result, sewn) }
 
@@ -330,7 +386,7 @@ fn State.new_copy_id(edit self) -> CopyId {
 // ## Work
 
 pub fn State.assign(edit self, maker: Name, selections: [Selection]) {
-  claim keeps_sewn(old @copies, @copies, except: none)
+  claim keeps_sewn(old @copies, @copies)
 
   for id in @select(selections, each => not each.is_sewn()) {
     instance = @instance(id)
@@ -350,7 +406,19 @@ pub fn State.assign(edit self, maker: Name, selections: [Selection]) {
 
 // Returns how many copies were marked. One that's sewn already keeps the strokes that it has.
 pub fn State.sew(edit self, selections: [Selection], maker: Name) -> Int {
-  claim keeps_sewn(old @copies, @copies, except: none)
+  claim keeps_sewn(old @copies, @copies)
+
+  // Each copy that she chose keeps the strokes that it showed, and no other copy changes.
+  claim if succeeds {
+    every id: CopyId {
+      if (old @copies).row(id) is some(was) and is_chosen(id, was, selections, maker) {
+        identical(@copies.row(id), some(Instance { ..was, sewn: (old self).shown(was) }))
+          and (old self).shown(was) is not none
+      } else {
+        identical(@copies.row(id), (old @copies).row(id))
+      }
+    }
+  }
 
   var marked = 0
   for id in @select(selections, each => each.maker == maker) {
@@ -365,7 +433,20 @@ pub fn State.sew(edit self, selections: [Selection], maker: Name) -> Int {
 
 // Returns how many copies were unmarked. They catch up with their motifs.
 pub fn State.unpick(edit self, selections: [Selection], maker: Name) -> Int {
-  claim keeps_sewn(old @copies, @copies, except: maker)
+  // The copies that are sewn afterward are just those that were, less the ones that she chose.
+  claim every id: CopyId {
+    if (old @copies).row(id) is some(was) and was.sewn is not none {
+      identical(@copies.row(id), some(was)) or is_chosen(id, was, selections, maker)
+    }
+  }
+
+  claim if succeeds {
+    every id: CopyId {
+      if @copies.row(id) is some(now) and now.sewn is not none {
+        identical((old @copies).row(id), some(now)) and not is_chosen(id, now, selections, maker)
+      }
+    }
+  }
 
   var marked = 0, touched = Set<Name>()
   for id in @select(selections, each => each.maker == maker) {

@@ -80,6 +80,24 @@ test "only a copy's maker marks it" {
     == [CopyId(3)]
 }
 
+test "UNPICK leaves its sender's other sewn copies as they were sewn" {
+  var quilt = bordered()
+  send_all(edit quilt, ["RING pair wave 0,0 50 2 0", "SEW 2 4 pair", "DYE wave 1 blue"])
+  (before, pair) = (send(edit quilt, "SHOW 4"), send(edit quilt, "COPIES pair"))
+  expect send(edit quilt, "UNPICK 2")[0] == "marked 1"
+  expect send(edit quilt, "SHOW 4") == before
+  expect send(edit quilt, "UNPICK edge")[0] == "marked 1"
+  expect send(edit quilt, "COPIES pair") == pair
+}
+
+test "copies that are sewn at different times each keep the strokes of that moment" {
+  var quilt = quilt_after(["MOTIF hook red 0,0 0,30", "RING flower hook 0,0 50 4 0"])
+  send_all(edit quilt, ["SEW 1", "MOVE hook 1 2 0,40", "SEW 1 3", "MOVE hook 1 2 0,60"])
+  send_all(edit quilt, ["SEW flower", "MOVE hook 1 2 0,5"])
+  expect [1, 3, 4].flat_map(id => send(edit quilt, "SHOW {id}"))
+    == ["stroke 1 red 0,50 0,80", "stroke 1 red 0,-50 0,-90", "stroke 1 red 50,0 110,0"]
+}
+
 // Returns whether the store's rules allow an edit to a quilt on which Rina has sewn copy 3. The
 // commands never break those rules, so the test below does it by hand.
 fn is_allowed(author: Name, action: Str, make_edit: fn(edit State)) -> Bool {
