@@ -58,8 +58,35 @@ pub data Pose { origin: Point, turn: Turn, is_mirrored: Bool = false }
 // The pose in which a motif is seen by itself.
 pub const upright = Pose { origin: center, turn: Turn { cos: one, sin: 0 } }
 
+// A motif's point falls at this millimeter of the cloth. The pose carries the motif's two axes to
+// `right` and `up`, and mirroring reverses the first.
+pub spec fn Pose.puts(self, point: MotifPoint, at: Point) -> Bool {
+  right = if @is_mirrored { (-@turn.cos, -@turn.sin) } else { (@turn.cos, @turn.sin) }
+  up = (-@turn.sin, @turn.cos)
+  rounds_to(point.x * right.0 + point.y * up.0, at.x - @origin.x)
+    and rounds_to(point.x * right.1 + point.y * up.1, at.y - @origin.y)
+}
+
+// `exact` is in millionths of a motif's unit. A half goes away from zero.
+spec fn rounds_to(exact: Int, mm: Int) -> Bool {
+  miss = 2 * (mm * one * units_per_mm - exact)
+  miss.abs() < one * units_per_mm
+    or miss == if exact < 0 { -one * units_per_mm } else { one * units_per_mm }
+}
+
+// A place on the cloth is under `max_reach` from a copy's origin, in a straight line.
+pub spec fn Pose.reaches(self, at: Point) -> Bool {
+  (dx, dy) = (at.x - @origin.x, at.y - @origin.y)
+  dx * dx + dy * dy <= (max_reach - 1) * (max_reach - 1)
+}
+
 // Returns where a motif's point falls on the cloth.
 pub fn Pose.place(self, point: MotifPoint) -> Point {
+  claim @puts(point, result)
+  claim every at: Point {
+    if @puts(point, at) { at == result }
+  }
+
   x: Int = if @is_mirrored { -point.x } else { point.x }
   Point {
     x: @origin.x + divide_rounding(@turn.cos * x - @turn.sin * point.y, one * units_per_mm),
@@ -71,12 +98,16 @@ pub fn Pose.place(self, point: MotifPoint) -> Point {
 pub fn Pose.locate(self, point: Point) -> MotifPoint? {
   // **Editing a copy.** A point goes exactly where it was put, however the copy is turned.
   claim if result is some(found) { @place(found) == point }
+  claim if result is some(found) { @puts(found, point) }
+  claim if @reaches(point) { result is not none }
 
   (dx, dy) = (point.x - @origin.x, point.y - @origin.y)
   x = divide_rounding((@turn.cos * dx + @turn.sin * dy) * units_per_mm, one)
   y = divide_rounding((@turn.cos * dy - @turn.sin * dx) * units_per_mm, one)
   proof turns_back(@turn.cos, @turn.sin, dx, dy, x, y)
   proof turns_back(@turn.cos, -@turn.sin, dy, dx, y, x)
+  proof stays_in_reach(@turn.cos, @turn.sin, dx, dy)
+  proof stays_in_reach(@turn.cos, -@turn.sin, dy, dx)
   MotifPoint {
     x: try MotifCoordinate.of(if @is_mirrored { -x } else { x }),
     y: try MotifCoordinate.of(y),
@@ -107,6 +138,31 @@ proof fn turns_back(cos: Ratio, sin: Ratio, dx: Int, dy: Int, x: Int, y: Int) {
 
   // The second rounding is like the first.
   prove (sin * y_error).abs() <= one * one / 2
+}
+
+// Turning (dx, dy) back can't carry it out of a motif's reach.
+proof fn stays_in_reach(cos: Ratio, sin: Ratio, dx: Int, dy: Int) {
+  require (cos * cos + sin * sin - one * one).abs() <= 2 * one
+
+  claim if dx * dx + dy * dy <= (max_reach - 1) * (max_reach - 1) {
+    (cos * dx + sin * dy).abs() <= max_reach * one
+  }
+
+  spec x = cos * dx + sin * dy
+  spec y = cos * dy - sin * dx
+  if dx * dx + dy * dy <= (max_reach - 1) * (max_reach - 1) {
+    // A turn keeps a point's distance, but for its own error.
+    prove x * x + y * y == (cos * cos + sin * sin) * (dx * dx + dy * dy)
+    prove dx * dx + dy * dy >= 0 and y * y >= 0
+    prove (cos * cos + sin * sin) * (dx * dx + dy * dy)
+      <= (one * one + 2 * one) * (dx * dx + dy * dy)
+    has_smaller_root(x, max_reach * one)
+  }
+}
+
+proof fn has_smaller_root(number: Int, limit: Int) {
+  require limit >= 0 and number * number <= limit * limit
+  claim number.abs() <= limit
 }
 
 // A half is rounded away from zero, so that mirror images stay exact.

@@ -30,8 +30,77 @@ pub fn Motif.point_count(self) -> Int { @strokes.sum(stroke => stroke.points.siz
 
 pub fn Motif.has_color(self, color: Name) -> Bool { @strokes.any(stroke => stroke.color == color) }
 
+// Seen in this pose, the strokes `after` are those `before` with just this edit.
+pub spec fn is_edited(before: [Stroke], after: [Stroke], change: Edit, pose: Pose) -> Bool {
+  match change {
+    :draw(color, points) => after.size == before.size + 1
+      and after[..before.size] == before
+      and after[before.size].color == color
+      and after[before.size].falls_on(points, pose)
+    :move(number, position, to) => position_of(before, number) is some(at)
+      and differs_only_at(before, after, at)
+      and after[at].color == before[at].color
+      and is_moved(before[at].points, after[at].points, position - 1, to, pose)
+    :dye(number, color) => position_of(before, number) is some(at)
+      and differs_only_at(before, after, at)
+      and after[at].color == color
+      and after[at].points == before[at].points
+    :erase(number) => position_of(before, number) is some(at) and after == before.without(at)
+  }
+}
+
+spec fn position_of(strokes: [Stroke], number: Int) -> Int? {
+  strokes.find_where(stroke => stroke.number == number)
+}
+
+spec fn differs_only_at(before: [Stroke], after: [Stroke], at: Int) -> Bool {
+  after.size == before.size and every i, was in before {
+    after[i].number == was.number and (i == at or after[i] == was)
+  }
+}
+
+// The point at `index` has gone to `to`, with the other end if it's an end of a closed stroke.
+spec fn is_moved(
+  before: [MotifPoint],
+  after: [MotifPoint],
+  index: Int,
+  to: Point,
+  pose: Pose,
+) -> Bool {
+  last = before.size - 1
+  moves_ends = last > 1 and before[0] == before[last] and (index == 0 or index == last)
+  after.size == before.size and 0 <= index <= last and every i, point in after {
+    if i == index or (moves_ends and (i == 0 or i == last)) {
+      pose.puts(point, to) and point == after[index]
+    } else {
+      point == before[i]
+    }
+  }
+}
+
+// On a copy in this pose, the stroke runs through just these points of the cloth.
+pub spec fn Stroke.falls_on(self, points: [Point], pose: Pose) -> Bool {
+  @points.size == points.size and every i, point in @points { pose.puts(point, points[i]) }
+}
+
+// An edit names only what's there, and stays within a motif's limits.
+pub spec fn is_fair(strokes: [Stroke], change: Edit, pose: Pose) -> Bool {
+  match change {
+    :draw(_, points) => 2 <= points.size <= max_points - strokes.sum(stroke => stroke.points.size)
+      and every point in points { pose.reaches(point) }
+    :move(number, position, to) => position_of(strokes, number) is some(at)
+      and 1 <= position <= strokes[at].points.size
+      and pose.reaches(to)
+    :dye(number, _) => position_of(strokes, number) is not none
+    :erase(number) => position_of(strokes, number) is not none and strokes.size > 1
+  }
+}
+
 // Makes an edit as it's seen on a copy in this pose, and returns the number of its stroke.
 pub fn Motif.apply(edit self, change: Edit, pose: Pose) -> Int {
+  claim if succeeds { is_edited(old @strokes, @strokes, change, pose) }
+  claim if is_fair(old @strokes, change, pose) { succeeds }
+
   match change {
     :draw(color, points) => {
       check_size(@point_count() + points.size)
@@ -78,7 +147,11 @@ fn Stroke.move_point(edit self, position: Int, to: MotifPoint) {
 fn Stroke.is_closed(self) -> Bool { @points.size > 2 and @points.first() == @points.last() }
 
 // Returns the stroke's points as they fall on a copy in this pose.
-pub fn Stroke.placed(self, pose: Pose) -> List<Point> { @points.map(point => pose.place(point)) }
+pub fn Stroke.placed(self, pose: Pose) -> List<Point> {
+  claim @falls_on(result, pose)
+
+  @points.map(point => pose.place(point))
+}
 
 fn new_stroke(number: Int, color: Name, points: [Point], pose: Pose) -> Stroke {
   if points.size < 2 { fail Rejection(:bad, "a stroke needs at least two points") }
