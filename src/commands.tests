@@ -146,6 +146,39 @@ test "whatever the members do, sewn work stays, siblings agree, borders are whol
   }
 }
 
+// Where a point on one copy falls on a sibling, by what COPIES says of the two.
+fn carried(at: (F64, F64), from: Seen, to: Seen) -> (F64, F64) {
+  (start, end) = (point(from.field("at")), point(to.field("at")))
+  (x, y) = turned((at.0 - start.0, at.1 - start.1), -number(from.field("turn")))
+  flips = from.field("mirrored") != to.field("mirrored")
+  (dx, dy) = turned((if flips { -x } else { x }, y), number(to.field("turn")))
+  (end.0 + dx, end.1 + dy)
+}
+
+test "a point that's moved on any copy moves to the matching place on each unsewn sibling" {
+  var quilt = quilt_after([
+    "CLOTH 300 260",
+    "MOTIF leaf red -30,0 0,5 30,0",
+    "RING flower leaf 7,-3 40 5 13 MIRRORED",
+    "CORNERS tips leaf 30 MIRRORED",
+    "BORDER edge leaf 20 {border_margin} {border_gap} MIRRORED",
+    "SEW 2",
+  ])
+  before = look(edit quilt)
+  id = each(before.keys().filter(key => key != "2"))
+  (x, y) = point(before[id].field("at"))
+  expect refusal(edit quilt, "MOVE {id} 1 2 {x + 11.0},{y - 23.0}") == ""
+
+  after = look(edit quilt)
+  expect after.keys() == before.keys() and after["2"] == before["2"]
+  expect points(after[id].strokes)[1] == (x + 11.0, y - 23.0)
+  for sibling, seen in after {
+    if sibling == "2" { continue }
+    (actual, expected) = (points(seen.strokes)[1], carried((x + 11.0, y - 23.0), before[id], seen))
+    expect (actual.0 - expected.0).abs() < 0.6 and (actual.1 - expected.1).abs() < 0.6
+  }
+}
+
 test "no request makes the server panic" (verb: protocol.Verb, picks: List<u8>, noise: Text) {
   words = [
     "leaf", "flower", "red", "mala", "1", "2", "0", "360", "2500", "5000", "0,0", "-2500,2500",

@@ -11,6 +11,13 @@ import ./work { Job, Shares }
 
 // Returns the lines of the reply.
 pub fn run(state: State, query: Query) -> List<Text> {
+  // SHOW gives the strokes that a copy shows, in that copy's own pose.
+  claim if succeeds and query is :show(:instance(id)) {
+    state.copies.row(id) is some(instance)
+      and state.shown(instance) is some(motif)
+      and result == stroke_lines(motif, instance.spot.pose)
+  }
+
   match query {
     :help => protocol.Verb.all.map(verb => "{verb.usage}")
     :status => [status_line(state)]

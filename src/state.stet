@@ -64,6 +64,15 @@ pub spec fn keeps_sewn(before: Copies, after: Copies) -> Bool {
   }
 }
 
+// Every copy that wasn't in this placement is just as it was.
+spec fn keeps_others(before: Copies, after: Copies, placement: Name) -> Bool {
+  every id: CopyId {
+    if before.row(id) is some(was) and was.placement != placement {
+      identical(after.row(id), some(was))
+    }
+  }
+}
+
 // A copy is this maker's, and she has named it or its placement.
 pub spec fn is_chosen(
   id: CopyId,
@@ -179,6 +188,57 @@ pub fn State.add_motif(edit self, name: Name, color: Name, points: [Point]) {
   @motifs.insert(name, Frozen.of(Motif(color, points)))
 }
 
+// A copy isn't sewn, and its placement has this motif.
+pub spec fn State.is_linked(self, instance: Instance, motif: Name) -> Bool {
+  instance.sewn is none and @placements.row(instance.placement)?.motif == motif
+}
+
+// The motif that a target stands for, and the pose in which it shows that motif.
+pub spec fn State.view(self, target: Target) -> (Name, Pose)? {
+  match target {
+    :motif(name) => (name, geometry.upright)
+    :instance(id) => {
+      instance = @copies.row(id) else return none
+      placement = @placements.row(instance.placement) else return none
+      if instance.sewn is none { (placement.motif, instance.spot.pose) } else { none }
+    }
+  }
+}
+
+// The motif has had just this edit, as seen in this pose, and each copy that's linked to it shows
+// the outcome. All other copies show what they did, and only this motif's borders have moved.
+pub spec fn is_carried(
+  before: State,
+  after: State,
+  name: Name,
+  change: motifs.Edit,
+  pose: Pose,
+) -> Bool {
+  was = before.motifs.row(name) else return false
+  now = after.motifs.row(name) else return false
+  motifs.is_edited(was.strokes, now.strokes, change, pose)
+    and every id: CopyId {
+      if after.copies.row(id) is some(instance) {
+        identical(
+          after.shown(instance),
+          if before.is_linked(instance, name) { some(now) } else { before.shown(instance) },
+        )
+      }
+    }
+    and every id: CopyId {
+      if before.copies.row(id) is some(instance)
+          and not before.is_border_of(instance.placement, name) {
+        identical(after.copies.row(id), some(instance))
+      }
+    }
+}
+
+spec fn State.is_border_of(self, name: Name, motif: Name) -> Bool {
+  @placements.row(name) is some(placement)
+    and placement.motif == motif
+    and placement.layout is :border(_)
+}
+
 // Returns the name of the motif to edit, and the pose in which it's seen.
 fn State.resolve(self, target: Target) -> (Name, Pose) {
   match target {
@@ -198,13 +258,29 @@ fn State.resolve(self, target: Target) -> (Name, Pose) {
 // sewn, so editing the motif edits all of the others.
 pub fn State.edit_motif(edit self, target: Target, change: motifs.Edit) -> Int {
   claim keeps_sewn(old @copies, @copies)
+  claim if succeeds {
+    (old self).view(target) is some((name, pose)) and is_carried(old self, self, name, change, pose)
+  }
+
+  // A fair edit is accepted, unless a border's refit is refused.
+  claim if (old self).view(target) is some((name, pose))
+      and (old @motifs).row(name) is some(motif)
+      and motifs.is_fair(motif.strokes, change, pose)
+      and if change is :draw(color, _) | :dye(_, color) { (old @colors).row(color) is not none }
+      and State.refit never failed {
+    succeeds
+  }
 
   if change is :draw(color, _) | :dye(_, color) { @check_color(color) }
   (name, pose) = @resolve(target)
   var motif = @motif(name)
   stroke = motif.edit_value(value => value.apply(change, pose))
   @motifs.put(name, motif)
-  for placement in @placements_of(name) { @refit(placement) }
+  for placement in @placements_of(name) {
+    // Rings and corners don't depend on their motif's shape.
+    if @placement(placement).layout is :border(_) { @refit(placement) }
+  }
+
   stroke
 }
 
@@ -224,6 +300,8 @@ pub fn State.placement(self, name: Name) -> Placement {
 }
 
 fn State.placements_of(self, motif: Name) -> List<Name> {
+  claim every name: Name { result.has(name) == (@placements.row(name)?.motif == motif) }
+
   @placements.all().to_list().filter(((_, each)) => each.motif == motif).map(((name, _)) => name)
 }
 
@@ -259,6 +337,7 @@ pub fn State.remove_placement(edit self, name: Name) {
 // in its place, and its number too, unless another has already.
 fn State.refit(edit self, name: Name) {
   claim keeps_sewn(old @copies, @copies) and keeps_sewn(@copies, old @copies)
+  claim keeps_others(old @copies, @copies, name) and keeps_others(@copies, old @copies, name)
 
   placement = @placement(name)
   if not placement.layout.fits(@cloth) { fail Rejection(:cramped, "{name} doesn't fit the cloth") }
