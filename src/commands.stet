@@ -52,6 +52,9 @@ pub fn run(edit state: State, command: Command, author: Name, members: [Name]) -
       and is_carried(old state, state, name, change, pose)
   }
 
+  // **Totals.** Every stroke of every copy is counted again.
+  claim if succeeds { state.is_counted() }
+
   var lines = List<Text>()
   match command {
     :set_cloth(cloth) => state.set_cloth(cloth)

@@ -18,6 +18,21 @@ pub fn run(state: State, query: Query) -> List<Text> {
       and result == stroke_lines(motif, instance.spot.pose)
   }
 
+  // MAKERS and THREAD end with the same totals that STATUS gives.
+  claim if succeeds and state.is_counted() and query is :makers {
+    has_total(result, "stitches", state.survey.stitches)
+  }
+
+  claim if succeeds and state.is_counted() and query is :thread {
+    has_total(result, "mm", state.survey.thread)
+  }
+
+  claim if succeeds and query is :status {
+    result[0].starts_with(
+      "quilt copies={state.survey.copies} stitches={state.survey.stitches} thread={state.survey.thread} "
+    )
+  }
+
   match query {
     :help => protocol.Verb.all.map(verb => "{verb.usage}")
     :status => [status_line(state)]
@@ -33,8 +48,8 @@ pub fn run(state: State, query: Query) -> List<Text> {
       stroke_lines(state.motif_of(instance), instance.spot.pose)
     }
     :flags => state.survey.flags.map(flag => flag_line(flag))
-    :thread => share_lines(state, "thread", "mm", work.thread_by_color)
-    :makers => share_lines(state, "maker", "stitches", work.stitches_by_maker)
+    :thread => thread_lines(state)
+    :makers => maker_lines(state)
     :picture => picture.draw(state)
   }
 }
@@ -67,10 +82,31 @@ fn flag_line(flag: Flag) -> Text {
   }
 }
 
-// Lists each name's share of all the work, and of the work that's left.
-fn share_lines(state: State, kind: Str, unit: Str, add_up: fn([Job]) -> Shares) -> List<Text> {
+fn thread_lines(state: State) -> List<Text> {
+  claim if state.is_counted() { has_total(result, "mm", state.survey.thread) }
+
   jobs = state.jobs()
-  (whole, left) = (add_up(jobs), add_up(jobs.filter(job => not job.is_done)))
+  share_lines("thread", "mm", work.thread_by_color(jobs), work.thread_by_color(not_done(jobs)))
+}
+
+fn maker_lines(state: State) -> List<Text> {
+  claim if state.is_counted() { has_total(result, "stitches", state.survey.stitches) }
+
+  jobs = state.jobs()
+  (whole, left) = (work.stitches_by_maker(jobs), work.stitches_by_maker(not_done(jobs)))
+  share_lines("maker", "stitches", whole, left)
+}
+
+fn not_done(jobs: [Job]) -> List<Job> { jobs.filter(job => not job.is_done) }
+
+spec fn has_total(lines: [Text], unit: Str, total: Int) -> Bool {
+  lines.last() is some(line) and line.starts_with("total {unit}={total} left=")
+}
+
+// Lists each name's share of all the work, and of the work that's left.
+fn share_lines(kind: Str, unit: Str, whole: Shares, left: Shares) -> List<Text> {
+  claim has_total(result, unit, whole.total)
+
   var lines = List<Text>()
   for name in whole.by_name.keys().sorted() {
     lines.push("{kind} {name} {unit}={whole.of(name)} left={left.of(name)}")

@@ -4,7 +4,7 @@ import server/store
 import ./crowding { Clearance }
 import ./geometry { Point, Pose }
 import ./layouts { Cloth, Placement, Spot }
-import ./motifs { Motif }
+import ./motifs { Motif, Stroke }
 import ./names { Name }
 import ./rejection { Rejection }
 import ./surveys { Survey }
@@ -36,7 +36,18 @@ pub fn Instance.is_sewn(self) -> Bool { @sewn is not none }
 // A copy, with the strokes that it shows.
 pub data Figure { id: CopyId, instance: Instance, motif: Frozen<Motif> }
 
+spec fn is_job(job: Job, stroke: Stroke, instance: Instance, stitch: StitchLength) -> Bool {
+  job.maker == instance.maker
+    and job.color == stroke.color
+    and job.stitches == work.stitches_in(stroke, stitch)
+    and job.thread == work.thread_in(stroke)
+    and job.is_done == (instance.sewn is not none)
+}
+
 pub fn Figure.jobs(self, stitch: StitchLength) -> List<Job> {
+  claim result.size == @motif.strokes.size
+  claim every i, job in result { is_job(job, @motif.strokes[i], @instance, stitch) }
+
   @motif.strokes.map(stroke => Job(stroke, @instance.maker, stitch, @instance.is_sewn()))
 }
 
@@ -105,6 +116,8 @@ pub const database = saved_state.Database<State>.new()
 
 pub fn State.new() -> State { State {} }
 
+pub proof fn new_quilt_keeps_the_rules() { claim State {}.is_counted() }
+
 pub State is saved_state.Stored {
   // This runs after every change, and nothing is saved if a rule is broken.
   fn rules(before: State, after: State, edit tx: saved_state.Tx) {
@@ -114,6 +127,11 @@ pub State is saved_state.Stored {
 
     kept = tx.keeps_rule("a sewn copy stays as it is until its maker unpicks it", sewn_is_kept)
     proved require kept
+
+    // These cost nothing as the server runs. They're proved for every change.
+    if not tx.skips_proof {
+      proved require if before.is_counted() { after.is_counted() }
+    }
   }
 }
 
@@ -125,6 +143,8 @@ pub fn State.check_revision(self, based_on: Int?) {
 
 // Every command ends with this.
 pub fn State.finish_change(edit self, change: Change) {
+  claim if succeeds { @is_counted() }
+
   @survey = surveys.of(self)
   @latest = change
   @revision += 1
@@ -452,6 +472,13 @@ pub fn State.motif_of(self, instance: Instance) -> Frozen<Motif> {
 
 // Every copy on the quilt, by number.
 pub fn State.figures(self) -> List<Figure> {
+  claim result.size == @copies.entries().size
+  claim every i, (id, instance) in @copies.entries() {
+    result[i].id == id
+      and identical(result[i].instance, instance)
+      and identical(@shown(instance), some(result[i].motif))
+  }
+
   @copies.all()
     .to_list()
     .map(((id, instance)) => Figure { id, instance, motif: @motif_of(instance) })
@@ -546,5 +573,44 @@ fn State.own_instance(self, id: CopyId, maker: Name) -> Instance {
   instance
 }
 
+// Each stroke of each copy, once.
+pub spec fn State.strokes(self) -> List<(Instance, Stroke)> {
+  @copies.entries().flat_map(((_, instance)) => @strokes_on(instance))
+}
+
+spec fn State.strokes_on(self, instance: Instance) -> List<(Instance, Stroke)> {
+  motif = @shown(instance) else return []
+  motif.strokes.map(stroke => (instance, stroke))
+}
+
+spec fn are_jobs(jobs: [Job], strokes: [(Instance, Stroke)], stitch: StitchLength) -> Bool {
+  jobs.size == strokes.size
+    and every i, job in jobs { is_job(job, strokes[i].1, strokes[i].0, stitch) }
+}
+
 // All the sewing on the quilt.
-pub fn State.jobs(self) -> List<Job> { @figures().flat_map(figure => figure.jobs(@stitch)) }
+pub fn State.jobs(self) -> List<Job> {
+  claim are_jobs(result, @strokes(), @stitch)
+
+  var jobs = List<Job>()
+  for at, figure in @figures() {
+    invariant are_jobs(
+      jobs,
+      @copies.entries()[..at].flat_map(((_, instance)) => @strokes_on(instance)),
+      @stitch,
+    )
+
+    jobs.append(figure.jobs(@stitch))
+  }
+
+  jobs
+}
+
+// The totals that STATUS gives are those of the strokes that are on the quilt now.
+pub spec fn State.is_counted(self) -> Bool { @is_counted_by(@survey) }
+
+pub spec fn State.is_counted_by(self, survey: Survey) -> Bool {
+  survey.copies == @copies.entries().size
+    and survey.stitches == @strokes().sum(((_, stroke)) => work.stitches_in(stroke, @stitch))
+    and survey.thread == @strokes().sum(((_, stroke)) => work.thread_in(stroke))
+}

@@ -26,13 +26,15 @@ pub data Survey {
 }
 
 pub fn of(state: State) -> Survey {
+  claim if succeeds { state.is_counted_by(result) }
+
   figures = state.figures()
   points = figures.sum(figure => figure.motif.point_count())
   if points > max_points {
     fail Rejection(:full, "the most is {max_points} points in all of the copies together")
   }
 
-  jobs = figures.flat_map(figure => figure.jobs(state.stitch))
+  jobs = state.jobs()
   Survey {
     copies: figures.size,
     points,

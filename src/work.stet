@@ -12,10 +12,26 @@ const tails = 100
 // The sewing of one stroke of one copy. Its thread is in millimeters.
 pub data Job { maker: Name, color: Name, stitches: Size, thread: Size, is_done: Bool }
 
+// In hundredths of a millimeter.
+spec fn length_of(stroke: Stroke) -> Int {
+  range_list(1, stroke.points.size).sum(i => distance(stroke.points[i - 1], stroke.points[i]))
+}
+
+// A stroke has one stitch for each whole stitch length in it, and one more.
+pub spec fn stitches_in(stroke: Stroke, stitch: StitchLength) -> Int {
+  length_of(stroke) / (100 * stitch) + 1
+}
+
+// A stroke takes its own length, rounded up to a millimeter, and 100 mm more.
+pub spec fn thread_in(stroke: Stroke) -> Int { (length_of(stroke) + 99) / 100 + 100 }
+
 // The stroke is measured in its motif, so all of its copies take the same work however they're
 // turned. A running stitch begins and ends on top of the cloth, and so has one more stitch than
 // gaps.
 pub fn Job.new(stroke: Stroke, maker: Name, stitch: StitchLength, is_done: Bool) -> Job {
+  claim result.stitches == stitches_in(stroke, stitch) and result.thread == thread_in(stroke)
+  claim result.maker == maker and result.color == stroke.color and result.is_done == is_done
+
   var length = 0
   for i in 1..stroke.points.size { length += distance(stroke.points[i - 1], stroke.points[i]) }
   Job {
@@ -28,6 +44,11 @@ pub fn Job.new(stroke: Stroke, maker: Name, stitch: StitchLength, is_done: Bool)
 }
 
 fn distance(a: MotifPoint, b: MotifPoint) -> Int {
+  // It's the straight line between them, rounded down.
+  spec square = (a.x - b.x) * (a.x - b.x) + (a.y - b.y) * (a.y - b.y)
+  claim result >= 0 and result * result <= square < (result + 1) * (result + 1)
+  claim never panics
+
   ((a.x - b.x).pow(2) + (a.y - b.y).pow(2)).isqrt()
 }
 
