@@ -29,6 +29,11 @@ pub type MotifCoordinate = Int where -max_reach * units_per_mm <= it <= max_reac
 // A place in a motif, in hundredths of a millimeter from its origin.
 pub data MotifPoint { x: MotifCoordinate, y: MotifCoordinate }
 
+// How many millimeters a point is to the right of its motif's origin.
+pub spec fn MotifPoint.x_in_mm(self) -> Int {
+  if @x < 0 { -((50 - @x) / 100) } else { (@x + 50) / 100 }
+}
+
 const one = 1_000_000
 
 type Ratio = Int where -one <= it <= one  // In millionths.
@@ -40,6 +45,18 @@ pub Turn is store.Row, Equal
 
 pub fn Turn.of_degrees(degrees: F64) -> Turn {
   Turn { cos: to_ratio(degrees.to_radians().cos()), sin: to_ratio(degrees.to_radians().sin()) }
+}
+
+pub type Quarters = Int where 0 <= it < 4
+
+// A turn by right angles. It uses no floats, so a proof knows just what it is.
+pub fn Turn.of_quarters(quarters: Quarters) -> Turn {
+  match quarters {
+    0 => Turn { cos: one, sin: 0 }
+    1 => Turn { cos: 0, sin: one }
+    2 => Turn { cos: -one, sin: 0 }
+    else => Turn { cos: 0, sin: -one }
+  }
 }
 
 fn to_ratio(value: F64) -> Ratio {

@@ -21,6 +21,10 @@ test "every angle makes a turn, which knows its angle" {
   }
 }
 
+test "a turn by right angles is the same as one by degrees" (quarters: Quarters) {
+  expect Turn.of_quarters(quarters) == Turn.of_degrees(90.0 * F64(quarters))
+}
+
 test "a point is placed as polar coordinates say" (point: MotifPoint, angle: Tenths, flip: Bool) {
   (x, y) = (F64(point.x) / 100.0, F64(point.y) / 100.0)
   radius = (x * x + y * y).sqrt()

@@ -32,13 +32,9 @@ pub type Layout =
 // `maker` gets any copy that's added where there wasn't one before.
 pub data Placement { motif: Name, layout: Layout, is_mirrored: Bool, maker: Name }
 
-// A border runs counterclockwise. `degrees` is how far the copies on each side are turned.
-pub table Side | degrees: F64 {
-  bottom       | 0.0
-  right        | 90.0
-  top          | 180.0
-  left         | 270.0
-}
+// A border runs counterclockwise, and each side's copies are turned a right angle more than the
+// last one's.
+pub type Side = bottom | right | top | left
 
 // Tells a copy's place from the others in its placement.
 pub type Seat = numbered(Int) | along(side: Side, cell: Stretch)
@@ -108,9 +104,81 @@ fn corner_poses(cloth: Cloth, inset: Distance) -> List<Pose> {
 
 // ## Borders
 
+// Measures a place on the cloth along a side, counterclockwise from its middle.
+spec fn Side.along(self, at: Point) -> Int {
+  match self {
+    :bottom => at.x
+    :right => at.y
+    :top => -at.x
+    :left => -at.y
+  }
+}
+
+// Measures from a side's edge of the cloth, inward.
+spec fn Side.depth(self, at: Point, cloth: Cloth) -> Int {
+  match self {
+    :bottom => cloth.height / 2 + at.y
+    :right => cloth.width / 2 - at.x
+    :top => cloth.height / 2 - at.y
+    :left => cloth.width / 2 + at.x
+  }
+}
+
+// A stretch of a side is between the margins.
+pub spec fn Border.has_room(self, cloth: Cloth, side: Side, from: Int, to: Int) -> Bool {
+  length = if side is :bottom | :top { cloth.width } else { cloth.height }
+  @margin - length / 2 <= from and to <= length / 2 - @margin
+}
+
+// **Whole motifs.** A spot has a cell between the margins, and is set in and turned as its side
+// asks. Every point of the motif falls within that cell, with half of the gap free at each end.
+pub spec fn Border.holds(self, cloth: Cloth, spot: Spot, motif: Motif) -> Bool {
+  :along(side, cell) = spot.seat else return false
+  cell.from < cell.to
+    and @has_room(cloth, side, cell.from, cell.to)
+    and side.depth(spot.pose.origin, cloth) == @inset
+    and spot.pose.turn == Turn.of_quarters(Int(side))
+    and lies_between(motif, spot.pose, side, cell.from + @gap / 2, cell.to - (@gap + 1) / 2)
+}
+
+spec fn lies_between(motif: Motif, pose: Pose, side: Side, from: Int, to: Int) -> Bool {
+  opaque
+  every stroke in motif.strokes {
+    every point in stroke.points {
+      every at: Point {
+        if pose.puts(point, at) { from <= side.along(at) <= to }
+      }
+    }
+  }
+}
+
+spec fn xs_of(motif: Motif) -> [Int] {
+  motif.strokes.flat_map(stroke => stroke.points.map(point => point.x_in_mm()))
+}
+
+// How much of a side a motif needs: its width, and the gap.
+pub spec fn Border.pitch(self, motif: Motif) -> Int {
+  opaque
+  (xs_of(motif).max() else 0) - (xs_of(motif).min() else 0) + @gap
+}
+
+spec fn is_within(motif: Motif, span: Stretch) -> Bool {
+  opaque
+  every stroke in motif.strokes {
+    every point in stroke.points { span.from <= point.x_in_mm() <= span.to }
+  }
+}
+
+spec fn Border.measures(self, motif: Motif, span: Stretch) -> Bool {
+  is_within(motif, span) and @pitch(motif) == span.to - span.from + @gap
+}
+
 // How far a motif reaches to the left and the right of its origin.
 fn span_of(motif: Motif) -> Stretch {
+  claim every border: Border { border.measures(motif, result) }
+
   xs = motif.strokes.flat_map(stroke => stroke.placed(geometry.upright).map(point => point.x))
+  prove xs == xs_of(motif)
   (some(from), some(to)) = (xs.min(), xs.max()) else panic("a motif has points")
   Stretch { from, to }
 }
@@ -179,6 +247,15 @@ fn Border.spot(
   span: Stretch,
   is_mirrored: Bool,
 ) -> Spot {
+  claim result.seat == :along(side, cell) and result.pose.is_mirrored == is_mirrored
+  claim every motif: Motif {
+    if is_within(motif, span)
+        and cell.to - cell.from >= span.to - span.from + @gap
+        and @has_room(cloth, side, cell.from, cell.to) {
+      @holds(cloth, result, motif)
+    }
+  }
+
   seen_span = if is_mirrored { Stretch { from: -span.to, to: -span.from } } else { span }
   along = borders.center_in(cell, seen_span)
   (x, y) = (cloth.width / 2 - @inset, cloth.height / 2 - @inset)
@@ -189,6 +266,6 @@ fn Border.spot(
     :left => Point { x: -x, y: -along }
   }
 
-  turn = Turn.of_degrees(side.degrees)
+  turn = Turn.of_quarters(Int(side))
   Spot { seat: :along(side, cell), pose: Pose { origin, turn, is_mirrored } }
 }
