@@ -12,7 +12,7 @@ pub fn Stretch.has_middle_of(self, other: Stretch) -> Bool {
 // Returns the stretches before, between and after the cells that are taken by sewn copies. Some may
 // be empty.
 pub fn free_stretches(run: Stretch, taken: [Stretch]) -> List<Stretch> {
-  require every cell in taken { run.from <= cell.from and cell.to <= run.to }
+  require every cell in taken { run.from <= cell.from < cell.to <= run.to }
   require every j in 0..taken.size {
     every i in 0..j { taken[i].to <= taken[j].from }
   }
@@ -54,6 +54,13 @@ pub fn divide(stretch: Stretch, pitch: Int) -> List<Stretch> {
     every b in result { a.to - a.from <= b.to - b.from + 1 }
   }
 
+  // They're in order, and none has room for two.
+  claim every j in 0..result.size {
+    every i in 0..j { result[i].to <= result[j].from }
+  }
+
+  claim every cell in result { cell.to - cell.from < 2 * pitch }
+
   count = stretch.length() / pitch
   if count == 0 { return [] }
 
@@ -64,6 +71,17 @@ pub fn divide(stretch: Stretch, pitch: Int) -> List<Stretch> {
     from: stretch.from + i * size + min(i, spare),
     to: stretch.from + (i + 1) * size + min(i + 1, spare),
   })
+}
+
+// Cells that lie end to end cover every millimeter from the first one's start to the last one's
+// end.
+pub proof fn cells_cover(cells: [Stretch], at: Int) {
+  require cells.size > 0 and every i in 1..cells.size { cells[i - 1].to == cells[i].from }
+  require cells[0].from <= at < cells[cells.size - 1].to
+
+  claim any cell in cells { cell.from <= at < cell.to }
+
+  if at < cells[cells.size - 1].from { cells_cover(cells[..cells.size - 1], at) }
 }
 
 // Returns where to put a motif's origin so that it's in the middle of its cell. `span` is how far

@@ -4,6 +4,8 @@ import ./geometry { MotifPoint, Point, Pose, Turn, max_reach }
 import ./motifs { Motif }
 import ./names { Name }
 
+part layout_terms
+
 // A width or a height in millimeters. It's even, so that each edge is at a whole coordinate.
 pub type Extent = Int where 2 <= it <= 2 * max_reach and it % 2 == 0
 
@@ -64,13 +66,12 @@ pub fn Layout.fits(self, cloth: Cloth) -> Bool {
 pub fn Placement.spots(self, cloth: Cloth, motif: Motif, sewn: [Spot]) -> List<Spot> {
   require @layout.fits(cloth)
 
+  claim if @layout is :border(border) { border.is_filled(cloth, motif, @is_mirrored, sewn, result) }
+
   match @layout {
     :ring(ring) => @number(List.filled_by(ring.count, index => ring.pose(index)), sewn)
     :corners(inset) => @number(corner_poses(cloth, inset), sewn)
-    :border(border) => {
-      span = span_of(motif)
-      Side.all.flat_map(side => border.spots(cloth, side, span, @is_mirrored, sewn))
-    }
+    :border(border) => border.spots(cloth, motif, @is_mirrored, sewn)
   }
 }
 
@@ -104,75 +105,6 @@ fn corner_poses(cloth: Cloth, inset: Distance) -> List<Pose> {
 
 // ## Borders
 
-// Measures a place on the cloth along a side, counterclockwise from its middle.
-spec fn Side.along(self, at: Point) -> Int {
-  match self {
-    :bottom => at.x
-    :right => at.y
-    :top => -at.x
-    :left => -at.y
-  }
-}
-
-// Measures from a side's edge of the cloth, inward.
-spec fn Side.depth(self, at: Point, cloth: Cloth) -> Int {
-  match self {
-    :bottom => cloth.height / 2 + at.y
-    :right => cloth.width / 2 - at.x
-    :top => cloth.height / 2 - at.y
-    :left => cloth.width / 2 + at.x
-  }
-}
-
-// A stretch of a side is between the margins.
-pub spec fn Border.has_room(self, cloth: Cloth, side: Side, from: Int, to: Int) -> Bool {
-  length = if side is :bottom | :top { cloth.width } else { cloth.height }
-  @margin - length / 2 <= from and to <= length / 2 - @margin
-}
-
-// **Whole motifs.** A spot has a cell between the margins, and is set in and turned as its side
-// asks. Every point of the motif falls within that cell, with half of the gap free at each end.
-pub spec fn Border.holds(self, cloth: Cloth, spot: Spot, motif: Motif) -> Bool {
-  :along(side, cell) = spot.seat else return false
-  cell.from < cell.to
-    and @has_room(cloth, side, cell.from, cell.to)
-    and side.depth(spot.pose.origin, cloth) == @inset
-    and spot.pose.turn == Turn.of_quarters(Int(side))
-    and lies_between(motif, spot.pose, side, cell.from + @gap / 2, cell.to - (@gap + 1) / 2)
-}
-
-spec fn lies_between(motif: Motif, pose: Pose, side: Side, from: Int, to: Int) -> Bool {
-  opaque
-  every stroke in motif.strokes {
-    every point in stroke.points {
-      every at: Point {
-        if pose.puts(point, at) { from <= side.along(at) <= to }
-      }
-    }
-  }
-}
-
-spec fn xs_of(motif: Motif) -> [Int] {
-  motif.strokes.flat_map(stroke => stroke.points.map(point => point.x_in_mm()))
-}
-
-// How much of a side a motif needs: its width, and the gap.
-pub spec fn Border.pitch(self, motif: Motif) -> Int {
-  opaque
-  (xs_of(motif).max() else 0) - (xs_of(motif).min() else 0) + @gap
-}
-
-spec fn is_within(motif: Motif, span: Stretch) -> Bool {
-  opaque
-  every stroke in motif.strokes {
-    every point in stroke.points { span.from <= point.x_in_mm() <= span.to }
-  }
-}
-
-spec fn Border.measures(self, motif: Motif, span: Stretch) -> Bool {
-  is_within(motif, span) and @pitch(motif) == span.to - span.from + @gap
-}
-
 // How far a motif reaches to the left and the right of its origin.
 fn span_of(motif: Motif) -> Stretch {
   claim every border: Border { border.measures(motif, result) }
@@ -183,8 +115,39 @@ fn span_of(motif: Motif) -> Stretch {
   Stretch { from, to }
 }
 
+fn Border.spots(self, cloth: Cloth, motif: Motif, alternates: Bool, sewn: [Spot]) -> List<Spot> {
+  claim @is_filled(cloth, motif, alternates, sewn, result)
+
+  span = span_of(motif)
+  spec pitch = @pitch(motif)
+  var spots = List<Spot>()
+  for at, side in Side.all {
+    invariant every spot in spots { spot.seat is :along(its_side, _) and Int(its_side) < at }
+    invariant every spot in spots { @holds(cloth, spot, motif) and spot.is_snug(pitch) }
+    invariant are_apart(spots)
+    invariant every spot in spots {
+      every other in sewn { not spot.overlaps(other) }
+    }
+
+    invariant every done: Side {
+      if Int(done) < at { @is_covered(cloth, done, pitch, sewn, spots) }
+    }
+
+    invariant if alternates {
+      alternate(spots, sewn)
+    } else {
+      every spot in spots { not spot.pose.is_mirrored }
+    }
+
+    prove Int(side) == at
+    spots.append(@spots_on(cloth, side, span, alternates, sewn))
+  }
+
+  spots
+}
+
 // Each stretch between sewn copies is fitted by itself.
-fn Border.spots(
+fn Border.spots_on(
   self,
   cloth: Cloth,
   side: Side,
@@ -192,25 +155,164 @@ fn Border.spots(
   alternates: Bool,
   sewn: [Spot],
 ) -> List<Spot> {
-  taken = cells_on(side, sewn)
-  var spots = List<Spot>()
-  for i, stretch in borders.free_stretches(@run(cloth, side), taken.map(each => each.cell)) {
-    cells = borders.divide(stretch, span.length() + @gap)
-    var is_mirrored = alternates and starts_mirrored(taken, i, cells.size)
-    for cell in cells {
-      spots.push(@spot(cloth, side, cell, span, is_mirrored))
-      is_mirrored = alternates and not is_mirrored
+  spec pitch = span.to - span.from + @gap
+  claim every spot in result { spot.is_on(side) }
+  claim every motif: Motif {
+    if is_within(motif, span) {
+      every spot in result { @holds(cloth, spot, motif) }
     }
+  }
+
+  claim every spot in result { spot.is_snug(pitch) }
+  claim are_apart(result)
+  claim every spot in result {
+    every other in sewn { not spot.overlaps(other) }
+  }
+
+  claim @is_covered(cloth, side, pitch, sewn, result)
+
+  claim if alternates {
+    alternate(result, sewn)
+  } else {
+    every spot in result { not spot.pose.is_mirrored }
+  }
+
+  taken = cells_on(side, sewn)
+  run = @run(cloth, side)
+  stretches = borders.free_stretches(run, taken.map(each => each.cell))
+  var spots = List<Spot>()
+  for i, stretch in stretches {
+    invariant every spot in spots { i > 0 and spot.is_in(side, run.from, stretches[i - 1].to) }
+    invariant every motif: Motif {
+      if is_within(motif, span) {
+        every spot in spots { @holds(cloth, spot, motif) }
+      }
+    }
+
+    invariant every spot in spots { spot.is_snug(pitch) }
+    invariant are_apart(spots)
+    invariant every spot in spots {
+      every other in sewn { not spot.overlaps(other) }
+    }
+
+    invariant every from: Int {
+      if run.from <= from
+          and from + pitch <= run.to
+          and (i == stretches.size or from < stretches[i].from) {
+        is_met(spots, side, from, pitch) or is_met(sewn, side, from, pitch)
+      }
+    }
+
+    invariant if alternates {
+      alternate(spots, sewn)
+    } else {
+      every spot in spots { not spot.pose.is_mirrored }
+    }
+
+    pattern: Pattern = if alternates { pattern_between(taken, i) } else { :plain }
+    added = @fill(cloth, side, stretch, span, pattern)
+    prove every spot in added {
+      every other in sewn { not spot.overlaps(other) }
+    }
+
+    prove every a in spots {
+      every b in added { not a.overlaps(b) and not a.adjoins(b) and not b.adjoins(a) }
+    }
+
+    prove every a in sewn {
+      every b in added {
+        if a.adjoins(b) {
+          i > 0 and taken[i - 1].is_of(side, a) and b.starts_at(stretch.from)
+        }
+      }
+    }
+
+    prove every a in added {
+      every b in sewn {
+        if a.adjoins(b) {
+          i < taken.size and taken[i].is_of(side, b) and a.ends_at(stretch.to)
+        }
+      }
+    }
+
+    prove if alternates { alternate(added, sewn) }
+    spots.append(added)
   }
 
   spots
 }
 
-// Returns whether the first of `count` alternating copies in a side's free stretch is mirrored.
-// They carry on from the sewn copy before them, or if there's none, they lead up to the one after.
-fn starts_mirrored(taken: [TakenCell], stretch: Size, count: Size) -> Bool {
-  if stretch > 0 { return not taken[stretch - 1].is_mirrored }
-  taken.first() is some(next) and next.is_mirrored != (count % 2 == 1)
+// Which of a stretch's copies are mirrored.
+type Pattern =
+  | plain
+  | starting(is_mirrored: Bool)  // Every other one is, and this says whether the first is.
+  | ending(is_mirrored: Bool)    // Every other one is, and this says whether the last is.
+
+fn Pattern.is_mirrored(self, index: Int, count: Int) -> Bool {
+  match self {
+    :plain => false
+    :starting(first) => first != (index % 2 == 1)
+    :ending(last) => last != ((count - 1 - index) % 2 == 1)
+  }
+}
+
+// A mirrored side's free stretch carries on from the sewn copy before it, or if there's none, it
+// leads up to the one after.
+fn pattern_between(taken: [TakenCell], stretch: Size) -> Pattern {
+  if stretch > 0 { return :starting(not taken[stretch - 1].is_mirrored) }
+  if taken.first() is some(next) { :ending(not next.is_mirrored) } else { :starting(false) }
+}
+
+fn Border.fill(
+  self,
+  cloth: Cloth,
+  side: Side,
+  stretch: Stretch,
+  span: Stretch,
+  pattern: Pattern,
+) -> List<Spot> {
+  spec pitch = span.to - span.from + @gap
+  claim result.size == (stretch.to - stretch.from) / pitch
+  claim every spot in result {
+    spot.is_in(side, stretch.from, stretch.to) and spot.is_snug(pitch)
+  }
+
+  claim every motif: Motif {
+    if is_within(motif, span) and @has_room(cloth, side, stretch.from, stretch.to) {
+      every spot in result { @holds(cloth, spot, motif) }
+    }
+  }
+
+  claim are_apart(result)
+  claim every from: Int {
+    if stretch.from <= from and from + pitch <= stretch.to { is_met(result, side, from, pitch) }
+  }
+
+  claim pattern.is_followed(result, stretch)
+
+  cells = borders.divide(stretch, span.length() + @gap)
+  spots = List.filled_by(cells.size, i => {
+    @spot(cloth, side, cells[i], span, pattern.is_mirrored(i, cells.size))
+  })
+
+  prove every i, spot in spots {
+    spot.seat == :along(side, cells[i])
+      and spot.pose.is_mirrored == pattern.is_mirrored(i, cells.size)
+  }
+
+  prove every i, a in spots {
+    every j, b in spots {
+      if a.adjoins(b) { j == i + 1 }
+    }
+  }
+
+  prove every from: Int {
+    if stretch.from <= from and from + pitch <= stretch.to { is_met(spots, side, from, pitch) }
+  } by {
+    borders.cells_cover(cells, from)
+  }
+
+  spots
 }
 
 // Returns the parts of a side that none of the border's spots is in.
@@ -223,6 +325,16 @@ data TakenCell { cell: Stretch, is_mirrored: Bool }
 
 // Returns the cells of the spots that are on one side, in order.
 fn cells_on(side: Side, spots: [Spot]) -> List<TakenCell> {
+  claim every taken in result {
+    any spot in spots { taken.is_of(side, spot) }
+  }
+
+  claim every spot in spots {
+    if spot.is_on(side) {
+      any taken in result { taken.is_of(side, spot) }
+    }
+  }
+
   var found = List<TakenCell>()
   for spot in spots {
     if spot.seat is :along(its_side, cell) and its_side == side {
