@@ -160,7 +160,7 @@ pub spec fn Border.is_filled(
     }
 }
 
-spec fn are_apart(spots: [Spot]) -> Bool {
+pub spec fn are_apart(spots: [Spot]) -> Bool {
   every j in 0..spots.size {
     every i in 0..j { not spots[i].overlaps(spots[j]) }
   }

@@ -3,14 +3,14 @@ import server/saved_state
 import server/store
 import ./crowding { Clearance }
 import ./geometry { Point, Pose }
-import ./layouts { Cloth, Placement, Spot }
+import ./layouts { Border, Cloth, Placement, Side, Spot }
 import ./motifs { Motif, Stroke }
 import ./names { Name }
 import ./rejection { Rejection }
 import ./surveys { Survey }
 import ./work { Job, StitchLength }
 
-part state_terms
+part state_terms, state_lemmas
 
 const max_colors = 1_000
 const max_motifs = 1_000
@@ -269,32 +269,73 @@ pub fn State.remove_placement(edit self, name: Name) {
   @placements.remove(name)
 }
 
-// Lays out a placement's unsewn copies afresh. Each copy takes over the maker of the one that was
-// in its place, and its number too, unless another has already.
+// Lays out a placement's unsewn copies afresh.
 fn State.refit(edit self, name: Name) {
   claim keeps_sewn(old @copies, @copies) and keeps_sewn(@copies, old @copies)
   claim keeps_others(old @copies, @copies, name) and keeps_others(@copies, old @copies, name)
+  claim if succeeds { @placements.row(name) is not none }
+  claim if succeeds and (old self).is_fit_to_refit(name) { @is_whole(name) }
 
   placement = @placement(name)
   if not placement.layout.fits(@cloth) { fail Rejection(:cramped, "{name} doesn't fit the cloth") }
 
+  spec before = self
   present = @copies_in(name)
   sewn = present.filter(((_, each)) => each.is_sewn()).map(((_, each)) => each.spot)
+  prove every (id, each) in present { identical(copy_in(@copies, name, id), some(each)) }
+  prove every (_, each) in present { has_spot(@copies, name, each.sewn is not none, each.spot) }
+  prove has_spots(@copies, name, true, sewn)
   spots = placement.spots(@cloth, @motif(placement.motif), sewn)
   earlier = present.filter(((_, each)) => not each.is_sewn())
+  earlier_spots = earlier.map(((_, each)) => each.spot)
+  prove every (id, each) in earlier {
+    identical(copy_in(@copies, name, id), some(each)) and each.sewn is none
+  }
+
+  prove every (_, each) in earlier { has_spot(@copies, name, false, each.spot) }
+  prove has_spots(@copies, name, false, earlier_spots)
 
   // Most edits move no copy, and then there's nothing to write.
-  if Set.of(spots) == Set.of(earlier.map(((_, each)) => each.spot)) { return }
+  if Set.of(spots) != Set.of(earlier_spots) {
+    @replace_unsewn(name, earlier, spots, placement.maker)
+  }
+
+  prove has_spots(@copies, name, false, spots)
+  prove has_spots(@copies, name, true, sewn)
+  proof refit_makes_whole(before, self, name, sewn, spots)
+}
+
+// Each new copy takes over the maker of the one that was in its place, and its number too, unless
+// another has already. One in a new place goes to `newcomer`.
+fn State.replace_unsewn(
+  edit self,
+  name: Name,
+  earlier: [(CopyId, Instance)],
+  spots: [Spot],
+  newcomer: Name,
+) {
+  proved require every id: CopyId {
+    (any (listed, _) in earlier { listed == id })
+      == (copy_in(@copies, name, id) is some(instance) and instance.sewn is none)
+  }
+
+  claim keeps_sewn(old @copies, @copies) and keeps_sewn(@copies, old @copies)
+  claim keeps_others(old @copies, @copies, name) and keeps_others(@copies, old @copies, name)
+  claim if succeeds { has_spots(@copies, name, false, spots) }
+  claim if succeeds and layouts.are_apart(spots) { unsewn_are_apart(@copies, name) }
 
   for (id, _) in earlier { @copies.remove(id) }
   if @copies.size() + spots.size > max_copies {
     fail Rejection(:full, "the most is {max_copies} copies")
   }
 
-  for spot in spots {
+  for at, spot in spots {
+    invariant has_spots(@copies, name, false, spots[..at])
+    invariant if layouts.are_apart(spots) { unsewn_are_apart(@copies, name) }
+
     forerunner = earlier.first_where(((_, each)) => each.spot.seat.covers(spot.seat))
     id = if forerunner is some((used, _)) and not @copies.has(used) { used } else { @new_copy_id() }
-    maker = forerunner?.1.maker else placement.maker
+    maker = forerunner?.1.maker else newcomer
     @copies.insert(id, Instance { placement: name, spot, maker })
   }
 }

@@ -123,3 +123,155 @@ spec fn is_job(job: Job, stroke: Stroke, instance: Instance, stitch: StitchLengt
     and job.thread == work.thread_in(stroke)
     and job.is_done == (instance.sewn is not none)
 }
+
+// ## Borders
+
+// **Whole borders.** Every border is whole, and no copy is left without a placement.
+pub spec fn State.has_whole_borders(self) -> Bool {
+  @has_no_strays() and every name: Name { @is_whole(name) }
+}
+
+spec fn State.has_no_strays(self) -> Bool {
+  every id: CopyId {
+    if @copies.row(id) is some(instance) { @placements.row(instance.placement) is not none }
+  }
+}
+
+// If this placement is a border, its copies are whole and apart, they leave no room for another,
+// and if it's mirrored they alternate.
+spec fn State.is_whole(self, name: Name) -> Bool {
+  opaque
+  placement = @placements.row(name) else return true
+  :border(border) = placement.layout else return true
+  motif = @motifs.row(placement.motif) else return false
+  @is_fit_to_refit(name)
+    and holds_unsewn(@copies, name, border, @cloth, motif)
+    and leaves_no_room(@copies, name, border, @cloth, border.pitch(motif))
+    and if placement.is_mirrored { alternates(@copies, name) } else { is_plain(@copies, name) }
+}
+
+// This much still holds of a border whose motif has just changed, or whose copies were unpicked.
+spec fn State.is_fit_to_refit(self, name: Name) -> Bool {
+  placement = @placements.row(name) else return true
+  :border(border) = placement.layout else return true
+  are_apart(@copies, name) and every id: CopyId {
+    if copy_in(@copies, name, id) is some(instance) and instance.sewn is some(sewn) {
+      border.holds(@cloth, instance.spot, sewn)
+        and (placement.is_mirrored or not instance.spot.pose.is_mirrored)
+    }
+  }
+}
+
+spec fn copy_in(copies: Copies, placement: Name, id: CopyId) -> Instance? {
+  instance = copies.row(id) else return none
+  if instance.placement == placement { instance } else { none }
+}
+
+spec fn are_apart(copies: Copies, name: Name) -> Bool {
+  every one: CopyId {
+    every other: CopyId {
+      if one != other
+          and copy_in(copies, name, one) is some(a)
+          and copy_in(copies, name, other) is some(b) {
+        not a.spot.overlaps(b.spot)
+      }
+    }
+  }
+}
+
+spec fn holds_unsewn(
+  copies: Copies,
+  name: Name,
+  border: Border,
+  cloth: Cloth,
+  motif: Motif,
+) -> Bool {
+  every id: CopyId {
+    if copy_in(copies, name, id) is some(instance) and instance.sewn is none {
+      border.holds(cloth, instance.spot, motif) and instance.spot.is_snug(border.pitch(motif))
+    }
+  }
+}
+
+// Wherever another motif might go, some copy's cell is in the way.
+spec fn leaves_no_room(
+  copies: Copies,
+  name: Name,
+  border: Border,
+  cloth: Cloth,
+  pitch: Int,
+) -> Bool {
+  every side: Side {
+    every from: Int {
+      if border.has_room(cloth, side, from, from + pitch) {
+        is_met(copies, name, side, from, pitch)
+      }
+    }
+  }
+}
+
+spec fn is_met(copies: Copies, name: Name, side: Side, from: Int, pitch: Int) -> Bool {
+  any id: CopyId {
+    copy_in(copies, name, id) is some(instance) and instance.spot.meets(side, from, from + pitch)
+  }
+}
+
+// Neighbors face opposite ways. The only exception is at a sewn copy that has another sewn one
+// somewhere before it on its side, since the number that fit between those two may not suit them.
+spec fn alternates(copies: Copies, name: Name) -> Bool {
+  every one: CopyId {
+    every other: CopyId {
+      if copy_in(copies, name, one) is some(a)
+          and copy_in(copies, name, other) is some(b)
+          and a.spot.adjoins(b.spot)
+          and a.spot.pose.is_mirrored == b.spot.pose.is_mirrored {
+        b.sewn is not none and has_sewn_before(copies, name, b.spot)
+      }
+    }
+  }
+}
+
+spec fn has_sewn_before(copies: Copies, name: Name, spot: Spot) -> Bool {
+  any id: CopyId {
+    copy_in(copies, name, id) is some(instance)
+      and instance.sewn is not none
+      and instance.spot.is_before(spot)
+  }
+}
+
+spec fn is_plain(copies: Copies, name: Name) -> Bool {
+  every id: CopyId {
+    if copy_in(copies, name, id) is some(instance) { not instance.spot.pose.is_mirrored }
+  }
+}
+
+// These are the spots of a placement's sewn copies, or of its unsewn ones.
+spec fn has_spots(copies: Copies, name: Name, are_sewn: Bool, spots: [Spot]) -> Bool {
+  every id: CopyId {
+    if copy_in(copies, name, id) is some(instance) and (instance.sewn is not none) == are_sewn {
+      spots.has(instance.spot)
+    }
+  } and every spot in spots { has_spot(copies, name, are_sewn, spot) }
+}
+
+spec fn has_spot(copies: Copies, name: Name, is_sewn: Bool, spot: Spot) -> Bool {
+  any id: CopyId {
+    copy_in(copies, name, id) is some(instance)
+      and (instance.sewn is not none) == is_sewn
+      and instance.spot == spot
+  }
+}
+
+spec fn unsewn_are_apart(copies: Copies, name: Name) -> Bool {
+  every one: CopyId {
+    every other: CopyId {
+      if one != other
+          and copy_in(copies, name, one) is some(a)
+          and copy_in(copies, name, other) is some(b)
+          and a.sewn is none
+          and b.sewn is none {
+        not a.spot.overlaps(b.spot)
+      }
+    }
+  }
+}

@@ -1,0 +1,31 @@
+// Why a border is whole after a refit, and stays whole until the next.
+part of state
+
+proof fn refit_makes_whole(before: State, after: State, name: Name, sewn: [Spot], spots: [Spot]) {
+  require keeps_sewn(after.copies, before.copies)
+  require before.cloth == after.cloth
+    and identical(before.placements.row(name), after.placements.row(name))
+  require has_spots(after.copies, name, true, sewn) and has_spots(after.copies, name, false, spots)
+  require if after.placements.row(name) is some(placement) and placement.layout is :border(border) {
+    after.motifs.row(placement.motif) is some(motif)
+      and border.is_filled(after.cloth, motif, placement.is_mirrored, sewn, spots)
+      and if before.is_fit_to_refit(name) { unsewn_are_apart(after.copies, name) }
+  }
+
+  claim if before.is_fit_to_refit(name) { after.is_whole(name) }
+
+  if before.is_fit_to_refit(name)
+      and after.placements.row(name) is some(placement)
+      and placement.layout is :border(border)
+      and after.motifs.row(placement.motif) is some(motif) {
+    prove are_apart(after.copies, name)
+    prove after.is_fit_to_refit(name)
+    prove holds_unsewn(after.copies, name, border, after.cloth, motif)
+    prove leaves_no_room(after.copies, name, border, after.cloth, border.pitch(motif))
+    prove if placement.is_mirrored {
+      alternates(after.copies, name)
+    } else {
+      is_plain(after.copies, name)
+    }
+  }
+}
