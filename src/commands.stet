@@ -52,6 +52,10 @@ pub fn run(edit state: State, command: Command, author: Name, members: [Name]) -
       and is_carried(old state, state, name, change, pose)
   }
 
+  // **Whole borders.** No command leaves a border cut off, squeezed, short of a motif or out of
+  // step.
+  claim if succeeds and (old state).has_whole_borders() { state.has_whole_borders() }
+
   // **Totals.** Every stroke of every copy is counted again.
   claim if succeeds { state.is_counted() }
 

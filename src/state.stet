@@ -83,7 +83,9 @@ pub const database = saved_state.Database<State>.new()
 
 pub fn State.new() -> State { State {} }
 
-pub proof fn new_quilt_keeps_the_rules() { claim State {}.is_counted() }
+pub proof fn new_quilt_keeps_the_rules() {
+  claim State {}.is_counted() and State {}.has_whole_borders()
+}
 
 pub State is saved_state.Stored {
   // This runs after every change, and nothing is saved if a rule is broken.
@@ -98,6 +100,7 @@ pub State is saved_state.Stored {
     // These cost nothing as the server runs. They're proved for every change.
     if not tx.skips_proof {
       proved require if before.is_counted() { after.is_counted() }
+      proved require if before.has_whole_borders() { after.has_whole_borders() }
     }
   }
 }
@@ -119,10 +122,12 @@ pub fn State.finish_change(edit self, change: Change) {
 
 pub fn State.set_cloth(edit self, cloth: Cloth) {
   claim keeps_sewn(old @copies, @copies)
+  claim if succeeds and (old self).has_whole_borders() { @has_whole_borders() }
 
   @check_nothing_is_sewn()
   @cloth = cloth
-  for name in @placements.all().keys() { @refit(name) }
+  proof whole_is_fit_to_refit(old self)
+  @refit_all(@placements.all().keys())
 }
 
 pub fn State.set_stitch(edit self, length: StitchLength) {
@@ -169,6 +174,8 @@ pub fn State.motif(self, name: Name) -> Frozen<Motif> {
 }
 
 pub fn State.add_motif(edit self, name: Name, color: Name, points: [Point]) {
+  claim if succeeds and (old self).has_whole_borders() { @has_whole_borders() }
+
   if @motifs.has(name) { fail Rejection(:exists, "there's already a motif {name}") }
   if @motifs.size() >= max_motifs { fail Rejection(:full, "the most is {max_motifs} motifs") }
   @check_color(color)
@@ -194,6 +201,7 @@ fn State.resolve(self, target: Target) -> (Name, Pose) {
 // sewn, so editing the motif edits all of the others.
 pub fn State.edit_motif(edit self, target: Target, change: motifs.Edit) -> Int {
   claim keeps_sewn(old @copies, @copies)
+  claim if succeeds and (old self).has_whole_borders() { @has_whole_borders() }
   claim if succeeds {
     (old self).view(target) is some((name, pose)) and is_carried(old self, self, name, change, pose)
   }
@@ -203,7 +211,7 @@ pub fn State.edit_motif(edit self, target: Target, change: motifs.Edit) -> Int {
       and (old @motifs).row(name) is some(motif)
       and motifs.is_fair(motif.strokes, change, pose)
       and if change is :draw(color, _) | :dye(_, color) { (old @colors).row(color) is not none }
-      and State.refit never failed {
+      and State.refit_all never failed {
     succeeds
   }
 
@@ -212,15 +220,16 @@ pub fn State.edit_motif(edit self, target: Target, change: motifs.Edit) -> Int {
   var motif = @motif(name)
   stroke = motif.edit_value(value => value.apply(change, pose))
   @motifs.put(name, motif)
-  for placement in @placements_of(name) {
-    // Rings and corners don't depend on their motif's shape.
-    if @placement(placement).layout is :border(_) { @refit(placement) }
-  }
 
+  // Rings and corners don't depend on their motif's shape.
+  proof whole_is_fit_to_refit(old self)
+  @refit_all(@placements_of(name).filter(each => @placements.get(each)?.layout is some(:border(_))))
   stroke
 }
 
 pub fn State.remove_motif(edit self, name: Name) {
+  claim if succeeds and (old self).has_whole_borders() { @has_whole_borders() }
+
   _ = @motif(name)
   if @placements_of(name).first() is some(placement) {
     fail Rejection(:used, "placement {placement} has that motif")
@@ -243,6 +252,7 @@ fn State.placements_of(self, motif: Name) -> List<Name> {
 
 pub fn State.place(edit self, name: Name, placement: Placement) {
   claim keeps_sewn(old @copies, @copies)
+  claim if succeeds and (old self).has_whole_borders() { @has_whole_borders() }
 
   if @placements.has(name) {
     fail Rejection(:exists, "there's already a placement {name}")
@@ -254,11 +264,13 @@ pub fn State.place(edit self, name: Name, placement: Placement) {
 
   _ = @motif(placement.motif)
   @placements.insert(name, placement)
-  @refit(name)
+  proof whole_is_fit_to_refit(old self)
+  @refit_all([name])
 }
 
 pub fn State.remove_placement(edit self, name: Name) {
   claim keeps_sewn(old @copies, @copies)
+  claim if succeeds and (old self).has_whole_borders() { @has_whole_borders() }
 
   _ = @placement(name)
   for (id, instance) in @copies_in(name) {
@@ -267,6 +279,41 @@ pub fn State.remove_placement(edit self, name: Name) {
   }
 
   @placements.remove(name)
+  prove every id: CopyId { copy_in(@copies, name, id) is none }
+  prove keeps_others(old @copies, @copies, name) and keeps_others(@copies, old @copies, name)
+  prove every other: Name {
+    if (old self).is_whole(other) { @is_whole(other) }
+  } by {
+    stays_whole(old self, self, other)
+  }
+}
+
+fn State.refit_all(edit self, names: [Name]) {
+  claim keeps_sewn(old @copies, @copies) and keeps_sewn(@copies, old @copies)
+  claim every id: CopyId {
+    if (old @copies).row(id) is some(was) and not names.has(was.placement) {
+      identical(@copies.row(id), some(was))
+    }
+  }
+
+  claim if succeeds and (old self).is_whole_but_for(names) { @has_whole_borders() }
+
+  for at, name in names {
+    invariant if (old self).is_whole_but_for(names) { @is_whole_but_for(names[at..]) }
+
+    spec before = self
+    @refit(name)
+    proof whole_is_fit_to_refit(self)
+    prove every other: Name {
+      if other != name and before.is_whole(other) { @is_whole(other) }
+    } by {
+      stays_whole(before, self, other)
+    }
+
+    prove every other: Name {
+      if other != name and before.is_fit_to_refit(other) { @is_fit_to_refit(other) }
+    }
+  }
 }
 
 // Lays out a placement's unsewn copies afresh.
@@ -443,8 +490,11 @@ fn State.new_copy_id(edit self) -> CopyId {
 
 pub fn State.assign(edit self, maker: Name, selections: [Selection]) {
   claim keeps_sewn(old @copies, @copies)
+  claim if succeeds and (old self).has_whole_borders() { @has_whole_borders() }
 
   for id in @select(selections, each => not each.is_sewn()) {
+    invariant every name: Name { keeps_spots(old self, self, name) }
+
     instance = @instance(id)
     if instance.is_sewn() {
       fail Rejection(:sewn, "copy {id} was sewn by {instance.maker}")
@@ -454,15 +504,24 @@ pub fn State.assign(edit self, maker: Name, selections: [Selection]) {
   }
 
   for selection in selections {
+    invariant every name: Name { keeps_layout(old self, self, name) }
+
     if selection is :placement(name) {
       _ = @placements.update(name, placement => { placement.maker = maker })
     }
+  }
+
+  prove every other: Name {
+    if (old self).is_whole(other) { @is_whole(other) }
+  } by {
+    stays_whole(old self, self, other)
   }
 }
 
 // Returns how many copies were marked. One that's sewn already keeps the strokes that it has.
 pub fn State.sew(edit self, selections: [Selection], maker: Name) -> Int {
   claim keeps_sewn(old @copies, @copies)
+  claim if succeeds and (old self).has_whole_borders() { @has_whole_borders() }
 
   // Each copy that she chose keeps the strokes that it showed, and no other copy changes.
   claim if succeeds {
@@ -484,11 +543,19 @@ pub fn State.sew(edit self, selections: [Selection], maker: Name) -> Int {
     marked += 1
   }
 
+  prove every other: Name {
+    if (old self).is_whole(other) { @is_whole(other) }
+  } by {
+    stays_whole(old self, self, other)
+  }
+
   marked
 }
 
 // Returns how many copies were unmarked. They catch up with their motifs.
 pub fn State.unpick(edit self, selections: [Selection], maker: Name) -> Int {
+  claim if succeeds and (old self).has_whole_borders() { @has_whole_borders() }
+
   // The copies that are sewn afterward are just those that were, less the ones that she chose.
   claim every id: CopyId {
     if (old @copies).row(id) is some(was) and was.sewn is not none {
@@ -506,6 +573,13 @@ pub fn State.unpick(edit self, selections: [Selection], maker: Name) -> Int {
 
   var marked = 0, touched = Set<Name>()
   for id in @select(selections, each => each.maker == maker) {
+    invariant every each: CopyId {
+      identical(@copies.row(each), (old @copies).row(each))
+        or ((old @copies).row(each) is some(was)
+          and touched.has(was.placement)
+          and identical(@copies.row(each), some(Instance { ..was, sewn: none })))
+    }
+
     instance = @own_instance(id, maker)
     if not instance.is_sewn() { continue }
     @copies.put(id, Instance { ..instance, sewn: none })
@@ -513,7 +587,25 @@ pub fn State.unpick(edit self, selections: [Selection], maker: Name) -> Int {
     marked += 1
   }
 
-  for placement in touched { @refit(placement) }
+  proof whole_is_fit_to_refit(old self)
+  prove every id: CopyId {
+    if @copies.row(id) is some(now) and now.sewn is not none {
+      identical((old @copies).row(id), some(now)) and not is_chosen(id, now, selections, maker)
+    }
+  }
+
+  prove every other: Name { touched.has(other) or keeps_spots(old self, self, other) }
+  prove every other: Name {
+    if (old self).is_whole(other) and not touched.has(other) { @is_whole(other) }
+  } by {
+    stays_whole(old self, self, other)
+  }
+
+  prove every other: Name {
+    if (old self).is_fit_to_refit(other) { @is_fit_to_refit(other) }
+  }
+
+  @refit_all(touched.keys())
   marked
 }
 

@@ -29,3 +29,21 @@ proof fn refit_makes_whole(before: State, after: State, name: Name, sewn: [Spot]
     }
   }
 }
+
+// A border that's left alone stays whole.
+proof fn stays_whole(before: State, after: State, name: Name) {
+  claim if before.cloth == after.cloth
+      and before.placements.row(name) is some(was)
+      and keeps_layout(before, after, name)
+      and identical(before.motifs.row(was.motif), after.motifs.row(was.motif))
+      and keeps_spots(before, after, name)
+      and before.is_whole(name) {
+    after.is_whole(name)
+  }
+}
+
+proof fn whole_is_fit_to_refit(state: State) {
+  claim every name: Name {
+    if state.is_whole(name) { state.is_fit_to_refit(name) }
+  }
+}

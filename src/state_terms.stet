@@ -137,27 +137,80 @@ spec fn State.has_no_strays(self) -> Bool {
   }
 }
 
-// If this placement is a border, its copies are whole and apart, they leave no room for another,
-// and if it's mirrored they alternate.
 spec fn State.is_whole(self, name: Name) -> Bool {
-  opaque
   placement = @placements.row(name) else return true
   :border(border) = placement.layout else return true
-  motif = @motifs.row(placement.motif) else return false
-  @is_fit_to_refit(name)
-    and holds_unsewn(@copies, name, border, @cloth, motif)
-    and leaves_no_room(@copies, name, border, @cloth, border.pitch(motif))
-    and if placement.is_mirrored { alternates(@copies, name) } else { is_plain(@copies, name) }
+  @motifs.row(placement.motif) is some(motif)
+    and is_whole_border(@copies, name, border, placement.is_mirrored, @cloth, motif)
+}
+
+// A border's copies are whole and apart, they leave no room for another, and if it's mirrored they
+// alternate.
+spec fn is_whole_border(
+  copies: Copies,
+  name: Name,
+  border: Border,
+  is_mirrored: Bool,
+  cloth: Cloth,
+  motif: Motif,
+) -> Bool {
+  opaque
+  are_apart(copies, name)
+    and holds_sewn(copies, name, border, is_mirrored, cloth)
+    and holds_unsewn(copies, name, border, cloth, motif)
+    and leaves_no_room(copies, name, border, cloth, border.pitch(motif))
+    and if is_mirrored { alternates(copies, name) } else { is_plain(copies, name) }
 }
 
 // This much still holds of a border whose motif has just changed, or whose copies were unpicked.
 spec fn State.is_fit_to_refit(self, name: Name) -> Bool {
   placement = @placements.row(name) else return true
   :border(border) = placement.layout else return true
-  are_apart(@copies, name) and every id: CopyId {
-    if copy_in(@copies, name, id) is some(instance) and instance.sewn is some(sewn) {
-      border.holds(@cloth, instance.spot, sewn)
-        and (placement.is_mirrored or not instance.spot.pose.is_mirrored)
+  are_apart(@copies, name) and holds_sewn(@copies, name, border, placement.is_mirrored, @cloth)
+}
+
+// The borders in `waiting` may need a refit, and all the others are whole.
+spec fn State.is_whole_but_for(self, waiting: [Name]) -> Bool {
+  @has_no_strays() and every name: Name {
+    @is_fit_to_refit(name) and (waiting.has(name) or @is_whole(name))
+  }
+}
+
+// A placement is as it was, but for who gets its new copies.
+spec fn keeps_layout(before: State, after: State, name: Name) -> Bool {
+  match (before.placements.row(name), after.placements.row(name)) {
+    (some(was), some(now)) =>
+      now.motif == was.motif and now.layout == was.layout and now.is_mirrored == was.is_mirrored
+    (none, none) => true
+    else => false
+  }
+}
+
+// A placement has the same copies in the same spots. Some may have changed hands, or have been sewn
+// just as they were shown.
+spec fn keeps_spots(before: State, after: State, name: Name) -> Bool {
+  every id: CopyId {
+    match (copy_in(before.copies, name, id), copy_in(after.copies, name, id)) {
+      (some(was), some(now)) => now.spot == was.spot
+        and (identical(now.sewn, was.sewn)
+          or (now.sewn is not none and identical(now.sewn, before.shown(was))))
+      (none, none) => true
+      else => false
+    }
+  }
+}
+
+spec fn holds_sewn(
+  copies: Copies,
+  name: Name,
+  border: Border,
+  is_mirrored: Bool,
+  cloth: Cloth,
+) -> Bool {
+  every id: CopyId {
+    if copy_in(copies, name, id) is some(instance) and instance.sewn is some(sewn) {
+      border.holds(cloth, instance.spot, sewn)
+        and (is_mirrored or not instance.spot.pose.is_mirrored)
     }
   }
 }
