@@ -48,6 +48,30 @@ test "a stranger can neither see nor change anything" {
   })
 }
 
+// Returns all that a stranger is sent for these first lines, some of which are nearly right.
+fn pry(attempt: Str) -> List<Text> {
+  lines: List<Text> = [
+    "STATUS",
+    "WATCH",
+    "SHOW petal",
+    "HELLO rina",
+    "HELLO secret-token-of-rin",
+    "HELLO secret-token-of-rinaa",
+    "HELLO rina:secret-token-of-rina",
+  ]
+  lines.map(line => send("{attempt} {line}", "{line}\nDESIGN"))
+}
+
+test "what a stranger is told doesn't depend on the quilt, or on how near her guess is" {
+  with_server(() => {
+    on_empty_quilt = pry("first")
+    draw_flower()
+    expect pry("second") == on_empty_quilt
+    expect on_empty_quilt[..3] == List.filled(3, "ERR denied begin with HELLO and your token")
+    expect on_empty_quilt[3..] == List.filled(4, "ERR denied no member has that token")
+  })
+}
+
 test "a confirmed change survives a power failure" {
   with_server(() => {
     sign_in("before", "rina")

@@ -21,6 +21,12 @@ pub fn from_env() -> Members {
 
 // Returns the name of the member whose token this is.
 pub fn Members.sign_in(self, socket: net.Conn, token: Str) -> Name {
+  claim if succeeds {
+    any auth_throttle.verify_token_text(_, checked, _) returned :valid(owner) {
+      checked == token and names.parse(owner) == result
+    }
+  }
+
   match auth_throttle.verify_token_text(socket, token, @tokens) {
     :valid(name) => names.parse(name) else panic("the names were checked at startup")
     :invalid => fail Rejection(:denied, "no member has that token")

@@ -4,6 +4,7 @@ import error
 import net
 import server/listener
 import server/rules
+import server/saved_state
 import ./commands
 import ./members { Members }
 import ./names { Name }
@@ -30,6 +31,20 @@ type Session {
 }
 
 pub fn handle_connection(edit connection: listener.Connection, circle: Members) {
+  // **Members only.** The quilt is neither read nor changed for anyone who hasn't signed in, and a
+  // command is run in her own name.
+  claim before saved_state.Database.state(_) { Members.sign_in returned _ }
+  claim before saved_state.Database.watch(_, _) { Members.sign_in returned _ }
+  claim before saved_state.Database.change(_, _, _) { Members.sign_in returned _ }
+  claim before Session.respond(session, _, _, _) {
+    any Members.sign_in(_, _, _) returned name { name == session.member }
+  }
+
+  // Anyone else gets a fixed refusal, which can't depend on the quilt or on anyone's token.
+  claim before listener.Connection.send(_, bytes) {
+    Members.sign_in returned _ or is_turned_away(bytes)
+  }
+
   connection.mark_idle()
   hello = connection.read_line(max_hello_size)
   member = circle.sign_in(connection.socket, protocol.parse_hello(hello)) catch rejection {
@@ -59,6 +74,12 @@ pub fn handle_connection(edit connection: listener.Connection, circle: Members) 
 
     connection.send(reply)
   }
+}
+
+spec fn is_turned_away(reply: [u8]) -> Bool {
+  reply == "ERR denied begin with HELLO and your token\n"
+    or reply == "ERR denied no member has that token\n"
+    or reply == "ERR denied there have been too many wrong tokens, so try later\n"
 }
 
 // Waits for a request, and meanwhile tells a watcher of each new revision. One who falls behind
@@ -93,6 +114,8 @@ fn Session.respond(
   line: [u8],
   circle: Members,
 ) -> Text {
+  claim before commands.run(_, _, author, _) { author == old @member }
+
   match protocol.parse(line) {
     :watch => {
       state = database.state()
