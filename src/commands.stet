@@ -18,6 +18,13 @@ pub fn run(edit state: State, command: Command, author: Name, members: [Name]) -
     }
   }
 
+  // Nor does the cloth change under a sewn copy, or the length of its stitches.
+  claim every id: CopyId {
+    if (old state).copies.row(id)?.sewn is not none {
+      state.cloth == (old state).cloth and state.stitch == (old state).stitch
+    }
+  }
+
   // SEW marks each copy that was chosen, where it is and with the strokes that it showed.
   claim if succeeds and command is :sew(selections) {
     every id: CopyId {
@@ -58,6 +65,9 @@ pub fn run(edit state: State, command: Command, author: Name, members: [Name]) -
 
   // **Totals.** Every stroke of every copy is counted again.
   claim if succeeds { state.is_counted() }
+
+  // Watchers and AT rely on each change having a revision of its own.
+  claim if succeeds { state.revision == (old state).revision + 1 }
 
   var lines = List<Text>()
   match command {

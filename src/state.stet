@@ -99,6 +99,7 @@ pub State is saved_state.Stored {
 
     // These cost nothing as the server runs. They're proved for every change.
     if not tx.skips_proof {
+      proved require after.revision == before.revision + 1
       proved require if before.is_counted() { after.is_counted() }
       proved require if before.has_whole_borders() { after.has_whole_borders() }
     }
@@ -136,6 +137,12 @@ pub fn State.set_stitch(edit self, length: StitchLength) {
 }
 
 fn State.check_nothing_is_sewn(self) {
+  claim if succeeds {
+    every id: CopyId {
+      if @copies.row(id) is some(instance) { instance.sewn is none }
+    }
+  }
+
   for row in @copies.all() {
     if row.value().is_sewn() { fail Rejection(:sewn, "copy {row.key()} is already sewn") }
   }
