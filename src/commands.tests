@@ -1,7 +1,10 @@
 // Takes random steps, and after each one checks the rules in NOTES.md by reading the replies, as a
 // member would.
 import random
+import ./crowding { Outline }
+import ./geometry { Point }
 import ./helpers { circle, quilt_after, refusal, send }
+import ./layouts { Side }
 
 const border_margin = 60
 const border_gap = 7
@@ -49,11 +52,15 @@ fn expect_linked(seen: Seen, motif: [Text]) {
   }
 }
 
+fn pitch_of(motif: [Text]) -> F64 {
+  xs = points(motif).map(((x, _)) => x).sorted_by(x => x)
+  xs[xs.size - 1] - xs[0] + F64(border_gap)
+}
+
 // Rule 2. Along each side, whole copies lie between the margins, at least the gap apart. A side
 // with nothing sewn holds as many as fit.
 fn expect_whole_border(copies: [Seen], cloth: (Int, Int), motif: [Text]) {
-  xs = points(motif).map(((x, _)) => x).sorted_by(x => x)
-  pitch = xs[xs.size - 1] - xs[0] + F64(border_gap)
+  pitch = pitch_of(motif)
   for (turn, extent) in [
     ("0.0", cloth.0),
     ("90.0", cloth.1),
@@ -76,6 +83,102 @@ fn expect_whole_border(copies: [Seen], cloth: (Int, Int), motif: [Text]) {
       expect F64(side.size) == (2.0 * half / pitch).floor()
     }
   }
+}
+
+// No reply gives a copy's cell, so these are read from the state.
+data Cell { from: Int, to: Int, is_sewn: Bool, is_mirrored: Bool }
+
+fn cells_on(quilt: State, side: Side) -> List<Cell> {
+  var cells = List<Cell>()
+  for instance in quilt.copies.all().values() {
+    if instance.spot.seat is :along(its_side, cell) and its_side == side {
+      (is_sewn, is_mirrored) = (instance.is_sewn(), instance.spot.pose.is_mirrored)
+      cells.push(Cell { from: cell.from, to: cell.to, is_sewn, is_mirrored })
+    }
+  }
+
+  cells.sorted_by(cell => cell.from)
+}
+
+// Rule 2, beside sewn copies. Each stretch holds as many as fit, and they alternate unless they
+// have a sewn copy at both ends. Returns the flags for the stretches that none fits.
+fn expect_filled(quilt: State, side: Side, pitch: Int) -> List<Text> {
+  cells = cells_on(quilt, side)
+  for i in 1..cells.size {
+    is_hemmed_in = cells[i].is_sewn and cells[..i].any(cell => cell.is_sewn)
+    if cells[i - 1].to == cells[i].from and not is_hemmed_in {
+      expect cells[i - 1].is_mirrored != cells[i].is_mirrored
+    }
+  }
+
+  extent = if side is :bottom | :top { quilt.cloth.width } else { quilt.cloth.height }
+  half = extent / 2 - border_margin
+  var ends: List<Int> = [-half], flags = List<Text>()
+  for cell in cells.filter(each => each.is_sewn) { ends.append([cell.from, cell.to]) }
+  ends.push(half)
+  for i in 0..ends.size by 2 {
+    (from, to) = (ends[i], ends[i + 1])
+    expect cells.count(cell => from <= cell.from and cell.to <= to) == (to - from) / pitch
+    if 0 < to - from < pitch { flags.push("bare edge {side.name} {from} {to}") }
+  }
+
+  flags
+}
+
+fn whole(value: F64) -> Int { value.to_int() else panic("{value} is too large") }
+
+// Rule 5. The flags for the lines that SHOW gives now. crowding.tests checks the search itself.
+fn copy_flags(copies: Map<Text, Seen>, quilt: State) -> List<Text> {
+  ids = copies.keys()
+  outlines = copies.values().map(seen => Outline(seen.strokes.map(line => {
+    points([line]).map(((x, y)) => Point { x: whole(x), y: whole(y) })
+  })))
+
+  var flags = List<Text>()
+  for clash in crowding.find(outlines, quilt.clearance) {
+    flags.push("{clash.contact.name} {ids[clash.first]} {ids[clash.second]}")
+  }
+
+  (right, top) = (F64(quilt.cloth.width) / 2.0, F64(quilt.cloth.height) / 2.0)
+  for id, seen in copies {
+    if points(seen.strokes).any(((x, y)) => x.abs() > right or y.abs() > top) {
+      flags.push("outside {id}")
+    }
+  }
+
+  flags
+}
+
+// Rule 4. Each maker's stitches and each color's thread, with how much of them is left, are those
+// of the motif that each copy has or was sewn from.
+fn expect_recounted(edit quilt: State, copies: Map<Text, Seen>, motifs: Map<Text, List<Text>>) {
+  var stitches = Map<Text, (Int, Int)>(), thread = Map<Text, (Int, Int)>()
+  for id, seen in copies {
+    for stroke in motifs[id] {
+      // Strokes here have two points, and are measured to a hundredth of a millimeter.
+      [a, b] = points([stroke]) else panic("a stroke has two points")
+      length = (((a.0 - b.0).powi(2) + (a.1 - b.1).powi(2)) * 10_000.0).sqrt().floor() / 100.0
+      is_left = seen.field("sewn") == "no"
+      tally(edit stitches, seen.field("maker"), whole((length / 5.0).floor()) + 1, is_left)
+      tally(edit thread, stroke.words().list()[2], whole(length.ceil()) + 100, is_left)
+    }
+  }
+
+  expect_shares(send(edit quilt, "MAKERS"), "maker", "stitches", stitches)
+  expect_shares(send(edit quilt, "THREAD"), "thread", "mm", thread)
+}
+
+fn tally(edit shares: Map<Text, (Int, Int)>, name: Str, amount: Int, is_left: Bool) {
+  (all, left) = shares.get(name) else (0, 0)
+  shares[name] = (all + amount, if is_left { left + amount } else { left })
+}
+
+fn expect_shares(lines: [Text], kind: Str, unit: Str, shares: Map<Text, (Int, Int)>) {
+  expected: List<Text> = shares.keys().sorted().map(name => {
+    "{kind} {name} {unit}={shares[name].0} left={shares[name].1}"
+  })
+
+  expect lines[..lines.size - 1] == expected
 }
 
 // Rule 4. The lines of a listing add up to its last line, and that's the quilt's own total.
@@ -143,6 +246,33 @@ test "whatever the members do, sewn work stays, siblings agree, borders are whol
     expect_adds_up(send(edit quilt, "MAKERS"), status, "stitches")
     expect_adds_up(send(edit quilt, "THREAD"), status, "thread")
     before = after
+  }
+}
+
+test "whatever the members do, stretches are full and alternate, and flags and shares are up to date" {
+  set_time_limit(120s)
+  border: Text = "BORDER edge leaf 20 {border_margin} {border_gap} MIRRORED"
+  var rng = random.new(each(100..112))
+  var quilt = quilt_after(["CLOTH 400 300", "MOTIF leaf red 0,0 30,20", border])
+  var copies = look(edit quilt), motifs = Map<Text, List<Text>>()
+  for step in 0..60 {
+    request = if step % 10 == 9 {
+      "CLEARANCE {rng.below(20)}"
+    } else {
+      random_request(edit rng, copies.keys())
+    }
+
+    _ = send(edit quilt, request, circle[rng.below(4) % 3])
+    if not quilt.placements.has("edge") { expect refusal(edit quilt, border) == "" }
+    copies = look(edit quilt)
+    motif = send(edit quilt, "SHOW leaf")
+    for id, seen in copies {
+      if seen.field("sewn") == "no" or not motifs.has(id) { motifs[id] = motif }
+    }
+
+    bare = Side.all.flat_map(side => expect_filled(quilt, side, whole(pitch_of(motif))))
+    expect send(edit quilt, "FLAGS") == copy_flags(copies, quilt) + bare
+    expect_recounted(edit quilt, copies, motifs)
   }
 }
 
