@@ -97,17 +97,49 @@ A quilt can have 1,000 each of colors, motifs and placements, 5,000 copies, 2,00
 about a second to check is refused too.
 
 ## What's proved, and what's tested
-Proved:
-- No command changes or removes a sewn copy's saved place, strokes or maker, except an UNPICK from
-  that maker. This is also checked before every save.
-- A stretch of border is divided into as many whole cells as fit, end to end and even to a millimeter.
-  A motif that's centered in its cell doesn't stick out, and the stretches that are refitted don't
-  cover a sewn copy's cell. Measuring the motif and putting the cells on the cloth are only tested.
-- When a point on a turned or mirrored copy is traced back into its motif, the point that's found falls
-  on exactly that millimeter of the copy. Putting it in the stroke, and turning each sibling the right
-  way, are only tested.
-- The makers' stitches add up exactly to the total, as does the thread by color, and each stroke that's
-  counted goes to its own maker and color. Listing and measuring the strokes are only tested.
+The proofs start from a request that has been parsed, and take the store's library on trust. Those about
+borders and totals follow a quilt from when it's new, through every change that's saved.
 
-The rest is only tested: crowding (against a plain version), sign-in, news, the replies and the
-picture, members who act at once, and that a confirmed change survives a crash or a power failure.
+**Sewn work**
+- No command changes or removes a sewn copy's saved place, strokes or maker, except an UNPICK from that
+  maker which names it or its placement. The cloth and the stitch length don't change under it either.
+  That only its maker's UNPICK touches it is also checked before every save.
+- A SEW that's accepted marks each of its sender's copies that it names, where it is and with the
+  strokes that it showed at that moment, and nothing else marks a copy. An UNPICK that's accepted
+  unmarks each that it names. That a fair SEW or UNPICK is accepted is only tested.
+
+**Edits**
+- An edit that's accepted makes just that change to the motif, and each point falls on exactly the
+  millimeter that was given, on the copy as it lay then. Every unsewn sibling then shows the edited
+  motif, and every other copy shows what it did. Only that motif's borders can move.
+- SHOW takes a copy's strokes and its own pose, and each point is mirrored, turned and moved by that
+  pose. Writing them out is only tested, as is working out the poses of rings and corners.
+- A point within 2,499 mm of a copy's origin is always traced back, and a fair edit with such points is
+  made, unless the refit or the recount that follows is refused. Those refusals are only tested.
+
+**Borders**, after every change
+- Each copy has a cell of its own between the margins, and is set in and turned as its side asks. All
+  of its points fall within that cell's length, with half of the gap free at each end.
+- No bare stretch has room for another motif, and no unsewn copy's cell has room for two. Each stretch
+  is divided into exactly as many cells as fit, even to a millimeter. That the saved copies keep to
+  that exact number is only tested.
+- In a MIRRORED border, neighbors face opposite ways, except perhaps just before a sewn copy that has
+  another sewn one earlier on its side (NOTES.md). No other border has a mirrored copy. A border that
+  an earlier version saved out of step is mended at its next refit.
+- Which number and maker a copy gets in a refit is only tested.
+
+**Totals**
+- The work that's counted is each stroke of each copy, once, for that copy's maker and in that stroke's
+  color, with its stitches and thread as NOTES.md gives them. The shares add up exactly to the total.
+- MAKERS and THREAD end with the same totals that STATUS gives, and those are up to date after every
+  change. Their lines for each name, and what's left to sew, are only tested.
+- Each change adds one to the revision.
+
+**Members**
+- A connection neither reads nor changes the quilt until the library has accepted its token, and its
+  commands run in the name of that token's owner. Until then, the only reply to a line is one of three
+  fixed refusals. The BYE lines aren't covered.
+
+The rest is only tested: parsing, crowding (against a plain version), the other flags, news, the other
+replies and the picture, members who act at once, that a refused change leaves no trace, and that a
+confirmed one survives a crash or a power failure.
