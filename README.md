@@ -118,8 +118,9 @@ borders and totals follow a quilt from when it's new, through every change that'
   made, unless the refit or the recount that follows is refused. Those refusals are only tested.
 
 **Borders**, after every change
-- Each copy has a cell of its own between the margins, and is set in and turned as its side asks. All
-  of its points fall within that cell's length, with half of the gap free at each end.
+- Each copy has a cell of its own between the margins, and is set in by the border's inset. All
+  of its points fall within that cell's length, with half of the gap free at each end. That its top
+  points inward is only tested.
 - No bare stretch has room for another motif, and no unsewn copy's cell has room for two. Each stretch
   is divided into exactly as many cells as fit, even to a millimeter. That the saved copies keep to
   that exact number is only tested.

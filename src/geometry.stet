@@ -151,6 +151,8 @@ proof fn turns_back(cos: Ratio, sin: Ratio, dx: Int, dy: Int, x: Int, y: Int) {
 
   // Each is small.
   prove (stretch * dx).abs() <= 2 * one * 16 * max_reach
+
+  // The first rounding is half a unit at most, turned.
   prove (cos * x_error).abs() <= one * one / 2
 
   // The second rounding is like the first.
@@ -171,8 +173,6 @@ proof fn stays_in_reach(cos: Ratio, sin: Ratio, dx: Int, dy: Int) {
     // A turn keeps a point's distance, but for its own error.
     prove x * x + y * y == (cos * cos + sin * sin) * (dx * dx + dy * dy)
     prove dx * dx + dy * dy >= 0 and y * y >= 0
-    prove (cos * cos + sin * sin) * (dx * dx + dy * dy)
-      <= (one * one + 2 * one) * (dx * dx + dy * dy)
     has_smaller_root(x, max_reach * one)
   }
 }

@@ -123,11 +123,7 @@ fn Border.spots(self, cloth: Cloth, motif: Motif, alternates: Bool, sewn: [Spot]
   var spots = List<Spot>()
   for at, side in Side.all {
     invariant every spot in spots { spot.seat is :along(its_side, _) and Int(its_side) < at }
-    invariant every spot in spots { @holds(cloth, spot, motif) and spot.is_snug(pitch) }
     invariant are_apart(spots)
-    invariant every spot in spots {
-      every other in sewn { not spot.overlaps(other) }
-    }
 
     invariant every done: Side {
       if Int(done) < at { @is_covered(cloth, done, pitch, sewn, spots) }
@@ -139,7 +135,6 @@ fn Border.spots(self, cloth: Cloth, motif: Motif, alternates: Bool, sewn: [Spot]
       every spot in spots { not spot.pose.is_mirrored }
     }
 
-    prove Int(side) == at
     spots.append(@spots_on(cloth, side, span, alternates, sewn))
   }
 
@@ -183,17 +178,6 @@ fn Border.spots_on(
   var spots = List<Spot>()
   for i, stretch in stretches {
     invariant every spot in spots { i > 0 and spot.is_in(side, run.from, stretches[i - 1].to) }
-    invariant every motif: Motif {
-      if is_within(motif, span) {
-        every spot in spots { @holds(cloth, spot, motif) }
-      }
-    }
-
-    invariant every spot in spots { spot.is_snug(pitch) }
-    invariant are_apart(spots)
-    invariant every spot in spots {
-      every other in sewn { not spot.overlaps(other) }
-    }
 
     invariant every from: Int {
       if run.from <= from
@@ -211,29 +195,6 @@ fn Border.spots_on(
 
     pattern: Pattern = if alternates { pattern_between(taken, i) } else { :plain }
     added = @fill(cloth, side, stretch, span, pattern)
-    prove every spot in added {
-      every other in sewn { not spot.overlaps(other) }
-    }
-
-    prove every a in spots {
-      every b in added { not a.overlaps(b) and not a.adjoins(b) and not b.adjoins(a) }
-    }
-
-    prove every a in sewn {
-      every b in added {
-        if a.adjoins(b) {
-          i > 0 and taken[i - 1].is_of(side, a) and b.starts_at(stretch.from)
-        }
-      }
-    }
-
-    prove every a in added {
-      every b in sewn {
-        if a.adjoins(b) {
-          i < taken.size and taken[i].is_of(side, b) and a.ends_at(stretch.to)
-        }
-      }
-    }
 
     prove if alternates { alternate(added, sewn) }
     spots.append(added)

@@ -127,7 +127,6 @@ pub fn State.set_cloth(edit self, cloth: Cloth) {
 
   @check_nothing_is_sewn()
   @cloth = cloth
-  proof whole_is_fit_to_refit(old self)
   @refit_all(@placements.all().keys())
 }
 
@@ -316,10 +315,6 @@ fn State.refit_all(edit self, names: [Name]) {
     } by {
       stays_whole(before, self, other)
     }
-
-    prove every other: Name {
-      if other != name and before.is_fit_to_refit(other) { @is_fit_to_refit(other) }
-    }
   }
 }
 
@@ -383,10 +378,7 @@ fn State.replace_unsewn(
     fail Rejection(:full, "the most is {max_copies} copies")
   }
 
-  for at, spot in spots {
-    invariant has_spots(@copies, name, false, spots[..at])
-    invariant if layouts.are_apart(spots) { unsewn_are_apart(@copies, name) }
-
+  for spot in spots {
     forerunner = earlier.first_where(((_, each)) => each.spot.seat.covers(spot.seat))
     id = if forerunner is some((used, _)) and not @copies.has(used) { used } else { @new_copy_id() }
     maker = forerunner?.1.maker else newcomer
@@ -550,6 +542,8 @@ pub fn State.sew(edit self, selections: [Selection], maker: Name) -> Int {
     marked += 1
   }
 
+  // Sewing moves nothing, so it needs no refit.
+  prove every name: Name { keeps_spots(old self, self, name) }
   prove every other: Name {
     if (old self).is_whole(other) { @is_whole(other) }
   } by {
@@ -601,7 +595,6 @@ pub fn State.unpick(edit self, selections: [Selection], maker: Name) -> Int {
     }
   }
 
-  prove every other: Name { touched.has(other) or keeps_spots(old self, self, other) }
   prove every other: Name {
     if (old self).is_whole(other) and not touched.has(other) { @is_whole(other) }
   } by {

@@ -18,8 +18,11 @@ proof fn refit_makes_whole(before: State, after: State, name: Name, sewn: [Spot]
       and after.placements.row(name) is some(placement)
       and placement.layout is :border(border)
       and after.motifs.row(placement.motif) is some(motif) {
+    // No two cells overlap, since the new ones keep clear of each other and of the sewn ones.
     prove are_apart(after.copies, name)
     prove after.is_fit_to_refit(name)
+
+    // What the layout says of its spots carries over to the copies that were put in them.
     prove holds_unsewn(after.copies, name, border, after.cloth, motif)
     prove leaves_no_room(after.copies, name, border, after.cloth, border.pitch(motif))
     prove if placement.is_mirrored {
