@@ -16,6 +16,17 @@ test "a closed stroke stays closed" {
   expect send(edit quilt, "SHOW box") == ["stroke 1 red -1,-2 9,0 9,9 -1,-2"]
 }
 
+test "a stroke that's closed on a turned copy is closed on its siblings, and stays closed" {
+  var quilt = quilt_after(["MOTIF box red 10,5 30,0 30,30 5,19", "RING seven box 0,0 50 7 0"])
+  expect send(edit quilt, "SHOW 2") == ["stroke 1 red -37,42 -20,54 -44,73 -51,47"]
+
+  send_all(edit quilt, ["MOVE 2 1 4 -37,42"])
+  expect send(edit quilt, "SHOW 3") == ["stroke 1 red -56,-2 -56,18 -85,12 -56,-2"]
+
+  send_all(edit quilt, ["MOVE 2 1 1 -30,20"])
+  expect send(edit quilt, "SHOW 2") == ["stroke 1 red -30,20 -20,54 -44,73 -30,20"]
+}
+
 test "a bad edit is refused" {
   var quilt = quilt_after(["MOTIF leaf red 0,0 0,40"])
   for (line, reason) in [
