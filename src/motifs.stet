@@ -83,6 +83,29 @@ pub spec fn Stroke.falls_on(self, points: [Point], pose: Pose) -> Bool {
   @points.size == points.size and every i, point in @points { pose.puts(point, points[i]) }
 }
 
+// **Outlines.** If the member who draws a stroke or moves its end sees it closed, before or after,
+// then it's closed on every copy, however that's turned.
+pub spec fn leaves_no_gap(before: [Stroke], after: [Stroke], change: Edit, pose: Pose) -> Bool {
+  match change {
+    :draw(_, _) => after.last() is some(drawn)
+      and if drawn.is_closed_on(pose) { drawn.has_no_gap() }
+    :move(number, position, _) => position_of(before, number) is some(at)
+      and at < after.size
+      and if (position == 1 or position == before[at].points.size)
+          and (before[at].is_closed_on(pose) or after[at].is_closed_on(pose)) {
+            after[at].has_no_gap()
+          }
+    :dye(_, _) | :erase(_) => true
+  }
+}
+
+// On a copy in this pose, the stroke goes somewhere and comes back to the same millimeter.
+spec fn Stroke.is_closed_on(self, pose: Pose) -> Bool {
+  @points.size > 2 and pose.place(@points[0]) == pose.place(@points[@points.size - 1])
+}
+
+spec fn Stroke.has_no_gap(self) -> Bool { @points.first() == @points.last() }
+
 // An edit names only what's there, and stays within a motif's limits.
 pub spec fn is_fair(strokes: [Stroke], change: Edit, pose: Pose) -> Bool {
   match change {
@@ -99,6 +122,7 @@ pub spec fn is_fair(strokes: [Stroke], change: Edit, pose: Pose) -> Bool {
 // Makes an edit as it's seen on a copy in this pose, and returns the number of its stroke.
 pub fn Motif.apply(edit self, change: Edit, pose: Pose) -> Int {
   claim if succeeds { is_edited(old @strokes, @strokes, change, pose) }
+  claim if succeeds { leaves_no_gap(old @strokes, @strokes, change, pose) }
   claim if is_fair(old @strokes, change, pose) { succeeds }
 
   match change {

@@ -63,6 +63,7 @@ pub spec fn is_carried(
   was = before.motifs.row(name) else return false
   now = after.motifs.row(name) else return false
   motifs.is_edited(was.strokes, now.strokes, change, pose)
+    and motifs.leaves_no_gap(was.strokes, now.strokes, change, pose)
     and every id: CopyId {
       if after.copies.row(id) is some(instance) {
         identical(
