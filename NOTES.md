@@ -26,7 +26,8 @@
 
 ## Other rules
 - A stroke has one stitch for each whole stitch length in it, and one more. All copies of it have the same count.
-- A stroke that ends where it began stays closed when either end is moved. A motif keeps at least one stroke.
+- A stroke of three points or more is closed if its ends are on the same millimeter of the copy that's
+  being edited. Moving either end then moves both. A motif keeps at least one stroke.
 - A motif's points are within 2,500 mm of its origin, along x and y. SHOW rounds them to millimeters.
 - The numbers of removed strokes and copies are never used again.
 - A sewn copy can't be edited or reassigned. Once anything is sewn, CLOTH and STITCH are refused.

@@ -112,6 +112,8 @@ borders and totals follow a quilt from when it's new, through every change that'
 - An edit that's accepted makes just that change to the motif, and each point falls on exactly the
   millimeter that was given, on the copy as it lay then. Every unsewn sibling then shows the edited
   motif, and every other copy shows what it did. Only that motif's borders can move.
+- A stroke that's drawn closed, or closed by moving an end, has no gap on any sibling. It stays closed
+  when either end is moved.
 - SHOW takes a copy's strokes and its own pose, and each point is mirrored, turned and moved by that
   pose. Writing them out is only tested, as is working out the poses of rings and corners.
 - A point within 2,499 mm of a copy's origin is always traced back, and a fair edit with such points is

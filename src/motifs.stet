@@ -40,7 +40,7 @@ pub spec fn is_edited(before: [Stroke], after: [Stroke], change: Edit, pose: Pos
     :move(number, position, to) => position_of(before, number) is some(at)
       and differs_only_at(before, after, at)
       and after[at].color == before[at].color
-      and is_moved(before[at].points, after[at].points, position - 1, to, pose)
+      and is_moved(before[at], after[at], position - 1, to, pose)
     :dye(number, color) => position_of(before, number) is some(at)
       and differs_only_at(before, after, at)
       and after[at].color == color
@@ -60,22 +60,18 @@ spec fn differs_only_at(before: [Stroke], after: [Stroke], at: Int) -> Bool {
 }
 
 // The point at `index` has gone to `to`, with the other end if it's an end of a closed stroke.
-spec fn is_moved(
-  before: [MotifPoint],
-  after: [MotifPoint],
-  index: Int,
-  to: Point,
-  pose: Pose,
-) -> Bool {
-  last = before.size - 1
-  moves_ends = last > 1 and before[0] == before[last] and (index == 0 or index == last)
-  after.size == before.size and 0 <= index <= last and every i, point in after {
-    if i == index or (moves_ends and (i == 0 or i == last)) {
-      pose.puts(point, to) and point == after[index]
-    } else {
-      point == before[i]
+spec fn is_moved(before: Stroke, after: Stroke, index: Int, to: Point, pose: Pose) -> Bool {
+  last = before.points.size - 1
+  moves_ends = before.is_closed_on(pose) and (index == 0 or index == last)
+  after.points.size == before.points.size
+    and 0 <= index <= last
+    and every i, point in after.points {
+      if i == index or (moves_ends and (i == 0 or i == last)) {
+        pose.puts(point, to) and point == after.points[index]
+      } else {
+        point == before.points[i]
+      }
     }
-  }
 }
 
 // On a copy in this pose, the stroke runs through just these points of the cloth.
@@ -134,7 +130,7 @@ pub fn Motif.apply(edit self, change: Edit, pose: Pose) -> Int {
     }
     :move(number, position, to) => {
       index = @index_of(number)
-      @strokes[index].move_point(position, locate(pose, to))
+      @strokes[index].move_point(position, to, pose)
       number
     }
     :dye(number, color) => {
@@ -156,19 +152,26 @@ fn Motif.index_of(self, number: Int) -> Size {
     else fail Rejection(:missing, "there's no stroke {number}")
 }
 
-// Positions count from 1. A stroke that ends where it began stays closed.
-fn Stroke.move_point(edit self, position: Int, to: MotifPoint) {
-  last = @points.size
-  if not (1 <= position <= last) { fail Rejection(:missing, "that stroke has {last} points") }
-  if (position == 1 or position == last) and @is_closed() {
-    @points[0] = to
-    @points[last - 1] = to
-  } else {
-    @points[position - 1] = to
+// Positions count from 1. A stroke that ends where it began stays closed. Its ends are compared on
+// the cloth, since points that a member sees as one may differ in the motif's finer units.
+fn Stroke.move_point(edit self, position: Int, to: Point, pose: Pose) {
+  var point = locate(pose, to)
+  if not (1 <= position <= @points.size) {
+    fail Rejection(:missing, "that stroke has {@points.size} points")
   }
-}
 
-fn Stroke.is_closed(self) -> Bool { @points.size > 2 and @points.first() == @points.last() }
+  (index, last) = (position - 1, @points.size - 1)
+  if last > 1 and (index == 0 or index == last) {
+    other_end = pose.place(@points[last - index])
+    if other_end == pose.place(@points[index]) {
+      @points[last - index] = point
+    } else if other_end == to {
+      point = @points[last - index]
+    }
+  }
+
+  @points[index] = point
+}
 
 // Returns the stroke's points as they fall on a copy in this pose.
 pub fn Stroke.placed(self, pose: Pose) -> List<Point> {

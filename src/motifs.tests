@@ -27,6 +27,14 @@ test "a stroke that's closed on a turned copy is closed on its siblings, and sta
   expect send(edit quilt, "SHOW 2") == ["stroke 1 red -30,20 -20,54 -44,73 -30,20"]
 }
 
+test "a stroke is closed if it looks closed on the copy that's edited" {
+  var quilt = quilt_after(["MOTIF arc red 1,0 30,0 30,30 2,0", "RING one arc 0,0 0 1 45"])
+  expect send(edit quilt, "SHOW 1") == ["stroke 1 red 1,1 21,21 0,42 1,1"]
+
+  send_all(edit quilt, ["MOVE 1 1 4 -9,0"])
+  expect send(edit quilt, "SHOW 1") == ["stroke 1 red -9,0 21,21 0,42 -9,0"]
+}
+
 test "a bad edit is refused" {
   var quilt = quilt_after(["MOTIF leaf red 0,0 0,40"])
   for (line, reason) in [
