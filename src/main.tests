@@ -181,13 +181,15 @@ test "a change that's refused partway, or can't be saved, leaves no trace" {
   })
 }
 
-// This runs many times, each with a different fault: a crash, a power loss, a full disk or a failed
-// sync, at each write and sync in turn.
-test "whatever fails, an edit and its recount are saved whole or not at all, and sewn work stays" {
+// `with_faults` sends the edit while things fail, and returns what came back.
+fn expect_saved_whole_or_not_at_all(with_faults: fn(Str) -> Text) {
   with_server(() => {
     draw_flower()
     expect send("rina", "SEW 1").starts_with("OK 4 ")
-    reply = simulate(() => send("rina", "MOVE petal 1 2 0,100"))
+    reply = with_faults("MOVE petal 1 2 0,100")
+
+    // A save can outlast its connection, and mustn't land between the two reads below.
+    if not reply.starts_with("OK") { wait(10s) }
 
     sign_in("reader", "mala")
     (sibling, status) = (send("reader", "SHOW 3"), send("reader", "STATUS"))
@@ -196,4 +198,19 @@ test "whatever fails, an edit and its recount are saved whole or not at all, and
     expect was_saved or (was_dropped and not reply.starts_with("OK"))
     expect send("reader", "SHOW 1").ends_with("\nstroke 1 red 0,20 0,70")
   })
+}
+
+// This runs many times, each with a different fault: a crash, a power loss, a full disk or a failed
+// sync, at each write and sync in turn.
+test "whatever fails, an edit and its recount are saved whole or not at all, and sewn work stays" {
+  expect_saved_whole_or_not_at_all(request => simulate(() => send("rina", request)))
+}
+
+test "an edit is saved whole if its connection is reset during a slow save" {
+  expect_saved_whole_or_not_at_all(
+    request => simulate(
+      replay: "random_fault(step, 1), random_fault(step, 2), random_fault(step, 4), order(3623353472), dice(100532)",
+      () => send("rina", request),
+    )
+  )
 }
