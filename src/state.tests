@@ -160,3 +160,12 @@ test "where the copies between two sewn ones can't alternate, only the last pair
   expect mirrored_after(["SEW 2 7", "MOVE f 1 2 50,0"]) == "BdbdDbd"
   expect mirrored_after(["SEW 2 7", "MOVE f 1 2 60,0"]) == "BdbDbd"
 }
+
+// ## The limit on copies
+
+test "an UNPICK that grows one border and shrinks another isn't refused for their sum midway" {
+  var quilt = quilt_after(["CLOTH 5000 5000", "MOTIF a red 0,0 900,0", "MOTIF b red 0,0 5,0"])
+  send_all(edit quilt, ["BORDER outer a 10 100 1", "BORDER inner b 50 100 1", "SEW outer inner"])
+  send_all(edit quilt, ["MOVE a 1 2 5,0", "MOVE b 1 2 900,0", "UNPICK outer inner"])
+  expect quilt.survey.copies == 3_220
+}
