@@ -169,3 +169,45 @@ test "an UNPICK that grows one border and shrinks another isn't refused for thei
   send_all(edit quilt, ["MOVE a 1 2 5,0", "MOVE b 1 2 900,0", "UNPICK outer inner"])
   expect quilt.survey.copies == 3_220
 }
+
+// Expects a request to be refused just if it would leave over 5,000 copies. They're in borders that
+// have nothing sewn, no margin and a gap of 1, and whose motifs have these widths.
+fn expect_limited(edit quilt: State, request: Str, cloth: (Int, Int), widths: [Int]) {
+  count = widths.sum(width => 2 * (cloth.0 / (width + 1) + cloth.1 / (width + 1)))
+  reply = send(edit quilt, request)
+  if count > 5_000 {
+    expect reply == ["ERR full the most is 5000 copies"]
+  } else {
+    expect reply[reply.size - 1].starts_with("quilt copies={count} ")
+  }
+}
+
+// Widths of 3 and 95 give just 5,000 copies.
+fn two_borders(widths: (Int, Int)) -> State {
+  quilt_after([
+    "CLOTH 4800 4800",
+    "MOTIF a red 0,0 {widths.0},0",
+    "MOTIF b red 0,0 {widths.1},0",
+    "BORDER first a 10 0 1",
+    "BORDER second b 50 0 1",
+  ])
+}
+
+test "the limit on copies is judged by what an UNPICK leaves, in whichever order it's written" {
+  set_time_limit(120s)
+  var quilt = two_borders((95, 3))
+  (a, b) = each((3, 95), (3, 93), (3, 900), (3, 3), (0, 900), (900, 0), (900, 900))
+  send_all(edit quilt, ["SEW first second", "MOVE a 1 2 {a},0", "MOVE b 1 2 {b},0"])
+  expect_limited(edit quilt, each("UNPICK first second", "UNPICK second first"), (4_800, 4_800), [
+    a,
+    b,
+  ])
+}
+
+test "the limit on copies is judged by what a CLOTH leaves, whichever border is refitted first" {
+  set_time_limit(120s)
+  (a, b) = each((3, 95), (95, 3))
+  var quilt = two_borders((a, b))
+  (width, height) = (each(4_800, 4_808, 4_896), each(4_700, 4_796))
+  expect_limited(edit quilt, "CLOTH {width} {height}", (width, height), [a, b])
+}
