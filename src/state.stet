@@ -316,7 +316,12 @@ fn State.refit_all(edit self, names: [Name]) {
       stays_whole(before, self, other)
     }
   }
+
+  // One border may have grown before another shrank, so only the final count matters.
+  if @copies.size() > max_copies { fail too_many_copies() }
 }
+
+fn too_many_copies() -> Rejection { Rejection(:full, "the most is {max_copies} copies") }
 
 // Lays out a placement's unsewn copies afresh.
 fn State.refit(edit self, name: Name) {
@@ -374,9 +379,9 @@ fn State.replace_unsewn(
   claim if succeeds and layouts.are_apart(spots) { unsewn_are_apart(@copies, name) }
 
   for (id, _) in earlier { @copies.remove(id) }
-  if @copies.size() + spots.size > max_copies {
-    fail Rejection(:full, "the most is {max_copies} copies")
-  }
+
+  // This cuts a hopeless refit short. Those that follow can remove `max_copies` at most.
+  if @copies.size() + spots.size > 2 * max_copies { fail too_many_copies() }
 
   for spot in spots {
     forerunner = earlier.first_where(((_, each)) => each.spot.seat.covers(spot.seat))
