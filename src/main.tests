@@ -97,6 +97,16 @@ test "a mistake is explained, but a line that isn't a command closes the connect
   })
 }
 
+test "each change in a batch is confirmed once it's saved, without waiting for the rest" {
+  with_server(() => {
+    draw_flower()
+    set_disk_fault(:slow(2s))
+    first = write_bytes("rina", "DRAW petal red 0,0 5,5\n".repeat(20), 10s).bytes().utf8_lossy()
+    expect first.starts_with("OK 4 2\nstroke 2\n") and first.lines().size == 3
+    expect write_bytes("rina", "", 10s).bytes().starts_with("OK 5 2\nstroke 3\n")
+  })
+}
+
 test "a shutdown doesn't wait for an idle client" {
   with_server(() => {
     sign_in("a", "rina")
