@@ -92,6 +92,9 @@ src/rejection.stet explains the reasons after `ERR`. The server closes the conne
 HELLO, a line that isn't a command, `BYE message` and `ERR down`. After `ERR down` or a lost reply, the
 change may or may not have been saved, and if it began with `AT` it's safe to send again.
 
+You may send many requests at once, and each is answered before the next is begun. Read the replies
+before you hang up, or the rest of the requests may be dropped.
+
 A quilt can have 1,000 each of colors, motifs and placements, 5,000 copies, 2,000 points in a motif,
 250,000 points in all, and 100,000 pairs of copies that clash. A pile of lines that would take over
 about a second to check is refused too.

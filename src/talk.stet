@@ -57,6 +57,8 @@ pub fn handle_connection(edit connection: listener.Connection, circle: Members) 
     line = session.next_line(edit connection)
     if line.trim().is_empty() { continue }
 
+    // The listener holds replies back while more requests are waiting, and this one may be slow.
+    connection.flush()
     reply = session.respond(edit connection, line, circle) catch e {
       match e {
         Rejection(rejection) => {

@@ -79,6 +79,14 @@ def sample_with_many_watchers():
         assert watchers[0].input.readline() == "BYE the server is stopping\n"
 
 
+def batch_that_ends_its_input():
+    with server("batch"):
+        client = Client()
+        client.socket.sendall(b"COLOR red #ff0000\n" * 1_000)
+        client.socket.shutdown(socket.SHUT_WR)
+        assert client.input.read().splitlines()[::2] == [f"OK {i} 1" for i in range(1, 1_001)]
+
+
 def most_names():
     with server("names"):
         client = Client()
@@ -134,6 +142,7 @@ def worst_tangle():
 
 
 sample_with_many_watchers()
+batch_that_ends_its_input()
 most_names()
 most_copies_and_a_kill()
 worst_tangle()
