@@ -115,7 +115,7 @@ borders and totals follow a quilt from when it's new, through every change that'
 - An edit that's accepted makes just that change to the motif, and each point falls on exactly the
   millimeter that was given, on the copy as it lay then. Every unsewn sibling then shows the edited
   motif, and every other copy shows what it did. Only that motif's borders can move.
-- A stroke that's drawn closed, or closed by moving an end, has no gap on any sibling. It stays closed
+- A stroke that's closed by DRAW or MOVE has no gap on any unsewn sibling. A closed stroke stays closed
   when either end is moved.
 - SHOW takes a copy's strokes and its own pose, and each point is mirrored, turned and moved by that
   pose. Writing them out is only tested, as is working out the poses of rings and corners.
@@ -125,7 +125,8 @@ borders and totals follow a quilt from when it's new, through every change that'
 **Borders**, after every change
 - Each copy has a cell of its own between the margins, and is set in by the border's inset. All
   of its points fall within that cell's length, with half of the gap free at each end. That its top
-  points inward is only tested.
+  points inward is only tested. It may still hang over the cloth's edge or cross a copy on the next
+  side, and is then flagged.
 - No bare stretch has room for another motif, and no unsewn copy's cell has room for two. Each stretch
   is divided into exactly as many cells as fit, even to a millimeter. That the saved copies keep to
   that exact number is only tested.
@@ -146,6 +147,7 @@ borders and totals follow a quilt from when it's new, through every change that'
   commands run in the name of that token's owner. Until then, the only reply to a line is one of three
   fixed refusals. The BYE lines aren't covered.
 
-The rest is only tested: parsing, crowding (against a plain version), the other flags, news, the other
-replies and the picture, members who act at once, that a refused change leaves no trace, and that a
-confirmed one survives a crash or a power failure.
+The rest is only tested: that the changes other than edits, SEW and UNPICK do what they're asked to,
+that rings and corners keep all their copies, parsing, the limits, crowding (against a plain version),
+the other flags, news, the other replies and the picture, members who act at once, that a refused change
+leaves no trace, and that a confirmed one survives a crash or a power failure.
