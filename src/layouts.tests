@@ -85,3 +85,9 @@ test "a bad placement is refused" {
     expect (line, refusal(edit quilt, line)) == (line, reason)
   }
 }
+
+test "a copy that's just short of a full turn is listed with a turn of 0" {
+  var quilt = quilt_after([hook, "RING r hook 0,0 100 23 313"])
+  expect send(edit quilt, "COPIES r")[3]
+    == "copy 4 r at=0,100 turn=0.0 mirrored=no maker=rina sewn=no"
+}
