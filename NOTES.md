@@ -46,6 +46,7 @@
   being edited. Moving either end then moves both. A motif keeps at least one stroke.
 - A motif's points are within 2,500 mm of its origin, along x and y. SHOW rounds them to millimeters,
   so two strokes that are joined on a turned copy may be a millimeter apart on a sibling.
+- A turn is written to the nearest tenth of a degree, from 0.0 to 359.9.
 - The numbers of removed strokes and copies are never used again.
 - A sewn copy can't be edited or reassigned. Once anything is sewn, CLOTH and STITCH are refused.
 - An unpicked copy catches up with its motif, and its border is refitted.

@@ -64,9 +64,17 @@ fn to_ratio(value: F64) -> Ratio {
 }
 
 // From 0 up to 360.
-pub fn Turn.degrees(self) -> F64 {
+fn Turn.degrees(self) -> F64 {
   signed = F64(@sin).atan2(F64(@cos)).to_degrees()
   if signed < 0.0 { signed + 360.0 } else { signed }
+}
+
+pub type Tenths = Int where 0 <= it < 3_600
+
+// To the nearest tenth of a degree. One that rounds up to a full turn is no turn at all.
+pub fn Turn.tenths(self) -> Tenths {
+  rounded = (@degrees() * 10.0).round().to_int(0, 3_600) else panic("a turn is 0 to 360 degrees")
+  rounded % 3_600
 }
 
 // Where a copy lies. The motif is mirrored left to right, then turned, and then moved to `origin`.

@@ -1,4 +1,3 @@
-type Tenths = Int where 0 <= it < 3_600
 type Near = Int where -1_200 <= it <= 1_200
 
 fn pose_at(x: Coordinate, y: Coordinate, degrees: F64, is_mirrored: Bool = false) -> Pose {

@@ -144,7 +144,8 @@ fn placement_line(name: Name, placement: Placement) -> Text {
 
 fn copy_line(id: CopyId, instance: Instance) -> Text {
   pose = instance.spot.pose
-  "copy {id} {instance.placement} at={pose.origin} turn={pose.turn.degrees().to_fixed(1)}"
+  tenths = pose.turn.tenths()
+  "copy {id} {instance.placement} at={pose.origin} turn={tenths / 10}.{tenths % 10}"
     + " mirrored={yes_or_no(pose.is_mirrored)} maker={instance.maker}"
     + " sewn={yes_or_no(instance.is_sewn())}"
 }
