@@ -19,7 +19,7 @@ fn respond(edit state: State, line: Str, author: Name) -> List<Text> {
     :command(command, based_on) => {
       state.check_revision(based_on)
       var draft = copy state
-      lines = commands.run(edit draft, command, author, circle)
+      lines = commands.run(edit draft, command, author, circle + ["sufia"])
       state = draft
       lines
     }

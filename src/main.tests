@@ -83,6 +83,35 @@ test "a confirmed change survives a power failure" {
   })
 }
 
+test "a border that has no copies left keeps its makers through a restart" {
+  with_server(() => {
+    sign_in("before", "rina")
+    for request in [
+      "COLOR red #ff0000",
+      "CLOTH 600 600",
+      "MOTIF wave red -45,0 0,20 45,0",
+      "BORDER edge wave 40 100 10",
+      "ASSIGN mala 1 2",
+      "ASSIGN শেফালি 3 4",
+    ] {
+      expect send("before", request).starts_with("OK ")
+    }
+
+    expect send("before", "MOVE wave 1 3 450,0").contains("\nquilt copies=0 ")
+    power_loss()
+    start([])
+    sign_in("after", "rina")
+    expect send("after", "MOVE wave 1 3 45,0").starts_with("OK ")
+    expect send("after", "COPIES").lines()[1..5].map(line => line.words().list()[6])
+      == ["maker=mala", "maker=mala", "maker=শেফালি", "maker=শেফালি"]
+    expect send("after", "MAKERS").lines()[1..4] == [
+      "maker mala stitches=40 left=40",
+      "maker rina stitches=240 left=240",
+      "maker শেফালি stitches=40 left=40",
+    ]
+  })
+}
+
 test "a mistake is explained, but a line that isn't a command closes the connection" {
   with_server(() => {
     sign_in("a", "rina")
