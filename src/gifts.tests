@@ -1,5 +1,8 @@
-import ./helpers { quilt_after, send, send_all }
-import ./state { State }
+import random
+import ./helpers { circle, quilt_after, refusal, send, send_all }
+import ./layouts { Side }
+import ./names { Name }
+import ./state { Instance, State }
 
 // The bottom has four cells of 100 mm, from -200 to 200. Two are Mala's, and two are Sufia's.
 fn shared_after(lines: [Str]) -> State {
@@ -81,4 +84,142 @@ test "a border's stretches go with it when it's removed" {
   var quilt = shared_after(["REMOVE PLACEMENT edge", "BORDER edge wave 40 100 10"])
   expect quilt.copies.size() == 16
   expect send(edit quilt, "MAKERS")[0] == "maker rina stitches=320 left=320"
+}
+
+// ## Random histories
+
+const borders: List<Text> = ["edge", "hem"]
+
+// Two borders, a ring and the corners share one motif.
+fn busy_quilt() -> State {
+  quilt_after([
+    "CLOTH 400 300",
+    "MOTIF wave red -20,0 0,20 20,0",
+    "BORDER edge wave 20 40 7",
+    "BORDER hem wave 50 0 30 MIRRORED",
+    "RING flower wave 0,0 30 3 0",
+    "CORNERS tips wave 30",
+  ])
+}
+
+// About one in five is too wide for some side.
+fn random_move(edit rng: random.Rng) -> Text {
+  "MOVE wave 1 3 {rng.below(if rng.below(3) == 0 { 600 } else { 70 })},0"
+}
+
+fn random_cloth(edit rng: random.Rng) -> Text {
+  "CLOTH {102 + 2 * rng.below(200)} {102 + 2 * rng.below(200)}"
+}
+
+// Returns some requests, each with its sender.
+fn random_step(edit rng: random.Rng, quilt: State) -> List<(Text, Name)> {
+  rows = quilt.copies.all().to_list()
+  ((id, instance), other) = (rows[rng.below(rows.size)], rows[rng.below(rows.size)].0)
+  (member, border) = (circle[rng.below(3)], borders[rng.below(2)])
+  sewn = rows.filter(((_, each)) => each.is_sewn())
+  match rng.below(16) {
+    0..=3 => [(random_move(edit rng), member)]
+    4..=7 => [("ASSIGN {member} {id} {other}", "rina")]
+    8 => [("ASSIGN {member} {border} {id}", "rina")]
+    9 | 10 => [("SEW {id}", instance.maker)]
+    11 => [("SEW {border}", member)]
+    12 => sewn.first_items(1).map(((first, each)) => ("UNPICK {first}", each.maker))
+    13 | 14 => {
+      unpicks: List<(Text, Name)> = circle.map(each => ("UNPICK edge hem flower tips", each))
+      unpicks + [(random_cloth(edit rng), member)]
+    }
+    else => [("REMOVE PLACEMENT edge", member), ("BORDER edge wave 20 40 7", member)]
+  }
+}
+
+// What COPIES says, apart from the numbers.
+fn places_and_makers(edit quilt: State) -> List<Text> {
+  lines: List<Text> = send(edit quilt, "COPIES").map(line => line.words().list()[2..].join(" "))
+  lines.sorted()
+}
+
+test "whatever came before, a slip that's put right leaves every copy in its place, with its maker" {
+  set_time_limit(120s)
+  var rng = random.new(each(0..8)), quilt = busy_quilt()
+  for _ in 0..40 {
+    for (request, author) in random_step(edit rng, quilt) { _ = send(edit quilt, request, author) }
+
+    before = places_and_makers(edit quilt)
+    point: Text = send(edit quilt, "SHOW wave")[0].words().list()[5]
+    send_all(edit quilt, [random_move(edit rng), "MOVE wave 1 3 {point}"])
+    expect places_and_makers(edit quilt) == before
+
+    stroke = send(edit quilt, "DRAW wave blue 0,0 -{1 + rng.below(400)},5")[0]
+    send_all(edit quilt, ["ERASE wave {stroke.trim_prefix("stroke ")}"])
+    expect places_and_makers(edit quilt) == before
+
+    cloth: Text = "CLOTH {quilt.cloth.width} {quilt.cloth.height}"
+    if refusal(edit quilt, random_cloth(edit rng)) != "sewn" { send_all(edit quilt, [cloth]) }
+    expect places_and_makers(edit quilt) == before
+  }
+}
+
+const reach = 250  // No side of a random cloth goes further from its middle.
+
+// A slow model of the rules in NOTES.md, with a name for each millimeter of each border's sides.
+type Ruler { names: Map<(Text, Side, Int), Name> = Map() }
+
+fn Ruler.give(edit self, border: Str, side: Side, from: Int, to: Int, maker: Name) {
+  for at in from..to { @names[(border, side, at)] = maker }
+}
+
+fn Ruler.give_border(edit self, border: Str, maker: Name) {
+  for side in Side.all { @give(border, side, -reach, reach, maker) }
+}
+
+fn Ruler.give_cell(edit self, instance: Instance, maker: Name) {
+  if instance.spot.seat is :along(side, cell) {
+    @give(instance.placement, side, cell.from, cell.to, maker)
+  }
+}
+
+// Follows a request that was accepted on a quilt that was as `before` is.
+fn Ruler.follow(edit self, before: State, request: Str, author: Name) {
+  words = request.words().list()
+  if words[0] == "BORDER" { @give_border(words[1], author) }
+  for border in borders {
+    if words[0] == "ASSIGN" and words.has(border) {
+      earlier = copy @names
+      @give_border(border, words[1])
+      for (_, instance) in before.copies_in(border) {
+        :along(side, cell) = instance.spot.seat else panic("a border's copy has a cell")
+        if not instance.is_sewn() { continue }
+        for at in cell.from..cell.to { @names[(border, side, at)] = earlier[(border, side, at)] }
+      }
+    }
+  }
+
+  for (id, instance) in before.copies.all().to_list() {
+    is_named = words.has("{id}")
+    if words[0] == "ASSIGN" and is_named { @give_cell(instance, words[1]) }
+    if words[0] == "SEW"
+        and instance.maker == author
+        and (is_named or words.has(instance.placement)) {
+      @give_cell(instance, author)
+    }
+  }
+}
+
+test "whatever the members do, each copy in a border belongs to whoever was given its middle" {
+  set_time_limit(120s)
+  var rng = random.new(each(100..112)), quilt = busy_quilt(), ruler = Ruler {}
+  for border in borders { ruler.give_border(border, "rina") }
+  for _ in 0..80 {
+    for (request, author) in random_step(edit rng, quilt) {
+      before = copy quilt
+      if refusal(edit quilt, request, author) == "" { ruler.follow(before, request, author) }
+      for instance in quilt.copies.all().values() {
+        :along(side, cell) = instance.spot.seat else continue
+
+        // The millimeter that the middle is in, or that begins there.
+        middle = cell.from + (cell.to - cell.from) / 2
+        expect instance.maker == ruler.names[(instance.placement, side, middle)]
+      }
+    }
+  }
 }
