@@ -1,9 +1,6 @@
 # Notes
 
 ## Open questions
-- **Should a border remember its makers?** Its unsewn copies go when their motif is too wide to fit,
-  and their assignments go with them. So a mistyped point, even if it's put right at once, hands them all
-  to the border's own maker. The other choice is to refuse such an edit, or to assign stretches of cloth.
 - **May an edit turn over the very copy that it was made on?** In a MIRRORED border it can, when it
   changes how many fit, so a point that was pulled to the left can end up on the right. The copy's
   number can go too. The other choice is to keep that copy's number and facing, and alternate from it.
@@ -30,7 +27,8 @@
   have 10 if it's drawn on a turned copy. Rounding otherwise would change the counts of sewn work.
 
 ## Rules that must always hold
-1. Nothing that I've marked as sewn ever moves, changes or disappears, unless I unpick it myself.
+1. Nothing that I've marked as sewn ever moves, changes, changes hands or disappears, unless I unpick
+   it myself.
 2. A border always holds a whole number of motifs. None is cut off, or squeezed into another's place.
 3. When I edit a copy, the point goes where I put it, and every unsewn sibling gets the same edit,
    turned and mirrored as that sibling is. (A border copy then shifts if the edit makes it refit.)
@@ -39,6 +37,8 @@
 6. We all see the same design. A change that was confirmed is never lost, and one that was refused
    leaves no trace.
 7. Only the cooperative's members can see or change the quilt.
+8. If a motif or the cloth is changed and then put back, with no other change in between, every copy is
+   where it was and has the maker that it had.
 
 ## Other rules
 - A stroke has one stitch for each whole stitch length in it, and one more. All copies of it have the same count.
@@ -54,9 +54,18 @@
   short for a whole motif is left bare. Its flag measures counterclockwise from the side's middle.
 - A MIRRORED side alternates outward from its first sewn copy, and onward from each later one. With
   nothing sewn, it starts with a plain copy. So a refit may turn an unsewn copy over.
-- In a refit, a copy takes the maker of the one that was at its middle, and that one's number unless
-  it's taken. So a number can come to mean a copy a little way along.
-- A copy in a new place goes to whoever made the placement, or was last assigned it by name.
+- In a refit, a copy takes the number of the one that was at its middle, unless it's taken. So a number
+  can come to mean a copy a little way along, and can change hands.
+- A border remembers whose each stretch of each side is, measured as the bare flag is, until the border
+  is removed. Edits, UNPICK and CLOTH never change that.
+  - ASSIGN of a copy gives that maker the whole cell that the copy has at that moment, and SEW gives it to
+    the copy's maker. A later gift replaces an earlier one where they overlap.
+  - ASSIGN of a border by name gives all of it, even where it's bare or beyond the cloth, except the
+    cells of sewn copies. A stretch that was never given belongs to whoever made the border.
+  - In a refit, each unsewn copy goes to whoever has the spot at the middle of its cell. Where two
+    stretches meet just there, the one further counterclockwise wins.
+  - In a quilt that was saved before stretches were kept, each copy's cell is its maker's. The rest
+    belongs to whoever made the border, or was last assigned it by name.
 - In SEW and UNPICK, a placement means your own copies in it. In ASSIGN, it means its unsewn ones.
 - A border's inset and margin, and the corners' inset, have to be under half of the cloth's shorter side.
 - A motif's own strokes may cross without being flagged.

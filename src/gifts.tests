@@ -1,7 +1,5 @@
 import random
 import ./helpers { circle, quilt_after, refusal, send, send_all }
-import ./layouts { Side }
-import ./names { Name }
 import ./state { Instance, State }
 
 // The bottom has four cells of 100 mm, from -200 to 200. Two are Mala's, and two are Sufia's.
@@ -88,7 +86,7 @@ test "a border's stretches go with it when it's removed" {
 
 // ## Random histories
 
-const borders: List<Text> = ["edge", "hem"]
+const border_names: List<Text> = ["edge", "hem"]
 
 // Two borders, a ring and the corners share one motif.
 fn busy_quilt() -> State {
@@ -115,7 +113,7 @@ fn random_cloth(edit rng: random.Rng) -> Text {
 fn random_step(edit rng: random.Rng, quilt: State) -> List<(Text, Name)> {
   rows = quilt.copies.all().to_list()
   ((id, instance), other) = (rows[rng.below(rows.size)], rows[rng.below(rows.size)].0)
-  (member, border) = (circle[rng.below(3)], borders[rng.below(2)])
+  (member, border) = (circle[rng.below(3)], border_names[rng.below(2)])
   sewn = rows.filter(((_, each)) => each.is_sewn())
   match rng.below(16) {
     0..=3 => [(random_move(edit rng), member)]
@@ -182,7 +180,7 @@ fn Ruler.give_cell(edit self, instance: Instance, maker: Name) {
 fn Ruler.follow(edit self, before: State, request: Str, author: Name) {
   words = request.words().list()
   if words[0] == "BORDER" { @give_border(words[1], author) }
-  for border in borders {
+  for border in border_names {
     if words[0] == "ASSIGN" and words.has(border) {
       earlier = copy @names
       @give_border(border, words[1])
@@ -208,7 +206,7 @@ fn Ruler.follow(edit self, before: State, request: Str, author: Name) {
 test "whatever the members do, each copy in a border belongs to whoever was given its middle" {
   set_time_limit(120s)
   var rng = random.new(each(100..112)), quilt = busy_quilt(), ruler = Ruler {}
-  for border in borders { ruler.give_border(border, "rina") }
+  for border in border_names { ruler.give_border(border, "rina") }
   for _ in 0..80 {
     for (request, author) in random_step(edit rng, quilt) {
       before = copy quilt

@@ -31,7 +31,7 @@ pub type Layout =
   | border(Border)
 
 // One motif, laid out as a set of linked copies. With `is_mirrored`, every other one is mirrored.
-// `maker` gets any copy that's added where there wasn't one before.
+// `maker` made it or was last assigned it by name, and has whatever wasn't given to another.
 pub data Placement { motif: Name, layout: Layout, is_mirrored: Bool, maker: Name }
 
 // A border runs counterclockwise, and each side's copies are turned a right angle more than the

@@ -3,6 +3,7 @@ import server/saved_state
 import server/store
 import ./crowding { Clearance }
 import ./geometry { Point, Pose }
+import ./gifts { Gifts }
 import ./layouts { Border, Cloth, Placement, Side, Spot }
 import ./motifs { Motif, Stroke }
 import ./names { Name }
@@ -73,6 +74,10 @@ pub type State {
   pub readonly motifs: store.Table<Name, Frozen<Motif>> = store.Table(),
   pub readonly placements: store.Table<Name, Placement> = store.Table(),
   pub readonly copies: Copies = store.Table(),
+  // Whose each stretch of a border is. What hasn't been given is the placement's maker's. A border
+  // needs no row for as long as its copies' cells are just what has been given, as they are after
+  // it's assigned by name, or if it was saved before this table was added.
+  gifts: store.Table<Name, Gifts> = store.Table(),
   copies_made: Size = 0,
   pub readonly survey: Survey = Survey {},
 }
@@ -285,6 +290,7 @@ pub fn State.remove_placement(edit self, name: Name) {
   }
 
   @placements.remove(name)
+  @gifts.remove(name)
   prove every id: CopyId { copy_in(@copies, name, id) is none }
   prove keeps_others(old @copies, @copies, name) and keeps_others(@copies, old @copies, name)
   prove every other: Name {
@@ -351,6 +357,7 @@ fn State.refit(edit self, name: Name) {
 
   // Most edits move no copy, and then there's nothing to write.
   if Set.of(spots) != Set.of(earlier_spots) {
+    if placement.layout is :border(_) and not @gifts.has(name) { @record_cells(name, present) }
     @replace_unsewn(name, earlier, spots, placement.maker)
   }
 
@@ -359,8 +366,16 @@ fn State.refit(edit self, name: Name) {
   proof refit_makes_whole(before, self, name, sewn, spots)
 }
 
-// Each new copy takes over the maker of the one that was in its place, and its number too, unless
-// another has already. One in a new place goes to `newcomer`.
+// Starts a border's row of gifts from its copies, before a refit takes them away.
+fn State.record_cells(edit self, name: Name, present: [(CopyId, Instance)]) {
+  var given = Gifts.new()
+  for (_, instance) in present { given.give(instance.spot.seat, instance.maker) }
+  @gifts.insert(name, given)
+}
+
+// Each new copy takes over the number of the one that was in its place, unless another has already.
+// In a border it goes to whoever was given its middle, and elsewhere to that one's maker. Failing
+// that, it goes to `newcomer`.
 fn State.replace_unsewn(
   edit self,
   name: Name,
@@ -383,11 +398,12 @@ fn State.replace_unsewn(
   // This cuts a hopeless refit short. Those that follow can remove `max_copies` at most.
   if @copies.size() + spots.size > 2 * max_copies { fail too_many_copies() }
 
+  given = @gifts.get(name)
   for spot in spots {
     forerunner = earlier.first_where(((_, each)) => each.spot.seat.covers(spot.seat))
     id = if forerunner is some((used, _)) and not @copies.has(used) { used } else { @new_copy_id() }
-    maker = forerunner?.1.maker else newcomer
-    @copies.insert(id, Instance { placement: name, spot, maker })
+    maker = if given is some(border) { border.maker_of(spot.seat) } else { forerunner?.1.maker }
+    @copies.insert(id, Instance { placement: name, spot, maker: maker else newcomer })
   }
 }
 
@@ -505,6 +521,7 @@ pub fn State.assign(edit self, maker: Name, selections: [Selection]) {
     }
 
     @copies.put(id, Instance { ..instance, maker })
+    @give_cell(instance, maker)
   }
 
   for selection in selections {
@@ -512,6 +529,7 @@ pub fn State.assign(edit self, maker: Name, selections: [Selection]) {
 
     if selection is :placement(name) {
       _ = @placements.update(name, placement => { placement.maker = maker })
+      @gifts.remove(name)  // All of it is hers now, but for the cells of sewn copies.
     }
   }
 
@@ -519,6 +537,12 @@ pub fn State.assign(edit self, maker: Name, selections: [Selection]) {
     if (old self).is_whole(other) { @is_whole(other) }
   } by {
     stays_whole(old self, self, other)
+  }
+}
+
+fn State.give_cell(edit self, instance: Instance, maker: Name) {
+  if edit @gifts.get_to_edit(instance.placement) is some(given) {
+    given.give(instance.spot.seat, maker)
   }
 }
 
@@ -544,6 +568,7 @@ pub fn State.sew(edit self, selections: [Selection], maker: Name) -> Int {
     instance = @own_instance(id, maker)
     if instance.is_sewn() { continue }
     @copies.put(id, Instance { ..instance, sewn: @motif_of(instance) })
+    @give_cell(instance, maker)
     marked += 1
   }
 
