@@ -68,7 +68,7 @@ give a copy's number and points on the cloth.
 | `RING name motif x,y radius count degrees` | Places copies around a center, tops outward, starting that far counterclockwise from the top |
 | `CORNERS name motif inset` | Places four, that far from the edges, tops inward |
 | `BORDER name motif inset margin gap` | Fits copies along all four sides, tops inward, `inset` from the edge, `margin` from the corners and at least `gap` apart |
-| `ASSIGN maker copy\|placement ...` | Gives unsewn copies to a member |
+| `ASSIGN maker copy\|placement ...` | Gives unsewn copies to a member. In a border, she keeps that stretch of the side however it's refitted |
 | `SEW copy\|placement ...`, `UNPICK copy\|placement ...` | Marks or unmarks your own copies as sewn |
 | `REMOVE COLOR\|MOTIF\|PLACEMENT name` | Removes something that's unused and unsewn |
 
@@ -101,7 +101,7 @@ about a second to check is refused too.
 
 ## What's proved, and what's tested
 The proofs start from a request that has been parsed, and take the store's library on trust. Those about
-borders and totals follow a quilt from when it's new, through every change that's saved.
+borders, makers and totals follow a quilt from when it's new, through every change that's saved.
 
 **Sewn work**
 - No command changes or removes a sewn copy's saved place, strokes or maker, except an UNPICK from that
@@ -133,7 +133,17 @@ borders and totals follow a quilt from when it's new, through every change that'
 - In a MIRRORED border, neighbors face opposite ways, except perhaps just before a sewn copy that has
   another sewn one earlier on its side (NOTES.md). No other border has a mirrored copy. A border that
   an earlier version saved out of step is mended at its next refit.
-- Which number and maker a copy gets in a refit is only tested.
+- Which number a copy gets in a refit is only tested.
+
+**Makers**, after every change
+- Each copy in a border belongs to whoever has the middle of its cell, by that border's record of what
+  was given. No command but ASSIGN, SEW and REMOVE PLACEMENT alters a record.
+- Giving a cell changes whose each millimeter of it is, and no other. That ASSIGN and SEW give just the
+  cells that they should is only tested.
+- In an old quilt, and after ASSIGN of a border by name, the record is made from the copies, just before
+  a refit first moves them. That it then has just their cells is only tested.
+- That every copy is back in its place after a slip is put right is only tested, as are the makers of
+  rings and corners.
 
 **Totals**
 - The work that's counted is each stroke of each copy, once, for that copy's maker and in that stroke's

@@ -5,7 +5,7 @@ import ./names { Name }
 import ./protocol { Command }
 import ./queries
 import ./rejection { Rejection }
-import ./state { Change, CopyId, State, is_carried, is_chosen }
+import ./state { Change, CopyId, State, is_carried, is_chosen, keeps_gifts }
 
 // Carries out a command from `author`, who is one of `members`. Returns the lines of the reply.
 pub fn run(edit state: State, command: Command, author: Name, members: [Name]) -> List<Text> {
@@ -62,6 +62,20 @@ pub fn run(edit state: State, command: Command, author: Name, members: [Name]) -
   // **Whole borders.** No command leaves a border cut off, squeezed, short of a motif or out of
   // step.
   claim if succeeds and (old state).has_whole_borders() { state.has_whole_borders() }
+
+  // **Makers.** A border's copies go to whoever was given their middles. Only ASSIGN, SEW and
+  // removing the border change what was given, or who has the rest.
+  claim if succeeds and (old state).has_whole_borders() and (old state).follows_gifts() {
+    state.follows_gifts()
+  }
+
+  claim if succeeds and command is not (:assign(_, _) | :sew(_) | :remove_placement(_)) {
+    keeps_gifts(old state, state) and every name: Name {
+      if (old state).placements.row(name) is some(placement) {
+        state.placements.row(name) == placement
+      }
+    }
+  }
 
   // **Totals.** Every stroke of every copy is counted again.
   claim if succeeds { state.is_counted() }

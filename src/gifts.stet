@@ -1,7 +1,7 @@
 // Whose each stretch of a border is. Distances are in millimeters from a side's middle.
 import server/store
 import ./borders { Stretch }
-import ./layouts { Seat, Side }
+import ./layouts { Seat, Side, Spot }
 import ./names { Name }
 
 // From here up to the next mark, a side has been given to this maker, or to nobody.
@@ -52,13 +52,26 @@ pub type Gifts { sides: [Marks; 4] }
 
 pub Gifts is store.Row
 
-pub fn Gifts.new() -> Gifts { Gifts { sides: [Marks {}, Marks {}, Marks {}, Marks {}] } }
+pub fn Gifts.new() -> Gifts {
+  claim every side: Side {
+    every at: Int { result.maker_at(side, at) is none }
+  }
+
+  Gifts { sides: [Marks {}, Marks {}, Marks {}, Marks {}] }
+}
 
 // Returns who was last given the millimeter that runs counterclockwise from `at`.
 pub fn Gifts.maker_at(self, side: Side, at: Int) -> Name? { @sides[Int(side)].maker_at(at) }
 
-// Returns who has the middle of a seat's cell.
+// Who has the middle of a seat's cell. Where two stretches meet there, it's the later one's maker.
+pub spec fn Gifts.holder(self, seat: Seat) -> Name? {
+  :along(side, cell) = seat else return none
+  @maker_at(side, (cell.from + cell.to).floor_div(2))
+}
+
 pub fn Gifts.maker_of(self, seat: Seat) -> Name? {
+  claim result == @holder(seat)
+
   :along(side, cell) = seat else return none
   @maker_at(side, cell.from + cell.length() / 2)
 }
@@ -73,6 +86,18 @@ pub fn Gifts.give(edit self, seat: Seat, maker: Name) {
         } else {
           (old self).maker_at(side, at)
         }
+    }
+  }
+
+  // So that cell's middle is hers, and no middle of a cell beside it changes hands.
+  claim every spot: Spot {
+    if spot.has_cell() and spot.seat == seat { @holder(spot.seat) == maker }
+  }
+
+  claim every spot: Spot {
+    if spot.has_cell()
+        and not (seat is :along(side, cell) and spot.meets(side, cell.from, cell.to)) {
+      @holder(spot.seat) == (old self).holder(spot.seat)
     }
   }
 

@@ -97,6 +97,7 @@ spec fn Spot.is_in(self, side: Side, from: Int, to: Int) -> Bool {
   @seat is :along(its_side, cell) and its_side == side and from <= cell.from < cell.to <= to
 }
 
+pub spec fn Spot.has_cell(self) -> Bool { @seat is :along(_, cell) and cell.from < cell.to }
 spec fn Spot.starts_at(self, at: Int) -> Bool { @seat is :along(_, cell) and cell.from == at }
 spec fn Spot.ends_at(self, at: Int) -> Bool { @seat is :along(_, cell) and cell.to == at }
 

@@ -89,7 +89,7 @@ pub const database = saved_state.Database<State>.new()
 pub fn State.new() -> State { State {} }
 
 pub proof fn new_quilt_keeps_the_rules() {
-  claim State {}.is_counted() and State {}.has_whole_borders()
+  claim State {}.is_counted() and State {}.has_whole_borders() and State {}.follows_gifts()
 }
 
 pub State is saved_state.Stored {
@@ -107,6 +107,9 @@ pub State is saved_state.Stored {
       proved require after.revision == before.revision + 1
       proved require if before.is_counted() { after.is_counted() }
       proved require if before.has_whole_borders() { after.has_whole_borders() }
+      proved require if before.has_whole_borders() and before.follows_gifts() {
+        after.follows_gifts()
+      }
     }
   }
 }
@@ -127,6 +130,11 @@ pub fn State.finish_change(edit self, change: Change) {
 }
 
 pub fn State.set_cloth(edit self, cloth: Cloth) {
+  claim keeps_gifts(old self, self)
+  claim if succeeds and (old self).has_whole_borders() and (old self).follows_gifts() {
+    @follows_gifts()
+  }
+
   claim keeps_sewn(old @copies, @copies)
   claim if succeeds and (old self).has_whole_borders() { @has_whole_borders() }
 
@@ -211,6 +219,11 @@ fn State.resolve(self, target: Target) -> (Name, Pose) {
 // Returns the number of the stroke that was edited. A copy has no strokes of its own until it's
 // sewn, so editing the motif edits all of the others.
 pub fn State.edit_motif(edit self, target: Target, change: motifs.Edit) -> Int {
+  claim keeps_gifts(old self, self)
+  claim if succeeds and (old self).has_whole_borders() and (old self).follows_gifts() {
+    @follows_gifts()
+  }
+
   claim keeps_sewn(old @copies, @copies)
   claim if succeeds and (old self).has_whole_borders() { @has_whole_borders() }
   claim if succeeds {
@@ -262,6 +275,11 @@ fn State.placements_of(self, motif: Name) -> List<Name> {
 }
 
 pub fn State.place(edit self, name: Name, placement: Placement) {
+  claim keeps_gifts(old self, self)
+  claim if succeeds and (old self).has_whole_borders() and (old self).follows_gifts() {
+    @follows_gifts()
+  }
+
   claim keeps_sewn(old @copies, @copies)
   claim if succeeds and (old self).has_whole_borders() { @has_whole_borders() }
 
@@ -280,6 +298,10 @@ pub fn State.place(edit self, name: Name, placement: Placement) {
 }
 
 pub fn State.remove_placement(edit self, name: Name) {
+  claim if succeeds and (old self).has_whole_borders() and (old self).follows_gifts() {
+    @follows_gifts()
+  }
+
   claim keeps_sewn(old @copies, @copies)
   claim if succeeds and (old self).has_whole_borders() { @has_whole_borders() }
 
@@ -301,6 +323,11 @@ pub fn State.remove_placement(edit self, name: Name) {
 }
 
 fn State.refit_all(edit self, names: [Name]) {
+  claim keeps_gifts(old self, self)
+  claim if succeeds and (old self).is_whole_but_for(names) and (old self).follows_gifts() {
+    @follows_gifts()
+  }
+
   claim keeps_sewn(old @copies, @copies) and keeps_sewn(@copies, old @copies)
   claim every id: CopyId {
     if (old @copies).row(id) is some(was) and not names.has(was.placement) {
@@ -312,6 +339,9 @@ fn State.refit_all(edit self, names: [Name]) {
 
   for at, name in names {
     invariant if (old self).is_whole_but_for(names) { @is_whole_but_for(names[at..]) }
+    invariant if (old self).is_whole_but_for(names) and (old self).follows_gifts() {
+      @follows_gifts()
+    }
 
     spec before = self
     @refit(name)
@@ -331,6 +361,11 @@ fn too_many_copies() -> Rejection { Rejection(:full, "the most is {max_copies} c
 
 // Lays out a placement's unsewn copies afresh.
 fn State.refit(edit self, name: Name) {
+  claim keeps_gifts(old self, self)
+  claim if succeeds and (old self).is_fit_to_refit(name) and (old self).follows_gifts() {
+    @follows_gifts()
+  }
+
   claim keeps_sewn(old @copies, @copies) and keeps_sewn(@copies, old @copies)
   claim keeps_others(old @copies, @copies, name) and keeps_others(@copies, old @copies, name)
   claim if succeeds { @placements.row(name) is not none }
@@ -357,8 +392,9 @@ fn State.refit(edit self, name: Name) {
 
   // Most edits move no copy, and then there's nothing to write.
   if Set.of(spots) != Set.of(earlier_spots) {
-    if placement.layout is :border(_) and not @gifts.has(name) { @record_cells(name, present) }
+    if placement.layout is :border(_) and not @gifts.has(name) { @record_cells(name) }
     @replace_unsewn(name, earlier, spots, placement.maker)
+    proof refit_follows_gifts(before, self, name)
   }
 
   prove has_spots(@copies, name, false, spots)
@@ -367,9 +403,24 @@ fn State.refit(edit self, name: Name) {
 }
 
 // Starts a border's row of gifts from its copies, before a refit takes them away.
-fn State.record_cells(edit self, name: Name, present: [(CopyId, Instance)]) {
+fn State.record_cells(edit self, name: Name) {
+  claim @gifts.differs_only_at(old @gifts, name)
+  claim @gifts.row(name) is some(recorded) and every id: CopyId {
+    if copy_in(@copies, name, id) is some(instance) and has_own_cell(@copies, id) {
+      recorded.holder(instance.spot.seat) == instance.maker
+    }
+  }
+
   var given = Gifts.new()
-  for (_, instance) in present { given.give(instance.spot.seat, instance.maker) }
+  present = @copies_in(name)
+  for at, (_, instance) in present {
+    invariant every (id, done) in present[..at] {
+      if has_own_cell(@copies, id) { given.holder(done.spot.seat) == done.maker }
+    }
+
+    given.give(instance.spot.seat, instance.maker)
+  }
+
   @gifts.insert(name, given)
 }
 
@@ -392,6 +443,13 @@ fn State.replace_unsewn(
   claim keeps_others(old @copies, @copies, name) and keeps_others(@copies, old @copies, name)
   claim if succeeds { has_spots(@copies, name, false, spots) }
   claim if succeeds and layouts.are_apart(spots) { unsewn_are_apart(@copies, name) }
+  claim if succeeds and @gifts.row(name) is some(border) {
+    every id: CopyId {
+      if copy_in(@copies, name, id) is some(instance) and instance.sewn is none {
+        instance.maker == (border.holder(instance.spot.seat) else newcomer)
+      }
+    }
+  }
 
   for (id, _) in earlier { @copies.remove(id) }
 
@@ -509,10 +567,19 @@ fn State.new_copy_id(edit self) -> CopyId {
 // ## Work
 
 pub fn State.assign(edit self, maker: Name, selections: [Selection]) {
+  claim if succeeds and (old self).has_whole_borders() and (old self).follows_gifts() {
+    @follows_gifts()
+  }
+
   claim keeps_sewn(old @copies, @copies)
   claim if succeeds and (old self).has_whole_borders() { @has_whole_borders() }
 
+  proof whole_has_own_cells(self)
   for id in @select(selections, each => not each.is_sewn()) {
+    invariant if (old self).has_whole_borders() and (old self).follows_gifts() {
+      have_own_cells(@placements, @copies) and @follows_gifts()
+    }
+
     invariant every name: Name { keeps_spots(old self, self, name) }
 
     instance = @instance(id)
@@ -520,12 +587,12 @@ pub fn State.assign(edit self, maker: Name, selections: [Selection]) {
       fail Rejection(:sewn, "copy {id} was sewn by {instance.maker}")
     }
 
-    @copies.put(id, Instance { ..instance, maker })
-    @give_cell(instance, maker)
+    @put_with_cell(id, Instance { ..instance, maker })
   }
 
   for selection in selections {
     invariant every name: Name { keeps_layout(old self, self, name) }
+    invariant if (old self).has_whole_borders() and (old self).follows_gifts() { @follows_gifts() }
 
     if selection is :placement(name) {
       _ = @placements.update(name, placement => { placement.maker = maker })
@@ -540,14 +607,45 @@ pub fn State.assign(edit self, maker: Name, selections: [Selection]) {
   }
 }
 
-fn State.give_cell(edit self, instance: Instance, maker: Name) {
+// Saves a copy that's been assigned or sewn, and gives its cell to its maker.
+fn State.put_with_cell(edit self, id: CopyId, instance: Instance) {
+  proved require @copies.row(id) is some(was)
+    and was.placement == instance.placement
+    and was.spot == instance.spot
+
+  claim @copies.differs_only_at(old @copies, id) and identical(@copies.row(id), some(instance))
+  claim if have_own_cells(@placements, old @copies) { have_own_cells(@placements, @copies) }
+  claim if have_own_cells(@placements, old @copies) and (old self).follows_gifts() {
+    @follows_gifts()
+  }
+
+  @copies.put(id, instance)
   if edit @gifts.get_to_edit(instance.placement) is some(given) {
-    given.give(instance.spot.seat, maker)
+    given.give(instance.spot.seat, instance.maker)
+  }
+
+  prove @gifts.differs_only_at(old @gifts, instance.placement)
+  prove (@gifts.row(instance.placement) is none) == ((old @gifts).row(instance.placement) is none)
+  prove if @gifts.row(instance.placement) is some(now) and instance.spot.has_cell() {
+    now.holder(instance.spot.seat) == instance.maker
+  }
+
+  prove if @gifts.row(instance.placement) is some(now)
+      and (old @gifts).row(instance.placement) is some(was) {
+    every spot: Spot {
+      if spot.has_cell() and not spot.overlaps(instance.spot) {
+        now.holder(spot.seat) == was.holder(spot.seat)
+      }
+    }
   }
 }
 
 // Returns how many copies were marked. One that's sewn already keeps the strokes that it has.
 pub fn State.sew(edit self, selections: [Selection], maker: Name) -> Int {
+  claim if succeeds and (old self).has_whole_borders() and (old self).follows_gifts() {
+    @follows_gifts()
+  }
+
   claim keeps_sewn(old @copies, @copies)
   claim if succeeds and (old self).has_whole_borders() { @has_whole_borders() }
 
@@ -564,11 +662,15 @@ pub fn State.sew(edit self, selections: [Selection], maker: Name) -> Int {
   }
 
   var marked = 0
+  proof whole_has_own_cells(self)
   for id in @select(selections, each => each.maker == maker) {
+    invariant if (old self).has_whole_borders() and (old self).follows_gifts() {
+      have_own_cells(@placements, @copies) and @follows_gifts()
+    }
+
     instance = @own_instance(id, maker)
     if instance.is_sewn() { continue }
-    @copies.put(id, Instance { ..instance, sewn: @motif_of(instance) })
-    @give_cell(instance, maker)
+    @put_with_cell(id, Instance { ..instance, sewn: @motif_of(instance) })
     marked += 1
   }
 
@@ -585,6 +687,11 @@ pub fn State.sew(edit self, selections: [Selection], maker: Name) -> Int {
 
 // Returns how many copies were unmarked. They catch up with their motifs.
 pub fn State.unpick(edit self, selections: [Selection], maker: Name) -> Int {
+  claim keeps_gifts(old self, self)
+  claim if succeeds and (old self).has_whole_borders() and (old self).follows_gifts() {
+    @follows_gifts()
+  }
+
   claim if succeeds and (old self).has_whole_borders() { @has_whole_borders() }
 
   // The copies that are sewn afterward are just those that were, less the ones that she chose.

@@ -50,3 +50,49 @@ proof fn whole_is_fit_to_refit(state: State) {
     if state.is_whole(name) { state.is_fit_to_refit(name) }
   }
 }
+
+proof fn whole_has_own_cells(state: State) {
+  claim if state.has_whole_borders() { have_own_cells(state.placements, state.copies) }
+
+  prove every id: CopyId {
+    if state.copies.row(id) is some(instance)
+        and state.is_whole(instance.placement)
+        and state.placements.row(instance.placement)?.layout is some(:border(_)) {
+      copy_in(state.copies, instance.placement, id) is not none and has_own_cell(state.copies, id)
+    }
+  }
+}
+
+// A refit's new copies go by the gifts, and the sewn ones either did already or were just recorded.
+proof fn refit_follows_gifts(before: State, after: State, name: Name) {
+  require keeps_sewn(after.copies, before.copies)
+    and keeps_others(after.copies, before.copies, name)
+  require identical(before.placements, after.placements)
+  require after.gifts.differs_only_at(before.gifts, name) and keeps_gifts(before, after)
+  require if after.gifts.row(name) is some(given)
+      and after.placements.row(name) is some(placement) {
+    every id: CopyId {
+      if copy_in(after.copies, name, id) is some(instance) and instance.sewn is none {
+        instance.maker == (given.holder(instance.spot.seat) else placement.maker)
+      }
+    }
+  }
+
+  require if before.gifts.row(name) is none and after.gifts.row(name) is some(given) {
+    every id: CopyId {
+      if copy_in(before.copies, name, id) is some(instance) and has_own_cell(before.copies, id) {
+        given.holder(instance.spot.seat) == instance.maker
+      }
+    }
+  }
+
+  claim if before.is_fit_to_refit(name) and before.follows_gifts() { after.follows_gifts() }
+
+  prove every id: CopyId {
+    if before.is_fit_to_refit(name)
+        and before.placements.row(name)?.layout is some(:border(_))
+        and copy_in(before.copies, name, id)?.sewn is not none {
+      has_own_cell(before.copies, id)
+    }
+  }
+}

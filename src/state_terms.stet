@@ -125,6 +125,55 @@ spec fn is_job(job: Job, stroke: Stroke, instance: Instance, stitch: StitchLengt
     and job.is_done == (instance.sewn is not none)
 }
 
+// ## Makers
+
+// **Makers.** Each copy in a border belongs to whoever has the middle of its cell. That goes
+// without saying for a border that has no row of gifts.
+pub spec fn State.follows_gifts(self) -> Bool { gives_makers(@gifts, @placements, @copies) }
+
+spec fn gives_makers(
+  all_gifts: store.Table<Name, Gifts>,
+  placements: store.Table<Name, Placement>,
+  copies: Copies,
+) -> Bool {
+  opaque
+  every id: CopyId {
+    if copies.row(id) is some(instance)
+        and placements.row(instance.placement) is some(placement)
+        and placement.layout is :border(_)
+        and all_gifts.row(instance.placement) is some(given) {
+      instance.maker == (given.holder(instance.spot.seat) else placement.maker)
+    }
+  }
+}
+
+// Whatever was given on a border is still just as it was given.
+pub spec fn keeps_gifts(before: State, after: State) -> Bool {
+  every name: Name {
+    if before.gifts.row(name) is some(given) { identical(after.gifts.row(name), some(given)) }
+  }
+}
+
+// A copy's cell isn't empty, and no other copy in its placement has any of it.
+spec fn has_own_cell(copies: Copies, id: CopyId) -> Bool {
+  instance = copies.row(id) else return false
+  instance.spot.has_cell() and every other: CopyId {
+    if other != id and copy_in(copies, instance.placement, other) is some(neighbor) {
+      not neighbor.spot.overlaps(instance.spot)
+    }
+  }
+}
+
+spec fn have_own_cells(placements: store.Table<Name, Placement>, copies: Copies) -> Bool {
+  opaque
+  every id: CopyId {
+    if copies.row(id) is some(instance)
+        and placements.row(instance.placement)?.layout is some(:border(_)) {
+      has_own_cell(copies, id)
+    }
+  }
+}
+
 // ## Borders
 
 // **Whole borders.** Every border is whole, and no copy is left without a placement.
