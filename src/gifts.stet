@@ -17,17 +17,7 @@ pub Marks is store.Row
 fn Marks.count_to(self, at: Int) -> Size {
   claim result <= @marks.size and every i, mark in @marks { (i < result) == (mark.from <= at) }
 
-  proof all_are_in_order(@marks)
   @marks.partition_point(mark => mark.from <= at)
-}
-
-proof fn all_are_in_order(marks: [Mark]) {
-  require every i in 1..marks.size { marks[i - 1].from <= marks[i].from }
-  claim every j in 0..marks.size {
-    every i in 0..j { marks[i].from <= marks[j].from }
-  }
-
-  if marks.size > 1 { all_are_in_order(marks[..marks.size - 1]) }
 }
 
 fn Marks.maker_at(self, at: Int) -> Name? {

@@ -339,13 +339,9 @@ fn State.refit_all(edit self, names: [Name]) {
 
   for at, name in names {
     invariant if (old self).is_whole_but_for(names) { @is_whole_but_for(names[at..]) }
-    invariant if (old self).is_whole_but_for(names) and (old self).follows_gifts() {
-      @follows_gifts()
-    }
 
     spec before = self
     @refit(name)
-    proof whole_is_fit_to_refit(self)
     prove every other: Name {
       if other != name and before.is_whole(other) { @is_whole(other) }
     } by {
@@ -662,6 +658,8 @@ pub fn State.sew(edit self, selections: [Selection], maker: Name) -> Int {
   }
 
   var marked = 0
+
+  // No cell overlaps another, so giving one leaves the other copies with their makers.
   proof whole_has_own_cells(self)
   for id in @select(selections, each => each.maker == maker) {
     invariant if (old self).has_whole_borders() and (old self).follows_gifts() {

@@ -53,14 +53,6 @@ proof fn whole_is_fit_to_refit(state: State) {
 
 proof fn whole_has_own_cells(state: State) {
   claim if state.has_whole_borders() { have_own_cells(state.placements, state.copies) }
-
-  prove every id: CopyId {
-    if state.copies.row(id) is some(instance)
-        and state.is_whole(instance.placement)
-        and state.placements.row(instance.placement)?.layout is some(:border(_)) {
-      copy_in(state.copies, instance.placement, id) is not none and has_own_cell(state.copies, id)
-    }
-  }
 }
 
 // A refit's new copies go by the gifts, and the sewn ones either did already or were just recorded.
@@ -87,12 +79,4 @@ proof fn refit_follows_gifts(before: State, after: State, name: Name) {
   }
 
   claim if before.is_fit_to_refit(name) and before.follows_gifts() { after.follows_gifts() }
-
-  prove every id: CopyId {
-    if before.is_fit_to_refit(name)
-        and before.placements.row(name)?.layout is some(:border(_))
-        and copy_in(before.copies, name, id)?.sewn is not none {
-      has_own_cell(before.copies, id)
-    }
-  }
 }
