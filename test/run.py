@@ -11,13 +11,15 @@ import xml.etree.ElementTree as xml
 
 PORT = int(os.environ["PORT"])
 TOKEN = "a-token-that-is-only-for-tests"
+MAKERS = ["a" * 100, "b" * 100]
 SAMPLE = pathlib.Path(__file__).resolve().parent.parent / "designs" / "lotus.txt"
 
 
 @contextlib.contextmanager
 def server(data):
     command = [os.environ["PROGRAM"], "--listen", f"127.0.0.1:{PORT}", "--data", data]
-    environment = {**os.environ, "MEMBERS": f"রিনা:{TOKEN}"}
+    members = [f"রিনা:{TOKEN}"] + [f"{maker}:{TOKEN}-{maker[0]}" for maker in MAKERS]
+    environment = {**os.environ, "MEMBERS": ",".join(members)}
     process = subprocess.Popen(command, env=environment, stdout=subprocess.PIPE)
     try:
         assert process.stdout.readline().startswith(b"listening"), "the server didn't start"
@@ -129,6 +131,29 @@ def most_copies_and_a_kill():
         client.ask("REMOVE PLACEMENT edge")
 
 
+def most_stretches_a_slip_and_a_kill():
+    def places_and_makers():
+        return sorted(line.split(" ", 2)[2] for line in client.ask("COPIES"))
+
+    with server("stretches"):
+        client = Client()
+        for request in ["CLOTH 5000 5000", "COLOR red #ff0000", "MOTIF dash red 0,0 2,0"]:
+            client.ask(request)
+        assert client.ask("BORDER edge dash 10 0 2")[-1].startswith("quilt copies=5000 ")
+        for first, maker in enumerate(MAKERS, 1):
+            client.ask(f"ASSIGN {maker} " + " ".join(str(i) for i in range(first, 5_001, 2)))
+        before = places_and_makers()
+        client.ask("MOVE dash 1 2 2500,0")
+        client.ask("CLOTH 100 100")
+
+    with server("stretches"):
+        client = Client()
+        assert client.ask("COPIES") == []
+        client.ask("CLOTH 5000 5000")
+        client.ask("MOVE dash 1 2 2,0")
+        assert places_and_makers() == before
+
+
 def worst_tangle():
     """Long diagonals that lie side by side are never ruled out by their bounds."""
     with server("tangle"):
@@ -145,4 +170,5 @@ sample_with_many_watchers()
 batch_that_ends_its_input()
 most_names()
 most_copies_and_a_kill()
+most_stretches_a_slip_and_a_kill()
 worst_tangle()
