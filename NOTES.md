@@ -1,30 +1,7 @@
 # Notes
 
 ## Open questions
-- **May an edit turn over the very copy that it was made on?** In a MIRRORED border it can, when it
-  changes how many fit, so a point that was pulled to the left can end up on the right. The copy's
-  number can go too. The other choice is to keep that copy's number and facing, and alternate from it.
-- **What happens to a sewn copy when its motif is edited?** The edit goes ahead, and the sewn copy
-  keeps the shape and the place that it had when it was marked. The other reading, that one sewn copy
-  locks the motif for everybody, would stop the design as soon as anyone began to sew.
-- **What if a MIRRORED border can't alternate between two sewn copies?** When the number of motifs that
-  fit there is odd but has to be even, or the reverse, they all go in, and the last of them faces the
-  same way as the sewn copy after it. The other choice is to leave one out and space the rest wider.
-  A MIRRORED ring with an odd count likewise has a first and a last copy that face the same way.
-- **Is crowding forbidden, or only pointed out?** It's pointed out, since petals may be meant to touch.
-  So is a border that hangs over the cloth's edge, or whose sides run into each other at a corner.
-- **Is a copy that's wholly inside another's outline an overlap?** It isn't flagged, since only lines
-  clash. The other choice would also flag a lotus inside its own circle.
-- **May COLOR change a thread that's been sewn?** It may, and the picture then shows sewn work in the
-  new shade. The other choice is to refuse, as REMOVE COLOR does.
-- **Who may do what?** Any member may change the design and assign work. Only a copy's maker may mark
-  or unpick it, so a maker who leaves has to keep her name in MEMBERS until her marks are final.
-  Otherwise nobody can unpick her copies, or remove their placement.
-- **How is thread estimated?** A stroke takes its own length, plus 100 mm to fasten on and off. The
-  cooperative may want another allowance, or to count doubled thread.
-- **Do stitch counts have to match a ruler?** Strokes are measured in their motif, with each straight
-  part rounded down to a hundredth of a millimeter. So a 50 mm line has 11 stitches of 5 mm, but may
-  have 10 if it's drawn on a turned copy. Rounding otherwise would change the counts of sewn work.
+None.
 
 ## Rules that must always hold
 1. Nothing that I've marked as sewn ever moves, changes, changes hands or disappears, unless I unpick
@@ -41,7 +18,12 @@
    where it was and has the maker that it had.
 
 ## Other rules
+- Any member may change the design and assign work. Only a copy's maker may mark or unpick it, even if
+  she has left. So until her name is back in MEMBERS, nobody can unpick her copies or remove their placement.
 - A stroke has one stitch for each whole stitch length in it, and one more. All copies of it have the same count.
+- A stroke is measured in its motif, with each straight part rounded down to a hundredth of a millimeter.
+  So a 50 mm line has 11 stitches of 5 mm, but may have 10 if it's drawn on a turned copy.
+- A stroke's thread is its own length, plus 100 mm to fasten on and off.
 - A stroke of three points or more is closed if its ends are on the same millimeter of the copy that's
   being edited. Moving either end then moves both. A motif keeps at least one stroke.
 - A motif's points are within 2,500 mm of its origin, along x and y. SHOW rounds them to millimeters,
@@ -49,11 +31,16 @@
 - A turn is written to the nearest tenth of a degree, from 0.0 to 359.9.
 - The numbers of removed strokes and copies are never used again.
 - A sewn copy can't be edited or reassigned. Once anything is sewn, CLOTH and STITCH are refused.
+- A sewn copy keeps the shape and the place that it had when it was marked, while its siblings change.
+- COLOR may change the shade in which sewn work is shown.
 - An unpicked copy catches up with its motif, and its border is refitted.
 - Each side of a border is fitted by itself, and so is each stretch between sewn copies. One that's too
   short for a whole motif is left bare. Its flag measures counterclockwise from the side's middle.
 - A MIRRORED side alternates outward from its first sewn copy, and onward from each later one. With
   nothing sewn, it starts with a plain copy. So a refit may turn an unsewn copy over.
+- Between sewn copies of a MIRRORED border every motif that fits goes in, even if the last of them then
+  faces the same way as the sewn one after it. An odd MIRRORED ring's first and last copies face alike too.
+- A refit may turn over or renumber the very copy that was edited.
 - In a refit, a copy takes the number of the one that was at its middle, unless it's taken. So a number
   can come to mean a copy a little way along, and can change hands.
 - A border remembers whose each stretch of each side is, measured as the bare flag is, until the border
@@ -68,7 +55,10 @@
     belongs to whoever made the border, or was last assigned it by name.
 - In SEW and UNPICK, a placement means your own copies in it. In ASSIGN, it means its unsewn ones.
 - A border's inset and margin, and the corners' inset, have to be under half of the cloth's shorter side.
-- A motif's own strokes may cross without being flagged.
+- Crowding is flagged and allowed. So is a border that hangs over the cloth's edge, or whose sides run
+  into each other at a corner.
+- A motif's own strokes may cross without being flagged. A copy that's wholly inside another's outline
+  isn't an overlap, since only lines clash.
 - A watcher who falls behind gets only the latest NEWS.
 - A connection is closed after a silent minute before HELLO, or 30 after it unless it's watching.
 - Commands may be in either case, and blank lines after HELLO are ignored. A line has up to 64 KB.
