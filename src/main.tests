@@ -83,32 +83,67 @@ test "a confirmed change survives a power failure" {
   })
 }
 
+// Signs Rina in on a connection of that name, and shares out the bottom of a border's four cells.
+fn share_border() {
+  sign_in("rina", "rina")
+  for request in [
+    "COLOR red #ff0000",
+    "CLOTH 600 600",
+    "MOTIF wave red -45,0 0,20 45,0",
+    "BORDER edge wave 40 100 10",
+    "ASSIGN mala 1 2",
+    "ASSIGN শেফালি 3 4",
+  ] {
+    expect send("rina", request).starts_with("OK ")
+  }
+}
+
+fn first_four_makers(connection: Str) -> List<Text> {
+  send(connection, "COPIES").lines()[1..5].map(line => line.words().list()[6].trim_prefix("maker="))
+}
+
 test "a border that has no copies left keeps its makers through a restart" {
   with_server(() => {
-    sign_in("before", "rina")
-    for request in [
-      "COLOR red #ff0000",
-      "CLOTH 600 600",
-      "MOTIF wave red -45,0 0,20 45,0",
-      "BORDER edge wave 40 100 10",
-      "ASSIGN mala 1 2",
-      "ASSIGN শেফালি 3 4",
-    ] {
-      expect send("before", request).starts_with("OK ")
-    }
-
-    expect send("before", "MOVE wave 1 3 450,0").contains("\nquilt copies=0 ")
+    share_border()
+    expect send("rina", "MOVE wave 1 3 450,0").contains("\nquilt copies=0 ")
     power_loss()
     start([])
     sign_in("after", "rina")
     expect send("after", "MOVE wave 1 3 45,0").starts_with("OK ")
-    expect send("after", "COPIES").lines()[1..5].map(line => line.words().list()[6])
-      == ["maker=mala", "maker=mala", "maker=শেফালি", "maker=শেফালি"]
+    expect first_four_makers("after") == ["mala", "mala", "শেফালি", "শেফালি"]
     expect send("after", "MAKERS").lines()[1..4] == [
       "maker mala stitches=40 left=40",
       "maker rina stitches=240 left=240",
       "maker শেফালি stitches=40 left=40",
     ]
+  })
+}
+
+test "an ASSIGN that's refused partway gives no stretch away" {
+  with_server(() => {
+    share_border()
+    expect send("rina", "SEW 16").starts_with("OK ")
+    expect send("rina", "ASSIGN rina 1 3 16").starts_with("ERR sewn ")
+    for request in ["UNPICK 16", "MOVE wave 1 3 450,0", "MOVE wave 1 3 45,0"] {
+      expect send("rina", request).starts_with("OK ")
+    }
+
+    expect first_four_makers("rina") == ["mala", "mala", "শেফালি", "শেফালি"]
+  })
+}
+
+test "an ASSIGN that races with a slip holds if it was accepted" {
+  with_server(() => {
+    share_border()
+    sign_in("mala", "mala")
+    (assigning, _) = simulate(only: [], () => {
+      tasks.all(() => send("mala", "ASSIGN mala 3"), () => send("rina", "MOVE wave 1 3 450,0"))
+    })
+
+    expect assigning.starts_with("OK 7 ") or assigning == "ERR missing there's no copy 3"
+    expect send("rina", "MOVE wave 1 3 45,0").starts_with("OK ")
+    third: Text = if assigning.starts_with("OK") { "mala" } else { "শেফালি" }
+    expect first_four_makers("rina") == ["mala", "mala", third, "শেফালি"]
   })
 }
 
