@@ -136,14 +136,13 @@ borders, makers and totals follow a quilt from when it's new, through every chan
 - Which number a copy gets in a refit is only tested.
 
 **Makers**, after every change
-- Each copy in a border belongs to whoever has the middle of its cell, by that border's record of what
-  was given. No command but ASSIGN, SEW and REMOVE PLACEMENT alters a record.
-- Giving a cell changes whose each millimeter of it is, and no other. That ASSIGN and SEW give just the
-  cells that they should is only tested.
-- In an old quilt, and after ASSIGN of a border by name, the record is made from the copies, just before
-  a refit first moves them. That it then has just their cells is only tested.
-- That every copy is back in its place after a slip is put right is only tested, as are the makers of
-  rings and corners.
+- Where a border has a record of what was given, each of its copies belongs to whoever has the middle of
+  its cell. No command but ASSIGN, SEW and REMOVE PLACEMENT alters a record, or who has the rest.
+- Giving a cell gives every millimeter of it, and no other. That ASSIGN and SEW give just the cells that
+  they should is only tested.
+- A new border, an old quilt's, and one that's just been assigned by name get their record from their
+  copies, when a refit first moves those. That's only tested.
+- So is that every copy is back in its place once a slip is put right, and who has each copy in rings and corners.
 
 **Totals**
 - The work that's counted is each stroke of each copy, once, for that copy's maker and in that stroke's
