@@ -84,6 +84,13 @@ test "a border's stretches go with it when it's removed" {
   expect send(edit quilt, "MAKERS")[0] == "maker rina stitches=320 left=320"
 }
 
+test "a ring that's added beside a shared border is all its own maker's" {
+  var quilt = shared_after(["RING r wave 0,0 100 23 313"])
+  lines = send(edit quilt, "COPIES r")
+  expect lines[3] == "copy 20 r at=0,100 turn=0.0 mirrored=no maker=rina sewn=no"
+  expect lines.all(line => line.contains(" maker=rina "))
+}
+
 // ## Random histories
 
 const border_names: List<Text> = ["edge", "hem"]
