@@ -1,7 +1,8 @@
 # Notes
 
 ## Open questions
-None.
+- May a ground's two corners share an x or a y? The ticket doesn't rule it out, so for now it's allowed.
+  Such a ground is a single row, or rows that have no length and so no strokes.
 
 ## Rules that must always hold
 1. Nothing that I've marked as sewn ever moves, changes, changes hands or disappears, unless I unpick
@@ -9,13 +10,17 @@ None.
 2. A border always holds a whole number of motifs. None is cut off, or squeezed into another's place.
 3. When I edit a copy, the point goes where I put it, and every unsewn sibling gets the same edit,
    turned and mirrored as that sibling is. (A border copy then shifts if the edit makes it refit.)
-4. The makers' stitch counts add up exactly to the quilt's total, and so do the colors' thread lengths.
-5. If two copies touch or come too close, we're told, as of the latest change.
+4. The makers' stitch counts add up exactly to the quilt's total, and so do the colors' thread lengths,
+   rows included.
+5. If two copies touch or come too close, we're told, as of the latest change. That goes for a sewn row
+   too, but rows never clash with rows.
 6. We all see the same design. A change that was confirmed is never lost, and one that was refused
    leaves no trace.
 7. Only the cooperative's members can see or change the quilt.
 8. If a motif or the cloth is changed and then put back, with no other change in between, every copy is
    where it was and has the maker that it had.
+9. After every change, an unsewn row never touches, crowds or enters a motif's copy, and it stitches
+   every free run that's long enough.
 
 ## Other rules
 - Any member may change the design and assign work. Only a copy's maker may mark or unpick it, even if
@@ -29,7 +34,7 @@ None.
 - A motif's points are within 2,500 mm of its origin, along x and y. SHOW rounds them to millimeters,
   so two strokes that are joined on a turned copy may be a millimeter apart on a sibling.
 - A turn is written to the nearest tenth of a degree, from 0.0 to 359.9.
-- The numbers of removed strokes and copies are never used again.
+- The numbers of removed copies, and of a motif's removed strokes, are never used again.
 - A sewn copy can't be edited or reassigned. Once anything is sewn, CLOTH and STITCH are refused.
 - A sewn copy keeps the shape and the place that it had when it was marked, while its siblings change.
 - COLOR may change the shade in which sewn work is shown.
@@ -53,6 +58,25 @@ None.
     stretches meet just there, the one further counterclockwise wins.
   - In a quilt that was saved before stretches were kept, each copy's cell is its maker's. The rest
     belongs to whoever made the border, or was last assigned it by name.
+- A ground is a placement, and its rows are its copies. They get their numbers in order when it's made.
+  - Its corners are within 2,500 mm of the center along x and y, and its spacing is 2 to 100. It may reach
+    beyond the cloth, but can't share even a point with another ground.
+  - Rows run from left to right. The first is on the bottom, and the last may be on the top. UPRIGHT rows
+    run upward, and the first is on the left.
+  - A row is divided into steps of 1 mm. One is free if it's wholly on the cloth, edge included, would
+    neither overlap nor crowd a motif's copy, and isn't inside a closed stroke of one, by the even-odd rule
+    for that stroke alone. Here a stroke is closed or not as SHOW gives it on that copy.
+  - Each unbroken run of free steps that's at least two stitch lengths long is a stroke. They're numbered
+    afresh from 1, in the row's direction.
+  - A row keeps its number and maker however it's cut. One with no strokes can still be assigned and sewn.
+  - COPIES gives a row's start on the rectangle, and a turn of 0.0, or 90.0 if it's upright.
+  - DRAW, MOVE, DYE or ERASE of a row is `bad`, even if it's sewn. A ground's color can't be removed.
+  - A motif's copy may touch or crowd a sewn row, and the two are flagged. An unpicked row is cut afresh.
+  - Rows count toward the limits on copies, points and clashes. So even a removal is refused if the
+    strokes that it would add to the rows are too many.
+  - PICTURE draws rows beneath the motifs, and doesn't print their numbers.
+- In ASSIGN, SEW and UNPICK, `5-8` means just what `5 6 7 8` does, so each of those copies has to exist. A
+  range that runs backward is `bad`.
 - In SEW and UNPICK, a placement means your own copies in it. In ASSIGN, it means its unsewn ones.
 - A border's inset and margin, and the corners' inset, have to be under half of the cloth's shorter side.
 - Crowding is flagged and allowed. So is a border that hangs over the cloth's edge, or whose sides run
