@@ -72,7 +72,8 @@ give a copy's number and points on the cloth.
 | `SEW copy\|placement ...`, `UNPICK copy\|placement ...` | Marks or unmarks your own copies as sewn |
 | `REMOVE COLOR\|MOTIF\|PLACEMENT name` | Removes something that's unused and unsewn |
 
-End a RING, CORNERS or BORDER with `MIRRORED` to mirror every other copy. Begin any change with
+End a RING, CORNERS or BORDER with `MIRRORED` to mirror every other copy. In ASSIGN, SEW and UNPICK, a
+range such as `5-8` stands for `5 6 7 8`. Begin any change with
 `AT revision` to have it refused if the quilt has changed since you looked. Mark a copy with
 `AT revision SEW` as you start on it, so that it stays just as you traced it.
 

@@ -199,8 +199,14 @@ fn parse_target(word: Str) -> Target {
 fn parse_selections(words: [Str]) -> List<Selection> { words.map(word => parse_selection(word)) }
 
 fn parse_selection(word: Str) -> Selection {
-  if word.parse_digits(10) is some(id) { return :instance(CopyId(id)) }
-  :placement(parse_name(word))
+  (start, end) = word.cut('-')
+  (some(first), some(last)) = (start.parse_digits(10), (end else start).parse_digits(10))
+    else return :placement(parse_name(word))
+  if first > last {
+    fail Rejection(:bad, "write a range with its lower number first")
+  }
+
+  :numbers(first, last)
 }
 
 fn parse_rgb(word: Str) -> Rgb {

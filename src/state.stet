@@ -52,8 +52,8 @@ pub data Change { author: Name, action: Text }
 // A motif, either by itself or as it's seen on one of its copies.
 pub type Target = motif(Name) | instance(CopyId)
 
-// One copy, or all of a placement's.
-pub type Selection = placement(Name) | instance(CopyId)
+// All of a placement's copies, or those with the numbers from `first` to `last`.
+pub type Selection = placement(Name) | numbers(first: Int, last: Int)
 
 data ByPlacement { placement: store.Index<Text> }
 
@@ -487,7 +487,7 @@ fn State.select(self, selections: [Selection], applies: fn(Instance) -> Bool) ->
     every id: CopyId {
       result.has(id)
         == (@copies.row(id) is some(instance)
-          and (selections.has(:instance(id))
+          and (has_number(selections, id)
             or (selections.has(:placement(instance.placement)) and applies(instance))))
     }
   }
@@ -498,36 +498,46 @@ fn State.select(self, selections: [Selection], applies: fn(Instance) -> Bool) ->
     invariant every id: CopyId {
       ids.has(id)
         == (@copies.row(id) is some(instance)
-          and (distinct[..at].has(:instance(id))
+          and (has_number(distinct[..at], id)
             or (distinct[..at].has(:placement(instance.placement)) and applies(instance))))
     }
 
-    ids.extend(@stands_for(selection, applies))
+    match selection {
+      :numbers(first, last) => @add_numbers(edit ids, first, last)
+      :placement(name) => ids.extend(@copies_where(name, applies))
+    }
   }
 
   ids.keys()
 }
 
-fn State.stands_for(self, selection: Selection, applies: fn(Instance) -> Bool) -> List<CopyId> {
+// However long a range is, this stops at its first missing copy. A request can hold thousands of
+// ranges that overlap, so each copy is only looked up once.
+fn State.add_numbers(self, edit ids: Set<CopyId>, first: Int, last: Int) {
   claim if succeeds {
     every id: CopyId {
-      result.has(id)
-        == (@copies.row(id) is some(instance)
-          and (selection == :instance(id)
-            or (selection == :placement(instance.placement) and applies(instance))))
+      ids.has(id)
+        == ((old ids).has(id) or (first <= Int(id) <= last and @copies.row(id) is not none))
     }
   }
 
-  match selection {
-    :instance(id) => {
-      _ = @instance(id)
-      [id]
-    }
-    :placement(name) => {
-      _ = @placement(name)
-      @copies_in(name).filter(((_, each)) => applies(each)).map(((id, _)) => id)
+  for number in first..=last {
+    id = CopyId(number)
+    if ids.has(id) { continue }
+    _ = @instance(id)
+    ids.add(id)
+  }
+}
+
+fn State.copies_where(self, placement: Name, applies: fn(Instance) -> Bool) -> List<CopyId> {
+  claim if succeeds {
+    every id: CopyId {
+      result.has(id) == (copy_in(@copies, placement, id) is some(instance) and applies(instance))
     }
   }
+
+  _ = @placement(placement)
+  @copies_in(placement).filter(((_, each)) => applies(each)).map(((id, _)) => id)
 }
 
 pub fn State.motif_of(self, instance: Instance) -> Frozen<Motif> {

@@ -34,7 +34,14 @@ pub spec fn is_chosen(
   maker: Name,
 ) -> Bool {
   instance.maker == maker
-    and (selections.has(:instance(id)) or selections.has(:placement(instance.placement)))
+    and (has_number(selections, id) or selections.has(:placement(instance.placement)))
+}
+
+// A copy is named by its number, or by a range that has it.
+spec fn has_number(selections: [Selection], id: CopyId) -> Bool {
+  any selection in selections {
+    selection is :numbers(first, last) and first <= Int(id) <= last
+  }
 }
 
 // ## Edits

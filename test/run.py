@@ -121,6 +121,7 @@ def most_copies_and_a_kill():
         client.expect_full(f"DRAW comb {name('c', 0)} 0,0 1,1", "points")
         client.expect_full("CLEARANCE 100", "pairs")
         client.ask("ASSIGN রিনা" + " edge" * 13_000)
+        client.ask("ASSIGN রিনা" + "".join(f" {1 + i % 9}-{5_000 - i // 9}" for i in range(9_300)))
         client.ask("SEW " + " ".join(str(i) for i in range(1, 5_001)))
         before = [client.send(query) for query in queries]
 
