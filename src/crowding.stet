@@ -18,7 +18,7 @@ pub data Limits { clashes: Int = 100_000, comparisons: Int = 50_000_000 }
 
 // ## Outlines
 
-data Bounds { left: Int, right: Int, bottom: Int, top: Int }
+pub data Bounds { left: Int, right: Int, bottom: Int, top: Int }
 data Segment { a: Point, b: Point }
 
 // Neighboring segments are grouped, so that most can be ruled out a group at a time.
@@ -57,7 +57,12 @@ fn Segment.bounds(self) -> Bounds {
   }
 }
 
-fn enclose(parts: [Bounds]) -> Bounds {
+// There has to be at least one point.
+pub fn Bounds.around(points: [Point]) -> Bounds {
+  enclose(points.map(p => Bounds { left: p.x, right: p.x, bottom: p.y, top: p.y }))
+}
+
+pub fn enclose(parts: [Bounds]) -> Bounds {
   var whole = parts[0]
   for part in parts {
     whole.left = min(whole.left, part.left)
@@ -69,7 +74,7 @@ fn enclose(parts: [Bounds]) -> Bounds {
   whole
 }
 
-fn Bounds.is_near(self, other: Bounds, clearance: Clearance) -> Bool {
+pub fn Bounds.is_near(self, other: Bounds, clearance: Clearance) -> Bool {
   @left - clearance <= other.right
     and other.left - clearance <= @right
     and @bottom - clearance <= other.top
