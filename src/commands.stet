@@ -31,7 +31,7 @@ pub fn run(edit state: State, command: Command, author: Name, members: [Name]) -
       if (old state).copies.row(id) is some(before) and is_chosen(id, before, selections, author) {
         state.copies.row(id) is some(after)
           and after.sewn is some(strokes)
-          and (old state).shown(before) == strokes
+          and (old state).shown(id, before) == strokes
           and after.spot == before.spot
           and after.maker == author
       }

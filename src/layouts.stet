@@ -1,8 +1,10 @@
 // Where a placement's copies go on the cloth.
 import ./borders { Stretch }
 import ./geometry { MotifPoint, Point, Pose, Turn, max_reach }
+import ./grounds { Ground }
 import ./motifs { Motif }
 import ./names { Name }
+import ./rows { Row }
 
 part layout_terms
 
@@ -29,19 +31,23 @@ pub type Layout =
   | ring(Ring)
   | corners(inset: Distance)  // Each is `inset` from both edges, and its top points into the cloth.
   | border(Border)
+  | ground(Ground)
 
 // One motif, laid out as a set of linked copies. With `is_mirrored`, every other one is mirrored.
+// A ground has no motif, and its copies are its rows.
 // `maker` made it or was last assigned it by name, and has whatever wasn't given to another.
-pub data Placement { motif: Name, layout: Layout, is_mirrored: Bool, maker: Name }
+pub data Placement { motif: Name?, layout: Layout, is_mirrored: Bool, maker: Name }
+  where (motif is none) == (layout is :ground(_))
 
 // A border runs counterclockwise, and each side's copies are turned a right angle more than the
 // last one's.
 pub type Side = bottom | right | top | left
 
 // Tells a copy's place from the others in its placement.
-pub type Seat = numbered(Int) | along(side: Side, cell: Stretch)
+pub type Seat = numbered(Int) | along(side: Side, cell: Stretch) | row(Row)
 
-// A place for one copy.
+// A place for one copy. A row can be longer than a motif's reach, so its strokes are kept just as
+// they lie on the cloth, and its pose neither turns nor moves them.
 pub data Spot { seat: Seat, pose: Pose }
 
 // Returns whether a seat in a new layout is where this one was.
@@ -56,23 +62,32 @@ pub fn Seat.covers(self, other: Seat) -> Bool {
 pub fn Layout.fits(self, cloth: Cloth) -> Bool {
   narrowest = min(cloth.width, cloth.height)
   match self {
-    :ring(_) => true
+    :ring(_) | :ground(_) => true
     :corners(inset) => 2 * inset < narrowest
     :border(border) => 2 * border.inset < narrowest and 2 * border.margin < narrowest
   }
 }
 
 // Returns the spots for the copies that are still to be sewn, given those of the sewn ones.
-pub fn Placement.spots(self, cloth: Cloth, motif: Motif, sewn: [Spot]) -> List<Spot> {
+pub fn Placement.spots(self, cloth: Cloth, motif: Frozen<Motif>?, sewn: [Spot]) -> List<Spot> {
   require @layout.fits(cloth)
 
-  claim if @layout is :border(border) { border.is_filled(cloth, motif, @is_mirrored, sewn, result) }
+  claim if @layout is :border(border) {
+    motif is some(repeated) and border.is_filled(cloth, repeated, @is_mirrored, sewn, result)
+  }
 
   match @layout {
     :ring(ring) => @number(List.filled_by(ring.count, index => ring.pose(index)), sewn)
     :corners(inset) => @number(corner_poses(cloth, inset), sewn)
-    :border(border) => border.spots(cloth, motif, @is_mirrored, sewn)
+    :border(border) =>
+      border.spots(cloth, motif else panic("a border has a motif"), @is_mirrored, sewn)
+    :ground(ground) =>
+      not_taken(ground.rows().map(row => Spot { seat: :row(row), pose: geometry.upright }), sewn)
   }
+}
+
+fn not_taken(spots: [Spot], sewn: [Spot]) -> List<Spot> {
+  spots.filter(spot => not sewn.any(taken => taken.seat == spot.seat))
 }
 
 // ## Rings and corners
@@ -83,7 +98,7 @@ fn Placement.number(self, poses: [Pose], sewn: [Spot]) -> List<Spot> {
     pose: Pose { ..poses[index], is_mirrored: @is_mirrored and index % 2 == 1 },
   })
 
-  spots.filter(spot => not sewn.any(taken => taken.seat == spot.seat))
+  not_taken(spots, sewn)
 }
 
 fn Ring.pose(self, index: Int) -> Pose {

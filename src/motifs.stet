@@ -1,8 +1,10 @@
 // A motif is a drawing that all of its copies share.
 import server/store
+import ./borders { Stretch }
 import ./geometry { MotifPoint, Point, Pose }
 import ./names { Name }
 import ./rejection { Rejection }
+import ./rows { Row }
 
 const max_points = 2_000
 
@@ -10,7 +12,8 @@ const max_points = 2_000
 // edit a motif at once don't change the wrong stroke.
 pub data Stroke { number: Int, color: Name, points: List<MotifPoint> } where points.size >= 2
 
-pub type Motif { pub readonly strokes: List<Stroke>, strokes_drawn: Int } where strokes.size >= 1
+// Each row of a ground has one to itself, and only those can be without strokes.
+pub type Motif { pub readonly strokes: List<Stroke>, strokes_drawn: Int }
 
 pub Motif is store.Row, Equal
 
@@ -22,8 +25,19 @@ pub type Edit =
   | erase(stroke: Int)
 
 pub fn Motif.new(color: Name, points: [Point]) -> Motif {
+  claim if succeeds { result.strokes.size == 1 }
+
   check_size(points.size)
   Motif { strokes: [new_stroke(1, color, points, geometry.upright)], strokes_drawn: 1 }
+}
+
+// Makes a row's strokes, one for each of its runs.
+pub fn Motif.of_runs(color: Name, row: Row, runs: [Stretch]) -> Motif {
+  strokes = List.filled_by(runs.size, i => {
+    new_stroke(i + 1, color, [row.point(runs[i].from), row.point(runs[i].to)], geometry.upright)
+  })
+
+  Motif { strokes, strokes_drawn: runs.size }
 }
 
 pub fn Motif.point_count(self) -> Int { @strokes.sum(stroke => stroke.points.size) }
@@ -120,6 +134,7 @@ pub fn Motif.apply(edit self, change: Edit, pose: Pose) -> Int {
   claim if succeeds { is_edited(old @strokes, @strokes, change, pose) }
   claim if succeeds { leaves_no_gap(old @strokes, @strokes, change, pose) }
   claim if is_fair(old @strokes, change, pose) { succeeds }
+  claim if (old @strokes).size >= 1 { @strokes.size >= 1 }
 
   match change {
     :draw(color, points) => {

@@ -1,6 +1,7 @@
 // Parses a line into a request.
 import ./crowding { Clearance }
 import ./geometry { Coordinate, Point, max_reach }
+import ./grounds { Ground, Spacing }
 import ./layouts { Border, Cloth, Degrees, Distance, Extent, Gap, Layout, Ring, RingCount }
 import ./motifs
 import ./names { Name }
@@ -22,6 +23,7 @@ pub table Verb | is_change: Bool | usage: Str {
   ring         | true            | "RING name motif x,y radius count degrees [MIRRORED]"
   corners      | true            | "CORNERS name motif inset [MIRRORED]"
   border       | true            | "BORDER name motif inset margin gap [MIRRORED]"
+  ground       | true            | "GROUND name color x,y x,y spacing [UPRIGHT]"
   assign       | true            | "ASSIGN maker copy|placement ..."
   sew          | true            | "SEW copy|placement ..."
   unpick       | true            | "UNPICK copy|placement ..."
@@ -65,7 +67,7 @@ pub type Command =
   | add_motif(name: Name, color: Name, points: List<Point>)
   | edit_motif(target: Target, change: motifs.Edit)
   | remove_motif(name: Name)
-  | place(name: Name, motif: Name, layout: Layout, is_mirrored: Bool)
+  | place(name: Name, motif: Name?, layout: Layout, is_mirrored: Bool)
   | remove_placement(name: Name)
   | assign(maker: Name, selections: List<Selection>)
   | sew(selections: List<Selection>)
@@ -121,6 +123,8 @@ fn parse_command(verb: Verb, words: [Str]) -> Command {
       :edit_motif(parse_target(target), parse_edit(verb, words[1..]))
     (:ring | :corners | :border, [name, motif, ..]) =>
       parse_placement(verb, parse_name(name), parse_name(motif), words[2..])
+    (:ground, [name, ..]) =>
+      :place(parse_name(name), none, :ground(parse_ground(words[1..])), false)
     (:assign, [maker, _, ..]) => :assign(parse_name(maker), parse_selections(words[1..]))
     (:sew, [_, ..]) => :sew(parse_selections(words))
     (:unpick, [_, ..]) => :unpick(parse_selections(words))
@@ -162,17 +166,27 @@ fn parse_placement(verb: Verb, name: Name, motif: Name, words: [Str]) -> Command
 }
 
 fn parse_ring(center: Str, radius: Str, count: Str, start: Str) -> Ring {
-  point = parse_point(center)
-  if point.x.abs() > max_reach or point.y.abs() > max_reach {
-    fail Rejection(:bad, "{point} is beyond the largest cloth")
-  }
-
   Ring {
-    center: point,
+    center: parse_point_in_reach(center),
     radius: parse_distance(radius),
     count: RingCount.of(parse_number(count))
       else fail Rejection(:bad, "a ring has 1 to 360 copies"),
     start: Degrees.of(parse_number(start)) else fail Rejection(:bad, "an angle is from 0 to 359"),
+  }
+}
+
+fn parse_ground(words: [Str]) -> Ground {
+  is_upright = words.last() is some(word) and word.equals_no_case_ascii("UPRIGHT")
+  [color, corner, opposite, spacing] =
+    (if is_upright { words[..words.size - 1] } else { words }) else fail misuse(:ground)
+  (a, b) = (parse_point_in_reach(corner), parse_point_in_reach(opposite))
+  Ground {
+    color: parse_name(color),
+    low: Point { x: min(a.x, b.x), y: min(a.y, b.y) },
+    high: Point { x: max(a.x, b.x), y: max(a.y, b.y) },
+    spacing: Spacing.of(parse_number(spacing))
+      else fail Rejection(:bad, "a spacing is 2 to 100 mm"),
+    is_upright,
   }
 }
 
@@ -232,6 +246,15 @@ fn parse_points(words: [Str]) -> List<Point> { words.map(word => parse_point(wor
 fn parse_point(word: Str) -> Point {
   (x, y) = word.cut(',')
   Point { x: parse_coordinate(x), y: parse_coordinate(y else "") }
+}
+
+fn parse_point_in_reach(word: Str) -> Point {
+  point = parse_point(word)
+  if point.x.abs() > max_reach or point.y.abs() > max_reach {
+    fail Rejection(:bad, "{point} is beyond the largest cloth")
+  }
+
+  point
 }
 
 fn parse_coordinate(text: Str) -> Coordinate {

@@ -14,7 +14,7 @@ pub fn run(state: State, query: Query) -> List<Text> {
   // SHOW gives the strokes that a copy shows, in that copy's own pose.
   claim if succeeds and query is :show(:instance(id)) {
     state.copies.row(id) is some(instance)
-      and state.shown(instance) is some(motif)
+      and state.shown(id, instance) is some(motif)
       and result == stroke_lines(motif, instance.spot.pose)
   }
 
@@ -45,7 +45,7 @@ pub fn run(state: State, query: Query) -> List<Text> {
     :show(:motif(name)) => stroke_lines(state.motif(name), geometry.upright)
     :show(:instance(id)) => {
       instance = state.instance(id)
-      stroke_lines(state.motif_of(instance), instance.spot.pose)
+      stroke_lines(state.motif_of(id, instance), instance.spot.pose)
     }
     :flags => state.survey.flags.map(flag => flag_line(flag))
     :thread => thread_lines(state)
@@ -137,13 +137,18 @@ fn placement_line(name: Name, placement: Placement) -> Text {
     :ring(ring) => ("ring", "{ring.center} {ring.radius} {ring.count} {ring.start}")
     :corners(inset) => ("corners", "{inset}")
     :border(border) => ("border", "{border.inset} {border.margin} {border.gap}")
+    :ground(ground) => {
+      line: Text = "ground {name} {ground.color} {ground.low} {ground.high} {ground.spacing}"
+      return if ground.is_upright { "{line} upright" } else { line }
+    }
   }
 
-  "{kind} {name} {placement.motif} {measures}{if placement.is_mirrored { " mirrored" } else { "" }}"
+  motif = placement.motif else panic("only a ground has no motif")
+  "{kind} {name} {motif} {measures}{if placement.is_mirrored { " mirrored" } else { "" }}"
 }
 
 fn copy_line(id: CopyId, instance: Instance) -> Text {
-  pose = instance.spot.pose
+  pose = if instance.spot.seat is :row(row) { row.heading() } else { instance.spot.pose }
   tenths = pose.turn.tenths()
   "copy {id} {instance.placement} at={pose.origin} turn={tenths / 10}.{tenths % 10}"
     + " mirrored={yes_or_no(pose.is_mirrored)} maker={instance.maker}"

@@ -6,7 +6,7 @@ pub type Reason =
   | denied   // The token is wrong, or this member may not do that.
   | missing  // Nothing has that name or number.
   | exists   // The name is taken.
-  | used     // It can't be removed, since something needs it.
+  | used     // It can't be removed, since something needs it, or another ground is in the way.
   | sewn     // It would disturb something that's sewn.
   | stale    // The quilt has changed since the revision that the command was meant for.
   | cramped  // The cloth is too small for a placement.

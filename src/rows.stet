@@ -1,7 +1,7 @@
 // Cuts a row of running stitch around the motifs' copies. All of its arithmetic is exact.
 import ./borders { Stretch }
 import ./crowding { Bounds, Clearance }
-import ./geometry { Coordinate, Point, max_reach }
+import ./geometry { Coordinate, Point, Pose, Turn, max_reach }
 import ./layouts { Cloth }
 import ./work { StitchLength }
 
@@ -12,6 +12,11 @@ pub type Reach = Int where -max_reach <= it <= max_reach
 pub data Row { level: Reach, from: Reach, to: Reach, is_upright: Bool } where from <= to
 
 pub fn Row.point(self, along: Coordinate) -> Point { @level_view(Point { x: along, y: @level }) }
+
+// Where the row starts, and which way it runs.
+pub fn Row.heading(self) -> Pose {
+  Pose { origin: @point(@from), turn: Turn.of_quarters(if @is_upright { 1 } else { 0 }) }
+}
 
 // Swaps x and y for an upright row, so that one calculation serves both kinds.
 fn Row.level_view(self, point: Point) -> Point {

@@ -4,10 +4,12 @@ import server/store
 import ./crowding { Clearance }
 import ./geometry { Point, Pose }
 import ./gifts { Gifts }
+import ./grounds { Ground }
 import ./layouts { Border, Cloth, Placement, Side, Spot }
 import ./motifs { Motif, Stroke }
 import ./names { Name }
 import ./rejection { Rejection }
+import ./rows { Obstacle, Surroundings }
 import ./surveys { Survey }
 import ./work { Job, StitchLength }
 
@@ -26,7 +28,8 @@ pub data Color { rgb: Rgb }
 // A copy's number. It's never given to another.
 pub type CopyId = distinct Int
 
-// One linked copy of a motif. It isn't called Copy, since that name belongs to the language.
+// One linked copy of a motif, or one row of a ground. It isn't called Copy, since that name belongs
+// to the language.
 pub data Instance {
   placement: Name,
   spot: Spot,
@@ -36,8 +39,15 @@ pub data Instance {
 
 pub fn Instance.is_sewn(self) -> Bool { @sewn is not none }
 
+pub fn Instance.is_row(self) -> Bool { @spot.seat is :row(_) }
+
 // A copy, with the strokes that it shows.
 pub data Figure { id: CopyId, instance: Instance, motif: Frozen<Motif> }
+
+// Returns the points of each stroke, as they fall on the cloth.
+pub fn Figure.lines(self) -> List<List<Point>> {
+  @motif.strokes.map(stroke => stroke.placed(@instance.spot.pose))
+}
 
 pub fn Figure.jobs(self, stitch: StitchLength) -> List<Job> {
   claim result.size == @motif.strokes.size
@@ -78,6 +88,8 @@ pub type State {
   // needs no row for as long as its copies' cells are just what has been given, as they are after
   // it's assigned by name, or if it was saved before this table was added.
   gifts: store.Table<Name, Gifts> = store.Table(),
+  // The strokes of each row, as it was last cut.
+  cuts: store.Table<CopyId, Frozen<Motif>> = store.Table(),
   copies_made: Size = 0,
   pub readonly survey: Survey = Survey {},
 }
@@ -124,6 +136,7 @@ pub fn State.check_revision(self, based_on: Int?) {
 pub fn State.finish_change(edit self, change: Change) {
   claim if succeeds { @is_counted() }
 
+  @cut_rows()
   @survey = surveys.of(self)
   @latest = change
   @revision += 1
@@ -179,6 +192,10 @@ pub fn State.remove_color(edit self, name: Name) {
     }
   }
 
+  for (ground_name, ground) in @grounds() {
+    if ground.color == name { fail Rejection(:used, "ground {ground_name} has that color") }
+  }
+
   @colors.remove(name)
 }
 
@@ -211,7 +228,8 @@ fn State.resolve(self, target: Target) -> (Name, Pose) {
         fail Rejection(:sewn, "copy {id} is sewn, so edit a sibling")
       }
 
-      (@placement(instance.placement).motif, instance.spot.pose)
+      name = @placement(instance.placement).motif else panic("only a row has no motif")
+      (name, instance.spot.pose)
     }
   }
 }
@@ -237,6 +255,10 @@ pub fn State.edit_motif(edit self, target: Target, change: motifs.Edit) -> Int {
       and if change is :draw(color, _) | :dye(_, color) { (old @colors).row(color) is not none }
       and State.refit_all never failed {
     succeeds
+  }
+
+  if target is :instance(id) and @copies.get(id)?.is_row() == true {
+    fail Rejection(:bad, "copy {id} is a row, which is cut around the motifs and can't be edited")
   }
 
   if change is :draw(color, _) | :dye(_, color) { @check_color(color) }
@@ -268,6 +290,8 @@ pub fn State.placement(self, name: Name) -> Placement {
   @placements.get(name) else fail Rejection(:missing, "there's no placement {name}")
 }
 
+fn State.motif_in(self, placement: Placement) -> Frozen<Motif>? { @motif(try placement.motif) }
+
 fn State.placements_of(self, motif: Name) -> List<Name> {
   claim every name: Name { result.has(name) == (@placements.row(name)?.motif == motif) }
 
@@ -291,7 +315,8 @@ pub fn State.place(edit self, name: Name, placement: Placement) {
     fail Rejection(:full, "the most is {max_placements} placements")
   }
 
-  _ = @motif(placement.motif)
+  _ = @motif_in(placement)
+  if placement.layout is :ground(ground) { @check_ground(ground) }
   @placements.insert(name, placement)
   proof whole_is_fit_to_refit(old self)
   @refit_all([name])
@@ -309,6 +334,7 @@ pub fn State.remove_placement(edit self, name: Name) {
   for (id, instance) in @copies_in(name) {
     if instance.is_sewn() { fail Rejection(:sewn, "copy {id} is sewn") }
     @copies.remove(id)
+    @cuts.remove(id)
   }
 
   @placements.remove(name)
@@ -376,7 +402,7 @@ fn State.refit(edit self, name: Name) {
   prove every (id, each) in present { identical(copy_in(@copies, name, id), some(each)) }
   prove every (_, each) in present { has_spot(@copies, name, each.sewn is not none, each.spot) }
   prove has_spots(@copies, name, true, sewn)
-  spots = placement.spots(@cloth, @motif(placement.motif), sewn)
+  spots = placement.spots(@cloth, @motif_in(placement), sewn)
   earlier = present.filter(((_, each)) => not each.is_sewn())
   earlier_spots = earlier.map(((_, each)) => each.spot)
   prove every (id, each) in earlier {
@@ -461,6 +487,43 @@ fn State.replace_unsewn(
   }
 }
 
+// ## Grounds
+
+fn State.grounds(self) -> List<(Name, Ground)> {
+  @placements.all().to_list().filter_map(((name, placement)) => {
+    if placement.layout is :ground(ground) { (name, ground) } else { none }
+  })
+}
+
+fn State.check_ground(self, ground: Ground) {
+  @check_color(ground.color)
+  for (name, other) in @grounds() {
+    if ground.meets(other) {
+      fail Rejection(:used, "ground {name} has some of that rectangle")
+    }
+  }
+}
+
+// Cuts each unsewn row afresh, around the motifs' copies as they are now.
+fn State.cut_rows(edit self) {
+  copies = @copies.all().to_list()
+  if not copies.any(((_, instance)) => instance.is_row()) { return }
+
+  obstacles = copies
+    .filter(((_, instance)) => not instance.is_row())
+    .map(((id, instance)) => Obstacle(@figure(id, instance).lines()))
+  around = Surroundings { obstacles, cloth: @cloth, clearance: @clearance, stitch: @stitch }
+  for (id, instance) in copies {
+    :row(row) = instance.spot.seat else continue
+    if instance.is_sewn() { continue }
+    :ground(ground) = @placement(instance.placement).layout else panic("a row is in a ground")
+    cut = Frozen.of(Motif.of_runs(ground.color, row, around.cut(row)))
+
+    // Most changes leave most rows as they were, and those needn't be written.
+    if @cuts.get(id) != cut { @cuts.put(id, cut) }
+  }
+}
+
 // ## Copies
 
 pub fn State.instance(self, id: CopyId) -> Instance {
@@ -540,15 +603,20 @@ fn State.copies_where(self, placement: Name, applies: fn(Instance) -> Bool) -> L
   @copies_in(placement).filter(((_, each)) => applies(each)).map(((id, _)) => id)
 }
 
-pub fn State.motif_of(self, instance: Instance) -> Frozen<Motif> {
-  claim identical(@shown(instance), some(result))
+pub fn State.motif_of(self, id: CopyId, instance: Instance) -> Frozen<Motif> {
+  claim identical(@shown(id, instance), some(result))
 
   // A sewn copy shows what was sewn, whatever has happened to its motif since.
   claim if instance.sewn is some(sewn) { identical(result, sewn) }
 
   if instance.sewn is some(motif) { return motif }
   placement = @placements.get(instance.placement) else panic("a copy has a placement")
-  @motifs.get(placement.motif) else panic("a placement has a motif")
+  name = placement.motif else return @cuts.get(id) else panic("every change cuts the rows")
+  @motifs.get(name) else panic("a placement's motif can't be removed")
+}
+
+fn State.figure(self, id: CopyId, instance: Instance) -> Figure {
+  Figure { id, instance, motif: @motif_of(id, instance) }
 }
 
 // Every copy on the quilt, by number.
@@ -557,12 +625,10 @@ pub fn State.figures(self) -> List<Figure> {
   claim every i, (id, instance) in @copies.entries() {
     result[i].id == id
       and identical(result[i].instance, instance)
-      and identical(@shown(instance), some(result[i].motif))
+      and identical(@shown(id, instance), some(result[i].motif))
   }
 
-  @copies.all()
-    .to_list()
-    .map(((id, instance)) => Figure { id, instance, motif: @motif_of(instance) })
+  @copies.all().to_list().map(((id, instance)) => @figure(id, instance))
 }
 
 fn State.new_copy_id(edit self) -> CopyId {
@@ -659,8 +725,8 @@ pub fn State.sew(edit self, selections: [Selection], maker: Name) -> Int {
   claim if succeeds {
     every id: CopyId {
       if (old @copies).row(id) is some(was) and is_chosen(id, was, selections, maker) {
-        identical(@copies.row(id), some(Instance { ..was, sewn: (old self).shown(was) }))
-          and (old self).shown(was) is not none
+        identical(@copies.row(id), some(Instance { ..was, sewn: (old self).shown(id, was) }))
+          and (old self).shown(id, was) is not none
       } else {
         identical(@copies.row(id), (old @copies).row(id))
       }
@@ -678,7 +744,7 @@ pub fn State.sew(edit self, selections: [Selection], maker: Name) -> Int {
 
     instance = @own_instance(id, maker)
     if instance.is_sewn() { continue }
-    @put_with_cell(id, Instance { ..instance, sewn: @motif_of(instance) })
+    @put_with_cell(id, Instance { ..instance, sewn: @motif_of(id, instance) })
     marked += 1
   }
 
@@ -768,7 +834,7 @@ pub fn State.jobs(self) -> List<Job> {
   for at, figure in @figures() {
     invariant are_jobs(
       jobs,
-      @copies.entries()[..at].flat_map(((_, instance)) => @strokes_on(instance)),
+      @copies.entries()[..at].flat_map(((id, instance)) => @strokes_on(id, instance)),
       @stitch,
     )
 

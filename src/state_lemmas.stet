@@ -7,7 +7,7 @@ proof fn refit_makes_whole(before: State, after: State, name: Name, sewn: [Spot]
     and identical(before.placements.row(name), after.placements.row(name))
   require has_spots(after.copies, name, true, sewn) and has_spots(after.copies, name, false, spots)
   require if after.placements.row(name) is some(placement) and placement.layout is :border(border) {
-    after.motifs.row(placement.motif) is some(motif)
+    after.repeated_in(placement) is some(motif)
       and border.is_filled(after.cloth, motif, placement.is_mirrored, sewn, spots)
       and if before.is_fit_to_refit(name) { unsewn_are_apart(after.copies, name) }
   }
@@ -17,7 +17,7 @@ proof fn refit_makes_whole(before: State, after: State, name: Name, sewn: [Spot]
   if before.is_fit_to_refit(name)
       and after.placements.row(name) is some(placement)
       and placement.layout is :border(border)
-      and after.motifs.row(placement.motif) is some(motif) {
+      and after.repeated_in(placement) is some(motif) {
     // No two cells overlap, since the new ones keep clear of each other and of the sewn ones.
     prove are_apart(after.copies, name)
     prove after.is_fit_to_refit(name)
@@ -38,7 +38,7 @@ proof fn stays_whole(before: State, after: State, name: Name) {
   claim if before.cloth == after.cloth
       and before.placements.row(name) is some(was)
       and keeps_layout(before, after, name)
-      and identical(before.motifs.row(was.motif), after.motifs.row(was.motif))
+      and identical(before.repeated_in(was), after.repeated_in(was))
       and keeps_spots(before, after, name)
       and before.is_whole(name) {
     after.is_whole(name)

@@ -4,10 +4,16 @@ part of state
 // ## Sewn work
 
 // The strokes that a copy shows: those that were sewn, or else its placement's motif as it is now.
-pub spec fn State.shown(self, instance: Instance) -> Frozen<Motif>? {
+// A ground has no motif, so there they're those of the row's latest cut.
+pub spec fn State.shown(self, id: CopyId, instance: Instance) -> Frozen<Motif>? {
   if instance.sewn is not none { return instance.sewn }
   placement = @placements.row(instance.placement) else return none
-  @motifs.row(placement.motif)
+  if placement.motif is none { @cuts.row(id) } else { @repeated_in(placement) }
+}
+
+spec fn State.repeated_in(self, placement: Placement) -> Frozen<Motif>? {
+  name = placement.motif else return none
+  @motifs.row(name)
 }
 
 // Every copy that was sewn is just as it was.
@@ -53,13 +59,19 @@ pub spec fn State.view(self, target: Target) -> (Name, Pose)? {
     :instance(id) => {
       instance = @copies.row(id) else return none
       placement = @placements.row(instance.placement) else return none
-      if instance.sewn is none { (placement.motif, instance.spot.pose) } else { none }
+      name = placement.motif else return none
+      if instance.sewn is none and not instance.is_row() {
+        (name, instance.spot.pose)
+      } else {
+        none
+      }
     }
   }
 }
 
 // The motif has had just this edit, as seen in this pose, and each copy that's linked to it shows
-// the outcome. All other copies show what they did, and only this motif's borders have moved.
+// the outcome. All other copies but unsewn rows show what they did, and only this motif's borders
+// have moved.
 pub spec fn is_carried(
   before: State,
   after: State,
@@ -72,10 +84,11 @@ pub spec fn is_carried(
   motifs.is_edited(was.strokes, now.strokes, change, pose)
     and motifs.leaves_no_gap(was.strokes, now.strokes, change, pose)
     and every id: CopyId {
-      if after.copies.row(id) is some(instance) {
+      if after.copies.row(id) is some(instance)
+          and (before.is_linked(instance, name) or not instance.is_unsewn_row()) {
         identical(
-          after.shown(instance),
-          if before.is_linked(instance, name) { some(now) } else { before.shown(instance) },
+          after.shown(id, instance),
+          if before.is_linked(instance, name) { some(now) } else { before.shown(id, instance) },
         )
       }
     }
@@ -86,6 +99,8 @@ pub spec fn is_carried(
       }
     }
 }
+
+spec fn Instance.is_unsewn_row(self) -> Bool { @spot.seat is :row(_) and @sewn is none }
 
 // A copy isn't sewn, and its placement has this motif.
 pub spec fn State.is_linked(self, instance: Instance, motif: Name) -> Bool {
@@ -111,11 +126,11 @@ pub spec fn State.is_counted_by(self, survey: Survey) -> Bool {
 
 // Each stroke of each copy, once.
 pub spec fn State.strokes(self) -> List<(Instance, Stroke)> {
-  @copies.entries().flat_map(((_, instance)) => @strokes_on(instance))
+  @copies.entries().flat_map(((id, instance)) => @strokes_on(id, instance))
 }
 
-spec fn State.strokes_on(self, instance: Instance) -> List<(Instance, Stroke)> {
-  motif = @shown(instance) else return []
+spec fn State.strokes_on(self, id: CopyId, instance: Instance) -> List<(Instance, Stroke)> {
+  motif = @shown(id, instance) else return []
   motif.strokes.map(stroke => (instance, stroke))
 }
 
@@ -197,7 +212,7 @@ spec fn State.has_no_strays(self) -> Bool {
 spec fn State.is_whole(self, name: Name) -> Bool {
   placement = @placements.row(name) else return true
   :border(border) = placement.layout else return true
-  @motifs.row(placement.motif) is some(motif)
+  @repeated_in(placement) is some(motif)
     and is_whole_border(@copies, name, border, placement.is_mirrored, @cloth, motif)
 }
 
@@ -250,7 +265,7 @@ spec fn keeps_spots(before: State, after: State, name: Name) -> Bool {
     match (copy_in(before.copies, name, id), copy_in(after.copies, name, id)) {
       (some(was), some(now)) => now.spot == was.spot
         and (identical(now.sewn, was.sewn)
-          or (now.sewn is not none and identical(now.sewn, before.shown(was))))
+          or (now.sewn is not none and identical(now.sewn, before.shown(id, was))))
       (none, none) => true
       else => false
     }

@@ -40,14 +40,13 @@ pub fn of(state: State) -> Survey {
     points,
     stitches: work.stitches_by_maker(jobs).total,
     thread: work.thread_by_color(jobs).total,
-    flags: copy_flags(state, figures) + border_flags(state),
+    flags: copy_flags(state, figures.filter(figure => not figure.instance.is_row()))
+      + border_flags(state),
   }
 }
 
 fn copy_flags(state: State, figures: [Figure]) -> List<Flag> {
-  outlines = figures.map(figure => {
-    Outline(figure.motif.strokes.map(stroke => stroke.placed(figure.instance.spot.pose)))
-  })
+  outlines = figures.map(figure => Outline(figure.lines()))
 
   var flags = List<Flag>()
   for clash in crowding.find(outlines, state.clearance) {

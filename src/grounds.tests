@@ -1,0 +1,148 @@
+import ./helpers { refusal, send, send_all }
+import ./state { State }
+
+// The box is copy 1. The rows are copies 2 to 6, at y = -40, -20, 0, 20 and 40.
+fn field_after(lines: [Str]) -> State {
+  var quilt = State.new()
+  send_all(edit quilt, [
+    "COLOR red #ff0000",
+    "COLOR white #ffffff",
+    "CLOTH 200 200",
+    "MOTIF box red -20,-20 20,-20 20,20 -20,20 -20,-20",
+    "RING mid box 0,0 0 1 0",
+    "GROUND field white 100,40 -100,-40 20",
+  ])
+  send_all(edit quilt, lines)
+  quilt
+}
+
+// Expects one of the field's rows to have just these runs, from x to x.
+fn expect_runs(edit quilt: State, id: Int, runs: [(Int, Int)]) {
+  y = 20 * (id - 4)
+  expect send(edit quilt, "SHOW {id}") == List<Text>.filled_by(runs.size, i => {
+    "stroke {i + 1} white {runs[i].0},{y} {runs[i].1},{y}"
+  })
+}
+
+test "a ground's rows are listed and counted as copies" {
+  var quilt = field_after([])
+  expect send(edit quilt, "STATUS")
+    == ["quilt copies=6 stitches=211 thread=1922 overlap=0 crowded=0 outside=0 bare=0"]
+  expect send(edit quilt, "SHOW 2") == ["stroke 1 white -100,-40 100,-40"]
+  expect send(edit quilt, "SHOW 4") == ["stroke 1 white -100,0 -23,0", "stroke 2 white 23,0 100,0"]
+  expect send(edit quilt, "COPIES")[3]
+    == "copy 4 field at=-100,0 turn=0.0 mirrored=no maker=rina sewn=no"
+  expect send(edit quilt, "THREAD").has("thread white mm=1662 left=1662")
+  expect send(edit quilt, "DESIGN").has("ground field white -100,-40 100,40 20")
+  expect send(edit quilt, "HELP").has("GROUND name color x,y x,y spacing [UPRIGHT]")
+}
+
+test "rows follow the clearance and the stitch length" {
+  var quilt = field_after(["CLEARANCE 0"])
+  expect_runs(edit quilt, 4, [(-100, -21), (21, 100)])
+  send_all(edit quilt, ["CLEARANCE 25"])
+  expect_runs(edit quilt, 2, [(-100, -35), (35, 100)])
+  send_all(edit quilt, ["CLEARANCE 70"])
+  expect_runs(edit quilt, 4, [(-100, -90), (90, 100)])
+  expect send(edit quilt, "CLEARANCE 71")[0].starts_with("quilt copies=6 ")
+  expect_runs(edit quilt, 4, [])
+  send_all(edit quilt, ["STITCH 4"])
+  expect_runs(edit quilt, 4, [(-100, -91), (91, 100)])
+}
+
+test "rows follow a motif's edits, and may go inside a stroke that's open" {
+  var quilt = field_after(["DRAW box red 50,10 50,-10 62,-10 62,10"])
+  expect_runs(edit quilt, 4, [(-100, -23), (23, 47), (65, 100)])
+  send_all(edit quilt, ["MOVE box 2 3 80,-10", "MOVE box 2 4 80,10"])
+  expect_runs(edit quilt, 4, [(-100, -23), (23, 47), (53, 77), (83, 100)])
+  send_all(edit quilt, ["REMOVE PLACEMENT mid"])
+  expect_runs(edit quilt, 4, [(-100, 100)])
+}
+
+test "rows go around a sewn copy in the shape that it was sewn in" {
+  var quilt = field_after(["SEW 1", "DRAW box red 0,-20 0,-50"])
+  expect_runs(edit quilt, 2, [(-100, 100)])
+  send_all(edit quilt, ["UNPICK 1"])
+  expect_runs(edit quilt, 2, [(-100, -3), (3, 100)])
+}
+
+test "rows stay on the cloth, and keep their makers however they're cut" {
+  var quilt = field_after(["ASSIGN mala 2-4", "CLOTH 100 60"])
+  for id in [2, 6] { expect_runs(edit quilt, id, []) }
+  expect_runs(edit quilt, 4, [(-50, -23), (23, 50)])
+  expect send(edit quilt, "FLAGS") == []
+
+  send_all(edit quilt, ["CLOTH 200 200"])
+  expect send(edit quilt, "MAKERS")[..2]
+    == ["maker mala stitches=105 left=105", "maker rina stitches=106 left=106"]
+
+  send_all(edit quilt, ["GROUND top white -10,41 15,150 10 UPRIGHT"])
+  expect send(edit quilt, "COPIES top")[2..]
+    == ["copy 9 top at=10,41 turn=90.0 mirrored=no maker=rina sewn=no"]
+  expect send(edit quilt, "SHOW 9") == ["stroke 1 white 10,41 10,100"]
+  expect send(edit quilt, "DESIGN").has("ground top white -10,41 15,150 10 upright")
+  expect send(edit quilt, "FLAGS") == []
+}
+
+test "a row can cross the largest cloth, and a flat rectangle is one row" {
+  var quilt = field_after(["CLOTH 5000 5000"])
+  expect refusal(edit quilt, "AT 7 ground a red 2500,2500 -2500,2500 2", by: "mala") == ""
+  send_all(edit quilt, ["GROUND b red -2500,2499 -2500,-2500 2 upright"])
+  expect send(edit quilt, "COPIES")[6..] == [
+    "copy 7 a at=-2500,2500 turn=0.0 mirrored=no maker=mala sewn=no",
+    "copy 8 b at=-2500,-2500 turn=90.0 mirrored=no maker=rina sewn=no",
+  ]
+
+  expect send(edit quilt, "SHOW 7") == ["stroke 1 red -2500,2500 2500,2500"]
+  expect send(edit quilt, "SHOW 8") == ["stroke 1 red -2500,-2500 -2500,2499"]
+}
+
+test "a ground takes its rows with it when it's removed" {
+  var quilt = field_after(["REMOVE PLACEMENT field", "REMOVE COLOR white"])
+  expect send(edit quilt, "STATUS")[0].starts_with("quilt copies=1 stitches=33 thread=260 ")
+  send_all(edit quilt, ["GROUND field red 100,40 -100,-40 100"])
+  expect send(edit quilt, "SHOW 7") == ["stroke 1 red -100,-40 100,-40"]
+}
+
+test "a bad request about a ground is refused" {
+  var quilt = field_after([])
+  for (line, reason) in [
+    ("GROUND g white 100,40 120,60 5", "used"),
+    ("GROUND g white -5,-99 5,99 5", "used"),
+    ("REMOVE COLOR white", "used"),
+    ("GROUND g white 0,50 10,60 1", "bad"),
+    ("GROUND g white 0,50 10,60 101", "bad"),
+    ("GROUND g white 0,50 10,2501 5", "bad"),
+    ("GROUND g white -2501,50 10,60 5", "bad"),
+    ("GROUND g white 0,50 10,60 5 MIRRORED", "bad"),
+    ("GROUND g white 0,50 10,60 UPRIGHT", "bad"),
+    ("MOVE 2 1 1 0,0", "bad"),
+    ("ASSIGN mala 4-2", "bad"),
+    ("GROUND mid white 0,50 10,60 5", "exists"),
+    ("RING field box 0,0 0 1 0", "exists"),
+    ("GROUND g blue 0,50 10,60 5", "missing"),
+    ("ASSIGN mala 5-7", "missing"),
+    ("ASSIGN mala 5-99999999999", "missing"),
+  ] {
+    expect (line, refusal(edit quilt, line)) == (line, reason)
+  }
+
+  send_all(edit quilt, ["SEW 2"])
+  expect refusal(edit quilt, each("REMOVE PLACEMENT field", "STITCH 4", "CLOTH 300 300")) == "sewn"
+  for id in [2, 3] {
+    for line in ["DRAW {id} red 0,0 1,1", "MOVE {id} 1 1 0,0", "DYE {id} 1 blue", "ERASE {id} 1"] {
+      expect (line, refusal(edit quilt, line)) == (line, "bad")
+    }
+  }
+}
+
+const lotus: [u8] = embed "../designs/lotus.txt"
+
+test "the lotus sample's ground takes 57,181 stitches" {
+  set_time_limit(120s)
+  var quilt = State.new()
+  send_all(edit quilt, (lotus.utf8() else panic("the sample is text")).lines())
+  send_all(edit quilt, ["COLOR white #ffffff"])
+  expect send(edit quilt, "GROUND field white -600,-750 600,750 5")
+    == ["quilt copies=494 stitches=65732 thread=631351 overlap=0 crowded=0 outside=0 bare=0"]
+}
