@@ -27,20 +27,21 @@ const group_size = 16
 data Group { bounds: Bounds, segments: List<Segment> }
 
 // The lines of one copy.
-pub type Outline { bounds: Bounds, groups: List<Group> }
+pub type Outline { bounds: Bounds, groups: List<Group>, is_row: Bool }
 
 // There has to be at least one line, of two points or more.
-pub fn Outline.new(lines: [List<Point>]) -> Outline {
+pub fn Outline.new(lines: [List<Point>], is_row: Bool = false) -> Outline {
   var segments = List<Segment>(), groups = List<Group>()
   for line in lines {
     for i in 1..line.size { segments.push(Segment { a: line[i - 1], b: line[i] }) }
   }
 
-  for chunk in segments.chunks(group_size) {
+  // A group of a row's strokes would span the very motifs that they stop short of.
+  for chunk in segments.chunks(if is_row { 1 } else { group_size }) {
     groups.push(Group { bounds: enclose(chunk.map(each => each.bounds())), segments: copy chunk })
   }
 
-  Outline { bounds: enclose(groups.map(group => group.bounds)), groups }
+  Outline { bounds: enclose(groups.map(group => group.bounds)), groups, is_row }
 }
 
 // Returns whether it's all on a cloth of this size. The edge counts as on it.
@@ -83,12 +84,13 @@ pub fn Bounds.is_near(self, other: Bounds, clearance: Clearance) -> Bool {
 
 // ## The search
 
-// Returns every pair of outlines that clash, in order.
+// Returns every pair of outlines that clash, in order. Rows never clash with rows.
 pub fn find(outlines: [Outline], clearance: Clearance, limits: Limits = Limits {}) -> List<Clash> {
   var clashes = List<Clash>(), search = Search { clearance, comparisons_left: limits.comparisons }
   for first, outline in outlines {
     for second in first + 1..outlines.size {
       if not outline.bounds.is_near(outlines[second].bounds, clearance) { continue }
+      if outline.is_row and outlines[second].is_row { continue }
       contact = search.compare(outline, outlines[second]) else continue
       if clashes.size >= limits.clashes {
         fail Rejection(:full, "the most is {limits.clashes} pairs of copies that clash")

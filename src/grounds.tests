@@ -66,6 +66,34 @@ test "rows go around a sewn copy in the shape that it was sewn in" {
   expect_runs(edit quilt, 2, [(-100, -3), (3, 100)])
 }
 
+test "a sewn row keeps its strokes, and a motif that comes too close to it is flagged" {
+  var quilt = field_after(["ASSIGN mala 2-4"])
+  expect send(edit quilt, "SEW 2", by: "mala")[0] == "marked 1"
+  expect send(edit quilt, "MAKERS")[..2]
+    == ["maker mala stitches=105 left=64", "maker rina stitches=106 left=106"]
+
+  send_all(edit quilt, ["DRAW box red 0,-20 0,-38"])
+  expect send(edit quilt, "FLAGS") == ["crowded 1 2"]
+  send_all(edit quilt, ["MOVE box 2 2 0,-50", "RING late box 60,-60 0 1 0"])
+  expect send(edit quilt, "FLAGS") == ["overlap 1 2", "overlap 2 7", "outside 7"]
+  expect_runs(edit quilt, 2, [(-100, 100)])
+
+  send_all(edit quilt, ["REMOVE PLACEMENT late"])
+  expect send(edit quilt, "UNPICK field", by: "mala")[0] == "marked 1"
+  expect_runs(edit quilt, 2, [(-100, -3), (3, 100)])
+  expect send(edit quilt, "FLAGS") == []
+}
+
+test "sewn rows don't clash with each other, and one that's sewn with no strokes stays so" {
+  var quilt = field_after(["GROUND close white -100,41 100,45 2", "CLEARANCE 71"])
+  expect send(edit quilt, "SEW field close")[0] == "marked 8"
+  expect send(edit quilt, "FLAGS") == []
+  send_all(edit quilt, ["CLEARANCE 3"])
+  expect_runs(edit quilt, 4, [])
+  send_all(edit quilt, ["UNPICK 3-4"])
+  expect_runs(edit quilt, 4, [(-100, -23), (23, 100)])
+}
+
 test "rows stay on the cloth, and keep their makers however they're cut" {
   var quilt = field_after(["ASSIGN mala 2-4", "CLOTH 100 60"])
   for id in [2, 6] { expect_runs(edit quilt, id, []) }

@@ -147,6 +147,81 @@ test "an ASSIGN that races with a slip holds if it was accepted" {
   })
 }
 
+// Signs Rina in on a connection of that name, and takes the quilt to revision 6. The box is copy 1,
+// and the rows are copies 2 to 6.
+fn quilt_field() {
+  sign_in("rina", "rina")
+  for request in [
+    "COLOR red #ff0000",
+    "COLOR white #ffffff",
+    "CLOTH 200 200",
+    "MOTIF box red -20,-20 20,-20 20,20 -20,20 -20,-20",
+    "RING mid box 0,0 0 1 0",
+    "GROUND field white 100,40 -100,-40 20",
+  ] {
+    expect send("rina", request).starts_with("OK ")
+  }
+}
+
+test "sewn and unsewn rows keep their strokes and their flags through a restart" {
+  with_server(() => {
+    quilt_field()
+    sign_in("mala", "mala")
+    expect send("rina", "ASSIGN mala 2-4").starts_with("OK ")
+    expect send("mala", "SEW 2").starts_with("OK ")
+    expect send("rina", "DRAW box red 0,-20 0,-50").starts_with("OK ")
+    power_loss()
+    start([])
+    sign_in("after", "mala")
+    expect send("after", "SHOW 2") == "OK 9 1\nstroke 1 white -100,-40 100,-40"
+    expect send("after", "SHOW 4")
+      == "OK 9 2\nstroke 1 white -100,0 -23,0\nstroke 2 white 23,0 100,0"
+    expect send("after", "FLAGS") == "OK 9 1\noverlap 1 2"
+
+    expect send("after", "UNPICK field").starts_with("OK ")
+    expect send("after", "SHOW 2")
+      == "OK 10 2\nstroke 1 white -100,-40 -3,-40\nstroke 2 white 3,-40 100,-40"
+    expect send("after", "FLAGS") == "OK 10 0"
+  })
+}
+
+test "a row that's sewn as a motif is drawn across it is either cut first or flagged" {
+  with_server(() => {
+    quilt_field()
+    sign_in("mala", "mala")
+    (sewing, _) = simulate(only: [], () => {
+      tasks.all(() => send("rina", "SEW 2"), () => send("mala", "DRAW box red 0,-20 0,-50"))
+    })
+
+    (row, flags) = (send("rina", "SHOW 2"), send("rina", "FLAGS"))
+    if sewing.starts_with("OK 7 ") {
+      expect row == "OK 8 1\nstroke 1 white -100,-40 100,-40" and flags == "OK 8 1\noverlap 1 2"
+    } else {
+      expect row == "OK 8 2\nstroke 1 white -100,-40 -3,-40\nstroke 2 white 3,-40 100,-40"
+      expect flags == "OK 8 0"
+    }
+  })
+}
+
+test "a watcher hears of a ground, and a request about one that's refused changes nothing" {
+  with_server(() => {
+    quilt_field()
+    sign_in("mala", "mala")
+    _ = send("mala", "WATCH")
+    expect send("rina", "GROUND top white -10,41 15,150 10 UPRIGHT").starts_with("OK 7 ")
+    expect receive("mala").starts_with("NEWS 7 rina place quilt copies=9 stitches=247 ")
+    expect send("rina", "SEW 4").starts_with("OK 8 ")
+
+    questions = ["DESIGN", "COPIES", "SHOW 2", "THREAD"]
+    before = questions.map(question => send("rina", question))
+    for request in ["GROUND g white 100,40 120,60 5", "ASSIGN mala 2-5", "REMOVE PLACEMENT field"] {
+      expect send("rina", request).starts_with("ERR ")
+    }
+
+    expect questions.map(question => send("rina", question)) == before
+  })
+}
+
 test "a mistake is explained, but a line that isn't a command closes the connection" {
   with_server(() => {
     sign_in("a", "rina")

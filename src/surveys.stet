@@ -40,13 +40,18 @@ pub fn of(state: State) -> Survey {
     points,
     stitches: work.stitches_by_maker(jobs).total,
     thread: work.thread_by_color(jobs).total,
-    flags: copy_flags(state, figures.filter(figure => not figure.instance.is_row()))
+    flags: copy_flags(state, figures.filter(figure => may_be_flagged(figure)))
       + border_flags(state),
   }
 }
 
+// An unsewn row has just been cut to keep clear of everything, and to stay on the cloth.
+fn may_be_flagged(figure: Figure) -> Bool {
+  not figure.instance.is_row() or (figure.instance.is_sewn() and figure.motif.strokes.size > 0)
+}
+
 fn copy_flags(state: State, figures: [Figure]) -> List<Flag> {
-  outlines = figures.map(figure => Outline(figure.lines()))
+  outlines = figures.map(figure => Outline(figure.lines(), figure.instance.is_row()))
 
   var flags = List<Flag>()
   for clash in crowding.find(outlines, state.clearance) {
