@@ -5,13 +5,15 @@ import ./state { CopyId, Figure, State }
 
 const margin = 30  // Millimeters around the cloth.
 
-// Returns the picture's lines. Sewn copies are bolder, and flagged ones are highlighted.
+// Returns the picture's lines. Sewn copies are bolder, and flagged ones are highlighted. Rows come
+// first, so that they lie beneath the motifs.
 pub fn draw(state: State) -> List<Text> {
   (width, height) = (state.cloth.width, state.cloth.height)
   (page_width, page_height) = (width + 2 * margin, height + 2 * margin)
   dashes: Text = [0.7, 0.3].map(part => (part * F64(state.stitch)).to_fixed(1)).join(" ")
   highlights = highlights_of(state)
-  figures = state.figures().map(figure => draw_figure(state, figure, highlights.get(figure.id)))
+  layers = state.figures().sorted_by(figure => not figure.instance.is_row())
+  figures = layers.map(figure => draw_figure(state, figure, highlights.get(figure.id)))
   picture: Html = """
     <svg xmlns="http://www.w3.org/2000/svg" width="{page_width}mm" height="{page_height}mm"
     viewBox="{-page_width / 2} {-page_height / 2} {page_width} {page_height}">
@@ -57,9 +59,15 @@ fn draw_figure(state: State, figure: Figure, highlight: Text?) -> Html {
     parts.push("<path d=\"{path}\" stroke=\"#{color.rgb.hex(6)}\"/>")
   }
 
+  if not instance.is_row() {
+    parts.push("""
+      <text x="{pose.origin.x}" y="{-pose.origin.y}" fill="#8a7d62">{figure.id}</text>
+      """)
+  }
+
   (weight, progress) = if instance.is_sewn() { ("3", "sewn by") } else { ("1.5", "for") }
   """
-    <g stroke-width="{weight}"><title>{instance.placement} {figure.id}, {progress} {instance.maker}</title>{parts}<text x="{pose.origin.x}" y="{-pose.origin.y}" fill="#8a7d62">{figure.id}</text></g>
+    <g stroke-width="{weight}"><title>{instance.placement} {figure.id}, {progress} {instance.maker}</title>{parts}</g>
 
     """
 }
