@@ -98,8 +98,8 @@ You may send many requests at once, and each is answered before the next is begu
 before you hang up, or the rest of the requests may be dropped.
 
 A quilt can have 1,000 each of colors, motifs and placements, 5,000 copies, 2,000 points in a motif,
-250,000 points in all, and 100,000 pairs of copies that clash. A pile of lines that would take over
-about a second to check is refused too.
+250,000 points in all, and 100,000 pairs of copies that clash. Rows count as copies. A pile of lines
+that would take over about a second to check, or to cut the rows around, is refused too.
 
 ## What's proved, and what's tested
 The proofs start from a request that has been parsed, and take the store's library on trust. Those about

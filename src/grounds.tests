@@ -164,6 +164,15 @@ test "a bad request about a ground is refused" {
   }
 }
 
+test "rows count toward the limit on points" {
+  var quilt = field_after(["MOTIF dot red{" 0,0".repeat(1_000)}", "RING dots dot 0,900 0 249 0"])
+  send_all(edit quilt, ["MOTIF last red{" 0,0".repeat(979)}", "RING one last 0,900 0 1 0"])
+  expect quilt.survey.points == 250_000
+  expect refusal(edit quilt, "GROUND more white -100,50 100,50 2") == "full"
+  expect refusal(edit quilt, "CLEARANCE 21") == "full"
+  expect refusal(edit quilt, "GROUND more white -100,150 100,150 2") == ""
+}
+
 const lotus: [u8] = embed "../designs/lotus.txt"
 
 test "the lotus sample's ground takes 57,181 stitches" {

@@ -3,6 +3,7 @@ import ./borders { Stretch }
 import ./crowding { Bounds, Clearance }
 import ./geometry { Coordinate, Point, Pose, Turn, max_reach }
 import ./layouts { Cloth }
+import ./rejection { Rejection }
 import ./work { StitchLength }
 
 pub type Reach = Int where -max_reach <= it <= max_reach
@@ -21,6 +22,20 @@ pub fn Row.heading(self) -> Pose {
 // Swaps x and y for an upright row, so that one calculation serves both kinds.
 fn Row.level_view(self, point: Point) -> Point {
   if @is_upright { Point { x: point.y, y: point.x } } else { point }
+}
+
+// How much longer a change's rows may take, so that they can't hold up the server. It's counted, in
+// units of about a nanosecond, so the same quilt gets the same answer on every machine.
+pub data Budget { left: Int = 1_500_000_000 }
+
+const cost_of_glance = 2      // To rule out a copy, a stroke or a segment that's far from a row.
+const cost_of_measuring = 60  // To find the steps that a segment is in the way of.
+
+fn Budget.spend(edit self, cost: Int) {
+  @left -= cost
+  if @left < 0 {
+    fail Rejection(:full, "the rows would be too tangled to work out")
+  }
 }
 
 // ## What's in a row's way
@@ -46,13 +61,14 @@ pub data Surroundings {
 }
 
 // Returns the runs of a row that are to be stitched, in order.
-pub fn Surroundings.cut(self, row: Row) -> List<Stretch> {
+pub fn Surroundings.cut(self, row: Row, edit budget: Budget) -> List<Stretch> {
   var steps = Steps(row, @cloth)
   bounds = Bounds.around([row.point(row.from), row.point(row.to)])
   for obstacle in @obstacles {
     if not obstacle.bounds.is_near(bounds, @clearance) { continue }
+    budget.spend(cost_of_glance * obstacle.lines.size)
     for line in obstacle.lines {
-      if line.bounds.is_near(bounds, @clearance) { steps.avoid(line.points, @clearance) }
+      if line.bounds.is_near(bounds, @clearance) { steps.avoid(line, @clearance, edit budget) }
     }
   }
 
@@ -85,12 +101,14 @@ fn Steps.block_around(edit self, places: Places) {
 
 // Blocks the steps that overlap or crowd a stroke, or are inside it. A step that no segment crosses
 // is closest to the stroke at one of its own ends, since all points are on whole millimeters.
-fn Steps.avoid(edit self, points: [Point], clearance: Clearance) {
-  level = @row.level
+fn Steps.avoid(edit self, line: Line, clearance: Clearance, edit budget: Budget) {
+  (points, level) = (line.points, @row.level)
+  budget.spend(cost_of_glance * points.size)
   var crossed = List<Int>()
   for i in 1..points.size {
     (a, b) = (@row.level_view(points[i - 1]), @row.level_view(points[i]))
     if min(a.y, b.y) > level + clearance or max(a.y, b.y) < level - clearance { continue }
+    budget.spend(cost_of_measuring)
     @block_around(near_point(a, level, clearance))
     @block_around(near_point(b, level, clearance))
     @block_around(near_middle(a, b, level, clearance))

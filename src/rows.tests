@@ -9,7 +9,8 @@ fn stroke(points: [(Coordinate, Coordinate)]) -> List<Point> {
 fn runs_beside(strokes: [List<Point>], clearance: Clearance) -> List<(Int, Int)> {
   cloth = Cloth { width: 100, height: 100 }
   around = Surroundings { obstacles: [Obstacle(strokes)], cloth, clearance, stitch: 1 }
-  runs = around.cut(Row { level: 0, from: -50, to: 50, is_upright: false })
+  var budget = Budget {}
+  runs = around.cut(Row { level: 0, from: -50, to: 50, is_upright: false }, edit budget)
   runs.map(run => (run.from, run.to))
 }
 
@@ -103,7 +104,7 @@ fn random_stroke(edit rng: random.Rng) -> List<Point> {
 
 test "a row is cut just where the plain version cuts it" {
   set_time_limit(120s)
-  var rng = random.new(2), most_runs = 0
+  var rng = random.new(2), most_runs = 0, budget = Budget {}
   for _ in 0..3_000 {
     copies = List.filled_by(rng.below(8), _ => {
       List.filled_by(1 + rng.below(2), _ => random_stroke(edit rng))
@@ -114,10 +115,21 @@ test "a row is cut just where the plain version cuts it" {
     (level, from) = (rng.below(41) - 20, rng.below(70) - 60)
     row = Row { level, from, to: from + rng.below(110), is_upright: rng.below(2) == 0 }
     obstacles = copies.map(strokes => Obstacle(strokes))
-    runs = Surroundings { obstacles, cloth, clearance, stitch }.cut(row)
+    runs = Surroundings { obstacles, cloth, clearance, stitch }.cut(row, edit budget)
     expect runs == plain_runs(row, copies.flat_map(strokes => strokes), cloth, clearance, stitch)
     most_runs = max(most_runs, runs.size)
   }
 
   expect most_runs >= 5
+}
+
+test "cutting is refused once the rows have taken too long" {
+  zigzag = stroke([(0, -9), (0, 9), (1, -9), (1, 9)])
+  cloth = Cloth { width: 100, height: 100 }
+  around = Surroundings { obstacles: [Obstacle([zigzag])], cloth, clearance: 3, stitch: 5 }
+  row = Row { level: 0, from: -50, to: 50, is_upright: false }
+  var budget = Budget { left: 5 * cost_of_measuring }
+  expect around.cut(row, edit budget).size == 2
+  expect around.cut(Row { ..row, level: 13 }, edit budget).size == 1
+  expect around.cut(row, edit budget) fails Rejection { reason: :full, .. }
 }

@@ -9,7 +9,7 @@ import ./layouts { Border, Cloth, Placement, Side, Spot }
 import ./motifs { Motif, Stroke }
 import ./names { Name }
 import ./rejection { Rejection }
-import ./rows { Obstacle, Surroundings }
+import ./rows { Budget, Obstacle, Surroundings }
 import ./surveys { Survey }
 import ./work { Job, StitchLength }
 
@@ -504,20 +504,27 @@ fn State.check_ground(self, ground: Ground) {
   }
 }
 
-// Cuts each unsewn row afresh, around the motifs' copies as they are now.
+// Cuts each unsewn row afresh, around the motifs' copies as they are now. The limit on points is
+// applied as it goes, since a change that's far over it could otherwise fill the memory.
 fn State.cut_rows(edit self) {
-  copies = @copies.all().to_list()
-  if not copies.any(((_, instance)) => instance.is_row()) { return }
+  if @grounds().is_empty() { return }
 
-  obstacles = copies
+  copies = @copies.all().to_list()
+  figures = copies
     .filter(((_, instance)) => not instance.is_row())
-    .map(((id, instance)) => Obstacle(@figure(id, instance).lines()))
+    .map(((id, instance)) => @figure(id, instance))
+  var points = figures.sum(figure => figure.motif.point_count()), budget = Budget {}
+  surveys.check_points(points)
+
+  obstacles = figures.map(figure => Obstacle(figure.lines()))
   around = Surroundings { obstacles, cloth: @cloth, clearance: @clearance, stitch: @stitch }
   for (id, instance) in copies {
     :row(row) = instance.spot.seat else continue
     if instance.is_sewn() { continue }
     :ground(ground) = @placement(instance.placement).layout else panic("a row is in a ground")
-    cut = Frozen.of(Motif.of_runs(ground.color, row, around.cut(row)))
+    cut = Frozen.of(Motif.of_runs(ground.color, row, around.cut(row, edit budget)))
+    points += cut.point_count()
+    surveys.check_points(points)
 
     // Most changes leave most rows as they were, and those needn't be written.
     if @cuts.get(id) != cut { @cuts.put(id, cut) }

@@ -30,9 +30,7 @@ pub fn of(state: State) -> Survey {
 
   figures = state.figures()
   points = figures.sum(figure => figure.motif.point_count())
-  if points > max_points {
-    fail Rejection(:full, "the most is {max_points} points in all of the copies together")
-  }
+  check_points(points)
 
   jobs = state.jobs()
   Survey {
@@ -42,6 +40,12 @@ pub fn of(state: State) -> Survey {
     thread: work.thread_by_color(jobs).total,
     flags: copy_flags(state, figures.filter(figure => may_be_flagged(figure)))
       + border_flags(state),
+  }
+}
+
+pub fn check_points(points: Int) {
+  if points > max_points {
+    fail Rejection(:full, "the most is {max_points} points in all of the copies together")
   }
 }
 

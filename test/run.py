@@ -1,63 +1,10 @@
 #!/usr/bin/env python3
 """Runs the built server, for what a simulation can't show: real sockets, a real kill, and the
-largest quilt that the limits allow. The test runner sets PROGRAM and PORT."""
-import contextlib
-import os
-import pathlib
+largest quilt that the limits allow."""
 import socket
-import subprocess
-import time
 import xml.etree.ElementTree as xml
 
-PORT = int(os.environ["PORT"])
-TOKEN = "a-token-that-is-only-for-tests"
-MAKERS = ["a" * 100, "b" * 100]
-SAMPLE = pathlib.Path(__file__).resolve().parent.parent / "designs" / "lotus.txt"
-
-
-@contextlib.contextmanager
-def server(data):
-    command = [os.environ["PROGRAM"], "--listen", f"127.0.0.1:{PORT}", "--data", data]
-    members = [f"রিনা:{TOKEN}"] + [f"{maker}:{TOKEN}-{maker[0]}" for maker in MAKERS]
-    environment = {**os.environ, "MEMBERS": ",".join(members)}
-    process = subprocess.Popen(command, env=environment, stdout=subprocess.PIPE)
-    try:
-        assert process.stdout.readline().startswith(b"listening"), "the server didn't start"
-        yield process
-    finally:
-        process.kill()
-        process.wait()
-
-
-class Client:
-    def __init__(self):
-        self.socket = socket.create_connection(("127.0.0.1", PORT), timeout=60)
-        self.input = self.socket.makefile(encoding="utf-8")
-        assert self.ask(f"HELLO {TOKEN}") == ["welcome রিনা"]
-
-    def send(self, request):
-        """Returns the first line of the reply, and the lines after it."""
-        started = time.monotonic()
-        self.socket.sendall(f"{request}\n".encode())
-        head = self.input.readline().strip()
-        count = int(head.split()[2]) if head.startswith("OK") else 0
-        lines = [self.input.readline().strip() for _ in range(count)]
-        if (seconds := time.monotonic() - started) > 0.25:
-            print(f"{seconds:.2f} s: {request[:40]}")
-        return head, lines
-
-    def ask(self, request):
-        head, lines = self.send(request)
-        assert head.startswith("OK"), f"{request[:60]} gave {head}"
-        return lines
-
-    def expect_full(self, request, word):
-        head, _ = self.send(request)
-        assert head.startswith("ERR full") and word in head, f"{request[:60]} gave {head}"
-
-
-def name(prefix, number):
-    return f"{prefix}{number}".ljust(100, "x")
+from harness import MAKERS, SAMPLE, Client, name, server
 
 
 def sample_with_many_watchers():
