@@ -3,8 +3,9 @@
 import random
 import ./crowding { Outline }
 import ./geometry { Point }
-import ./helpers { circle, quilt_after, refusal, send }
+import ./helpers { circle, quilt_after, refusal, send, send_all }
 import ./layouts { Side }
+import ./rows { Row, plain_runs }
 
 const border_margin = 60
 const border_gap = 7
@@ -276,6 +277,107 @@ test "whatever the members do, stretches are full and alternate, and flags and s
   }
 }
 
+// ## Grounds
+
+fn lines_of(seen: Seen) -> List<List<Point>> {
+  seen.strokes.map(line => points([line]).map(((x, y)) => Point { x: whole(x), y: whole(y) }))
+}
+
+// Both reach beyond some of the random cloths, and they're only a millimeter apart.
+const grounds: List<Text> = [
+  "GROUND field red -110,-105 -5,90 39",
+  "GROUND posts blue -4,-60 106,120 27 UPRIGHT",
+]
+
+fn is_row(seen: Seen) -> Bool { seen.placement == "field" or seen.placement == "posts" }
+
+// Rule 9. What SHOW should give for an unsewn row, by the plain version in rows.tests.
+fn plain_strokes(seen: Seen, obstacles: [List<Point>], quilt: State) -> List<Text> {
+  (x, y) = (whole(point(seen.field("at")).0), whole(point(seen.field("at")).1))
+  row = if seen.placement == "field" {
+    Row { level: y, from: x, to: -5, is_upright: false }
+  } else {
+    Row { level: x, from: y, to: 120, is_upright: true }
+  }
+
+  runs = plain_runs(row, obstacles, quilt.cloth, quilt.clearance, quilt.stitch)
+  List.filled_by(runs.size, i => if row.is_upright {
+    "stroke {i + 1} blue {x},{runs[i].from} {x},{runs[i].to}"
+  } else {
+    "stroke {i + 1} red {runs[i].from},{y} {runs[i].to},{y}"
+  })
+}
+
+// Rule 5. Every pair is checked by itself, unsewn rows included, unless both are rows.
+fn plain_clashes(copies: Map<Text, Seen>, quilt: State) -> List<Text> {
+  ids = copies.keys().filter(id => copies[id].strokes.size > 0)
+  outlines = ids.map(id => Outline(lines_of(copies[id])))
+  var flags = List<Text>()
+  for clash in crowding.find(outlines, quilt.clearance) {
+    (first, second) = (ids[clash.first], ids[clash.second])
+    if is_row(copies[first]) and is_row(copies[second]) { continue }
+    flags.push("{clash.contact.name} {first} {second}")
+  }
+
+  flags
+}
+
+fn random_ground_request(edit rng: random.Rng, ids: [Text]) -> Text {
+  (ground, first) = (rng.choice(["field", "posts"]) else "", rng.choice(ids)?.to_int() else 1)
+  match rng.below(20) {
+    0 => "CLEARANCE {rng.below(12)}"
+    1 => "STITCH {1 + rng.below(9)}"
+    2 => "DRAW leaf red 0,0 {rng.below(50)},40 -20,{rng.below(50)} 0,0"
+    3 => rng.choice(grounds) else ""
+    4 => "{rng.choice(["SEW", "UNPICK", "REMOVE PLACEMENT"]) else ""} {ground}"
+    5 | 6 => "{rng.choice(["SEW", "UNPICK", "ASSIGN mala"]) else ""} {first}-{first + rng.below(3)}"
+    else => random_request(edit rng, ids)
+  }
+}
+
+test "whatever the members do, unsewn rows fill what's free, and sewn ones stay and are flagged" {
+  set_time_limit(120s)
+  var rng = random.new(each(200..208))
+  var quilt = quilt_after([
+    "CLOTH 200 220",
+    "MOTIF leaf red 0,0 30,20 -10,40 0,0",
+    grounds[0],
+    "RING flower leaf 0,0 30 3 17 MIRRORED",
+    grounds[1],
+  ])
+  var before = look(edit quilt)
+  for _ in 0..40 {
+    request = random_ground_request(edit rng, before.keys())
+    _ = send(edit quilt, request, circle[rng.below(4) / 3])
+    after = look(edit quilt)
+    for id, was in before {
+      if not is_row(was) or request == "REMOVE PLACEMENT {was.placement}" { continue }
+      expect after[id].field("at") == was.field("at")
+      if not request.starts_with("ASSIGN") { expect after[id].field("maker") == was.field("maker") }
+      if after[id].field("sewn") == "yes" { expect after[id].strokes == was.strokes }
+      if was.field("sewn") == "yes" and not request.starts_with("UNPICK") {
+        expect after[id] == was
+      }
+    }
+
+    obstacles = after.values().filter(seen => not is_row(seen)).flat_map(seen => lines_of(seen))
+    for _, seen in after {
+      if is_row(seen) and seen.field("sewn") == "no" {
+        expect seen.strokes == plain_strokes(seen, obstacles, quilt)
+      }
+    }
+
+    flags = send(edit quilt, "FLAGS")
+    expect flags.filter(flag => not flag.starts_with("outside")) == plain_clashes(after, quilt)
+    status = send(edit quilt, "STATUS")[0]
+    expect_adds_up(send(edit quilt, "MAKERS"), status, "stitches")
+    expect_adds_up(send(edit quilt, "THREAD"), status, "thread")
+    before = after
+  }
+}
+
+// ## Siblings
+
 // Where a point on one copy falls on a sibling, by what COPIES says of the two.
 fn carried(at: (F64, F64), from: Seen, to: Seen) -> (F64, F64) {
   (start, end) = (point(from.field("at")), point(to.field("at")))
@@ -313,8 +415,10 @@ test "no request makes the server panic" (verb: protocol.Verb, picks: List<u8>, 
   words = [
     "leaf", "flower", "red", "mala", "1", "2", "0", "360", "2500", "5000", "0,0", "-2500,2500",
     "20000,-20000", "9223372036854775807", "-9223372036854775808,1", "#000000", "MIRRORED", "SEW",
+    "UPRIGHT", "field", "4", "2-5", "1-9223372036854775807",
   ]
   var quilt = quilt_after(["MOTIF leaf red 0,0 30,20", "RING flower leaf 0,0 50 3 0"])
+  send_all(edit quilt, ["GROUND field red 10,10 60,60 50"])
   request: Text =
     "{verb.name} {picks.first_items(7).map(pick => words[pick % words.size]).join(" ")}"
   if verb is not :watch { _ = send(edit quilt, request) }
