@@ -507,6 +507,8 @@ fn State.check_ground(self, ground: Ground) {
 // Cuts each unsewn row afresh, around the motifs' copies as they are now. The limit on points is
 // applied as it goes, since a change that's far over it could otherwise fill the memory.
 fn State.cut_rows(edit self) {
+  claim keeps_cuts(old self, self)
+
   if @grounds().is_empty() { return }
 
   copies = @copies.all().to_list()
@@ -519,6 +521,8 @@ fn State.cut_rows(edit self) {
   obstacles = figures.map(figure => Obstacle(figure.lines()))
   around = Surroundings { obstacles, cloth: @cloth, clearance: @clearance, stitch: @stitch }
   for (id, instance) in copies {
+    invariant keeps_cuts(old self, self)
+
     :row(row) = instance.spot.seat else continue
     if instance.is_sewn() { continue }
     :ground(ground) = @placement(instance.placement).layout else panic("a row is in a ground")

@@ -113,6 +113,16 @@ spec fn State.is_border_of(self, name: Name, motif: Name) -> Bool {
     and placement.layout is :border(_)
 }
 
+// ## Rows
+
+// Nothing has been cut afresh but unsewn rows.
+spec fn keeps_cuts(before: State, after: State) -> Bool {
+  every id: CopyId {
+    identical(after.cuts.row(id), before.cuts.row(id))
+      or (before.copies.row(id) is some(instance) and instance.is_unsewn_row())
+  }
+}
+
 // ## Totals
 
 // The totals that STATUS gives are those of the strokes that are on the quilt now.
