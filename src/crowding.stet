@@ -60,10 +60,23 @@ fn Segment.bounds(self) -> Bounds {
 
 // There has to be at least one point.
 pub fn Bounds.around(points: [Point]) -> Bounds {
+  claim result.has_all(points)
+
   enclose(points.map(p => Bounds { left: p.x, right: p.x, bottom: p.y, top: p.y }))
 }
 
+pub spec fn Bounds.has_all(self, points: [Point]) -> Bool {
+  every point in points { @left <= point.x <= @right and @bottom <= point.y <= @top }
+}
+
 pub fn enclose(parts: [Bounds]) -> Bounds {
+  claim every part in parts {
+    result.left <= part.left
+      and part.right <= result.right
+      and result.bottom <= part.bottom
+      and part.top <= result.top
+  }
+
   var whole = parts[0]
   for part in parts {
     whole.left = min(whole.left, part.left)
