@@ -19,7 +19,7 @@ pub data Limits { clashes: Int = 100_000, comparisons: Int = 50_000_000 }
 // ## Outlines
 
 pub data Bounds { left: Int, right: Int, bottom: Int, top: Int }
-data Segment { a: Point, b: Point }
+pub data Segment { a: Point, b: Point }
 
 // Neighboring segments are grouped, so that most can be ruled out a group at a time.
 const group_size = 16
@@ -161,7 +161,7 @@ fn Group.contact_with(self, other: Group, clearance: Clearance) -> Contact? {
 // ## Two segments
 
 // Segments that don't cross are closest at one of their four ends.
-fn Segment.contact_with(self, other: Segment, clearance: Clearance) -> Contact? {
+pub fn Segment.contact_with(self, other: Segment, clearance: Clearance) -> Contact? {
   if @separates(other.a, other.b) and other.separates(@a, @b) { return :overlap }
   gaps = [@gap_to(other.a), @gap_to(other.b), other.gap_to(@a), other.gap_to(@b)]
   if gaps.any(gap => gap.square == 0) { return :overlap }
@@ -169,16 +169,18 @@ fn Segment.contact_with(self, other: Segment, clearance: Clearance) -> Contact? 
 }
 
 // Returns whether the points are on opposite sides of this segment's line.
-fn Segment.separates(self, p: Point, q: Point) -> Bool { @cross(p).sign() * @cross(q).sign() < 0 }
+pub fn Segment.separates(self, p: Point, q: Point) -> Bool {
+  @cross(p).sign() * @cross(q).sign() < 0
+}
 
 fn Segment.cross(self, p: Point) -> Int {
   (@b.x - @a.x) * (p.y - @a.y) - (@b.y - @a.y) * (p.x - @a.x)
 }
 
 // A distance, whose square is `square / divisor`.
-data Gap { square: Int, divisor: Int = 1 }
+pub data Gap { square: Int, divisor: Int = 1 }
 
-fn Segment.gap_to(self, p: Point) -> Gap {
+pub fn Segment.gap_to(self, p: Point) -> Gap {
   along = (@b.x - @a.x) * (p.x - @a.x) + (@b.y - @a.y) * (p.y - @a.y)
   length_squared = distance_squared(@a, @b)
   if along <= 0 { return Gap { square: distance_squared(@a, p) } }

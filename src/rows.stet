@@ -1,12 +1,12 @@
 // Cuts a row of running stitch around the motifs' copies. All of its arithmetic is exact.
 import ./borders { Stretch }
-import ./crowding { Bounds, Clearance }
+import ./crowding { Bounds, Clearance, Segment }
 import ./geometry { Coordinate, Point, Pose, Turn, max_reach }
 import ./layouts { Cloth }
 import ./rejection { Rejection }
 import ./work { StitchLength }
 
-part row_terms, row_lemmas
+part row_terms, row_lemmas, row_flag_lemmas
 
 pub type Reach = Int where -max_reach <= it <= max_reach
 
