@@ -77,6 +77,9 @@ pub fn run(edit state: State, command: Command, author: Name, members: [Name]) -
     }
   }
 
+  // **Rows.** Every unsewn row stitches the runs that are free now and long enough, and no more.
+  claim if succeeds { state.has_cut_rows() }
+
   // **Totals.** Every stroke of every copy is counted again.
   claim if succeeds { state.is_counted() }
 

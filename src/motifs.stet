@@ -32,12 +32,30 @@ pub fn Motif.new(color: Name, points: [Point]) -> Motif {
 }
 
 // Makes a row's strokes, one for each of its runs.
-pub fn Motif.of_runs(color: Name, row: Row, runs: [Stretch]) -> Motif {
+pub fn Motif.of_runs(color: Name, row: Row, runs: [Stretch], pose: Pose) -> Motif {
+  claim if succeeds { result.stitches_runs(color, row, runs, pose) }
+
   strokes = List.filled_by(runs.size, i => {
-    new_stroke(i + 1, color, [row.point(runs[i].from), row.point(runs[i].to)], geometry.upright)
+    new_stroke(i + 1, color, [row.point(runs[i].from), row.point(runs[i].to)], pose)
   })
 
   Motif { strokes, strokes_drawn: runs.size }
+}
+
+// On a copy in this pose, there's a stroke from end to end of each run, numbered from 1.
+pub spec fn Motif.stitches_runs(self, color: Name, row: Row, runs: [Stretch], pose: Pose) -> Bool {
+  opaque
+  @strokes.size == runs.size and every i, stroke in @strokes {
+    stroke.number == i + 1
+      and stroke.color == color
+      and stroke.points.size == 2
+      and any at: Point {
+        pose.puts(stroke.points[0], at) and row.has_point(runs[i].from, at)
+      }
+      and any at: Point {
+        pose.puts(stroke.points[1], at) and row.has_point(runs[i].to, at)
+      }
+  }
 }
 
 pub fn Motif.point_count(self) -> Int { @strokes.sum(stroke => stroke.points.size) }
@@ -191,6 +209,9 @@ fn Stroke.move_point(edit self, position: Int, to: Point, pose: Pose) {
 // Returns the stroke's points as they fall on a copy in this pose.
 pub fn Stroke.placed(self, pose: Pose) -> List<Point> {
   claim @falls_on(result, pose)
+  claim every points: List<Point> {
+    if @falls_on(points, pose) { points == result }
+  }
 
   @points.map(point => pose.place(point))
 }

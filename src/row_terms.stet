@@ -19,6 +19,11 @@ pub spec fn are_runs(runs: [Stretch], shortest: Int, is_free: fn(Int) -> Bool) -
     }
 }
 
+// A point of the cloth is this far along the row.
+pub spec fn Row.has_point(self, along: Int, point: Point) -> Bool {
+  (point.x, point.y) == if @is_upright { (@level, along) } else { (along, @level) }
+}
+
 // ## Steps
 
 pub spec fn Surroundings.is_free(self, row: Row, at: Int) -> Bool {

@@ -1,6 +1,7 @@
 // The saved quilt, and the rules that every change to it has to follow.
 import server/saved_state
 import server/store
+import ./borders { Stretch }
 import ./crowding { Clearance }
 import ./geometry { Point, Pose }
 import ./gifts { Gifts }
@@ -9,7 +10,7 @@ import ./layouts { Border, Cloth, Placement, Side, Spot }
 import ./motifs { Motif, Stroke }
 import ./names { Name }
 import ./rejection { Rejection }
-import ./rows { Budget, Obstacle, Surroundings }
+import ./rows { Budget, Obstacle, Row, Surroundings, are_runs }
 import ./surveys { Survey }
 import ./work { Job, StitchLength }
 
@@ -117,6 +118,7 @@ pub State is saved_state.Stored {
     // These cost nothing as the server runs. They're proved for every change.
     if not tx.skips_proof {
       proved require after.revision == before.revision + 1
+      proved require after.has_cut_rows()
       proved require if before.is_counted() { after.is_counted() }
       proved require if before.has_whole_borders() { after.has_whole_borders() }
       proved require if before.has_whole_borders() and before.follows_gifts() {
@@ -134,7 +136,7 @@ pub fn State.check_revision(self, based_on: Int?) {
 
 // Every command ends with this.
 pub fn State.finish_change(edit self, change: Change) {
-  claim if succeeds { @is_counted() }
+  claim if succeeds { @is_counted() and @has_cut_rows() }
 
   @cut_rows()
   @survey = surveys.of(self)
@@ -508,31 +510,58 @@ fn State.check_ground(self, ground: Ground) {
 // applied as it goes, since a change that's far over it could otherwise fill the memory.
 fn State.cut_rows(edit self) {
   claim keeps_cuts(old self, self)
-
-  if @grounds().is_empty() { return }
+  claim if succeeds { @has_cut_rows() }
 
   copies = @copies.all().to_list()
-  figures = copies
-    .filter(((_, instance)) => not instance.is_row())
-    .map(((id, instance)) => @figure(id, instance))
+  if not copies.any(((_, instance)) => instance.is_row()) { return }
+
+  figures = @motif_figures()
   var points = figures.sum(figure => figure.motif.point_count()), budget = Budget {}
   surveys.check_points(points)
 
-  obstacles = figures.map(figure => Obstacle(figure.lines()))
-  around = Surroundings { obstacles, cloth: @cloth, clearance: @clearance, stitch: @stitch }
-  for (id, instance) in copies {
+  around = @surroundings(figures)
+  for at, (id, instance) in copies {
     invariant keeps_cuts(old self, self)
+    invariant every (done, each) in copies[..at] {
+      if each.is_unsewn_row() { is_cut_in(around, @placements, each, @cuts.row(done)) }
+    }
 
     :row(row) = instance.spot.seat else continue
     if instance.is_sewn() { continue }
     :ground(ground) = @placement(instance.placement).layout else panic("a row is in a ground")
-    cut = Frozen.of(Motif.of_runs(ground.color, row, around.cut(row, edit budget)))
+    runs = around.cut(row, edit budget)
+    cut = Frozen.of(Motif.of_runs(ground.color, row, runs, instance.spot.pose))
+    prove is_cut_in(around, @placements, instance, cut)
+    spec latest = cut
     points += cut.point_count()
     surveys.check_points(points)
 
     // Most changes leave most rows as they were, and those needn't be written.
     if @cuts.get(id) != cut { @cuts.put(id, cut) }
+    prove identical(@cuts.row(id), some(latest))
+    prove every (other, each) in copies {
+      if other == id { identical(each, instance) }
+    }
   }
+
+  proof rows_are_cut(old self, self, around)
+}
+
+// Every copy that isn't a row.
+fn State.motif_figures(self) -> List<Figure> {
+  claim @are_motif_figures(result)
+
+  copies = @copies.all().to_list().filter(((_, instance)) => not instance.is_row())
+  copies.map(((id, instance)) => @figure(id, instance))
+}
+
+fn State.surroundings(self, figures: [Figure]) -> Surroundings {
+  proved require @are_motif_figures(figures)
+
+  claim @is_described_by(result)
+
+  obstacles = figures.map(figure => Obstacle(figure.lines()))
+  Surroundings { obstacles, cloth: @cloth, clearance: @clearance, stitch: @stitch }
 }
 
 // ## Copies

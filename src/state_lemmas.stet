@@ -1,4 +1,4 @@
-// Why a border is whole after a refit, and stays whole until the next.
+// Why a border is whole after a refit and stays whole until the next, and why rows are up to date.
 part of state
 
 proof fn refit_makes_whole(before: State, after: State, name: Name, sewn: [Spot], spots: [Spot]) {
@@ -79,4 +79,19 @@ proof fn refit_follows_gifts(before: State, after: State, name: Name) {
   }
 
   claim if before.is_fit_to_refit(name) and before.follows_gifts() { after.follows_gifts() }
+}
+
+// Cutting rows changes no motif's copy, so the steps that were free before it still are.
+proof fn rows_are_cut(before: State, after: State, around: Surroundings) {
+  require before.is_described_by(around) and keeps_cuts(before, after)
+  require identical(after, State { ..before, cuts: after.cuts })
+  require every id: CopyId {
+    if after.copies.row(id) is some(instance) and instance.is_unsewn_row() {
+      is_cut_in(around, after.placements, instance, after.cuts.row(id))
+    }
+  }
+
+  claim after.has_cut_rows()
+
+  prove after.is_described_by(around)
 }

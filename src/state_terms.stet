@@ -115,6 +115,74 @@ spec fn State.is_border_of(self, name: Name, motif: Name) -> Bool {
 
 // ## Rows
 
+// **Rows.** Each unsewn row has a stroke in its ground's color for each unbroken run of free steps
+// that's at least two stitch lengths long, and has no other.
+pub spec fn State.has_cut_rows(self) -> Bool {
+  every id: CopyId {
+    if @copies.row(id) is some(instance)
+        and instance.sewn is none
+        and instance.spot.seat is :row(row) {
+      @placements.row(instance.placement)?.layout is some(:ground(ground))
+        and @shown(id, instance) is some(cut)
+        and any runs: List<Stretch> {
+          cut.stitches_runs(ground.color, row, runs, instance.spot.pose)
+            and are_runs(runs, 2 * @stitch, at => @is_free(row, at))
+        }
+    }
+  }
+}
+
+// A step is on the cloth, and is clear of each stroke that any motif's copy shows.
+spec fn State.is_free(self, row: Row, at: Int) -> Bool {
+  row.has_step_on(@cloth, at) and every id: CopyId {
+    if @copies.row(id) is some(instance)
+        and not instance.is_row()
+        and @shown(id, instance) is some(motif) {
+      every stroke in motif.strokes {
+        every points: List<Point> {
+          if stroke.falls_on(points, instance.spot.pose) { row.is_clear_of(points, at, @clearance) }
+        }
+      }
+    }
+  }
+}
+
+spec fn State.are_motif_figures(self, figures: [Figure]) -> Bool {
+  every figure in figures {
+    identical(@copies.row(figure.id), some(figure.instance))
+      and not figure.instance.is_row()
+      and identical(@shown(figure.id, figure.instance), some(figure.motif))
+  }
+    and every id: CopyId {
+      if @copies.row(id) is some(instance) and not instance.is_row() {
+        any figure in figures { figure.id == id }
+      }
+    }
+}
+
+spec fn State.is_described_by(self, around: Surroundings) -> Bool {
+  around.stitch == @stitch and every row: Row {
+    every at: Int { around.is_free(row, at) == @is_free(row, at) }
+  }
+}
+
+// This is what `has_cut_rows` says of one row, but by a description of the quilt.
+spec fn is_cut_in(
+  around: Surroundings,
+  placements: store.Table<Name, Placement>,
+  instance: Instance,
+  strokes: Frozen<Motif>?,
+) -> Bool {
+  opaque
+  instance.spot.seat is :row(row)
+    and placements.row(instance.placement)?.layout is some(:ground(ground))
+    and strokes is some(cut)
+    and any runs: List<Stretch> {
+      cut.stitches_runs(ground.color, row, runs, instance.spot.pose)
+        and are_runs(runs, 2 * around.stitch, at => around.is_free(row, at))
+    }
+}
+
 // Nothing has been cut afresh but unsewn rows.
 spec fn keeps_cuts(before: State, after: State) -> Bool {
   every id: CopyId {
