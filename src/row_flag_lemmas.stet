@@ -58,13 +58,10 @@ proof fn line_is_no_further(dx: Int, dy: Int, x: Int, y: Int, clearance: Clearan
   }
 
   spec along = dx * x + dy * y
+
+  // By Pythagoras, the distance across the line is only a part of the distance to the origin.
   prove across * across + along * along == (x * x + y * y) * (dx * dx + dy * dy)
   prove along * along >= 0
-  scales_in_order(x * x + y * y, clearance * clearance, dx * dx + dy * dy)
-}
-
-proof fn scales_in_order(a: Int, b: Int, factor: Int) {
-  claim if factor > 0 { (a < b) == (a * factor < b * factor) }
 }
 
 proof fn view_keeps_closeness(row: Row, segment: Segment, p: Point, clearance: Clearance) {
@@ -121,13 +118,4 @@ proof fn lies_between_by_height(dx: Int, dy: Int, x: Int, y: Int) {
   spec along = dx * x + dy * y
   spec square = dx * dx + dy * dy
   claim if dx * y == dy * x and (0 < y < dy or dy < y < 0) { 0 < along < square }
-
-  if dx * y == dy * x and (0 < y < dy or dy < y < 0) {
-    prove square > 0
-    prove along * dy.abs() == y.abs() * square
-    scales_in_order(0, y.abs(), square)
-    scales_in_order(y.abs(), dy.abs(), square)
-    scales_in_order(0, along, dy.abs())
-    scales_in_order(along, square, dy.abs())
-  }
 }

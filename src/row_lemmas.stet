@@ -16,8 +16,6 @@ proof fn is_in_way_nearby(a: Point, b: Point, x: Int, y: Int, clearance: Clearan
 
   is_close_nearby(a, b, x, y, clearance)
   is_close_nearby(a, b, x + 1, y, clearance)
-  passes_between_ends(a, b, x, y)
-  passes_between_ends(a, b, x + 1, y)
 }
 
 proof fn is_close_nearby(a: Point, b: Point, x: Int, y: Int, clearance: Clearance) {
@@ -38,9 +36,6 @@ proof fn point_is_nearby(point: Point, x: Int, y: Int, clearance: Clearance) {
   claim if is_close_to_point(point, x, y, clearance) {
     (x - point.x).abs() <= clearance and (y - point.y).abs() <= clearance
   }
-
-  compares_by_root(x - point.x, clearance * clearance, clearance)
-  compares_by_root(y - point.y, clearance * clearance, clearance)
 }
 
 // The segment runs from the origin to (dx, dy).
@@ -56,17 +51,10 @@ proof fn middle_is_nearby(dx: Int, dy: Int, x: Int, y: Int, clearance: Clearance
 
   // x is made of a part along the segment, and a part across it that's within the clearance.
   prove x * square == along * dx - across * dy
-  prove (across * across) * (dy * dy) <= (clearance * clearance * square) * square by {
-    multiplies_in_order(across * across, clearance * clearance * square, dy * dy, square)
-  }
+  prove (across * across) * (dy * dy) <= (clearance * clearance * square) * square
 
   compares_by_root(across * dy, (clearance * square) * (clearance * square), clearance * square)
   prove min(0, dx) * square <= along * dx <= max(0, dx) * square
-}
-
-proof fn multiplies_in_order(a: Int, b: Int, c: Int, d: Int) {
-  require 0 <= a <= b and 0 <= c <= d
-  claim a * c <= b * d
 }
 
 proof fn passes_between_ends(a: Point, b: Point, x: Int, y: Int) {

@@ -79,7 +79,6 @@ pub fn Surroundings.cut(self, row: Row, edit budget: Budget) -> List<Stretch> {
 
   var steps = Steps(row, @cloth)
   for done, obstacle in @obstacles {
-    invariant steps.row == row
     invariant every at in row.from..row.to {
       steps.is_free(at)
         == (row.has_step_on(@cloth, at) and every each in @obstacles[..done] {
@@ -90,7 +89,6 @@ pub fn Surroundings.cut(self, row: Row, edit budget: Budget) -> List<Stretch> {
     steps.avoid_copy(obstacle, @clearance, edit budget)
   }
 
-  prove every at: Int { steps.is_free(at) == @is_free(row, at) }
   steps.runs(2 * @stitch)
 }
 
@@ -152,14 +150,7 @@ fn Steps.avoid_copy(edit self, obstacle: Obstacle, clearance: Clearance, edit bu
   }
 
   budget.spend(cost_of_glance * obstacle.lines.size)
-  for done, line in obstacle.lines {
-    invariant @row == old @row
-    invariant every at in @row.from..@row.to {
-      @is_free(at)
-        == ((old self).is_free(at)
-          and every each in obstacle.lines[..done] { @row.is_clear_of(each.points, at, clearance) })
-    }
-
+  for line in obstacle.lines {
     if @row.is_near(line.bounds, clearance) {
       @avoid_stroke(line.points, clearance, edit budget)
     } else {
@@ -181,7 +172,6 @@ fn Steps.avoid_stroke(edit self, points: [Point], clearance: Clearance, edit bud
   row = @row
   var crossed = List<Int>()
   for i in 1..points.size {
-    invariant @row == row
     invariant every at in row.from..row.to {
       @is_free(at) == ((old self).is_free(at) and not row.clashes_with(points, i, at, clearance))
     }
@@ -194,15 +184,12 @@ fn Steps.avoid_stroke(edit self, points: [Point], clearance: Clearance, edit bud
       (crossed.size % 2 == 1) == row.is_between(points[0], points[i - 1])
     }
 
-    invariant every step in crossed { not @is_free(step) }
-
     (a, b) = (row.level_view(points[i - 1]), row.level_view(points[i]))
     if min(a.y, b.y) > row.level + clearance or max(a.y, b.y) < row.level - clearance {
       prove every at in row.from..row.to {
         not is_in_way(a, b, at, row.level, clearance) and not passes_left(a, b, at, row.level)
       } by {
         is_in_way_nearby(a, b, at, row.level, clearance)
-        passes_between_ends(a, b, at, row.level)
       }
 
       continue
@@ -242,11 +229,8 @@ fn Steps.block_inside(edit self, crossed: [Int]) {
   }
 
   sorted = crossed.sorted()
-  prove every at in @row.from..@row.to {
-    sorted.count(step => step < at) == crossed.count(step => step < at)
-  }
 
-  prove every step in sorted { not @is_free(step) }
+  // So a step lies within a pair just if an odd number of crossings come before it.
   prove every at in @row.from..@row.to {
     every i, item in sorted { (item < at) == (i < sorted.count(step => step < at)) }
   } by {
@@ -254,7 +238,6 @@ fn Steps.block_inside(edit self, crossed: [Int]) {
   }
 
   for pair in 0..sorted.size / 2 {
-    invariant @row == old @row
     invariant every at in @row.from..@row.to {
       @is_free(at)
         == ((old self).is_free(at)
@@ -276,7 +259,6 @@ fn Steps.runs(self, shortest: Int) -> List<Stretch> {
   for at in @row.from..@row.to + 1 {
     invariant @row.from <= start <= at and not @is_free(start - 1)
     invariant every step in start..at { @is_free(step) }
-    invariant every run in runs { run.to < start }
     invariant every from in @row.from..start {
       if every step in from..from + shortest { @is_free(step) } {
         any run in runs { run.from <= from < run.to }
@@ -310,12 +292,6 @@ fn near_point(point: Point, level: Reach, clearance: Clearance) -> Places {
   room = max(clearance * clearance - 1, 0) - (level - point.y) * (level - point.y)
   if room < 0 { return nowhere }
   widest = room.isqrt()
-  prove every x: Int {
-    ((x - point.x) * (x - point.x) <= room) == (-widest <= x - point.x <= widest)
-  } by {
-    compares_by_root(x - point.x, room, widest)
-  }
-
   Places { low: point.x - widest, high: point.x + widest }
 }
 

@@ -531,17 +531,11 @@ fn State.cut_rows(edit self) {
     :ground(ground) = @placement(instance.placement).layout else panic("a row is in a ground")
     runs = around.cut(row, edit budget)
     cut = Frozen.of(Motif.of_runs(ground.color, row, runs, instance.spot.pose))
-    prove is_cut_in(around, @placements, instance, cut)
-    spec latest = cut
     points += cut.point_count()
     surveys.check_points(points)
 
     // Most changes leave most rows as they were, and those needn't be written.
     if @cuts.get(id) != cut { @cuts.put(id, cut) }
-    prove identical(@cuts.row(id), some(latest))
-    prove every (other, each) in copies {
-      if other == id { identical(each, instance) }
-    }
   }
 
   proof rows_are_cut(old self, self, around)
