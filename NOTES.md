@@ -68,12 +68,14 @@
     for that stroke alone. Here a stroke is closed or not as SHOW gives it on that copy.
   - Each unbroken run of free steps that's at least two stitch lengths long is a stroke. They're numbered
     afresh from 1, in the row's direction.
-  - A row keeps its number and maker however it's cut. One with no strokes can still be assigned and sewn.
+  - A row keeps its number and maker however it's cut. One with no strokes can still be assigned and sewn,
+    but doesn't by itself put its maker in MAKERS or its color in THREAD.
   - COPIES gives a row's start on the rectangle, and a turn of 0.0, or 90.0 if it's upright.
   - DRAW, MOVE, DYE or ERASE of a row is `bad`, even if it's sewn. A ground's color can't be removed.
   - A motif's copy may touch or crowd a sewn row, and the two are flagged. An unpicked row is cut afresh.
   - Rows count toward the limits on copies, points and clashes. So even a removal is refused if the
-    strokes that it would add to the rows are too many.
+    strokes that it would add to the rows are too many. Only sewn rows are checked for clashes, so a SEW
+    of rows that run through a pile of lines may be refused as too tangled.
   - PICTURE draws rows beneath the motifs, and doesn't print their numbers.
 - In ASSIGN, SEW and UNPICK, `5-8` means just what `5 6 7 8` does, so each of those copies has to exist. A
   range that runs backward is `bad`.

@@ -1,9 +1,10 @@
 # Quilt Design Circle
 
 A TCP server on which a cooperative's members design one kantha quilt together. They draw motifs and
-place linked copies in rings, in corners and along borders. After each change the server carries the
-edit into every copy that isn't sewn yet, refits the borders, flags crowding, recounts stitches and
-thread, saves it all, and tells whoever is watching.
+place linked copies in rings, in corners and along borders, and quilt the ground between them in rows.
+After each change the server carries the edit into every copy that isn't sewn yet, refits the borders,
+cuts the unsewn rows around the motifs, flags crowding, recounts stitches and thread, saves it all, and
+tells whoever is watching.
 
 ## Running it
 
@@ -74,9 +75,9 @@ give a copy's number and points on the cloth.
 | `REMOVE COLOR\|MOTIF\|PLACEMENT name` | Removes something that's unused and unsewn |
 
 End a RING, CORNERS or BORDER with `MIRRORED` to mirror every other copy. In ASSIGN, SEW and UNPICK, a
-range such as `5-8` stands for `5 6 7 8`. Begin any change with
-`AT revision` to have it refused if the quilt has changed since you looked. Mark a copy with
-`AT revision SEW` as you start on it, so that it stays just as you traced it.
+range such as `5-8` stands for `5 6 7 8`. Begin any change with `AT revision` to have it refused if the
+quilt has changed since you looked. Mark a copy with `AT revision SEW` as you start on it, so that it
+stays just as you traced it.
 
 | Question | The answer |
 |-|-|
@@ -105,7 +106,7 @@ that would take over about a second to check, or to cut the rows around, is refu
 The proofs start from a request that has been parsed, and take the store's library on trust. Those about
 borders, makers and totals follow a quilt from when it's new, through every change that's saved.
 
-**Sewn work**
+**Sewn work**, rows included
 - No command changes or removes a sewn copy's saved place, strokes or maker, except an UNPICK from that
   maker which names it or its placement. The cloth and the stitch length don't change under it either.
   That only its maker's UNPICK touches it is also checked before every save.
@@ -116,13 +117,14 @@ borders, makers and totals follow a quilt from when it's new, through every chan
 **Edits**
 - An edit that's accepted makes just that change to the motif, and each point falls on exactly the
   millimeter that was given, on the copy as it lay then. Every unsewn sibling then shows the edited
-  motif, and every other copy shows what it did. Only that motif's borders can move.
+  motif, and every other copy but an unsewn row shows what it did. Only that motif's borders can move.
 - A stroke that's closed by DRAW or MOVE has no gap on any unsewn sibling. A closed stroke stays closed
   when either end is moved.
 - SHOW takes a copy's strokes and its own pose, and each point is mirrored, turned and moved by that
   pose. Writing them out is only tested, as is working out the poses of rings and corners.
 - A point within 2,499 mm of a copy's origin is always traced back, and a fair edit with such points is
-  made, unless the refit or the recount that follows is refused. Those refusals are only tested.
+  made, unless the refit, the cutting of rows or the recount that follows is refused. Those refusals
+  are only tested.
 
 **Borders**, after every change
 - Each copy has a cell of its own between the margins, and is set in by the border's inset. All
@@ -146,7 +148,16 @@ borders, makers and totals follow a quilt from when it's new, through every chan
   copies, when a refit first moves those. That's only tested.
 - So is that every copy is back in its place once a slip is put right, and who has each copy in rings and corners.
 
-**Totals**
+**Rows**, after every change
+- An unsewn row has one stroke for each unbroken run of free steps that's at least two stitch lengths
+  long, and no other. They're in its ground's color, and are numbered from 1 in the row's direction.
+- A step is free just if it's on the cloth, neither overlaps nor crowds a stroke that a motif's copy
+  shows, and isn't inside a closed one by the even-odd rule. Overlap and crowding come out just as they
+  do in the test that FLAGS makes of two segments.
+- That a ground has the right rows in the right places is only tested. So is that whatever comes too
+  close to a sewn row is flagged, that grounds don't meet, and that a row can't be edited.
+
+**Totals**, rows included
 - The work that's counted is each stroke of each copy, once, for that copy's maker and in that stroke's
   color, with its stitches and thread as NOTES.md gives them. The shares add up exactly to the total.
 - MAKERS and THREAD end with the same totals that STATUS gives, and those are up to date after every
