@@ -35,7 +35,7 @@ fn Row.level_view(self, point: Point) -> Point {
 // units of about a nanosecond, so the same quilt gets the same answer on every machine.
 pub data Budget { left: Int = 1_500_000_000 }
 
-const cost_of_glance = 2      // To rule out a copy, a stroke or a segment that's far from a row.
+const cost_of_glance = 2      // To rule out a stroke or a segment that's far from a row.
 const cost_of_measuring = 60  // To find the steps that a segment is in the way of.
 
 fn Budget.spend(edit self, cost: Int) {
