@@ -1,8 +1,9 @@
 # Notes
 
 ## Open questions
-- May a ground's two corners share an x or a y? The ticket doesn't rule it out, so for now it's allowed.
-  Such a ground is a single row, or rows that have no length and so no strokes.
+- What should RADIUS or INSET do to a placement that's partly sewn? The ticket has all of its copies slide,
+  but rule 1 says that sewn ones never move. For now the whole slide is refused as `sewn`. The other way
+  would be to slide just the unsewn copies, which leaves the ring or the border uneven.
 
 ## Rules that must always hold
 1. Nothing that I've marked as sewn ever moves, changes, changes hands or disappears, unless I unpick
@@ -21,6 +22,8 @@
    where it was and has the maker that it had.
 9. After every change, an unsewn row never touches, crowds or enters a motif's copy, and it stitches
    every free run that's long enough.
+10. A slide (RADIUS or INSET) never changes a copy's number or its maker, and moves no other placement.
+11. If a placement is slid and then slid back, with no other change in between, the quilt is as it was.
 
 ## Other rules
 - Any member may change the design and assign work. Only a copy's maker may mark or unpick it, even if
@@ -49,7 +52,7 @@
 - In a refit, a copy takes the number of the one that was at its middle, unless it's taken. So a number
   can come to mean a copy a little way along, and can change hands.
 - A border remembers whose each stretch of each side is, measured as the bare flag is, until the border
-  is removed. Edits, UNPICK and CLOTH never change that.
+  is removed. Edits, slides, UNPICK and CLOTH never change that.
   - ASSIGN of a copy gives that maker the whole cell that the copy has at that moment, and SEW gives it to
     the copy's maker. A later gift replaces an earlier one where they overlap.
   - ASSIGN of a border by name gives all of it, even where it's bare or beyond the cloth, except the
@@ -58,9 +61,17 @@
     stretches meet just there, the one further counterclockwise wins.
   - In a quilt that was saved before stretches were kept, each copy's cell is its maker's. The rest
     belongs to whoever made the border, or was last assigned it by name.
+- A slide puts each copy where it would be if the placement had been made with the new distance, from 0 to
+  2,500. It keeps its turn and mirroring, and the placement keeps its other settings.
+  - It may cause a clash or take a copy off the cloth, which is flagged. NEWS calls it `slide`.
+  - Sending the distance that a placement already has is a change like any other.
+  - RADIUS of anything but a ring is `bad`, and so is INSET of a ring or a ground.
+  - A slide that would move a sewn copy is refused as `sewn`, unless it's `bad` or `cramped` anyway. One
+    that leaves each sewn copy on the same millimeter is accepted.
 - A ground is a placement, and its rows are its copies. They get their numbers in order when it's made.
   - Its corners are within 2,500 mm of the center along x and y, and its spacing is 2 to 100. It may reach
     beyond the cloth, but can't share even a point with another ground.
+  - Its corners may share an x or a y. It's then a single row, or rows that have no length and so no strokes.
   - Rows run from left to right. The first is on the bottom, and the last may be on the top. UPRIGHT rows
     run upward, and the first is on the left.
   - A row is divided into steps of 1 mm. One is free if it's wholly on the cloth, edge included, would
