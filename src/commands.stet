@@ -98,6 +98,7 @@ pub fn run(edit state: State, command: Command, author: Name, members: [Name]) -
     :remove_motif(name) => state.remove_motif(name)
     :place(name, motif, layout, is_mirrored) =>
       state.place(name, Placement { motif, layout, is_mirrored, maker: author })
+    :slide(name, slide) => state.slide(name, slide)
     :remove_placement(name) => state.remove_placement(name)
     :assign(maker, selections) => {
       if not members.has(maker) { fail Rejection(:missing, "there's no member {maker}") }
@@ -120,6 +121,7 @@ table action_of(command: Command) -> Str {
   :add_motif(_, _, _) => "motif"
   :edit_motif(_, _)   => "edit"
   :place(_, _, _, _)  => "place"
+  :slide(_, _)        => "slide"
   :remove_color(_) or :remove_motif(_) or :remove_placement(_) => "remove"
   :assign(_, _)       => "assign"
   :sew(_)             => "sew"

@@ -103,8 +103,12 @@ fn Placement.number(self, poses: [Pose], sewn: [Spot]) -> List<Spot> {
 
 fn Ring.pose(self, index: Int) -> Pose {
   turn = Turn.of_degrees(F64(@start) + 360.0 * F64(index) / F64(@count))
+  Pose { origin: @origin_at(turn), turn }
+}
+
+fn Ring.origin_at(self, turn: Turn) -> Point {
   spoke = MotifPoint { x: 0, y: @radius * geometry.units_per_mm }
-  Pose { origin: Pose { origin: @center, turn }.place(spoke), turn }
+  Pose { origin: @center, turn }.place(spoke)
 }
 
 // Counterclockwise from the bottom left.
@@ -356,4 +360,27 @@ fn Border.spot(
 
   turn = Turn.of_quarters(Int(side))
   Spot { seat: :along(side, cell), pose: Pose { origin, turn, is_mirrored } }
+}
+
+// ## Slides
+
+// A new distance for a placement.
+pub type Slide = | radius(Distance)
+
+// Returns none if this kind of layout has no such distance.
+pub fn Layout.after(self, slide: Slide) -> Layout? {
+  match (self, slide) {
+    (:ring(ring), :radius(radius)) => :ring(Ring { ..ring, radius })
+    else => none
+  }
+}
+
+// Returns where this layout puts a copy that was laid out with another distance.
+pub fn Layout.slid(self, spot: Spot) -> Spot {
+  origin = match self {
+    :ring(ring) => ring.origin_at(spot.pose.turn)
+    else => panic("only a ring slides")
+  }
+
+  Spot { ..spot, pose: Pose { ..spot.pose, origin } }
 }

@@ -2,7 +2,7 @@
 import ./crowding { Clearance }
 import ./geometry { Coordinate, Point, max_reach }
 import ./grounds { Ground, Spacing }
-import ./layouts { Border, Cloth, Degrees, Distance, Extent, Gap, Layout, Ring, RingCount }
+import ./layouts { Border, Cloth, Degrees, Distance, Extent, Gap, Layout, Ring, RingCount, Slide }
 import ./motifs
 import ./names { Name }
 import ./rejection { Rejection }
@@ -24,6 +24,7 @@ pub table Verb | is_change: Bool | usage: Str {
   corners      | true            | "CORNERS name motif inset [MIRRORED]"
   border       | true            | "BORDER name motif inset margin gap [MIRRORED]"
   ground       | true            | "GROUND name color x,y x,y spacing [UPRIGHT]"
+  radius       | true            | "RADIUS ring distance"
   assign       | true            | "ASSIGN maker copy|placement ..."
   sew          | true            | "SEW copy|placement ..."
   unpick       | true            | "UNPICK copy|placement ..."
@@ -68,6 +69,7 @@ pub type Command =
   | edit_motif(target: Target, change: motifs.Edit)
   | remove_motif(name: Name)
   | place(name: Name, motif: Name?, layout: Layout, is_mirrored: Bool)
+  | slide(name: Name, slide: Slide)
   | remove_placement(name: Name)
   | assign(maker: Name, selections: List<Selection>)
   | sew(selections: List<Selection>)
@@ -125,6 +127,7 @@ fn parse_command(verb: Verb, words: [Str]) -> Command {
       parse_placement(verb, parse_name(name), parse_name(motif), words[2..])
     (:ground, [name, ..]) =>
       :place(parse_name(name), none, :ground(parse_ground(words[1..])), false)
+    (:radius, [name, distance]) => :slide(parse_name(name), :radius(parse_distance(distance)))
     (:assign, [maker, _, ..]) => :assign(parse_name(maker), parse_selections(words[1..]))
     (:sew, [_, ..]) => :sew(parse_selections(words))
     (:unpick, [_, ..]) => :unpick(parse_selections(words))

@@ -6,7 +6,7 @@ import ./crowding { Clearance }
 import ./geometry { Point, Pose }
 import ./gifts { Gifts }
 import ./grounds { Ground }
-import ./layouts { Border, Cloth, Placement, Side, Spot }
+import ./layouts { Border, Cloth, Placement, Side, Slide, Spot }
 import ./motifs { Motif, Stroke }
 import ./names { Name }
 import ./rejection { Rejection }
@@ -322,6 +322,21 @@ pub fn State.place(edit self, name: Name, placement: Placement) {
   @placements.insert(name, placement)
   proof whole_is_fit_to_refit(old self)
   @refit_all([name])
+}
+
+// This isn't a refit, which may renumber a copy, turn it over or give it to someone else. Each copy
+// keeps its seat, and only its origin moves.
+pub fn State.slide(edit self, name: Name, slide: Slide) {
+  placement = @placement(name)
+  layout = placement.layout.after(slide) else fail Rejection(:bad, "{name} has no such distance")
+  for (id, instance) in @copies_in(name) {
+    spot = layout.slid(instance.spot)
+    if spot == instance.spot { continue }
+    if instance.is_sewn() { fail Rejection(:sewn, "copy {id} is sewn") }
+    @copies.put(id, Instance { ..instance, spot })
+  }
+
+  @placements.put(name, Placement { ..placement, layout })
 }
 
 pub fn State.remove_placement(edit self, name: Name) {

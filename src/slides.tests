@@ -1,0 +1,106 @@
+import ./helpers { refusal, send, send_all }
+import ./state { State }
+
+// The ring is copies 1 to 4, the corners are 5 to 8, and the border is 9 to 20.
+fn buds_after(lines: [Str]) -> State {
+  var quilt = State.new()
+  send_all(edit quilt, [
+    "COLOR red #ff0000",
+    "CLOTH 400 300",
+    "MOTIF bud red -10,0 0,20 10,0 -10,0",
+    "RING flower bud 0,0 11 4 0 MIRRORED",
+    "CORNERS tips bud 20",
+    "BORDER edge bud 10 100 30",
+  ])
+  send_all(edit quilt, lines)
+  quilt
+}
+
+test "a ring's copies slide, and keep their numbers, turns, mirroring and makers" {
+  var quilt = buds_after(["ASSIGN mala 2-3"])
+  expect send(edit quilt, "STATUS")
+    == ["quilt copies=20 stitches=260 thread=3300 overlap=0 crowded=4 outside=0 bare=0"]
+  others = send(edit quilt, "COPIES").last_items(16)
+
+  expect send(edit quilt, "RADIUS flower 40", by: "sufia")
+    == ["quilt copies=20 stitches=260 thread=3300 overlap=0 crowded=0 outside=0 bare=0"]
+  expect send(edit quilt, "COPIES flower") == [
+    "copy 1 flower at=0,40 turn=0.0 mirrored=no maker=rina sewn=no",
+    "copy 2 flower at=-40,0 turn=90.0 mirrored=yes maker=mala sewn=no",
+    "copy 3 flower at=0,-40 turn=180.0 mirrored=no maker=mala sewn=no",
+    "copy 4 flower at=40,0 turn=270.0 mirrored=yes maker=rina sewn=no",
+  ]
+
+  expect send(edit quilt, "COPIES")[4..] == others
+  expect send(edit quilt, "SHOW 2") == ["stroke 1 red -40,10 -60,0 -40,-10 -40,10"]
+  expect send(edit quilt, "DESIGN").has("ring flower bud 0,0 40 4 0 mirrored")
+  expect send(edit quilt, "HELP").has("RADIUS ring distance")
+}
+
+test "rows are cut afresh after a slide" {
+  var quilt = buds_after(["GROUND field red -100,50 100,50 5", "RADIUS flower 40"])
+  expect send(edit quilt, "SHOW 21") == ["stroke 1 red -100,50 -9,50", "stroke 2 red 9,50 100,50"]
+  expect send(edit quilt, "STATUS")[0].contains(" stitches=298 thread=3682 ")
+
+  send_all(edit quilt, ["RADIUS flower 11"])
+  expect send(edit quilt, "SHOW 21") == ["stroke 1 red -100,50 100,50"]
+  expect send(edit quilt, "STATUS")[0].contains(" stitches=301 thread=3600 ")
+}
+
+test "a slide onto a sewn row is flagged, and the row stays" {
+  var quilt = buds_after(["GROUND field red -100,50 100,50 5", "SEW field", "RADIUS flower 40"])
+  expect send(edit quilt, "SHOW 21") == ["stroke 1 red -100,50 100,50"]
+  expect send(edit quilt, "FLAGS") == ["overlap 1 21"]
+}
+
+test "a slide off the cloth is flagged, and one to the same distance is a change too" {
+  var quilt = buds_after([])
+  totals = send(edit quilt, "AT 6 RADIUS flower 140")
+  expect quilt.revision == 7 and send(edit quilt, "FLAGS") == ["outside 1", "outside 3"]
+  expect send(edit quilt, "RADIUS flower 140") == totals and quilt.revision == 8
+}
+
+test "a bad slide is refused" {
+  var quilt = buds_after([])
+  for (line, reason) in [
+    ("RADIUS flower 2501", "bad"),
+    ("RADIUS flower -5", "bad"),
+    ("RADIUS flower", "bad"),
+    ("RADIUS flower 40 MIRRORED", "bad"),
+    ("RADIUS edge 5", "bad"),
+    ("RADIUS tips 5", "bad"),
+    ("RADIUS bud 5", "missing"),
+    ("AT 5 RADIUS flower 40", "stale"),
+  ] {
+    expect (line, refusal(edit quilt, line)) == (line, reason)
+  }
+
+  send_all(edit quilt, ["GROUND field red -100,50 100,50 5"])
+  expect refusal(edit quilt, "RADIUS field 5") == "bad"
+}
+
+test "a slide is refused just if it would move a sewn copy" {
+  var quilt = buds_after(["SEW 3"])
+  expect send(edit quilt, "RADIUS flower 12") == ["ERR sewn copy 3 is sewn"]
+  send_all(edit quilt, ["RADIUS flower 11", "UNPICK 3", "SEW tips edge", "RADIUS flower 12"])
+
+  // On the diagonal, radii of 1 and 2 round to the same millimeter.
+  send_all(edit quilt, ["RING one bud 0,0 1 1 45", "SEW one", "RADIUS one 2"])
+  expect refusal(edit quilt, "RADIUS one 3") == "sewn"
+}
+
+const lotus: [u8] = embed "../designs/lotus.txt"
+
+test "the lotus sample's halo slides clear of longer petals" {
+  set_time_limit(120s)
+  var quilt = State.new()
+  send_all(edit quilt, (lotus.utf8() else panic("the sample is text")).lines())
+  send_all(edit quilt, ["ASSIGN mala 10-17", "MOVE petal 1 8 0,150"])
+  expect send(edit quilt, "STATUS")[0].contains(" overlap=8 ")
+
+  expect send(edit quilt, "RADIUS halo 215")
+    == ["quilt copies=193 stitches=8591 thread=87805 overlap=0 crowded=0 outside=0 bare=0"]
+  expect send(edit quilt, "COPIES")
+    .has("copy 10 halo at=0,215 turn=0.0 mirrored=no maker=mala sewn=no")
+  expect send(edit quilt, "MAKERS").has("maker mala stitches=640 left=640")
+}
