@@ -70,7 +70,7 @@ give a copy's number and points on the cloth.
 | `CORNERS name motif inset` | Places four, that far from the edges, tops inward |
 | `BORDER name motif inset margin gap` | Fits copies along all four sides, tops inward, `inset` from the edge, `margin` from the corners and at least `gap` apart |
 | `GROUND name color x,y x,y spacing [UPRIGHT]` | Fills the rectangle that has those opposite corners with rows of stitches, `spacing` apart, that stop short of the motifs. Each row is a copy, and is cut afresh after every change until it's sewn |
-| `RADIUS ring distance` | Slides a ring's copies in or out to that radius. They keep their numbers and makers. It's refused if a sewn one would move |
+| `RADIUS ring distance`, `INSET corners\|border distance` | Slides a placement's copies in or out, to that radius or inset. They keep their numbers and makers. It's refused if a sewn one would move |
 | `ASSIGN maker copy\|placement ...` | Gives unsewn copies to a member. In a border, she keeps that stretch of the side however it's refitted |
 | `SEW copy\|placement ...`, `UNPICK copy\|placement ...` | Marks or unmarks your own copies as sewn |
 | `REMOVE COLOR\|MOTIF\|PLACEMENT name` | Removes something that's unused and unsewn |

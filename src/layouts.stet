@@ -365,22 +365,37 @@ fn Border.spot(
 // ## Slides
 
 // A new distance for a placement.
-pub type Slide = | radius(Distance)
+pub type Slide = radius(Distance) | inset(Distance)
 
 // Returns none if this kind of layout has no such distance.
 pub fn Layout.after(self, slide: Slide) -> Layout? {
   match (self, slide) {
     (:ring(ring), :radius(radius)) => :ring(Ring { ..ring, radius })
+    (:corners(_), :inset(inset)) => :corners(inset)
+    (:border(border), :inset(inset)) => :border(Border { ..border, inset })
     else => none
   }
 }
 
 // Returns where this layout puts a copy that was laid out with another distance.
-pub fn Layout.slid(self, spot: Spot) -> Spot {
-  origin = match self {
-    :ring(ring) => ring.origin_at(spot.pose.turn)
-    else => panic("only a ring slides")
+pub fn Layout.slid(self, cloth: Cloth, spot: Spot) -> Spot {
+  origin = match (self, spot.seat) {
+    (:ring(ring), _) => ring.origin_at(spot.pose.turn)
+    (:corners(inset), :numbered(index)) => corner_poses(cloth, inset)[index].origin
+    (:border(border), :along(side, _)) => border.set_in(cloth, side, spot.pose.origin)
+    else => panic("a ground doesn't slide, and a copy's seat suits its layout")
   }
 
   Spot { ..spot, pose: Pose { ..spot.pose, origin } }
+}
+
+// Moves a point straight toward a side or away from it, until it's at the border's inset.
+fn Border.set_in(self, cloth: Cloth, side: Side, point: Point) -> Point {
+  (x, y) = (cloth.width / 2 - @inset, cloth.height / 2 - @inset)
+  match side {
+    :bottom => Point { ..point, y: -y }
+    :right => Point { ..point, x }
+    :top => Point { ..point, y }
+    :left => Point { ..point, x: -x }
+  }
 }

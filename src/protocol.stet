@@ -25,6 +25,7 @@ pub table Verb | is_change: Bool | usage: Str {
   border       | true            | "BORDER name motif inset margin gap [MIRRORED]"
   ground       | true            | "GROUND name color x,y x,y spacing [UPRIGHT]"
   radius       | true            | "RADIUS ring distance"
+  inset        | true            | "INSET corners|border distance"
   assign       | true            | "ASSIGN maker copy|placement ..."
   sew          | true            | "SEW copy|placement ..."
   unpick       | true            | "UNPICK copy|placement ..."
@@ -128,6 +129,7 @@ fn parse_command(verb: Verb, words: [Str]) -> Command {
     (:ground, [name, ..]) =>
       :place(parse_name(name), none, :ground(parse_ground(words[1..])), false)
     (:radius, [name, distance]) => :slide(parse_name(name), :radius(parse_distance(distance)))
+    (:inset, [name, distance]) => :slide(parse_name(name), :inset(parse_distance(distance)))
     (:assign, [maker, _, ..]) => :assign(parse_name(maker), parse_selections(words[1..]))
     (:sew, [_, ..]) => :sew(parse_selections(words))
     (:unpick, [_, ..]) => :unpick(parse_selections(words))

@@ -37,6 +37,48 @@ test "a ring's copies slide, and keep their numbers, turns, mirroring and makers
   expect send(edit quilt, "HELP").has("RADIUS ring distance")
 }
 
+test "corners slide along their diagonals, as far as the cloth's own corners" {
+  var quilt = buds_after(["INSET tips 50"])
+  expect send(edit quilt, "COPIES tips") == [
+    "copy 5 tips at=-150,-100 turn=315.0 mirrored=no maker=rina sewn=no",
+    "copy 6 tips at=150,-100 turn=45.0 mirrored=no maker=rina sewn=no",
+    "copy 7 tips at=150,100 turn=135.0 mirrored=no maker=rina sewn=no",
+    "copy 8 tips at=-150,100 turn=225.0 mirrored=no maker=rina sewn=no",
+  ]
+
+  expect send(edit quilt, "DESIGN").has("corners tips bud 50")
+  expect send(edit quilt, "HELP").has("INSET corners|border distance")
+
+  send_all(edit quilt, ["INSET tips 0"])
+  expect send(edit quilt, "FLAGS").filter(flag => flag.starts_with("outside"))
+    == ["outside 5", "outside 6", "outside 7", "outside 8"]
+}
+
+test "a border slides, and still remembers whose each stretch is" {
+  var quilt = buds_after(["ASSIGN mala 9-10", "INSET edge 30"])
+  lines = send(edit quilt, "COPIES edge")
+  expect lines[0] == "copy 9 edge at=-75,-120 turn=0.0 mirrored=no maker=mala sewn=no"
+  expect lines[1] == "copy 10 edge at=-25,-120 turn=0.0 mirrored=no maker=mala sewn=no"
+  expect lines[4] == "copy 13 edge at=170,-25 turn=90.0 mirrored=no maker=rina sewn=no"
+  expect send(edit quilt, "DESIGN").has("border edge bud 30 100 30")
+
+  send_all(edit quilt, ["MOVE bud 1 3 40,0"])
+  expect send(edit quilt, "COPIES edge").filter(line => line.contains(" turn=0.0 ")) == [
+    "copy 10 edge at=-65,-120 turn=0.0 mirrored=no maker=mala sewn=no",
+    "copy 12 edge at=35,-120 turn=0.0 mirrored=no maker=rina sewn=no",
+  ]
+}
+
+test "a border that slides while it's bare gets its copies back at the new inset, with their makers" {
+  var quilt = buds_after(["ASSIGN mala 9-10", "MOVE bud 1 3 400,0", "INSET edge 30"])
+  expect send(edit quilt, "COPIES edge") == []
+  send_all(edit quilt, ["MOVE bud 1 3 10,0"])
+  expect send(edit quilt, "COPIES edge")[1..3] == [
+    "copy 22 edge at=-25,-120 turn=0.0 mirrored=no maker=mala sewn=no",
+    "copy 23 edge at=25,-120 turn=0.0 mirrored=no maker=rina sewn=no",
+  ]
+}
+
 test "rows are cut afresh after a slide" {
   var quilt = buds_after(["GROUND field red -100,50 100,50 5", "RADIUS flower 40"])
   expect send(edit quilt, "SHOW 21") == ["stroke 1 red -100,50 -9,50", "stroke 2 red 9,50 100,50"]
@@ -58,11 +100,19 @@ test "a slide off the cloth is flagged, and one to the same distance is a change
   totals = send(edit quilt, "AT 6 RADIUS flower 140")
   expect quilt.revision == 7 and send(edit quilt, "FLAGS") == ["outside 1", "outside 3"]
   expect send(edit quilt, "RADIUS flower 140") == totals and quilt.revision == 8
+  expect send(edit quilt, "INSET edge 149")[0].contains(" overlap=4 crowded=0 outside=2 ")
 }
 
 test "a bad slide is refused" {
   var quilt = buds_after([])
   for (line, reason) in [
+    ("INSET edge 150", "cramped"),
+    ("INSET tips 150", "cramped"),
+    ("INSET edge 2500", "cramped"),
+    ("INSET edge 2501", "bad"),
+    ("INSET flower 5", "bad"),
+    ("INSET flower 150", "bad"),
+    ("INSET bud 5", "missing"),
     ("RADIUS flower 2501", "bad"),
     ("RADIUS flower -5", "bad"),
     ("RADIUS flower", "bad"),
@@ -76,13 +126,16 @@ test "a bad slide is refused" {
   }
 
   send_all(edit quilt, ["GROUND field red -100,50 100,50 5"])
-  expect refusal(edit quilt, "RADIUS field 5") == "bad"
+  expect refusal(edit quilt, each("RADIUS field 5", "INSET field 5")) == "bad"
 }
 
 test "a slide is refused just if it would move a sewn copy" {
   var quilt = buds_after(["SEW 3"])
   expect send(edit quilt, "RADIUS flower 12") == ["ERR sewn copy 3 is sewn"]
   send_all(edit quilt, ["RADIUS flower 11", "UNPICK 3", "SEW tips edge", "RADIUS flower 12"])
+  for line in ["INSET tips 21", "INSET edge 9"] { expect refusal(edit quilt, line) == "sewn" }
+  expect refusal(edit quilt, "INSET edge 150") == "cramped"
+  send_all(edit quilt, ["INSET tips 20", "INSET edge 10"])
 
   // On the diagonal, radii of 1 and 2 round to the same millimeter.
   send_all(edit quilt, ["RING one bud 0,0 1 1 45", "SEW one", "RADIUS one 2"])

@@ -6,7 +6,7 @@ import ./crowding { Clearance }
 import ./geometry { Point, Pose }
 import ./gifts { Gifts }
 import ./grounds { Ground }
-import ./layouts { Border, Cloth, Placement, Side, Slide, Spot }
+import ./layouts { Border, Cloth, Layout, Placement, Side, Slide, Spot }
 import ./motifs { Motif, Stroke }
 import ./names { Name }
 import ./rejection { Rejection }
@@ -292,6 +292,10 @@ pub fn State.placement(self, name: Name) -> Placement {
   @placements.get(name) else fail Rejection(:missing, "there's no placement {name}")
 }
 
+fn State.check_fit(self, name: Name, layout: Layout) {
+  if not layout.fits(@cloth) { fail Rejection(:cramped, "{name} doesn't fit the cloth") }
+}
+
 fn State.motif_in(self, placement: Placement) -> Frozen<Motif>? { @motif(try placement.motif) }
 
 fn State.placements_of(self, motif: Name) -> List<Name> {
@@ -328,9 +332,11 @@ pub fn State.place(edit self, name: Name, placement: Placement) {
 // keeps its seat, and only its origin moves.
 pub fn State.slide(edit self, name: Name, slide: Slide) {
   placement = @placement(name)
-  layout = placement.layout.after(slide) else fail Rejection(:bad, "{name} has no such distance")
+  layout = placement.layout.after(slide)
+    else fail Rejection(:bad, "only a ring has a radius, and only corners and borders an inset")
+  @check_fit(name, layout)
   for (id, instance) in @copies_in(name) {
-    spot = layout.slid(instance.spot)
+    spot = layout.slid(@cloth, instance.spot)
     if spot == instance.spot { continue }
     if instance.is_sewn() { fail Rejection(:sewn, "copy {id} is sewn") }
     @copies.put(id, Instance { ..instance, spot })
@@ -411,7 +417,7 @@ fn State.refit(edit self, name: Name) {
   claim if succeeds and (old self).is_fit_to_refit(name) { @is_whole(name) }
 
   placement = @placement(name)
-  if not placement.layout.fits(@cloth) { fail Rejection(:cramped, "{name} doesn't fit the cloth") }
+  @check_fit(name, placement.layout)
 
   spec before = self
   present = @copies_in(name)
