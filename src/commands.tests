@@ -199,7 +199,7 @@ fn random_request(edit rng: random.Rng, ids: [Text]) -> Text {
   placement = rng.choice(["edge", "flower", "tips"]) else ""
   selection = if rng.below(6) == 0 { placement } else { id }
   (a, b): (Text, Text) = ("{rng.below(120) - 60},{rng.below(60)}", "{rng.below(40) - 20},0")
-  match rng.below(14) {
+  match rng.below(16) {
     0 | 1 | 2 => "MOVE leaf {1 + rng.below(2)} {1 + rng.below(2)} {a}"
     3 => "DRAW leaf blue {a} {b}"
     4 => "ERASE {id} {1 + rng.below(4)}"
@@ -210,6 +210,8 @@ fn random_request(edit rng: random.Rng, ids: [Text]) -> Text {
     10 => "CLOTH {200 + 2 * rng.below(150)} {200 + 2 * rng.below(150)}"
     11 => "REMOVE PLACEMENT {placement}"
     12 => "RING flower leaf {b} {rng.below(90)} {1 + rng.below(7)} {rng.below(360)} MIRRORED"
+    13 => "RADIUS flower {rng.below(90)}"
+    14 => "INSET {rng.choice(["edge", "tips"]) else ""} {rng.below(90)}"
     else => "CORNERS tips leaf {rng.below(90)}"
   }
 }

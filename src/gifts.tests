@@ -122,7 +122,7 @@ fn random_step(edit rng: random.Rng, quilt: State) -> List<(Text, Name)> {
   ((id, instance), other) = (rows[rng.below(rows.size)], rows[rng.below(rows.size)].0)
   (member, border) = (circle[rng.below(3)], border_names[rng.below(2)])
   sewn = rows.filter(((_, each)) => each.is_sewn())
-  match rng.below(16) {
+  match rng.below(17) {
     0..=3 => [(random_move(edit rng), member)]
     4..=7 => [("ASSIGN {member} {id} {other}", "rina")]
     8 => [("ASSIGN {member} {border} {id}", "rina")]
@@ -133,6 +133,7 @@ fn random_step(edit rng: random.Rng, quilt: State) -> List<(Text, Name)> {
       unpicks: List<(Text, Name)> = circle.map(each => ("UNPICK edge hem flower tips", each))
       unpicks + [(random_cloth(edit rng), member)]
     }
+    15 => [("INSET {border} {rng.below(51)}", member)]
     else => [("REMOVE PLACEMENT edge", member), ("BORDER edge wave 20 40 7", member)]
   }
 }

@@ -1,5 +1,7 @@
-import ./helpers { refusal, send, send_all }
+import random
+import ./helpers { circle, quilt_after, refusal, send, send_all }
 import ./state { State }
+import ./names { Name }
 
 // The ring is copies 1 to 4, the corners are 5 to 8, and the border is 9 to 20.
 fn buds_after(lines: [Str]) -> State {
@@ -156,4 +158,77 @@ test "the lotus sample's halo slides clear of longer petals" {
   expect send(edit quilt, "COPIES")
     .has("copy 10 halo at=0,215 turn=0.0 mirrored=no maker=mala sewn=no")
   expect send(edit quilt, "MAKERS").has("maker mala stitches=640 left=640")
+}
+
+// ## Random histories
+
+// The ring's copies are at odd angles, so their places are rounded.
+fn busy_quilt(radius: Int, corners: Int, border: Int) -> State {
+  quilt_after([
+    "CLOTH 400 300",
+    "MOTIF wave red -20,0 0,20 31,0",
+    "RING flower wave 7,-3 {radius} 7 13 MIRRORED",
+    "CORNERS tips wave {corners} MIRRORED",
+    "BORDER edge wave {border} 40 7 MIRRORED",
+    "GROUND field blue -90,-140 90,140 70",
+  ])
+}
+
+// Returns a request with its sender. It doesn't depend on where the copies are, and sews no row.
+fn random_request(edit rng: random.Rng, quilt: State) -> (Text, Name) {
+  copies = quilt.copies.all().to_list().filter(((_, each)) => not each.is_row())
+  ((id, instance), member) = (copies[rng.below(copies.size)], circle[rng.below(3)])
+  match rng.below(10) {
+    0..=2 => ("MOVE wave 1 3 {rng.below(if rng.below(4) == 0 { 400 } else { 70 })},0", member)
+    3..=5 => ("ASSIGN {member} {id}", member)
+    6 => ("SEW {id}", instance.maker)
+    7 => ("CLOTH {300 + 2 * rng.below(100)} {300 + 2 * rng.below(100)}", member)
+    else => ("UNPICK flower tips edge", member)
+  }
+}
+
+fn answers(edit quilt: State) -> List<Text> {
+  ["STATUS", "DESIGN", "COPIES", "FLAGS", "THREAD", "MAKERS", "PICTURE"].flat_map(
+    question => send(edit quilt, question)
+  )
+}
+
+test "whatever came before, placements that have slid are as if they had been made that way" {
+  set_time_limit(120s)
+  var rng = random.new(each(0..24))
+  (radius, corners, border) = (rng.below(2_501), rng.below(150), rng.below(150))
+  var slid = busy_quilt(30, 20, 10), made = busy_quilt(radius, corners, border)
+  for step in 0..30 {
+    if step == 15 {
+      for member in circle {
+        _ = send(edit slid, "UNPICK flower tips edge", member)
+        _ = send(edit made, "UNPICK flower tips edge", member)
+      }
+
+      send_all(edit slid, ["RADIUS flower {radius}", "INSET tips {corners}", "INSET edge {border}"])
+    }
+
+    if step >= 15 { expect answers(edit slid) == answers(edit made) }
+    (request, author) = random_request(edit rng, made)
+    expect refusal(edit slid, request, author) == refusal(edit made, request, author)
+  }
+}
+
+// Rule 11. The twin is never slid, so a trace that only a later refit shows is caught too.
+test "whatever came before, a slide there and back leaves no trace" {
+  set_time_limit(120s)
+  var rng = random.new(each(100..112)), quilt = busy_quilt(30, 20, 10), twin = copy quilt
+  slides: List<(Text, Int)> = [("RADIUS flower", 30), ("INSET tips", 20), ("INSET edge", 10)]
+  for _ in 0..30 {
+    (request, author) = random_request(edit rng, quilt)
+    expect send(edit quilt, request, author) == send(edit twin, request, author)
+
+    (slide, distance) = slides[rng.below(3)]
+    name = slide.cut(' ').1 else panic("a slide names a placement")
+    is_sewn = send(edit quilt, "COPIES {name}").any(line => line.ends_with(" sewn=yes"))
+    expect refusal(edit quilt, "{slide} {distance + 2 + rng.below(100)}")
+      == if is_sewn { "sewn" } else { "" }
+    send_all(edit quilt, ["{slide} {distance}"])
+    expect answers(edit quilt) == answers(edit twin)
+  }
 }
