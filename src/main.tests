@@ -8,6 +8,7 @@ with scenarios
 
 const circle =
   "MEMBERS=rina:secret-token-of-rina,mala:secret-token-of-mala,শেফালি:secret-token-of-shefali"
+    + ",sufia:secret-token-of-sufia"
 
 fn with_server(scenario: fn()) {
   scenarios.run(main, settings: [circle, "--listen", "127.0.0.1:8090"], scenario)
@@ -219,6 +220,85 @@ test "a watcher hears of a ground, and a request about one that's refused change
     }
 
     expect questions.map(question => send("rina", question)) == before
+  })
+}
+
+// Signs Rina in on a connection of that name, and takes the quilt to revision 6. The ring is copies
+// 1 to 4.
+fn place_buds() {
+  sign_in("rina", "rina")
+  for request in [
+    "COLOR red #ff0000",
+    "CLOTH 400 300",
+    "MOTIF bud red -10,0 0,20 10,0 -10,0",
+    "RING flower bud 0,0 11 4 0 MIRRORED",
+    "CORNERS tips bud 20",
+    "BORDER edge bud 10 100 30",
+  ] {
+    expect send("rina", request).starts_with("OK ")
+  }
+}
+
+test "a watcher hears of another member's slide, and it survives a restart" {
+  with_server(() => {
+    place_buds()
+    expect send("rina", "ASSIGN mala 2-3").starts_with("OK 7 ")
+    _ = send("rina", "WATCH")
+    sign_in("sufia", "sufia")
+    totals = "quilt copies=20 stitches=260 thread=3300 overlap=0 crowded=0 outside=0 bare=0"
+    expect send("sufia", "RADIUS flower 40") == "OK 8 1\n{totals}"
+    expect receive("rina") == "NEWS 8 sufia slide {totals}\n"
+
+    power_loss()
+    start([])
+    sign_in("after", "mala")
+    expect send("after", "COPIES").lines()[1..3] == [
+      "copy 1 flower at=0,40 turn=0.0 mirrored=no maker=rina sewn=no",
+      "copy 2 flower at=-40,0 turn=90.0 mirrored=yes maker=mala sewn=no",
+    ]
+
+    expect send("after", "SHOW 2") == "OK 8 1\nstroke 1 red -40,10 -60,0 -40,-10 -40,10"
+    expect send("after", "DESIGN").lines().has("ring flower bud 0,0 40 4 0 mirrored")
+  })
+}
+
+test "a slide that's refused changes nothing, even if it gets partway" {
+  with_server(() => {
+    place_buds()
+    expect send("rina", "SEW 4 20").starts_with("OK 7 ")
+    questions = ["STATUS", "DESIGN", "COPIES", "FLAGS"]
+    before = questions.map(question => send("rina", question))
+    for (request, reason) in [
+      ("RADIUS flower 40", "sewn"),
+      ("INSET edge 30", "sewn"),
+      ("INSET tips 150", "cramped"),
+      ("RADIUS edge 5", "bad"),
+      ("RADIUS bud 5", "missing"),
+      ("AT 5 INSET tips 40", "stale"),
+    ] {
+      expect send("rina", request).starts_with("ERR {reason} ")
+    }
+
+    expect questions.map(question => send("rina", question)) == before
+  })
+}
+
+test "a slide that races with a SEW either comes first or is refused" {
+  with_server(() => {
+    place_buds()
+    sign_in("mala", "mala")
+    (sewing, sliding) = simulate(only: [], () => {
+      tasks.all(() => send("rina", "SEW 1"), () => send("mala", "RADIUS flower 40"))
+    })
+
+    listed = send("rina", "COPIES").lines()[1]
+    if sewing.starts_with("OK 7 ") {
+      expect sliding == "ERR sewn copy 1 is sewn" and listed.contains(" at=0,11 ")
+    } else {
+      expect sliding.starts_with("OK 7 ") and listed.contains(" at=0,40 ")
+    }
+
+    expect listed.ends_with(" sewn=yes")
   })
 }
 

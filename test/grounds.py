@@ -53,6 +53,8 @@ def most_strokes_and_a_kill():
             client.ask(f"RING r{i} post {100 * i - 2400},0 0 1 0")
         client.ask(WHOLE_CLOTH)
         client.expect_full("RING more post 2450,0 0 1 0", "points")
+        client.ask("RADIUS r0 2500")
+        client.ask("RADIUS r0 0")
 
         # These are far over the limit, in the rows and then in a motif's copies.
         teeth = "".join(f" {20 * i},{(-1) ** i * 2500}" for i in range(5))

@@ -102,6 +102,32 @@ def most_stretches_a_slip_and_a_kill():
         assert places_and_makers() == before
 
 
+def largest_slides_and_a_kill():
+    queries = ["STATUS", "DESIGN", "COPIES", "FLAGS", "MAKERS"]
+    with server("slides"):
+        client = Client()
+        for request in ["CLOTH 5000 5000", "COLOR red #ff0000", "MOTIF dash red" + " 0,0 2,0" * 25]:
+            client.ask(request)
+        assert client.ask("BORDER edge dash 10 0 2")[-1].startswith("quilt copies=5000 ")
+        client.ask(f"ASSIGN {MAKERS[0]} " + " ".join(str(i) for i in range(1, 5_001, 2)))
+        before = [client.ask(query) for query in queries]
+        client.ask("INSET edge 2499")
+
+    with server("slides"):
+        client = Client()
+        client.ask("INSET edge 10")
+        assert [client.ask(query) for query in queries] == before
+
+        # Two rings of 360 would have over 100,000 pairs that clash, if both shrank to a point.
+        client.ask("REMOVE PLACEMENT edge")
+        client.ask("MOTIF spoke red 0,0 0,5")
+        client.ask("RING inner spoke 2500,2500 1000 360 0")
+        client.ask("RING outer spoke 2500,2500 2000 360 0")
+        client.ask("RADIUS outer 2500")
+        assert " overlap=64620 " in client.ask("RADIUS inner 0")[-1]
+        client.expect_full("RADIUS outer 0", "pairs")
+
+
 def worst_tangle():
     """Long diagonals that lie side by side are never ruled out by their bounds."""
     with server("tangle"):
@@ -119,4 +145,5 @@ batch_that_ends_its_input()
 most_names()
 most_copies_and_a_kill()
 most_stretches_a_slip_and_a_kill()
+largest_slides_and_a_kill()
 worst_tangle()
