@@ -5,7 +5,7 @@ import ./names { Name }
 import ./protocol { Command }
 import ./queries
 import ./rejection { Rejection }
-import ./state { Change, CopyId, State, is_carried, is_chosen, keeps_gifts }
+import ./state { Change, CopyId, State, is_carried, is_chosen, is_slid, keeps_gifts }
 
 // Carries out a command from `author`, who is one of `members`. Returns the lines of the reply.
 pub fn run(edit state: State, command: Command, author: Name, members: [Name]) -> List<Text> {
@@ -59,6 +59,9 @@ pub fn run(edit state: State, command: Command, author: Name, members: [Name]) -
       and is_carried(old state, state, name, change, pose)
   }
 
+  // **Slides.** Just that placement moves, and each copy keeps its number and its maker.
+  claim if succeeds and command is :slide(name, slide) { is_slid(old state, state, name, slide) }
+
   // **Whole borders.** No command leaves a border cut off, squeezed, short of a motif or out of
   // step.
   claim if succeeds and (old state).has_whole_borders() { state.has_whole_borders() }
@@ -73,6 +76,9 @@ pub fn run(edit state: State, command: Command, author: Name, members: [Name]) -
     keeps_gifts(old state, state) and every name: Name {
       if (old state).placements.row(name) is some(placement) {
         state.placements.row(name) == placement
+          or (command is :slide(slid, _)
+            and slid == name
+            and state.placements.row(name)?.maker == placement.maker)
       }
     }
   }

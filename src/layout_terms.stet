@@ -223,3 +223,82 @@ spec fn Pattern.is_followed(self, spots: [Spot], stretch: Stretch) -> Bool {
     }
   }
 }
+
+// ## Slides
+
+// This layout has the slide's distance, and is otherwise the same as `was`.
+pub spec fn Layout.is_after(self, was: Layout, slide: Slide) -> Bool {
+  match (was, self, slide) {
+    (:ring(a), :ring(b), :radius(radius)) =>
+      b.radius == radius and b.center == a.center and b.count == a.count and b.start == a.start
+    (:corners(_), :corners(b), :inset(inset)) => b == inset
+    (:border(a), :border(b), :inset(inset)) =>
+      b.inset == inset and b.margin == a.margin and b.gap == a.gap
+    else => false
+  }
+}
+
+// A spot is at this layout's distance: from the ring's center in the direction of its own top, from
+// both edges at its corner, or from its side's edge.
+pub spec fn Layout.has_at_distance(self, cloth: Cloth, spot: Spot) -> Bool {
+  origin = spot.pose.origin
+  match (self, spot.seat) {
+    (:ring(ring), _) => {
+      hub = Pose { origin: ring.center, turn: spot.pose.turn }
+      hub.puts(MotifPoint { x: 0, y: 100 * ring.radius }, origin)
+    }
+    (:corners(inset), :numbered(corner)) => {
+      end: Side = if corner is 0 | 1 { :bottom } else { :top }
+      flank: Side = if corner is 1 | 2 { :right } else { :left }
+      end.depth(origin, cloth) == inset and flank.depth(origin, cloth) == inset
+    }
+    (:border(border), :along(side, _)) => side.depth(origin, cloth) == border.inset
+    else => false
+  }
+}
+
+// This spot is `was`, moved to the layout's distance. It's turned and mirrored as it was, and in a
+// border it's just as far along its side.
+pub spec fn Spot.is_slid(self, was: Spot, layout: Layout, cloth: Cloth) -> Bool {
+  @seat == was.seat
+    and @pose.turn == was.pose.turn
+    and @pose.is_mirrored == was.pose.is_mirrored
+    and layout.has_at_distance(cloth, self)
+    and if layout is :border(_) and @seat is :along(side, _) {
+      side.along(@pose.origin) == side.along(was.pose.origin)
+    }
+}
+
+// A motif that fitted its cell still does after a slide.
+pub proof fn slid_spot_holds(
+  before: Border,
+  after: Border,
+  cloth: Cloth,
+  was: Spot,
+  now: Spot,
+  motif: Motif,
+) {
+  require after.margin == before.margin and after.gap == before.gap
+
+  claim if now.is_slid(was, :border(after), cloth) and before.holds(cloth, was, motif) {
+    after.holds(cloth, now, motif)
+  }
+
+  if now.is_slid(was, :border(after), cloth)
+      and before.holds(cloth, was, motif)
+      and was.seat is :along(side, cell) {
+    prove every point: MotifPoint {
+      every at: Point {
+        if now.pose.puts(point, at) {
+          any earlier: Point {
+            was.pose.puts(point, earlier) and side.along(earlier) == side.along(at)
+          }
+        }
+      }
+    } by {
+      spec dx = was.pose.origin.x - now.pose.origin.x
+      spec dy = was.pose.origin.y - now.pose.origin.y
+      prove was.pose.puts(point, Point { x: at.x + dx, y: at.y + dy })
+    }
+  }
+}

@@ -369,6 +369,8 @@ pub type Slide = radius(Distance) | inset(Distance)
 
 // Returns none if this kind of layout has no such distance.
 pub fn Layout.after(self, slide: Slide) -> Layout? {
+  claim every layout: Layout { (result == layout) == layout.is_after(self, slide) }
+
   match (self, slide) {
     (:ring(ring), :radius(radius)) => :ring(Ring { ..ring, radius })
     (:corners(_), :inset(inset)) => :corners(inset)
@@ -379,6 +381,9 @@ pub fn Layout.after(self, slide: Slide) -> Layout? {
 
 // Returns where this layout puts a copy that was laid out with another distance.
 pub fn Layout.slid(self, cloth: Cloth, spot: Spot) -> Spot {
+  claim result.is_slid(spot, self, cloth)
+  claim if @has_at_distance(cloth, spot) { result == spot }
+
   origin = match (self, spot.seat) {
     (:ring(ring), _) => ring.origin_at(spot.pose.turn)
     (:corners(inset), :numbered(index)) => corner_poses(cloth, inset)[index].origin

@@ -45,6 +45,40 @@ proof fn stays_whole(before: State, after: State, name: Name) {
   }
 }
 
+// A slide leaves a border's cells as they were, and each copy as far along its own.
+proof fn slide_keeps_whole(before: State, after: State, name: Name, slide: Slide) {
+  require is_slid(before, after, name, slide) and identical(before.motifs, after.motifs)
+
+  claim if before.is_whole(name) { after.is_whole(name) }
+
+  if before.is_whole(name)
+      and before.placements.row(name) is some(placement)
+      and placement.layout is :border(was)
+      and after.placements.row(name)?.layout is some(:border(now))
+      and before.repeated_in(placement) is some(motif) {
+    prove every id: CopyId {
+      if copy_in(before.copies, name, id) is some(a) and after.copies.row(id) is some(b) {
+        now.holds(after.cloth, b.spot, a.sewn else motif)
+      }
+    } by {
+      if before.copies.row(id) is some(a) and after.copies.row(id) is some(b) {
+        layouts.slid_spot_holds(was, now, after.cloth, a.spot, b.spot, a.sewn else motif)
+      }
+    }
+
+    prove are_apart(after.copies, name)
+    prove holds_sewn(after.copies, name, now, placement.is_mirrored, after.cloth)
+    prove holds_unsewn(after.copies, name, now, after.cloth, motif)
+    prove now.pitch(motif) == was.pitch(motif)
+    prove leaves_no_room(after.copies, name, now, after.cloth, now.pitch(motif))
+    prove if placement.is_mirrored {
+      alternates(after.copies, name)
+    } else {
+      is_plain(after.copies, name)
+    }
+  }
+}
+
 proof fn whole_is_fit_to_refit(state: State) {
   claim every name: Name {
     if state.is_whole(name) { state.is_fit_to_refit(name) }

@@ -113,6 +113,45 @@ spec fn State.is_border_of(self, name: Name, motif: Name) -> Bool {
     and placement.layout is :border(_)
 }
 
+// ## Slides
+
+// This placement has the new distance, and each of its copies has moved there. No copy has come,
+// gone or changed hands, and the other placements and their copies are just as they were.
+pub spec fn is_slid(before: State, after: State, name: Name, slide: Slide) -> Bool {
+  was = before.placements.row(name) else return false
+  now = after.placements.row(name) else return false
+  now.layout.is_after(was.layout, slide)
+    and now.motif == was.motif
+    and now.is_mirrored == was.is_mirrored
+    and now.maker == was.maker
+    and after.placements.differs_only_at(before.placements, name)
+    and after.cloth == before.cloth
+    and every id: CopyId {
+      if copy_in(before.copies, name, id) is some(instance) {
+        has_slid(instance, after.copies.row(id), now.layout, before.cloth)
+      } else {
+        identical(after.copies.row(id), before.copies.row(id))
+      }
+    }
+}
+
+spec fn has_slid(was: Instance, row: Instance?, layout: Layout, cloth: Cloth) -> Bool {
+  row is some(now)
+    and identical(now, Instance { ..was, spot: now.spot })
+    and now.spot.is_slid(was.spot, layout, cloth)
+}
+
+// The placement has such a distance, it fits the cloth, and each sewn copy is there already.
+spec fn State.may_slide(self, name: Name, slide: Slide) -> Bool {
+  @placements.row(name) is some(placement) and any layout: Layout {
+    layout.is_after(placement.layout, slide) and layout.fits(@cloth) and every id: CopyId {
+      if copy_in(@copies, name, id) is some(instance) and instance.sewn is not none {
+        layout.has_at_distance(@cloth, instance.spot)
+      }
+    }
+  }
+}
+
 // ## Rows
 
 // **Rows.** Each unsewn row has a stroke in its ground's color for each unbroken run of free steps
