@@ -79,6 +79,33 @@ proof fn slide_keeps_whole(before: State, after: State, name: Name, slide: Slide
   }
 }
 
+// **There and back.** If a second slide restores the distance, every copy and every placement is as
+// it was. That needs the copies to have been at that distance, as a whole border's always are.
+pub proof fn slides_back(
+  first: State,
+  between: State,
+  last: State,
+  name: Name,
+  there: Slide,
+  back: Slide,
+) {
+  require is_slid(first, between, name, there) and is_slid(between, last, name, back)
+  require first.placements.row(name) is some(placement)
+    and placement.layout.is_after(placement.layout, back)
+    and if placement.layout is :border(_) {
+      first.has_whole_borders()
+    } else {
+      every id: CopyId {
+        if copy_in(first.copies, name, id) is some(instance) {
+          placement.layout.has_at_distance(first.cloth, instance.spot)
+        }
+      }
+    }
+
+  claim every each: Name { last.placements.row(each) == first.placements.row(each) }
+  claim every id: CopyId { identical(last.copies.row(id), first.copies.row(id)) }
+}
+
 proof fn whole_is_fit_to_refit(state: State) {
   claim every name: Name {
     if state.is_whole(name) { state.is_fit_to_refit(name) }
