@@ -287,6 +287,7 @@ pub proof fn slid_spot_holds(
   if now.is_slid(was, :border(after), cloth)
       and before.holds(cloth, was, motif)
       and was.seat is :along(side, cell) {
+    // Each point has moved just as the origin did, so it's no further along the side.
     prove every point: MotifPoint {
       every at: Point {
         if now.pose.puts(point, at) {

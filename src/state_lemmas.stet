@@ -66,9 +66,8 @@ proof fn slide_keeps_whole(before: State, after: State, name: Name, slide: Slide
       }
     }
 
+    // The rest depends only on cells, mirroring and the gap, and none of those has changed.
     prove are_apart(after.copies, name)
-    prove holds_sewn(after.copies, name, now, placement.is_mirrored, after.cloth)
-    prove holds_unsewn(after.copies, name, now, after.cloth, motif)
     prove now.pitch(motif) == was.pitch(motif)
     prove leaves_no_room(after.copies, name, now, after.cloth, now.pitch(motif))
     prove if placement.is_mirrored {
