@@ -127,6 +127,17 @@ borders, makers and totals follow a quilt from when it's new, through every chan
   made, unless the refit, the cutting of rows or the recount that follows is refused. Those refusals
   are only tested.
 
+**Slides**
+- A RADIUS or INSET that's accepted changes that one distance of that one placement, and puts each of its
+  copies at the new distance. Each keeps its number, maker, turn and mirroring, and in a border its cell
+  and its place along the side. No copy comes or goes, and no other copy moves. Unsewn rows are cut afresh.
+- A slide is made if the placement has such a distance, the new one fits the cloth and no sewn copy would
+  move, unless the cutting of rows or the recount that follows is refused. Otherwise it's refused.
+- Sliding a border there and back leaves every placement as it was, and every copy in its place with its
+  maker. That's proved of a ring or corners only if their copies were at their distance to begin with,
+  and that they always are is only tested. So is that the slide back is accepted, that the rows and the
+  flags come back too, and that a placement that has slid is just like one that was made that way.
+
 **Borders**, after every change
 - Each copy has a cell of its own between the margins, and is set in by the border's inset. All
   of its points fall within that cell's length, with half of the gap free at each end. That its top
@@ -170,7 +181,7 @@ borders, makers and totals follow a quilt from when it's new, through every chan
   commands run in the name of that token's owner. Until then, the only reply to a line is one of three
   fixed refusals. The BYE lines aren't covered.
 
-The rest is only tested: that the changes other than edits, SEW and UNPICK do what they're asked to,
+The rest is only tested: that the changes other than edits, slides, SEW and UNPICK do what they're asked to,
 that rings and corners keep all their copies, parsing, the limits, crowding (against a plain version),
 the other flags, news, the other replies and the picture, members who act at once, that a refused change
 leaves no trace, and that a confirmed one survives a crash or a power failure.
