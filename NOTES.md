@@ -64,6 +64,7 @@
 - A slide puts each copy where it would be if the placement had been made with the new distance, from 0 to
   2,500. It keeps its turn and mirroring, and the placement keeps its other settings.
   - It may cause a clash or take a copy off the cloth, which is flagged. NEWS calls it `slide`.
+  - The limits on clashes, points and tangles apply to it, as they do to any change.
   - Sending the distance that a placement already has is a change like any other.
   - RADIUS of anything but a ring is `bad`, and so is INSET of a ring or a ground.
   - A slide that would move a sewn copy is refused as `sewn`, unless it's `bad` or `cramped` anyway. One
