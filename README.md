@@ -104,8 +104,12 @@ A quilt can have 1,000 each of colors, motifs and placements, 5,000 copies, 2,00
 that would take over about a second to check, or to cut the rows around, is refused too.
 
 ## What's proved, and what's tested
-The proofs start from a request that has been parsed, and take the store's library on trust. Those about
-borders, makers and totals follow a quilt from when it's new, through every change that's saved.
+The proofs start from a request that has been parsed, and take Stet's libraries for saving data and checking
+tokens on trust. They don't rule out a panic. Those about borders, makers and totals follow a quilt from when
+it's new, through every change that's saved, so they don't vouch for what an earlier version saved.
+
+Any change may still be refused by a limit, or when its borders are refitted, its rows are cut or its work is
+recounted. Those refusals are only tested, and so is the rule for whether a placement fits the cloth.
 
 **Sewn work**, rows included
 - No command changes or removes a sewn copy's saved place, strokes or maker, except an UNPICK from that
@@ -113,7 +117,7 @@ borders, makers and totals follow a quilt from when it's new, through every chan
   That only its maker's UNPICK touches it is also checked before every save.
 - A SEW that's accepted marks each of its sender's copies that it names, where it is and with the
   strokes that it showed at that moment, and nothing else marks a copy. An UNPICK that's accepted
-  unmarks each that it names. That a fair SEW or UNPICK is accepted is only tested.
+  unmarks each that it names. That a maker's SEW or UNPICK is accepted is only tested.
 
 **Edits**
 - An edit that's accepted makes just that change to the motif, and each point falls on exactly the
@@ -121,53 +125,52 @@ borders, makers and totals follow a quilt from when it's new, through every chan
   motif, and every other copy but an unsewn row shows what it did. Only that motif's borders can move.
 - A stroke that's closed by DRAW or MOVE has no gap on any unsewn sibling. A closed stroke stays closed
   when either end is moved.
-- SHOW takes a copy's strokes and its own pose, and each point is mirrored, turned and moved by that
-  pose. Writing them out is only tested, as is working out the poses of rings and corners.
-- A point within 2,499 mm of a copy's origin is always traced back, and a fair edit with such points is
-  made, unless the refit, the cutting of rows or the recount that follows is refused. Those refusals
-  are only tested.
+- SHOW gives a copy's strokes with each point mirrored, turned and moved as that copy is. Writing them
+  out is only tested, as is the place and the turn that a new ring or new corners give each copy.
+- An edit of a motif or an unsewn copy is made if it names only what's there, keeps within a motif's
+  limits, and has its points within 2,499 mm of that motif's or copy's origin.
 
 **Slides**
 - A RADIUS or INSET that's accepted changes that one distance of that one placement, and puts each of its
-  copies at the new distance. Each keeps its number, maker, turn and mirroring, and in a border its cell
-  and its place along the side. No copy comes or goes, and no other copy moves. Unsewn rows are cut afresh.
+  copies at the new distance. Each keeps its number, maker, turn and mirroring, and in a border its place
+  along the side. No copy comes or goes, and no other copy moves. Unsewn rows are cut afresh.
 - A slide is made if the placement has such a distance, the new one fits the cloth and no sewn copy would
-  move, unless the cutting of rows or the recount that follows is refused. Otherwise it's refused.
-- Sliding a border there and back leaves every placement as it was, and every copy in its place with its
-  maker. That's proved of a ring or corners only if their copies were at their distance to begin with,
-  and that they always are is only tested. So is that the slide back is accepted, that the rows and the
-  flags come back too, and that a placement that has slid is just like one that was made that way.
+  move. Otherwise it's refused.
+- Sliding there and back leaves every placement as it was, and every copy in its place with its maker. For
+  a ring or corners, the proof supposes that the copies began at the distance that DESIGN shows.
+- Only tested: that they always do begin there, that the slide back is accepted, that the rows and the flags
+  come back too, and that a placement that has slid is just like one that was made that way.
 
 **Borders**, after every change
-- Each copy has a cell of its own between the margins, and is set in by the border's inset. All
-  of its points fall within that cell's length, with half of the gap free at each end. That its top
-  points inward is only tested. It may still hang over the cloth's edge or cross a copy on the next
-  side, and is then flagged.
-- No bare stretch has room for another motif, and no unsewn copy's cell has room for two. Each stretch
-  is divided into exactly as many cells as fit, even to a millimeter. That the saved copies keep to
-  that exact number is only tested.
+- Each copy has its own length of the side between the margins, called its cell, and is set in by the
+  border's inset. All of its points fall within that length, with half of the gap free at each end. It may
+  still hang over the cloth's edge or cross a copy on the next side.
+- No bare stretch has room for another motif, and no unsewn copy's cell has room for two. A refit works out
+  as many cells as fit in each stretch, with lengths that differ by a millimeter at most.
 - In a MIRRORED border, neighbors face opposite ways, except perhaps just before a sewn copy that has
   another sewn one earlier on its side (NOTES.md). No other border has a mirrored copy. A border that
   an earlier version saved out of step is mended at its next refit.
-- Which number a copy gets in a refit is only tested.
+- Only tested: that a copy's top points inward, that the saved border has exactly as many copies as the
+  refit worked out, and which number each gets.
 
 **Makers**, after every change
-- Where a border has a record of what was given, each of its copies belongs to whoever has the middle of
-  its cell. No command but ASSIGN, SEW and REMOVE PLACEMENT alters a record, or who has the rest.
-- Giving a cell gives every millimeter of it, and no other. That ASSIGN and SEW give just the cells that
-  they should is only tested.
-- A new border, an old quilt's, and one that's just been assigned by name get their record from their
-  copies, when a refit first moves those. That's only tested.
-- So is that every copy is back in its place once a slip is put right, and who has each copy in rings and corners.
+- Where a border has a record of whose each stretch is, each of its copies belongs to whoever has the middle
+  of its cell. No command but ASSIGN, SEW and REMOVE PLACEMENT changes whose a stretch is in that record.
+- Giving a cell to a maker gives her every millimeter of it, and no other.
+- Only tested: that ASSIGN and SEW give just the cells that they should, and who has each copy in rings and
+  corners. So is the starting of a record from a border's copies, which happens at the first refit that moves
+  them, if the border is new, was saved before records were kept, or was just assigned by name.
+- It isn't proved that every copy is back in its place with its maker once a mistyped change is put right.
+  That's tested for CLOTH and for edits that give the motif's name. It can fail for edits on a copy (REVIEWS.md).
 
 **Rows**, after every change
-- An unsewn row has one stroke for each unbroken run of free steps that's at least two stitch lengths
+- An unsewn row has one stroke for each unbroken run of free 1 mm steps that's at least two stitch lengths
   long, and no other. They're in its ground's color, and are numbered from 1 in the row's direction.
 - A step is free just if it's on the cloth, neither overlaps nor crowds a stroke that a motif's copy
-  shows, and isn't inside a closed one by the even-odd rule. Overlap and crowding come out just as they
-  do in the test that FLAGS makes of two segments.
-- That a ground has the right rows in the right places is only tested. So is that whatever comes too
-  close to a sewn row is flagged, that grounds don't meet, and that a row can't be edited.
+  shows, and isn't inside a closed one by the even-odd rule. Overlap and crowding mean just what they do
+  when FLAGS compares two straight lines.
+- Only tested: that a ground has the right rows in the right places, that grounds don't meet, and that a
+  row can't be edited.
 
 **Totals**, rows included
 - The work that's counted is each stroke of each copy, once, for that copy's maker and in that stroke's
@@ -177,11 +180,14 @@ borders, makers and totals follow a quilt from when it's new, through every chan
 - Each change adds one to the revision.
 
 **Members**
-- A connection neither reads nor changes the quilt until the library has accepted its token, and its
-  commands run in the name of that token's owner. Until then, the only reply to a line is one of three
-  fixed refusals. The BYE lines aren't covered.
+- A connection neither reads nor changes the quilt until its token has been accepted, and its commands run
+  in the name of that token's owner. Until then, the only reply to a line is one of three fixed refusals.
+  The BYE lines aren't covered.
 
-The rest is only tested: that the changes other than edits, slides, SEW and UNPICK do what they're asked to,
-that rings and corners keep all their copies, parsing, the limits, crowding (against a plain version),
-the other flags, news, the other replies and the picture, members who act at once, that a refused change
-leaves no trace, and that a confirmed one survives a crash or a power failure.
+**The rest is only tested:**
+- all of the flags, including overlaps, crowding, and what comes too close to a sewn row
+- that the changes other than edits, slides, SEW and UNPICK do what they're asked to, and that rings and
+  corners keep all their copies
+- parsing, news, the picture and the other replies
+- that AT refuses a change once the quilt has moved on, and what happens when members act at once
+- that a refused change leaves no trace, and that a confirmed one survives a crash or a power failure
