@@ -1,9 +1,7 @@
 # Notes
 
 ## Open questions
-- What should RADIUS or INSET do to a placement that's partly sewn? The ticket has all of its copies slide,
-  but rule 1 says that sewn ones never move. For now the whole slide is refused as `sewn`. The other way
-  would be to slide just the unsewn copies, which leaves the ring or the border uneven.
+None.
 
 ## Rules that must always hold
 1. Nothing that I've marked as sewn ever moves, changes, changes hands or disappears, unless I unpick
@@ -67,8 +65,8 @@
   - The limits on clashes, points and tangles apply to it, as they do to any change.
   - Sending the distance that a placement already has is a change like any other.
   - RADIUS of anything but a ring is `bad`, and so is INSET of a ring or a ground.
-  - A slide that would move a sewn copy is refused as `sewn`, unless it's `bad` or `cramped` anyway. One
-    that leaves each sewn copy on the same millimeter is accepted.
+  - A slide that would move a sewn copy is refused whole, as `sewn`, unless it's `bad` or `cramped` anyway.
+    One that leaves each sewn copy on the same millimeter is accepted.
 - A ground is a placement, and its rows are its copies. They get their numbers in order when it's made.
   - Its corners are within 2,500 mm of the center along x and y, and its spacing is 2 to 100. It may reach
     beyond the cloth, but can't share even a point with another ground.
