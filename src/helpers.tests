@@ -44,3 +44,31 @@ pub fn quilt_after(lines: [Str]) -> State {
   send_all(edit state, lines)
   state
 }
+
+// The corners are copies 1 to 4, and the border is 5 to 16. It ends at revision 6.
+pub const bud_requests: List<Text> = [
+  "COLOR red #ff0000",
+  "CLOTH 400 300",
+  "MOTIF bud red -15,0 0,20 15,0 -15,0",
+  "CORNERS tips bud 20",
+  "BORDER edge bud 10 100 20",
+  "ASSIGN mala 6",
+]
+
+// The bud quilt, and then these changes.
+pub fn bud_quilt(lines: [Str] = []) -> State {
+  var state = State.new()
+  for line in bud_requests { send_all(edit state, [line]) }
+  send_all(edit state, lines)
+  state
+}
+
+// All that a member can read of a quilt, apart from its revision and its picture.
+pub fn readout(state: State) -> List<Text> {
+  var questions: List<Text> = ["STATUS", "DESIGN", "COPIES", "FLAGS", "THREAD", "MAKERS"]
+  for name in state.motifs.all().keys() { questions.push("SHOW {name}") }
+  for id in state.copies.all().keys() { questions.push("SHOW {id}") }
+
+  var asked = copy state
+  questions.flat_map(question => send(edit asked, question))
+}
