@@ -1,4 +1,8 @@
-import ./helpers { bud_quilt, readout, send, send_all }
+import random
+import ./helpers { bud_quilt, circle, quilt_after, readout, refusal, send, send_all }
+import ./layouts { Seat }
+import ./names { Name }
+import ./state { CopyId, State }
 
 fn malas_copy(number: Int) -> Text {
   "copy {number} edge at=-25,-140 turn=0.0 mirrored=no maker=mala sewn=no"
@@ -19,4 +23,61 @@ test "a border has its old numbers when a change is put right at once" {
 test "a border doesn't get its old numbers once another change has come between" {
   var quilt = bud_quilt(["MOVE bud 1 3 40,0", "CLEARANCE 3", "MOVE bud 1 3 15,0"])
   expect send(edit quilt, "COPIES").has(malas_copy(17))
+}
+
+// ## Random histories
+
+// Returns a request with its sender. There are few sizes, so a border often gets its cells back,
+// and often gets only some of them.
+fn random_request(edit rng: random.Rng, quilt: State) -> (Text, Name) {
+  copies = quilt.copies.all().to_list()
+  ((id, instance), member) = (copies[rng.below(copies.size)], circle[rng.below(3)])
+  match rng.below(20) {
+    0..=7 => ("MOVE wave 1 3 {[20, 21, 50, 500][rng.below(4)]},0", member)
+    8..=11 => ("CLOTH {[400, 560][rng.below(2)]} {[300, 180][rng.below(2)]}", member)
+    12 => ("ASSIGN {member} {id}", member)
+    13 => ("SEW {if rng.below(2) == 0 { "{id}" } else { "edge" }}", instance.maker)
+    14..=16 => ("UNPICK edge hem tips", instance.maker)
+    17 => ("INSET hem {rng.below(51)}", member)
+    _ if quilt.placements.has("edge") => ("REMOVE PLACEMENT edge", member)
+    else => ("BORDER edge wave 20 40 7", member)
+  }
+}
+
+fn numbers_in(quilt: State, placement: Name) -> Map<Seat, CopyId> {
+  Map.of(quilt.copies_in(placement), ((id, instance)) => (instance.spot.seat, id))
+}
+
+test "whatever the members do, numbers come back when the cells do at once, and at no other time" {
+  set_time_limit(120s)
+  var rng = random.new(each(0..12)), highest = 0, returns = 0
+  var quilt = quilt_after([
+    "CLOTH 400 300",
+    "MOTIF wave red -20,0 0,20 20,0",
+    "CORNERS tips wave 30",
+    "BORDER edge wave 20 40 7",
+    "BORDER hem wave 50 0 30 MIRRORED",
+  ])
+  var two_ago = copy quilt
+  for _ in 0..150 {
+    before = copy quilt
+    for id in before.copies.all().keys() { highest = max(highest, Int(id)) }
+    (request, author) = random_request(edit rng, quilt)
+    if refusal(edit quilt, request, author) != "" { continue }
+
+    for name in quilt.placements.all().keys() {
+      (first, between, last) =
+        (numbers_in(two_ago, name), numbers_in(before, name), numbers_in(quilt, name))
+      if before.placements.has(name) and Set.of(last.keys()) == Set.of(first.keys()) {
+        expect last == first
+        if between != first { returns += 1 }
+      } else {
+        for _, id in last { expect between.values().has(id) or Int(id) > highest }
+      }
+    }
+
+    two_ago = before
+  }
+
+  expect returns > 0
 }
