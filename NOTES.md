@@ -17,7 +17,7 @@ None.
    leaves no trace.
 7. Only the cooperative's members can see or change the quilt.
 8. If a motif or the cloth is changed and then put back, with no other change in between, every copy is
-   where it was and has the maker that it had.
+   where it was, and has the maker and the number that it had.
 9. After every change, an unsewn row never touches, crowds or enters a motif's copy, and it stitches
    every free run that's long enough.
 10. A slide (RADIUS or INSET) never changes a copy's number or its maker, and moves no other placement.
@@ -35,7 +35,8 @@ None.
 - A motif's points are within 2,500 mm of its origin, along x and y. SHOW rounds them to millimeters,
   so two strokes that are joined on a turned copy may be a millimeter apart on a sibling.
 - A turn is written to the nearest tenth of a degree, from 0.0 to 359.9.
-- The numbers of removed copies, and of a motif's removed strokes, are never used again.
+- The numbers of a motif's removed strokes are never used again. Nor are those of removed copies, except
+  by a border that gets its cells back, as below.
 - A sewn copy can't be edited or reassigned. Once anything is sewn, CLOTH and STITCH are refused.
 - A sewn copy keeps the shape and the place that it had when it was marked, while its siblings change.
 - COLOR may change the shade in which sewn work is shown.
@@ -49,6 +50,9 @@ None.
 - A refit may turn over or renumber the very copy that was edited.
 - In a refit, a copy takes the number of the one that was at its middle, unless it's taken. So a number
   can come to mean a copy a little way along, and can change hands.
+  - But if a change refits a border, and the very next brings back the cells that it had before, its copies
+    get their old numbers back. That takes every cell on all four sides, sewn ones included, and each border
+    is judged by itself. A border that's removed and made again has new numbers.
 - A border remembers whose each stretch of each side is, measured as the bare flag is, until the border
   is removed. Edits, slides, UNPICK and CLOTH never change that.
   - ASSIGN of a copy gives that maker the whole cell that the copy has at that moment, and SEW gives it to

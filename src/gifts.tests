@@ -138,30 +138,24 @@ fn random_step(edit rng: random.Rng, quilt: State) -> List<(Text, Name)> {
   }
 }
 
-// What COPIES says, apart from the numbers.
-fn places_and_makers(edit quilt: State) -> List<Text> {
-  lines: List<Text> = send(edit quilt, "COPIES").map(line => line.words().list()[2..].join(" "))
-  lines.sorted()
-}
-
-test "whatever came before, a slip that's put right leaves every copy in its place, with its maker" {
+test "whatever came before, a slip that's put right leaves every copy's place, maker and number" {
   set_time_limit(120s)
   var rng = random.new(each(0..8)), quilt = busy_quilt()
   for _ in 0..40 {
     for (request, author) in random_step(edit rng, quilt) { _ = send(edit quilt, request, author) }
 
-    before = places_and_makers(edit quilt)
+    before = send(edit quilt, "COPIES")
     point: Text = send(edit quilt, "SHOW wave")[0].words().list()[5]
     send_all(edit quilt, [random_move(edit rng), "MOVE wave 1 3 {point}"])
-    expect places_and_makers(edit quilt) == before
+    expect send(edit quilt, "COPIES") == before
 
     stroke = send(edit quilt, "DRAW wave blue 0,0 -{1 + rng.below(400)},5")[0]
     send_all(edit quilt, ["ERASE wave {stroke.trim_prefix("stroke ")}"])
-    expect places_and_makers(edit quilt) == before
+    expect send(edit quilt, "COPIES") == before
 
     cloth: Text = "CLOTH {quilt.cloth.width} {quilt.cloth.height}"
     if refusal(edit quilt, random_cloth(edit rng)) != "sewn" { send_all(edit quilt, [cloth]) }
-    expect places_and_makers(edit quilt) == before
+    expect send(edit quilt, "COPIES") == before
   }
 }
 

@@ -25,6 +25,21 @@ test "a border doesn't get its old numbers once another change has come between"
   expect send(edit quilt, "COPIES").has(malas_copy(17))
 }
 
+test "a border doesn't get its old numbers from just some of its cells, or when it's made again" {
+  var resized = bud_quilt(["CLOTH 280 300", "CLOTH 400 340"])
+  expect send(edit resized, "COPIES").any(line => line.starts_with("copy 7 edge at=-25,-160 "))
+
+  var remade = bud_quilt(["REMOVE PLACEMENT edge", "BORDER edge bud 10 100 20"])
+  expect send(edit remade, "COPIES edge")[0].starts_with("copy 17 ")
+}
+
+test "the cells that a border had before an UNPICK bring back its numbers too" {
+  var quilt = bud_quilt(["ASSIGN rina 6", "SEW edge", "MOVE bud 1 3 40,0", "UNPICK edge"])
+  expect quilt.copies.size() == 10
+  send_all(edit quilt, ["MOVE bud 1 3 15,0"])
+  expect readout(quilt) == readout(bud_quilt(["ASSIGN rina 6"]))
+}
+
 // ## Random histories
 
 // Returns a request with its sender. There are few sizes, so a border often gets its cells back,

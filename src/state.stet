@@ -9,6 +9,7 @@ import ./grounds { Ground }
 import ./layouts { Border, Cloth, Layout, Placement, Side, Slide, Spot }
 import ./motifs { Motif, Stroke }
 import ./names { Name }
+import ./numberings { Numbering }
 import ./rejection { Rejection }
 import ./rows { Budget, Obstacle, Row, Surroundings, are_runs }
 import ./surveys { Survey }
@@ -26,7 +27,7 @@ pub type Rgb = Int where 0 <= it <= 0xffffff
 // One color of thread.
 pub data Color { rgb: Rgb }
 
-// A copy's number. It's never given to another.
+// A copy's number. Once it's removed, only a `Numbering` can bring it back.
 pub type CopyId = distinct Int
 
 // One linked copy of a motif, or one row of a ground. It isn't called Copy, since that name belongs
@@ -91,6 +92,8 @@ pub type State {
   gifts: store.Table<Name, Gifts> = store.Table(),
   // The strokes of each row, as it was last cut.
   cuts: store.Table<CopyId, Frozen<Motif>> = store.Table(),
+  // How each border that the latest change refitted was numbered before it.
+  numberings: store.Table<Name, Numbering> = store.Table(),
   copies_made: Size = 0,
   pub readonly survey: Survey = Survey {},
 }
@@ -140,8 +143,16 @@ pub fn State.finish_change(edit self, change: Change) {
 
   @cut_rows()
   @survey = surveys.of(self)
+  @forget_older_numberings()
   @latest = change
   @revision += 1
+}
+
+// Keeps just those that this change has saved.
+fn State.forget_older_numberings(edit self) {
+  for (name, numbering) in @numberings.all().to_list() {
+    if numbering.revision != @revision { @numberings.remove(name) }
+  }
 }
 
 pub fn State.set_cloth(edit self, cloth: Cloth) {
@@ -464,14 +475,25 @@ fn State.refit(edit self, name: Name) {
 
   // Most edits move no copy, and then there's nothing to write.
   if Set.of(spots) != Set.of(earlier_spots) {
-    if placement.layout is :border(_) and not @gifts.has(name) { @record_cells(name) }
-    @replace_unsewn(name, earlier, spots, placement.maker)
+    restored = @numbering_to_restore(name, sewn, spots)
+    if placement.layout is :border(_) {
+      if not @gifts.has(name) { @record_cells(name) }
+      @numberings.put(name, Numbering(@revision, present))
+    }
+
+    @replace_unsewn(name, earlier, spots, restored, placement.maker)
     proof refit_follows_gifts(before, self, name)
   }
 
   prove has_spots(@copies, name, false, spots)
   prove has_spots(@copies, name, true, sewn)
   proof refit_makes_whole(before, self, name, sewn, spots)
+}
+
+// Returns a border's numbers from before the latest change, if these spots bring back its cells.
+fn State.numbering_to_restore(self, name: Name, sewn: [Spot], unsewn: [Spot]) -> Numbering? {
+  numbering = try @numberings.get(name)
+  if numbering.has_cells_of(sewn + unsewn) { numbering } else { none }
 }
 
 // Starts a border's row of gifts from its copies, before a refit takes them away.
@@ -496,14 +518,15 @@ fn State.record_cells(edit self, name: Name) {
   @gifts.insert(name, given)
 }
 
-// Each new copy takes over the number of the one that was in its place, unless another has already.
-// In a border it goes to whoever was given its middle, and elsewhere to that one's maker. Failing
-// that, it goes to `newcomer`.
+// Each new copy gets its number from `restored`. Without that, it takes over the number of the one
+// that was in its place, unless another has already. In a border it goes to whoever was given its
+// middle, and elsewhere to that one's maker. Failing that, it goes to `newcomer`.
 fn State.replace_unsewn(
   edit self,
   name: Name,
   earlier: [(CopyId, Instance)],
   spots: [Spot],
+  restored: Numbering?,
   newcomer: Name,
 ) {
   proved require every id: CopyId {
@@ -531,7 +554,8 @@ fn State.replace_unsewn(
   given = @gifts.get(name)
   for spot in spots {
     forerunner = earlier.first_where(((_, each)) => each.spot.seat.covers(spot.seat))
-    id = if forerunner is some((used, _)) and not @copies.has(used) { used } else { @new_copy_id() }
+    number = restored?.number_of(spot.seat) else forerunner?.0
+    id = if number is some(used) and not @copies.has(used) { used } else { @new_copy_id() }
     maker = if given is some(border) { border.maker_of(spot.seat) } else { forerunner?.1.maker }
     @copies.insert(id, Instance { placement: name, spot, maker: maker else newcomer })
   }
