@@ -1,8 +1,96 @@
-import ./helpers { bud_quilt, readout, send }
+import random
+import ./geometry { Point }
+import ./helpers { bud_quilt, circle, quilt_after, readout, refusal, send }
+import ./names { Name }
+import ./state { State }
 
 test "a MOVE to where a turned copy already shows the point changes nothing" {
   var quilt = bud_quilt()
   expect send(edit quilt, "SHOW 1") == ["stroke 1 red -191,-119 -166,-116 -169,-141 -191,-119"]
   expect send(edit quilt, "MOVE 1 1 3 -169,-141")[0] == "stroke 1"
   expect readout(quilt) == readout(bud_quilt()) and quilt.revision == 7
+}
+
+// ## Random histories
+
+// The copies are turned and mirrored every way. Stroke 1 is closed, and stroke 2 only looks closed
+// on some of them.
+fn busy_quilt() -> State {
+  quilt_after([
+    "CLOTH 300 200",
+    "MOTIF wave red -20,0 0,20 20,0 -20,0",
+    "DRAW wave blue 1,5 9,9 -4,12 2,5",
+    "RING flower wave 7,-3 30 7 13 MIRRORED",
+    "CORNERS tips wave 30",
+    "BORDER edge wave 20 40 7",
+    "BORDER hem wave 50 0 30 MIRRORED",
+    "GROUND field blue -90,-40 90,40 40",
+  ])
+}
+
+// One point of one stroke, on the motif or on a copy.
+data Handle { target: Text, stroke: Int, position: Int }
+
+fn Handle.move_to(self, to: Point) -> Text { "MOVE {@target} {@stroke} {@position} {to}" }
+
+// Returns the stroke's points as SHOW gives them.
+fn Handle.points(self, edit quilt: State) -> List<Point> {
+  send(edit quilt, "SHOW {@target}")[@stroke - 1].words().list()[3..].map(word => {
+    (x, y) = word.cut(',')
+    Point {
+      x: x.to_int() else panic("{word} has no x"),
+      y: y?.to_int() else panic("{word} has no y"),
+    }
+  })
+}
+
+fn Handle.point(self, edit quilt: State) -> Point { @points(edit quilt)[@position - 1] }
+
+fn editable_copies(quilt: State) -> List<Text> {
+  copies =
+    quilt.copies.all().to_list().filter(((_, each)) => not each.is_row() and not each.is_sewn())
+  copies.map(((id, _)) => "{id}")
+}
+
+fn random_handle(edit rng: random.Rng, targets: [Text]) -> Handle {
+  Handle {
+    target: targets[rng.below(targets.size)],
+    stroke: 1 + rng.below(2),
+    position: 1 + rng.below(4),
+  }
+}
+
+fn random_point(edit rng: random.Rng, near: Point, reach: Int) -> Point {
+  Point {
+    x: near.x + rng.below(2 * reach + 1) - reach,
+    y: near.y + rng.below(2 * reach + 1) - reach,
+  }
+}
+
+// Edits on turned copies leave the motif's points between whole millimeters.
+fn make_random_change(edit rng: random.Rng, edit quilt: State) {
+  copies = quilt.copies.all().to_list()
+  ((id, instance), member) = (copies[rng.below(copies.size)], circle[rng.below(3)])
+  handle = random_handle(edit rng, editable_copies(quilt))
+  (request, author): (Text, Name) = match rng.below(8) {
+    0..=2 => (handle.move_to(random_point(edit rng, handle.point(edit quilt), 6)), member)
+    3 | 4 => ("ASSIGN {member} {id}", member)
+    5 => ("SEW {id}", instance.maker)
+    6 => ("UNPICK flower tips edge hem field", member)
+    else => ("INSET edge {rng.below(40)}", member)
+  }
+
+  _ = send(edit quilt, request, author)
+}
+
+test "whatever came before, a MOVE to where any copy shows the point leaves the quilt as it is" {
+  set_time_limit(120s)
+  var rng = random.new(each(0..6)), quilt = busy_quilt()
+  for _ in 0..30 {
+    before = copy quilt
+    handle = random_handle(edit rng, editable_copies(quilt))
+    expect refusal(edit quilt, handle.move_to(handle.point(edit quilt))) == ""
+    expect quilt.motif("wave") == before.motif("wave") and readout(quilt) == readout(before)
+    make_random_change(edit rng, edit quilt)
+  }
 }
