@@ -34,6 +34,8 @@ None.
   being edited. Moving either end then moves both. A motif keeps at least one stroke.
 - A motif's points are within 2,500 mm of its origin, along x and y. SHOW rounds them to millimeters,
   so two strokes that are joined on a turned copy may be a millimeter apart on a sibling.
+- A MOVE on a copy to where SHOW already has that point is a change that leaves the motif as it is. It's
+  still refused on a sewn copy or a row. By the motif's name, it puts the point on that exact millimeter.
 - A turn is written to the nearest tenth of a degree, from 0.0 to 359.9.
 - The numbers of a motif's removed strokes are never used again. Nor are those of removed copies, except
   by a border that gets its cells back, as below.

@@ -5,7 +5,7 @@ import ./names { Name }
 import ./protocol { Command }
 import ./queries
 import ./rejection { Rejection }
-import ./state { Change, CopyId, State, is_carried, is_chosen, is_slid, keeps_gifts }
+import ./state { Change, CopyId, State, is_chosen, is_edit_made, is_slid, keeps_gifts }
 
 // Carries out a command from `author`, who is one of `members`. Returns the lines of the reply.
 pub fn run(edit state: State, command: Command, author: Name, members: [Name]) -> List<Text> {
@@ -55,8 +55,7 @@ pub fn run(edit state: State, command: Command, author: Name, members: [Name]) -
 
   // **Siblings.** An edit is made as it was seen on its target, and reaches every unsewn sibling.
   claim if succeeds and command is :edit_motif(target, change) {
-    (old state).view(target) is some((name, pose))
-      and is_carried(old state, state, name, change, pose)
+    is_edit_made(old state, state, target, change)
   }
 
   // **Slides.** Just that placement moves, and each copy keeps its number and its maker.

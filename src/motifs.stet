@@ -62,6 +62,21 @@ pub fn Motif.point_count(self) -> Int { @strokes.sum(stroke => stroke.points.siz
 
 pub fn Motif.has_color(self, color: Name) -> Bool { @strokes.any(stroke => stroke.color == color) }
 
+// On a copy in this pose, that point of that stroke is at this millimeter of the cloth.
+pub spec fn Motif.shows_point(self, number: Int, position: Int, pose: Pose, at: Point) -> Bool {
+  position_of(@strokes, number) is some(index)
+    and 1 <= position <= @strokes[index].points.size
+    and pose.puts(@strokes[index].points[position - 1], at)
+}
+
+// Returns where a stroke's point falls on a copy in this pose, or none if there's no such point.
+pub fn Motif.point_at(self, number: Int, position: Int, pose: Pose) -> Point? {
+  claim every at: Point { (result == at) == @shows_point(number, position, pose, at) }
+
+  points = @strokes[try @strokes.find_where(stroke => stroke.number == number)].points
+  if 1 <= position <= points.size { pose.place(points[position - 1]) } else { none }
+}
+
 // Seen in this pose, the strokes `after` are those `before` with just this edit.
 pub spec fn is_edited(before: [Stroke], after: [Stroke], change: Edit, pose: Pose) -> Bool {
   match change {

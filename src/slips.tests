@@ -11,6 +11,23 @@ test "a MOVE to where a turned copy already shows the point changes nothing" {
   expect readout(quilt) == readout(bud_quilt()) and quilt.revision == 7
 }
 
+test "such a MOVE is accepted even where that millimeter is beyond the motif's reach" {
+  var quilt = quilt_after(["MOTIF far red 0,0 2500,0", "RING one far 0,0 0 1 45"])
+  expect send(edit quilt, "SHOW 1") == ["stroke 1 red 0,0 1768,1768"]
+  expect refusal(edit quilt, "MOVE 1 1 2 1768,1768") == ""
+  expect refusal(edit quilt, "MOVE 1 1 1 1768,1768") == "bad"
+}
+
+test "such a MOVE is still refused on a sewn copy" {
+  var quilt = bud_quilt(["SEW 1"])
+  expect refusal(edit quilt, "MOVE 1 1 3 -169,-141") == "sewn"
+}
+
+test "a MOVE by the motif's name puts a point on that exact millimeter" {
+  quilt = bud_quilt(["MOVE 1 1 2 -165,-115", "MOVE bud 1 2 0,21"])
+  expect quilt.motif("bud") == bud_quilt(["MOVE bud 1 2 0,21"]).motif("bud")
+}
+
 // ## Random histories
 
 // The copies are turned and mirrored every way. Stroke 1 is closed, and stroke 2 only looks closed

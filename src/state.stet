@@ -257,9 +257,7 @@ pub fn State.edit_motif(edit self, target: Target, change: motifs.Edit) -> Int {
 
   claim keeps_sewn(old @copies, @copies)
   claim if succeeds and (old self).has_whole_borders() { @has_whole_borders() }
-  claim if succeeds {
-    (old self).view(target) is some((name, pose)) and is_carried(old self, self, name, change, pose)
-  }
+  claim if succeeds { is_edit_made(old self, self, target, change) }
 
   // A fair edit is accepted, unless a border's refit is refused.
   claim if (old self).view(target) is some((name, pose))
@@ -270,6 +268,17 @@ pub fn State.edit_motif(edit self, target: Target, change: motifs.Edit) -> Int {
     succeeds
   }
 
+  (name, motif, stroke) = @edited(target, change)
+  @motifs.put(name, motif)
+
+  // Rings and corners don't depend on their motif's shape.
+  proof whole_is_fit_to_refit(old self)
+  @refit_all(@placements_of(name).filter(each => @placements.get(each)?.layout is some(:border(_))))
+  stroke
+}
+
+// Returns the motif's name, what an edit makes of that motif, and the number of the stroke.
+fn State.edited(self, target: Target, change: motifs.Edit) -> (Name, Frozen<Motif>, Int) {
   if target is :instance(id) and @copies.get(id)?.is_row() == true {
     fail Rejection(:bad, "copy {id} is a row, which is cut around the motifs and can't be edited")
   }
@@ -277,13 +286,16 @@ pub fn State.edit_motif(edit self, target: Target, change: motifs.Edit) -> Int {
   if change is :draw(color, _) | :dye(_, color) { @check_color(color) }
   (name, pose) = @resolve(target)
   var motif = @motif(name)
-  stroke = motif.edit_value(value => value.apply(change, pose))
-  @motifs.put(name, motif)
 
-  // Rings and corners don't depend on their motif's shape.
-  proof whole_is_fit_to_refit(old self)
-  @refit_all(@placements_of(name).filter(each => @placements.get(each)?.layout is some(:border(_))))
-  stroke
+  // A copy shows its points rounded, so working one out again from there could shift it.
+  if target is :instance(_)
+      and change is :move(stroke, position, to)
+      and motif.point_at(stroke, position, pose) == to {
+    return (name, motif, stroke)
+  }
+
+  stroke = motif.edit_value(value => value.apply(change, pose))
+  (name, motif, stroke)
 }
 
 pub fn State.remove_motif(edit self, name: Name) {

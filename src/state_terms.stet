@@ -69,29 +69,43 @@ pub spec fn State.view(self, target: Target) -> (Name, Pose)? {
   }
 }
 
-// The motif has had just this edit, as seen in this pose, and each copy that's linked to it shows
-// the outcome. All other copies but unsewn rows show what they did, and only this motif's borders
-// have moved.
-pub spec fn is_carried(
-  before: State,
-  after: State,
-  name: Name,
-  change: motifs.Edit,
-  pose: Pose,
-) -> Bool {
+// SHOW of this target has that point of that stroke at this millimeter.
+spec fn State.shows_point(self, target: Target, stroke: Int, position: Int, at: Point) -> Bool {
+  @view(target) is some((name, pose))
+    and @motifs.row(name) is some(motif)
+    and motif.shows_point(stroke, position, pose, at)
+}
+
+// The target's motif has had just this edit, as it's seen there. A MOVE on a copy to where it
+// already shows the point has left the motif as it was.
+pub spec fn is_edit_made(before: State, after: State, target: Target, change: motifs.Edit) -> Bool {
+  (name, pose) = before.view(target) else return false
   was = before.motifs.row(name) else return false
   now = after.motifs.row(name) else return false
-  motifs.is_edited(was.strokes, now.strokes, change, pose)
-    and motifs.leaves_no_gap(was.strokes, now.strokes, change, pose)
-    and every id: CopyId {
-      if after.copies.row(id) is some(instance)
-          and (before.is_linked(instance, name) or not instance.is_unsewn_row()) {
-        identical(
-          after.shown(id, instance),
-          if before.is_linked(instance, name) { some(now) } else { before.shown(id, instance) },
-        )
-      }
+  is_carried(before, after, name)
+    and if target is :instance(_)
+        and change is :move(stroke, position, to)
+        and before.shows_point(target, stroke, position, to) {
+          identical(now, was)
+        } else {
+          motifs.is_edited(was.strokes, now.strokes, change, pose)
+            and motifs.leaves_no_gap(was.strokes, now.strokes, change, pose)
+        }
+}
+
+// Each copy that's linked to this motif shows it as it is now. All other copies but unsewn rows
+// show what they did, and only this motif's borders have moved.
+spec fn is_carried(before: State, after: State, name: Name) -> Bool {
+  now = after.motifs.row(name) else return false
+  every id: CopyId {
+    if after.copies.row(id) is some(instance)
+        and (before.is_linked(instance, name) or not instance.is_unsewn_row()) {
+      identical(
+        after.shown(id, instance),
+        if before.is_linked(instance, name) { some(now) } else { before.shown(id, instance) },
+      )
     }
+  }
     and every id: CopyId {
       if before.copies.row(id) is some(instance)
           and not before.is_border_of(instance.placement, name) {
