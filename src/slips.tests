@@ -1,6 +1,6 @@
 import random
 import ./geometry { Point }
-import ./helpers { bud_quilt, circle, quilt_after, readout, refusal, send }
+import ./helpers { bud_quilt, circle, quilt_after, readout, refusal, send, send_all }
 import ./names { Name }
 import ./state { State }
 
@@ -26,6 +26,34 @@ test "such a MOVE is still refused on a sewn copy" {
 test "a MOVE by the motif's name puts a point on that exact millimeter" {
   quilt = bud_quilt(["MOVE 1 1 2 -165,-115", "MOVE bud 1 2 0,21"])
   expect quilt.motif("bud") == bud_quilt(["MOVE bud 1 2 0,21"]).motif("bud")
+}
+
+// ## Putting a slip right
+
+test "a slip on a turned copy is put right, by any member" {
+  var quilt = bud_quilt()
+  expect send(edit quilt, "MOVE 1 1 3 -170,-140")[1].contains(" stitches=256 thread=2864 ")
+  for revision in [8, 9] {
+    expect refusal(edit quilt, "MOVE 1 1 3 -169,-141", by: "mala") == ""
+    expect readout(quilt) == readout(bud_quilt()) and quilt.revision == revision
+  }
+}
+
+test "a slip on a border's copy is put right, even if it shifted or removed that copy" {
+  var quilt = bud_quilt(["MOVE 5 1 3 -50,-140", "MOVE 5 1 3 -60,-140"])
+  expect readout(quilt) == readout(bud_quilt())
+
+  totals = send(edit quilt, "MOVE 5 1 3 600,-140")[1]
+  expect totals.starts_with("quilt copies=4 ") and totals.ends_with(" bare=4")
+  expect refusal(edit quilt, "SEW 5") == "missing"
+  expect send(edit quilt, "MOVE 5 1 3 -60,-140")
+    == ["stroke 1", "quilt copies=16 stitches=272 thread=2880 overlap=0 crowded=0 outside=0 bare=0"]
+  expect readout(quilt) == readout(bud_quilt()) and quilt.revision == 10
+}
+
+test "a slip isn't put right once another change has come between" {
+  var quilt = bud_quilt(["MOVE 5 1 3 -50,-140", "CLEARANCE 3", "MOVE 5 1 3 -60,-140"])
+  expect send(edit quilt, "SHOW bud") == ["stroke 1 red -15,0 0,20 12,0 -15,0"]
 }
 
 // ## Random histories
