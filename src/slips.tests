@@ -139,3 +139,60 @@ test "whatever came before, a MOVE to where any copy shows the point leaves the 
     make_random_change(edit rng, edit quilt)
   }
 }
+
+// A slip may be tiny, close the stroke, refit a border, or leave no room for any of its copies.
+fn random_slip(edit rng: random.Rng, points: [Point], from: Point) -> Point {
+  match rng.below(5) {
+    0 => random_point(edit rng, from, 1)
+    1 => points[rng.below(points.size)]
+    2 | 3 => random_point(edit rng, from, 40)
+    else => random_point(edit rng, from, 600)
+  }
+}
+
+test "whatever came before, a point that's moved and at once moved back leaves the quilt as it was" {
+  set_time_limit(120s)
+  var rng = random.new(each(100..110)), quilt = busy_quilt()
+  for step in 0..30 {
+    make_random_change(edit rng, edit quilt)
+    send_all(edit quilt, ["CLEARANCE 3"])  // So that what follows can't put that change right.
+
+    before = copy quilt
+    handle = random_handle(edit rng, if step % 4 == 0 { ["wave"] } else { editable_copies(quilt) })
+    from = handle.point(edit quilt)
+    to = random_slip(edit rng, handle.points(edit quilt), from)
+    if to == from { continue }
+    send_all(edit quilt, [handle.move_to(to), "COPIES"])
+    expect refusal(edit quilt, "MOVE wave 1 9 0,0") == "missing"
+
+    expect refusal(edit quilt, handle.move_to(from), circle[rng.below(3)]) == ""
+    expect quilt.motif("wave") == before.motif("wave") and readout(quilt) == readout(before)
+    expect quilt.revision == before.revision + 2
+  }
+}
+
+test "whatever came before, any other MOVE after a slip is made as if a change had come between" {
+  set_time_limit(120s)
+  var rng = random.new(each(200..206)), quilt = busy_quilt()
+  for _ in 0..30 {
+    make_random_change(edit rng, edit quilt)
+
+    var slipped = copy quilt
+    handle = random_handle(edit rng, editable_copies(quilt))
+    from = handle.point(edit quilt)
+    send_all(edit slipped, [handle.move_to(random_slip(edit rng, handle.points(edit quilt), from))])
+    near_miss = match rng.below(4) {
+      0 => Handle { ..handle, target: random_handle(edit rng, editable_copies(quilt)).target }
+      1 => Handle { ..handle, stroke: 3 - handle.stroke }
+      2 => Handle { ..handle, position: 5 - handle.position }
+      else => handle
+    }
+
+    request =
+      near_miss.move_to(if near_miss == handle { Point { ..from, y: from.y + 1 } } else { from })
+    var later = copy slipped
+    send_all(edit later, ["CLEARANCE 3"])
+    expect refusal(edit slipped, request) == refusal(edit later, request)
+    expect slipped.motif("wave") == later.motif("wave")
+  }
+}
