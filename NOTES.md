@@ -1,7 +1,9 @@
 # Notes
 
 ## Open questions
-None.
+- A refit can shift a border's copy so that a slipped point is shown just where it was before. The same MOVE
+  to there then both goes back and goes where the point already is, and the ticket gives a rule for each.
+  For now it puts the slip right, as rule 12 asks. The other way would leave the motif as the slip made it.
 
 ## Rules that must always hold
 1. Nothing that I've marked as sewn ever moves, changes, changes hands or disappears, unless I unpick
@@ -22,6 +24,7 @@ None.
    every free run that's long enough.
 10. A slide (RADIUS or INSET) never changes a copy's number or its maker, and moves no other placement.
 11. If a placement is slid and then slid back, with no other change in between, the quilt is as it was.
+12. If I move a point and at once move it back to where I saw it, the motif is exactly as it was.
 
 ## Other rules
 - Any member may change the design and assign work. Only a copy's maker may mark or unpick it, even if
@@ -36,6 +39,11 @@ None.
   so two strokes that are joined on a turned copy may be a millimeter apart on a sibling.
 - A MOVE on a copy to where SHOW already has that point is a change that leaves the motif as it is. It's
   still refused on a sewn copy or a row. By the motif's name, it puts the point on that exact millimeter.
+- A slip is put right by the same MOVE: the same motif or copy number, stroke and point number. One that names
+  a sibling, or the other end of a closed stroke, is an ordinary MOVE.
+  - That's so even if the slip closed the stroke, which then opens again, or removed the copy that it named.
+  - The MOVE that puts a slip right can itself be put right, in the same way.
+  - Every accepted change counts as coming between, even one that alters nothing.
 - A turn is written to the nearest tenth of a degree, from 0.0 to 359.9.
 - The numbers of a motif's removed strokes are never used again. Nor are those of removed copies, except
   by a border that gets its cells back, as below.

@@ -80,6 +80,12 @@ range such as `5-8` stands for `5 6 7 8`. Begin any change with `AT revision` to
 quilt has changed since you looked. Mark a copy with `AT revision SEW` as you start on it, so that it
 stays just as you traced it.
 
+To put a slip right, send the same MOVE again, but to where SHOW had that point just before. Any member may,
+and the quilt is then exactly as it was, at a new revision. Likewise, if a change refits a border and the next
+brings back the cells that it had, its copies get their old numbers back. **Both work only for the very next
+change.** Questions, refused requests and restarts don't count, but once anyone's change has come between, the
+point is worked out from where the copy lies now, and the border may be numbered differently.
+
 | Question | The answer |
 |-|-|
 | `STATUS` | The totals |

@@ -58,6 +58,16 @@ pub fn run(edit state: State, command: Command, author: Name, members: [Name]) -
     is_edit_made(old state, state, target, change)
   }
 
+  // **Slips.** Only a MOVE leaves a slip to put right, and only until the next change.
+  claim if succeeds {
+    state.latest is some(latest)
+      and if command is :edit_motif(target, change) {
+        (old state).is_slip_of(latest.slip, target, change)
+      } else {
+        latest.slip is none
+      }
+  }
+
   // **Slides.** Just that placement moves, and each copy keeps its number and its maker.
   claim if succeeds and command is :slide(name, slide) { is_slid(old state, state, name, slide) }
 
@@ -91,6 +101,8 @@ pub fn run(edit state: State, command: Command, author: Name, members: [Name]) -
   // Watchers and AT rely on each change having a revision of its own.
   claim if succeeds { state.revision == (old state).revision + 1 }
 
+  slip = if command is :edit_motif(target, change) { state.slip_of(target, change) } else { none }
+
   var lines = List<Text>()
   match command {
     :set_cloth(cloth) => state.set_cloth(cloth)
@@ -113,7 +125,7 @@ pub fn run(edit state: State, command: Command, author: Name, members: [Name]) -
     :unpick(selections) => lines.push("marked {state.unpick(selections, author)}")
   }
 
-  state.finish_change(Change { author, action: action_of(command) })
+  state.finish_change(Change { author, action: action_of(command), slip })
   lines.push(queries.status_line(state))
   lines
 }

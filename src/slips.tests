@@ -51,6 +51,28 @@ test "a slip on a border's copy is put right, even if it shifted or removed that
   expect readout(quilt) == readout(bud_quilt()) and quilt.revision == 10
 }
 
+test "a slip that closed a stroke is put right" {
+  var quilt = quilt_after(["MOTIF v red -10,0 0,20 10,0", "MOVE v 1 3 -10,0", "MOVE v 1 3 10,0"])
+  expect send(edit quilt, "SHOW v") == ["stroke 1 red -10,0 0,20 10,0"]
+}
+
+test "a slip is put right even if its refit left the point just where it was shown" {
+  var quilt = bud_quilt(["MOVE 5 1 1 -89,-140"])
+  expect send(edit quilt, "SHOW 5") == ["stroke 1 red -90,-140 -76,-120 -61,-140 -90,-140"]
+  for _ in 0..2 {
+    send_all(edit quilt, ["MOVE 5 1 1 -90,-140"])
+    expect readout(quilt) == readout(bud_quilt())
+  }
+}
+
+test "a MOVE that puts a slip right can itself be put right" {
+  var quilt = bud_quilt(["MOVE 5 1 3 -50,-140"])
+  slipped = readout(quilt)
+  expect send(edit quilt, "SHOW 5") == ["stroke 1 red -87,-140 -72,-120 -47,-140 -87,-140"]
+  send_all(edit quilt, ["MOVE 5 1 3 -60,-140", "MOVE 5 1 3 -47,-140"])
+  expect readout(quilt) == slipped
+}
+
 test "a slip isn't put right once another change has come between" {
   var quilt = bud_quilt(["MOVE 5 1 3 -50,-140", "CLEARANCE 3", "MOVE 5 1 3 -60,-140"])
   expect send(edit quilt, "SHOW bud") == ["stroke 1 red -15,0 0,20 12,0 -15,0"]

@@ -59,7 +59,18 @@ pub fn Figure.jobs(self, stitch: StitchLength) -> List<Job> {
 }
 
 // Who changed the quilt, and a word for what she did.
-pub data Change { author: Name, action: Text }
+pub data Change { author: Name, action: Text, slip: Slip? = none }
+
+// Any MOVE that takes a point somewhere else may be a slip. Its old place on the cloth isn't enough
+// to put it right by, since SHOW rounds and a refit moves the copy, so this keeps the old motif.
+pub data Slip {
+  target: Target,
+  stroke: Int,
+  position: Int,
+  from: Point,  // Where SHOW had the point.
+  name: Name,
+  motif: Frozen<Motif>,
+}
 
 // A motif, either by itself or as it's seen on one of its copies.
 pub type Target = motif(Name) | instance(CopyId)
@@ -258,6 +269,9 @@ pub fn State.edit_motif(edit self, target: Target, change: motifs.Edit) -> Int {
   claim keeps_sewn(old @copies, @copies)
   claim if succeeds and (old self).has_whole_borders() { @has_whole_borders() }
   claim if succeeds { is_edit_made(old self, self, target, change) }
+  claim if (old self).undoes(target, change) is not none and State.refit_all never failed {
+    succeeds
+  }
 
   // A fair edit is accepted, unless a border's refit is refused.
   claim if (old self).view(target) is some((name, pose))
@@ -268,7 +282,13 @@ pub fn State.edit_motif(edit self, target: Target, change: motifs.Edit) -> Int {
     succeeds
   }
 
-  (name, motif, stroke) = @edited(target, change)
+  // This comes before any check of the target, since the slip may have removed that copy.
+  (name, motif, stroke) = if @slip_undone_by(target, change) is some(slip) {
+    (slip.name, slip.motif, slip.stroke)
+  } else {
+    @edited(target, change)
+  }
+
   @motifs.put(name, motif)
 
   // Rings and corners don't depend on their motif's shape.
@@ -279,7 +299,7 @@ pub fn State.edit_motif(edit self, target: Target, change: motifs.Edit) -> Int {
 
 // Returns the motif's name, what an edit makes of that motif, and the number of the stroke.
 fn State.edited(self, target: Target, change: motifs.Edit) -> (Name, Frozen<Motif>, Int) {
-  if target is :instance(id) and @copies.get(id)?.is_row() == true {
+  if target is :instance(id) and @is_row(target) {
     fail Rejection(:bad, "copy {id} is a row, which is cut around the motifs and can't be edited")
   }
 
@@ -296,6 +316,35 @@ fn State.edited(self, target: Target, change: motifs.Edit) -> (Name, Frozen<Moti
 
   stroke = motif.edit_value(value => value.apply(change, pose))
   (name, motif, stroke)
+}
+
+// Returns the target's motif, with its name and the pose in which it's seen. It's none if the
+// target can't be edited.
+fn State.seen_on(self, target: Target) -> (Name, Frozen<Motif>, Pose)? {
+  if @is_row(target) { return none }
+  (name, pose) = @resolve(target) catch _ { return none }
+  (name, try @motifs.get(name), pose)
+}
+
+fn State.is_row(self, target: Target) -> Bool {
+  target is :instance(id) and @copies.get(id)?.is_row() == true
+}
+
+// Returns what it would take to put an edit right. Call this before the edit is made.
+pub fn State.slip_of(self, target: Target, change: motifs.Edit) -> Slip? {
+  claim @is_slip_of(result, target, change)
+
+  :move(stroke, position, to) = change else return none
+  (name, motif, pose) = try @seen_on(target)
+  from = try motif.point_at(stroke, position, pose)
+  if from == to { none } else { Slip { target, stroke, position, from, name, motif } }
+}
+
+// Returns the latest change's slip, if this is the same MOVE but back to where the point was.
+fn State.slip_undone_by(self, target: Target, change: motifs.Edit) -> Slip? {
+  slip = try @latest?.slip
+  is_back = target == slip.target and change == :move(slip.stroke, slip.position, slip.from)
+  if is_back { slip } else { none }
 }
 
 pub fn State.remove_motif(edit self, name: Name) {

@@ -77,8 +77,13 @@ spec fn State.shows_point(self, target: Target, stroke: Int, position: Int, at: 
 }
 
 // The target's motif has had just this edit, as it's seen there. A MOVE on a copy to where it
-// already shows the point has left the motif as it was.
+// already shows the point has left the motif as it was, and one that undoes a slip has restored it.
 pub spec fn is_edit_made(before: State, after: State, target: Target, change: motifs.Edit) -> Bool {
+  if before.undoes(target, change) is some(slip) {
+    return identical(after.motifs.row(slip.name), some(slip.motif))
+      and is_carried(before, after, slip.name)
+  }
+
   (name, pose) = before.view(target) else return false
   was = before.motifs.row(name) else return false
   now = after.motifs.row(name) else return false
@@ -125,6 +130,40 @@ spec fn State.is_border_of(self, name: Name, motif: Name) -> Bool {
   @placements.row(name) is some(placement)
     and placement.motif == motif
     and placement.layout is :border(_)
+}
+
+// ## Slips
+
+// There's a slip just if this is a MOVE that takes a point somewhere else. It has where the point
+// is shown now, and the motif as it is now.
+pub spec fn State.is_slip_of(self, slip: Slip?, target: Target, change: motifs.Edit) -> Bool {
+  :move(stroke, position, to) = change else return slip is none
+  kept = slip else return every at: Point {
+    if @shows_point(target, stroke, position, at) { at == to }
+  }
+
+  kept.target == target
+    and kept.stroke == stroke
+    and kept.position == position
+    and kept.from != to
+    and @shows_point(target, stroke, position, kept.from)
+    and @view(target) is some((name, _))
+    and kept.name == name
+    and identical(@motifs.row(name), some(kept.motif))
+}
+
+// The latest change's slip, if this edit moves the same point on the same target back.
+spec fn State.undoes(self, target: Target, change: motifs.Edit) -> Slip? {
+  slip = @latest?.slip else return none
+  :move(stroke, position, to) = change else return none
+  if slip.target == target
+      and slip.stroke == stroke
+      and slip.position == position
+      and slip.from == to {
+    slip
+  } else {
+    none
+  }
 }
 
 // ## Slides
