@@ -1,5 +1,6 @@
 // These tests run the real main on a simulated network, disk and clock.
 import tasks
+import ./helpers { bud_requests }
 import server/scenarios {
   checkpoint, power_loss, send_sigterm, set_disk_fault, start, wait, write_bytes,
 }
@@ -299,6 +300,57 @@ test "a slide that races with a SEW either comes first or is refused" {
     }
 
     expect listed.ends_with(" sewn=yes")
+  })
+}
+
+// Signs Rina in on a connection of that name, and takes the quilt to revision 6.
+fn make_bud_quilt() {
+  sign_in("rina", "rina")
+  for request in bud_requests { expect send("rina", request).starts_with("OK ") }
+}
+
+// The lines of the replies, without their revisions.
+fn read_buds(connection: Str) -> List<Text> {
+  questions = ["STATUS", "COPIES", "MAKERS", "SHOW bud", "SHOW 1", "SHOW 6"]
+  questions.map(question => send(connection, question).lines()[1..].join("\n"))
+}
+
+test "a slip is put right after questions, refusals and a restart, and a watcher hears of it" {
+  (slip, back) = each(
+    ("MOVE 1 1 3 -170,-140", "MOVE 1 1 3 -169,-141"),
+    ("MOVE 5 1 3 600,-140", "MOVE 5 1 3 -60,-140"),
+    ("CLOTH 280 300", "CLOTH 400 300"),
+  )
+  with_server(() => {
+    make_bud_quilt()
+    before = read_buds("rina")
+    expect send("rina", slip).starts_with("OK 7 ")
+    expect read_buds("rina") != before
+    expect send("rina", "CLOTH 100 100").starts_with("ERR cramped ")
+    expect send("rina", "AT 6 {back}").starts_with("ERR stale ")
+
+    power_loss()
+    start([])
+    sign_in("watcher", "rina")
+    _ = send("watcher", "WATCH")
+    sign_in("mala", "mala")
+    expect send("mala", back).starts_with("OK 8 ")
+    expect receive("watcher").starts_with("NEWS 8 mala ")
+    expect read_buds("mala") == before
+  })
+}
+
+test "a slip that's put right as another change is made is undone just if that comes second" {
+  with_server(() => {
+    make_bud_quilt()
+    sign_in("mala", "mala")
+    expect send("rina", "MOVE 5 1 3 -50,-140").starts_with("OK 7 ")
+    (moving, _) = simulate(only: [], () => {
+      tasks.all(() => send("rina", "MOVE 5 1 3 -60,-140"), () => send("mala", "CLEARANCE 3"))
+    })
+
+    x = if moving.starts_with("OK 8 ") { 15 } else { 12 }
+    expect send("rina", "SHOW bud") == "OK 9 1\nstroke 1 red -15,0 0,20 {x},0 -15,0"
   })
 }
 

@@ -1,4 +1,5 @@
-// Why a border is whole after a refit and stays whole until the next, and why rows are up to date.
+// Why a border is whole after a refit and stays whole until the next, why slips and slides can be
+// undone, and why rows are up to date.
 part of state
 
 proof fn refit_makes_whole(before: State, after: State, name: Name, sewn: [Spot], spots: [Spot]) {
@@ -43,6 +44,27 @@ proof fn stays_whole(before: State, after: State, name: Name) {
       and before.is_whole(name) {
     after.is_whole(name)
   }
+}
+
+// **Slips.** If a MOVE takes a point somewhere else, and the next change moves it back to where it
+// was shown, the motif is exactly as it was. `commands.run` claims the last two conditions.
+pub proof fn moves_back(
+  first: State,
+  between: State,
+  last: State,
+  target: Target,
+  stroke: Int,
+  position: Int,
+  from: Point,
+  to: Point,
+) {
+  require first.shows_point(target, stroke, position, from) and to != from
+  require between.latest is some(change)
+    and first.is_slip_of(change.slip, target, :move(stroke, position, to))
+  require is_edit_made(between, last, target, :move(stroke, position, from))
+
+  claim first.view(target) is some((name, _))
+    and identical(last.motifs.row(name), first.motifs.row(name))
 }
 
 // A slide leaves a border's cells as they were, and each copy as far along its own.
