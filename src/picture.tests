@@ -1,3 +1,4 @@
+import random
 import ./helpers { quilt_after, send, send_all }
 
 test "the picture has a line for each copy, the right way up, and shows what's sewn and flagged" {
@@ -88,4 +89,70 @@ test "copies that share an origin have their numbers apart, and a frame's is by 
   }
 
   expect spots["9"] is (0, 95) | (0, -95) | (95, 0) | (-95, 0)
+}
+
+type Spot = (F64, F64)
+
+fn distance(a: Spot, b: Spot) -> F64 { ((a.0 - b.0).powi(2) + (a.1 - b.1).powi(2)).sqrt() }
+
+// Walks along the strokes that SHOW gives, in steps of a fifth of a millimeter at most.
+fn spots_along(strokes: [Text]) -> List<Spot> {
+  var spots = List<Spot>()
+  for stroke in strokes {
+    points: List<Spot> = stroke.words().list()[3..].map(word => {
+      (F64(whole(word.cut(',').0)), F64(whole(word.cut(',').1 else "")))
+    })
+
+    for i in 1..points.size {
+      (a, b) = (points[i - 1], points[i])
+      steps = 1 + ((5.0 * distance(a, b)).to_int() else panic("a line has a length"))
+      for step in 0..=steps {
+        part = F64(step) / F64(steps)
+        spots.push((a.0 + part * (b.0 - a.0), a.1 + part * (b.1 - a.1)))
+      }
+    }
+  }
+
+  spots
+}
+
+fn halfway(values: [F64]) -> F64 {
+  sorted = values.sorted_by(value => value)
+  (sorted[0] + sorted[sorted.size - 1]) / 2.0
+}
+
+// A stroke may be a single dot, or have lines of no length.
+fn random_points(edit rng: random.Rng) -> Text {
+  (x, y, size) = (rng.below(80) - 40, rng.below(80) - 40, [1, 2, 15, 70][rng.below(4)])
+  points: List<Text> =
+    List.filled_by(2 + rng.below(4), _ => "{x + rng.below(size)},{y + rng.below(size)}")
+  points.join(" ")
+}
+
+test "whatever its shape, a copy's number is within 5 mm of its lines, and as central as can be" {
+  set_time_limit(120s)
+  var rng = random.new(each(0..40))
+  var quilt = quilt_after(["CLOTH 200 160", "MOTIF shape red {random_points(edit rng)}"])
+  send_all(edit quilt, [
+    "RING flower shape 7,-3 {rng.below(40)} 3 {rng.below(360)} MIRRORED",
+    "BORDER edge shape 10 0 60 MIRRORED",
+    "SEW 2",
+  ])
+  for _ in 0..rng.below(3) {
+    _ = send(edit quilt, "DRAW shape blue {random_points(edit rng)}")
+  }
+
+  printed = numbers(edit quilt)
+  expect printed.size == quilt.copies.size()
+  for id, (x, y) in printed {
+    spot = (F64(x), F64(y))
+    lines = spots_along(send(edit quilt, "SHOW {id}"))
+    middle = (halfway(lines.map(each => each.0)), halfway(lines.map(each => each.1)))
+
+    // Rounding to whole millimeters moves a spot by 0.71 at most.
+    expect lines.any(each => distance(each, spot) <= 5.72)
+    expect lines.all(
+      each => distance(spot, middle) <= max(distance(each, middle) - 5.0, 0.0) + 0.72
+    )
+  }
 }
