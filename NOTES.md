@@ -25,6 +25,7 @@
 10. A slide (RADIUS or INSET) never changes a copy's number or its maker, and moves no other placement.
 11. If a placement is slid and then slid back, with no other change in between, the quilt is as it was.
 12. If I move a point and at once move it back to where I saw it, the motif is exactly as it was.
+13. Each number in the picture stands by its own copy.
 
 ## Other rules
 - Any member may change the design and assign work. Only a copy's maker may mark or unpick it, even if
@@ -109,6 +110,9 @@
   into each other at a corner.
 - A motif's own strokes may cross without being flagged. A copy that's wholly inside another's outline
   isn't an overlap, since only lines clash.
+- PICTURE prints a copy's number within 5 mm of its lines, and as near as that allows to the middle of the
+  upright rectangle around them. That spot is then rounded to whole millimeters. A sewn copy goes by its sewn
+  shape. Copies that cross or nest may still have their numbers close together.
 - A watcher who falls behind gets only the latest NEWS.
 - A connection is closed after a silent minute before HELLO, or 30 after it unless it's watching.
 - Commands may be in either case, and blank lines after HELLO are ignored. A line has up to 64 KB.

@@ -94,7 +94,7 @@ point is worked out from where the copy lies now, and the border may be numbered
 | `SHOW motif\|copy` | Its strokes |
 | `FLAGS` | `overlap copy copy`, `crowded copy copy`, `outside copy` or `bare border side from to` |
 | `THREAD`, `MAKERS` | Thread by color, or stitches by maker, and how much is left to sew |
-| `PICTURE` | An SVG at real size. Sewn copies are bold, crowded ones yellow, and overlapping or outside ones pink |
+| `PICTURE` | An SVG at real size, with each motif's copy numbered by its own lines. Sewn copies are bold, crowded ones yellow, and overlapping or outside ones pink |
 | `WATCH` | The totals, and from then on `NEWS revision member action totals` between replies |
 | `HELP` | How each request is written |
 

@@ -1,6 +1,7 @@
 // Draws the quilt as an SVG picture, at its real size.
 import markup
 import ./geometry { Point }
+import ./labels
 import ./state { CopyId, Figure, State }
 
 const margin = 30  // Millimeters around the cloth.
@@ -60,8 +61,9 @@ fn draw_figure(state: State, figure: Figure, highlight: Text?) -> Html {
   }
 
   if not instance.is_row() {
+    at = labels.point_for(figure.lines())
     parts.push("""
-      <text x="{pose.origin.x}" y="{-pose.origin.y}" fill="#8a7d62">{figure.id}</text>
+      <text x="{at.x}" y="{-at.y}" fill="#8a7d62">{figure.id}</text>
       """)
   }
 

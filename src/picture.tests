@@ -40,7 +40,7 @@ test "rows are drawn beneath the motifs and without numbers, but are bold or hig
       + `<path d="M-50,-10 -3,-10M3,-10 50,-10" stroke="#27346b"/></g>`
   expect sewn.starts_with(`<g stroke-width="3"><title>field 3, sewn by rina</title>`)
   expect sewn.contains(`<path d="M-50,-30 50,-30" stroke="#ffe15a"`) and not sewn.contains("<text")
-  expect hook.ends_with(`<text x="0" y="0" fill="#8a7d62">1</text></g>`)
+  expect hook.ends_with(`<text x="0" y="-14" fill="#8a7d62">1</text></g>`)
 }
 
 // ## Numbers
