@@ -1,4 +1,5 @@
-import ./helpers { quilt_after, refusal, send, send_all }
+import ./helpers { bud_quilt, quilt_after, refusal, send, send_all }
+import ./state { State }
 
 test "strokes are drawn, moved, dyed and erased, and keep their numbers" {
   var quilt = quilt_after(["MOTIF পাতা red 0,0 0,40"])
@@ -72,4 +73,36 @@ test "what isn't used can be removed" {
   lines = send(edit quilt, "DESIGN")
   expect lines.last_items(2) == ["color blue #27346b", "motif bud strokes=1"]
   expect not lines.any(line => line.contains("red") or line.contains("leaf"))
+}
+
+// ## Strokes that are there already
+
+test "a stroke can't be drawn again, unless it's in another color or another order" {
+  var quilt = bud_quilt()
+  expect refusal(edit quilt, "DRAW bud red -15,0 0,20 15,0 -15,0") == "exists"
+  expect refusal(edit quilt, "DRAW 1 red -191,-119 -166,-116 -169,-141 -191,-119") == "exists"
+  expect quilt.revision == 6
+
+  reversed = send(edit quilt, "DRAW bud red -15,0 15,0 0,20 -15,0")
+  expect reversed[0] == "stroke 2" and reversed[1].contains(" stitches=544 ")
+  send_all(edit quilt, ["COLOR blue #0000ff"])
+  blue = send(edit quilt, "DRAW bud blue -15,0 0,20 15,0 -15,0")
+  expect blue[0] == "stroke 3" and blue[1].contains(" stitches=816 ")
+}
+
+const lotus: [u8] = embed "../designs/lotus.txt"
+
+test "sending the lotus sample again adds nothing to it" {
+  set_time_limit(120s)
+  lines = (lotus.utf8() else panic("the sample is text")).lines()
+  var quilt = State.new()
+  send_all(edit quilt, lines)
+  for line in lines {
+    is_setting = line.starts_with("CLOTH ") or line.starts_with("COLOR ")
+    expect refusal(edit quilt, line) == if is_setting { "" } else { "exists" }
+  }
+
+  expect send(edit quilt, "STATUS")
+    == ["quilt copies=193 stitches=8551 thread=87589 overlap=0 crowded=0 outside=0 bare=0"]
+  expect quilt.revision == 39
 }
