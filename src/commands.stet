@@ -58,6 +58,15 @@ pub fn run(edit state: State, command: Command, author: Name, members: [Name]) -
     is_edit_made(old state, state, target, change)
   }
 
+  // **No stroke twice.** A DRAW is refused if its target already shows that stroke. Any other edit
+  // is only refused if making it fails, or cutting the rows and recounting does.
+  claim if command is :edit_motif(target, change) {
+    succeeds
+      == (not (old state).is_redrawn(target, change)
+        and State.edit_motif never failed
+        and State.finish_change never failed)
+  }
+
   // **Slips.** Only a MOVE leaves a slip to put right, and only until the next change.
   claim if succeeds {
     state.latest is some(latest)

@@ -77,6 +77,11 @@ pub fn Motif.point_at(self, number: Int, position: Int, pose: Pose) -> Point? {
   if 1 <= position <= points.size { pose.place(points[position - 1]) } else { none }
 }
 
+// On a copy in this pose, a stroke of this color runs through just these points, in this order.
+pub spec fn Motif.shows_stroke(self, color: Name, points: [Point], pose: Pose) -> Bool {
+  any stroke in @strokes { stroke.color == color and stroke.falls_on(points, pose) }
+}
+
 // Seen in this pose, the strokes `after` are those `before` with just this edit.
 pub spec fn is_edited(before: [Stroke], after: [Stroke], change: Edit, pose: Pose) -> Bool {
   match change {

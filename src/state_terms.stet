@@ -76,6 +76,14 @@ spec fn State.shows_point(self, target: Target, stroke: Int, position: Int, at: 
     and motif.shows_point(stroke, position, pose, at)
 }
 
+// This is a DRAW of a stroke that SHOW of its target already has.
+pub spec fn State.is_redrawn(self, target: Target, change: motifs.Edit) -> Bool {
+  change is :draw(color, points)
+    and @view(target) is some((name, pose))
+    and @motifs.row(name) is some(motif)
+    and motif.shows_stroke(color, points, pose)
+}
+
 // The target's motif has had just this edit, as it's seen there. A MOVE on a copy to where it
 // already shows the point has left the motif as it was, and one that undoes a slip has restored it.
 pub spec fn is_edit_made(before: State, after: State, target: Target, change: motifs.Edit) -> Bool {
