@@ -45,6 +45,8 @@
   - That's so even if the slip closed the stroke, which then opens again, or removed the copy that it named.
   - The MOVE that puts a slip right can itself be put right, in the same way.
   - Every accepted change counts as coming between, even one that alters nothing.
+- A DRAW of a stroke that's there already gets any other refusal first, even one for the limits that it would
+  break. Only DRAW is checked, so MOVE and DYE may still make two strokes alike, and any that are alike stay.
 - A turn is written to the nearest tenth of a degree, from 0.0 to 359.9.
 - The numbers of a motif's removed strokes are never used again. Nor are those of removed copies, except
   by a border that gets its cells back, as below.

@@ -63,7 +63,7 @@ give a copy's number and points on the cloth.
 | `CLEARANCE distance` | Copies closer than this are crowded. It starts at 3 |
 | `COLOR name #rrggbb` | Adds a thread, or changes how it looks in the picture |
 | `MOTIF name color x,y x,y ...` | Starts a motif with its first stroke |
-| `DRAW motif\|copy color x,y x,y ...` | Adds a stroke |
+| `DRAW motif\|copy color x,y x,y ...` | Adds a stroke. It's `ERR exists` if SHOW of that motif or copy already has one of that color, with those points in that order |
 | `MOVE motif\|copy stroke point x,y` | Moves one of a stroke's points, which count from 1 |
 | `DYE motif\|copy stroke color`, `ERASE motif\|copy stroke` | Recolors or removes a stroke |
 | `RING name motif x,y radius count degrees` | Places copies around a center, tops outward, starting that far counterclockwise from the top |

@@ -5,7 +5,7 @@ import ./names { Name }
 import ./protocol { Command }
 import ./queries
 import ./rejection { Rejection }
-import ./state { Change, CopyId, State, is_chosen, is_edit_made, is_slid, keeps_gifts }
+import ./state { Change, CopyId, Slip, State, is_chosen, is_edit_made, is_slid, keeps_gifts }
 
 // Carries out a command from `author`, who is one of `members`. Returns the lines of the reply.
 pub fn run(edit state: State, command: Command, author: Name, members: [Name]) -> List<Text> {
@@ -110,9 +110,7 @@ pub fn run(edit state: State, command: Command, author: Name, members: [Name]) -
   // Watchers and AT rely on each change having a revision of its own.
   claim if succeeds { state.revision == (old state).revision + 1 }
 
-  slip = if command is :edit_motif(target, change) { state.slip_of(target, change) } else { none }
-
-  var lines = List<Text>()
+  var lines = List<Text>(), slip: Slip? = none, is_redrawn = false
   match command {
     :set_cloth(cloth) => state.set_cloth(cloth)
     :set_stitch(length) => state.set_stitch(length)
@@ -120,7 +118,11 @@ pub fn run(edit state: State, command: Command, author: Name, members: [Name]) -
     :set_color(name, rgb) => state.set_color(name, rgb)
     :remove_color(name) => state.remove_color(name)
     :add_motif(name, color, points) => state.add_motif(name, color, points)
-    :edit_motif(target, change) => lines.push("stroke {state.edit_motif(target, change)}")
+    :edit_motif(target, change) => {
+      slip = state.slip_of(target, change)
+      is_redrawn = state.would_redraw(target, change)
+      lines.push("stroke {state.edit_motif(target, change)}")
+    }
     :remove_motif(name) => state.remove_motif(name)
     :place(name, motif, layout, is_mirrored) =>
       state.place(name, Placement { motif, layout, is_mirrored, maker: author })
@@ -135,6 +137,10 @@ pub fn run(edit state: State, command: Command, author: Name, members: [Name]) -
   }
 
   state.finish_change(Change { author, action: action_of(command), slip })
+
+  // Every other refusal comes first, and some of the limits are only met in the recount.
+  if is_redrawn { fail Rejection(:exists, "there's already such a stroke") }
+
   lines.push(queries.status_line(state))
   lines
 }

@@ -372,7 +372,8 @@ test "each change in a batch is confirmed once it's saved, without waiting for t
   with_server(() => {
     draw_flower()
     set_disk_fault(:slow(2s))
-    first = write_bytes("rina", "DRAW petal red 0,0 5,5\n".repeat(20), 10s).bytes().utf8_lossy()
+    batch: List<Text> = List.filled_by(20, i => "DRAW petal red 0,0 5,{i}\n")
+    first = write_bytes("rina", batch.join(""), 10s).bytes().utf8_lossy()
     expect first.starts_with("OK 4 2\nstroke 2\n") and first.lines().size == 3
     expect write_bytes("rina", "", 10s).bytes().starts_with("OK 5 2\nstroke 3\n")
   })
@@ -428,6 +429,20 @@ test "when members draw at once, no stroke is lost, and they all end up seeing t
 
       expect send("rina", "SHOW petal").starts_with("OK 6 4\n")
     })
+  })
+}
+
+test "of two members who draw the same stroke at once, one is refused and leaves no trace" {
+  with_server(() => {
+    draw_flower()
+    sign_in("mala", "mala")
+    replies = simulate(only: [], () => {
+      tasks.map(["rina", "mala"], member => send(member, "DRAW petal red 0,0 5,5"))
+    })
+
+    expect replies.count(reply => reply.starts_with("OK 4 2\nstroke 2\n")) == 1
+    expect replies.has("ERR exists there's already such a stroke")
+    expect send("mala", "DRAW petal red 0,0 6,6").starts_with("OK 5 2\nstroke 3\n")
   })
 }
 

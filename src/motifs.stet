@@ -82,6 +82,12 @@ pub spec fn Motif.shows_stroke(self, color: Name, points: [Point], pose: Pose) -
   any stroke in @strokes { stroke.color == color and stroke.falls_on(points, pose) }
 }
 
+pub fn Motif.has_stroke(self, color: Name, points: [Point], pose: Pose) -> Bool {
+  claim result == @shows_stroke(color, points, pose)
+
+  @strokes.any(stroke => stroke.color == color and stroke.placed(pose) == points)
+}
+
 // Seen in this pose, the strokes `after` are those `before` with just this edit.
 pub spec fn is_edited(before: [Stroke], after: [Stroke], change: Edit, pose: Pose) -> Bool {
   match change {

@@ -90,6 +90,33 @@ test "a stroke can't be drawn again, unless it's in another color or another ord
   expect blue[0] == "stroke 3" and blue[1].contains(" stitches=816 ")
 }
 
+test "a stroke is the same if it looks the same on the motif or the copy that's named" {
+  var quilt = quilt_after(["MOTIF arc red 1,0 30,0", "RING one arc 0,0 0 1 45"])
+  expect refusal(edit quilt, "DRAW 1 red 1,1 21,21") == "exists"
+  send_all(edit quilt, ["DRAW arc red 2,0 30,0", "DRAW arc red 1,0 30,0 1,0"])
+  expect send(edit quilt, "SHOW 1")[..2] == ["stroke 1 red 1,1 21,21", "stroke 2 red 1,1 21,21"]
+}
+
+test "strokes that are doubled stay, and an erased one may be drawn again" {
+  var quilt = quilt_after(["MOTIF arc red 0,0 9,9", "DRAW arc blue 0,0 9,9", "DYE arc 2 red"])
+  send_all(edit quilt, ["DRAW arc blue 0,0 9,9", "ERASE arc 3", "DRAW arc blue 0,0 9,9"])
+  expect send(edit quilt, "SHOW arc")
+    == ["stroke 1 red 0,0 9,9", "stroke 2 red 0,0 9,9", "stroke 4 blue 0,0 9,9"]
+}
+
+test "every other refusal comes before that of a stroke which is there already" {
+  set_time_limit(120s)
+  stroke: Text = "red{" 1,1".repeat(700)}"
+  var quilt = quilt_after(["MOTIF dense {stroke}", "RING one dense 0,0 0 1 0", "SEW 1"])
+  expect refusal(edit quilt, "DRAW 1 {stroke}") == "sewn"
+  expect refusal(edit quilt, "AT 1 DRAW dense {stroke}") == "stale"
+  expect refusal(edit quilt, "DRAW dense {stroke}") == "exists"
+
+  send_all(edit quilt, ["RING many dense 0,0 500 200 0"])
+  expect send(edit quilt, "DRAW dense {stroke}")
+    == ["ERR full the most is 250000 points in all of the copies together"]
+}
+
 const lotus: [u8] = embed "../designs/lotus.txt"
 
 test "sending the lotus sample again adds nothing to it" {

@@ -5,7 +5,7 @@ pub type Reason =
   | bad      // An argument is missing, malformed or out of range.
   | denied   // The token is wrong, or this member may not do that.
   | missing  // Nothing has that name or number.
-  | exists   // The name is taken.
+  | exists   // The name is taken, or the stroke is there already.
   | used     // It can't be removed, since something needs it, or another ground is in the way.
   | sewn     // It would disturb something that's sewn.
   | stale    // The quilt has changed since the revision that the command was meant for.

@@ -330,6 +330,15 @@ fn State.is_row(self, target: Target) -> Bool {
   target is :instance(id) and @copies.get(id)?.is_row() == true
 }
 
+// Returns whether an edit would draw a stroke that its target already shows.
+pub fn State.would_redraw(self, target: Target, change: motifs.Edit) -> Bool {
+  claim result == @is_redrawn(target, change)
+
+  :draw(color, points) = change else return false
+  (_, motif, pose) = @seen_on(target) else return false
+  motif.has_stroke(color, points, pose)
+}
+
 // Returns what it would take to put an edit right. Call this before the edit is made.
 pub fn State.slip_of(self, target: Target, change: motifs.Edit) -> Slip? {
   claim @is_slip_of(result, target, change)
