@@ -35,7 +35,7 @@
   So a 50 mm line has 11 stitches of 5 mm, but may have 10 if it's drawn on a turned copy.
 - A stroke's thread is its own length, plus 100 mm to fasten on and off.
 - A stroke of three points or more is closed if its ends are on the same millimeter of the copy that's
-  being edited. Moving either end then moves both. A motif keeps at least one stroke.
+  being edited. Moving either end then moves both, unless that puts a slip right. A motif keeps at least one stroke.
 - A motif's points are within 2,500 mm of its origin, along x and y. SHOW rounds them to millimeters,
   so two strokes that are joined on a turned copy may be a millimeter apart on a sibling.
 - A MOVE on a copy to where SHOW already has that point is a change that leaves the motif as it is. It's
@@ -116,7 +116,8 @@
   upright rectangle around them. That spot is then rounded to whole millimeters. A sewn copy goes by its sewn
   shape. Copies that cross or nest may still have their numbers close together.
 - A watcher who falls behind gets only the latest NEWS.
-- A connection is closed after a silent minute before HELLO, or 30 after it unless it's watching.
+- A connection is closed after a silent minute before HELLO, or 30 after it unless it's watching. One that stops
+  in the middle of a line is closed after 2 minutes, even if it's watching.
 - Commands may be in either case, and blank lines after HELLO are ignored. A line has up to 64 KB.
 - A name has up to 100 bytes, doesn't begin with 0 to 9, and is compared in Unicode's NFC form, case
   and all. Numbers are written with 0 to 9.

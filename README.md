@@ -129,12 +129,24 @@ recounted. Those refusals are only tested, and so is the rule for whether a plac
 - An edit that's accepted makes just that change to the motif, and each point falls on exactly the
   millimeter that was given, on the copy as it lay then. Every unsewn sibling then shows the edited
   motif, and every other copy but an unsewn row shows what it did. Only that motif's borders can move.
+  The two MOVEs under Slips give the motif that's described there, and reach the siblings in the same way.
 - A stroke that's closed by DRAW or MOVE has no gap on any unsewn sibling. A closed stroke stays closed
-  when either end is moved.
+  when either end is moved. Those two MOVEs are exceptions to both.
 - SHOW gives a copy's strokes with each point mirrored, turned and moved as that copy is. Writing them
   out is only tested, as is the place and the turn that a new ring or new corners give each copy.
 - An edit of a motif or an unsewn copy is made if it names only what's there, keeps within a motif's
-  limits, and has its points within 2,499 mm of that motif's or copy's origin.
+  limits, has its points within 2,499 mm of that motif's or copy's origin, and doesn't draw a stroke again.
+- A DRAW is refused if SHOW of its motif or copy already has a stroke of that color, with those points in that
+  order. That the reason is `exists`, and that every other refusal comes first, are only tested.
+
+**Slips**
+- If a MOVE takes a point somewhere else, and the very next change is the same MOVE back to where SHOW had it,
+  the motif is exactly as it was. That MOVE is made even if the copy that it names is gone. No other change
+  brings back an earlier motif in this way.
+- Any other MOVE on an unsewn copy, to where SHOW already has that point, leaves the motif as it is.
+- Only tested: that the MOVE back passes the refit and the limits, that it works after a restart, and that
+  every copy is then back in its place with its maker and its number. So is the same for a CLOTH, or any other
+  edit, that's put back at once.
 
 **Slides**
 - A RADIUS or INSET that's accepted changes that one distance of that one placement, and puts each of its
@@ -166,8 +178,6 @@ recounted. Those refusals are only tested, and so is the rule for whether a plac
 - Only tested: that ASSIGN and SEW give just the cells that they should, and who has each copy in rings and
   corners. So is the starting of a record from a border's copies, which happens at the first refit that moves
   them, if the border is new, was saved before records were kept, or was just assigned by name.
-- It isn't proved that every copy is back in its place with its maker once a mistyped change is put right.
-  That's tested for CLOTH and for edits that give the motif's name. It can fail for edits on a copy (REVIEWS.md).
 
 **Rows**, after every change
 - An unsewn row has one stroke for each unbroken run of free 1 mm steps that's at least two stitch lengths
@@ -194,6 +204,6 @@ recounted. Those refusals are only tested, and so is the rule for whether a plac
 - all of the flags, including overlaps, crowding, and what comes too close to a sewn row
 - that the changes other than edits, slides, SEW and UNPICK do what they're asked to, and that rings and
   corners keep all their copies
-- parsing, news, the picture and the other replies
+- parsing, news, the picture and where it prints each number, and the other replies
 - that AT refuses a change once the quilt has moved on, and what happens when members act at once
 - that a refused change leaves no trace, and that a confirmed one survives a crash or a power failure

@@ -269,6 +269,8 @@ pub fn State.edit_motif(edit self, target: Target, change: motifs.Edit) -> Int {
   claim keeps_sewn(old @copies, @copies)
   claim if succeeds and (old self).has_whole_borders() { @has_whole_borders() }
   claim if succeeds { is_edit_made(old self, self, target, change) }
+
+  // A slip can be put right whatever has become of its copy, unless a border's refit is refused.
   claim if (old self).undoes(target, change) is not none and State.refit_all never failed {
     succeeds
   }
