@@ -35,7 +35,8 @@
   So a 50 mm line has 11 stitches of 5 mm, but may have 10 if it's drawn on a turned copy.
 - A stroke's thread is its own length, plus 100 mm to fasten on and off.
 - A stroke of three points or more is closed if its ends are on the same millimeter of the copy that's
-  being edited. Moving either end then moves both, unless that puts a slip right. A motif keeps at least one stroke.
+  being edited. Moving either end then moves both, unless that puts a slip right. A motif keeps at least
+  one stroke.
 - A motif's points are within 2,500 mm of its origin, along x and y. SHOW rounds them to millimeters,
   so two strokes that are joined on a turned copy may be a millimeter apart on a sibling.
 - A MOVE on a copy to where SHOW already has that point is a change that leaves the motif as it is. It's

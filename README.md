@@ -94,7 +94,7 @@ point is worked out from where the copy lies now, and the border may be numbered
 | `SHOW motif\|copy` | Its strokes |
 | `FLAGS` | `overlap copy copy`, `crowded copy copy`, `outside copy` or `bare border side from to` |
 | `THREAD`, `MAKERS` | Thread by color, or stitches by maker, and how much is left to sew |
-| `PICTURE` | An SVG at real size, with each motif's copy numbered by its own lines. Sewn copies are bold, crowded ones yellow, and overlapping or outside ones pink |
+| `PICTURE` | An SVG at real size, with each copy's number near its middle, and none on rows. Sewn copies are bold, crowded ones yellow, and overlapping or outside ones pink |
 | `WATCH` | The totals, and from then on `NEWS revision member action totals` between replies |
 | `HELP` | How each request is written |
 
@@ -141,12 +141,12 @@ recounted. Those refusals are only tested, and so is the rule for whether a plac
 
 **Slips**
 - If a MOVE takes a point somewhere else, and the very next change is the same MOVE back to where SHOW had it,
-  the motif is exactly as it was. That MOVE is made even if the copy that it names is gone. No other change
+  the motif is exactly as it was. That MOVE is made even if the copy that it names is gone. No other edit
   brings back an earlier motif in this way.
 - Any other MOVE on an unsewn copy, to where SHOW already has that point, leaves the motif as it is.
 - Only tested: that the MOVE back passes the refit and the limits, that it works after a restart, and that
-  every copy is then back in its place with its maker and its number. So is the same for a CLOTH, or any other
-  edit, that's put back at once.
+  every copy is then back in its place with its maker and its number. That copies come back in the same way
+  when a CLOTH or another edit is put back at once is only tested too.
 
 **Slides**
 - A RADIUS or INSET that's accepted changes that one distance of that one placement, and puts each of its
