@@ -214,7 +214,7 @@ test "whatever came before, placements that have slid are as if they had been ma
   }
 }
 
-// Rule 11. The twin is never slid, so a trace that only a later refit shows is caught too.
+// Rule 8. The twin is never slid, so a trace that only a later refit shows is caught too.
 test "whatever came before, a slide there and back leaves no trace" {
   set_time_limit(120s)
   var rng = random.new(each(100..112)), quilt = busy_quilt(30, 20, 10), twin = copy quilt
