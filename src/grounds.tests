@@ -59,6 +59,44 @@ test "rows follow a motif's edits, and may go inside a stroke that's open" {
   expect_runs(edit quilt, 4, [(-100, 100)])
 }
 
+fn small_quilt(lines: [Str]) -> State {
+  var quilt = State.new()
+  send_all(edit quilt, ["COLOR red #ff0000", "CLOTH 200 200"])
+  send_all(edit quilt, lines)
+  quilt
+}
+
+test "rows keep out of a shape only if one closed stroke outlines it" {
+  var quilt = small_quilt([
+    "MOTIF leaf red 0,-30 30,0 0,30",
+    "DRAW leaf red 0,-30 -30,0 0,30",
+    "RING one leaf 0,0 0 1 0",
+    "GROUND field red -100,0 100,0 5",
+  ])
+  expect send(edit quilt, "SHOW 2")
+    == ["stroke 1 red -100,0 -33,0", "stroke 2 red -25,0 25,0", "stroke 3 red 33,0 100,0"]
+
+  send_all(edit quilt, ["DRAW leaf red 0,-30 30,0 0,30 -30,0 0,-30"])
+  expect send(edit quilt, "SHOW 2") == ["stroke 1 red -100,0 -33,0", "stroke 2 red 33,0 100,0"]
+}
+
+test "rows keep out of all of a closed frame, and an empty one isn't flagged or counted" {
+  var quilt = small_quilt([
+    "COLOR white #ffffff",
+    "MOTIF frame red -90,-90 90,-90 90,90 -90,90 -90,-90",
+    "RING one frame 0,0 0 1 0",
+  ])
+  expect refusal(edit quilt, "GROUND field white -80,0 80,0 5", by: "mala") == ""
+  expect send(edit quilt, "SHOW 2") == [] and send(edit quilt, "FLAGS") == []
+  expect send(edit quilt, "MAKERS")
+    == ["maker rina stitches=145 left=145", "total stitches=145 left=145"]
+  expect send(edit quilt, "THREAD") == ["thread red mm=820 left=820", "total mm=820 left=820"]
+
+  send_all(edit quilt, ["REMOVE PLACEMENT one"])
+  expect send(edit quilt, "SHOW 2") == ["stroke 1 white -80,0 80,0"]
+  expect send(edit quilt, "MAKERS").has("maker mala stitches=33 left=33")
+}
+
 test "rows go around a sewn copy in the shape that it was sewn in" {
   var quilt = field_after(["SEW 1", "DRAW box red 0,-20 0,-50"])
   expect_runs(edit quilt, 2, [(-100, 100)])

@@ -354,6 +354,72 @@ test "a slip that's put right as another change is made is undone just if that c
   })
 }
 
+test "a watcher hears who made each change, and a word for what it was" {
+  with_server(() => {
+    make_bud_quilt()
+    sign_in("mala", "mala")
+    _ = send("mala", "WATCH")
+    for (request, news) in [
+      ("CLOTH 400 300", "7 rina cloth"),
+      ("STITCH 5", "8 rina stitch"),
+      ("CLEARANCE 3", "9 rina clearance"),
+      ("COLOR blue #0000ff", "10 rina color"),
+      ("MOTIF dot blue 0,0 1,1", "11 rina motif"),
+      ("REMOVE MOTIF dot", "12 rina remove"),
+      ("SEW 1", "13 rina sew"),
+      ("UNPICK 1", "14 rina unpick"),
+    ] {
+      totals = send("rina", request).lines().last() else panic("a reply has a line")
+      expect receive("mala") == "NEWS {news} {totals}\n"
+    }
+  })
+}
+
+test "a member who has left keeps her sewn work, and can unpick it once she's back" {
+  with_server(() => {
+    make_bud_quilt()
+    sign_in("mala", "mala")
+    expect send("mala", "SEW 6").starts_with("OK 7 ")
+
+    start(["MEMBERS=rina:secret-token-of-rina"])
+    sign_in("alone", "rina")
+    expect send("alone", "MAKERS").lines().has("maker mala stitches=17 left=0")
+    for (request, reason) in [
+      ("UNPICK 6", "denied"),
+      ("ASSIGN mala 7", "missing"),
+      ("ASSIGN rina 6", "sewn"),
+      ("REMOVE PLACEMENT edge", "sewn"),
+      ("CLOTH 400 300", "sewn"),
+    ] {
+      expect send("alone", request).starts_with("ERR {reason} ")
+    }
+
+    start([circle])
+    sign_in("back", "mala")
+    expect send("back", "UNPICK 6").starts_with("OK 8 2\nmarked 1\n")
+  })
+}
+
+// Sends these bytes and then nothing, and expects to be cut off after just this long.
+fn expect_cut_off(connection: Str, bytes: Str, limit: Duration) {
+  early = write_bytes(connection, bytes, limit - 2s)
+  expect early.bytes() == "" and not early.is_closed()
+
+  late = write_bytes(connection, "", 4s)
+  expect late.bytes() == "BYE the connection was silent for too long\n" and late.is_closed()
+}
+
+test "a connection is closed after a silent minute, and a watcher after two in the middle of a line" {
+  with_server(() => {
+    expect_cut_off("stranger", "", 1m)
+
+    sign_in("watcher", "mala")
+    expect send("watcher", "WATCH").starts_with("OK 0 ")
+    expect_cut_off("watcher", "COLOR red", 2m)
+    expect send("after", "HELLO secret-token-of-rina") == "OK 0 1\nwelcome rina"
+  })
+}
+
 test "a mistake is explained, but a line that isn't a command closes the connection" {
   with_server(() => {
     sign_in("a", "rina")

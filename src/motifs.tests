@@ -61,6 +61,19 @@ test "a bad edit is refused" {
   }
 }
 
+test "an edit that's wrong in two ways gets the earlier refusal" {
+  var quilt = bud_quilt(["SEW 1"])
+  for (line, reply) in [
+    ("DRAW 1 green 0,0 1,1", "ERR missing there's no color green"),
+    ("DYE 99 1 green", "ERR missing there's no color green"),
+    ("MOVE 1 9 9 0,0", "ERR sewn copy 1 is sewn, so edit a sibling"),
+    ("MOVE 2 9 1 20000,0", "ERR missing there's no stroke 9"),
+    ("MOVE 2 1 9 20000,0", "ERR bad 20000,0 is over 2500 mm from the motif's origin"),
+  ] {
+    expect (line, send(edit quilt, line)) == (line, [reply])
+  }
+}
+
 test "a motif has at most 2,000 points" {
   var quilt = quilt_after(["MOTIF dense red{" 1,1".repeat(1_998)}", "DRAW dense red 0,0 1,1"])
   expect refusal(edit quilt, "DRAW dense red 0,0 1,1") == "full"
@@ -102,6 +115,15 @@ test "strokes that are doubled stay, and an erased one may be drawn again" {
   send_all(edit quilt, ["DRAW arc blue 0,0 9,9", "ERASE arc 3", "DRAW arc blue 0,0 9,9"])
   expect send(edit quilt, "SHOW arc")
     == ["stroke 1 red 0,0 9,9", "stroke 2 red 0,0 9,9", "stroke 4 blue 0,0 9,9"]
+}
+
+test "a DRAW that shifts its border's copy isn't caught when it's sent again, unless it has AT" {
+  draw = "DRAW 5 red -75,-135 -50,-135"
+  var quilt = bud_quilt([draw, draw])
+  expect send(edit quilt, "SHOW bud")[1..] == ["stroke 2 red 0,5 25,5", "stroke 3 red -3,5 22,5"]
+
+  var guarded = bud_quilt(["AT 6 {draw}"])
+  expect refusal(edit guarded, "AT 6 {draw}") == "stale"
 }
 
 test "every other refusal comes before that of a stroke which is there already" {

@@ -1,5 +1,5 @@
 import random
-import ./helpers { quilt_after, send, send_all }
+import ./helpers { bud_quilt, quilt_after, refusal, send, send_all }
 
 test "the picture has a line for each copy, the right way up, and shows what's sewn and flagged" {
   var quilt = quilt_after([
@@ -17,6 +17,14 @@ test "the picture has a line for each copy, the right way up, and shows what's s
   )
   expect not first.contains("#ff9db4")
   expect second.contains(`<path d="M0,50 0,950M0,80 -9,80" stroke="#ff9db4"`)
+}
+
+test "a sewn copy is drawn in its color's new shade, whoever changed that" {
+  var quilt = bud_quilt(["SEW 1"])
+  expect refusal(edit quilt, "COLOR red #00ff00", by: "mala") == ""
+  first = send(edit quilt, "PICTURE").filter(line => line.contains("<title>"))[0]
+  expect first.starts_with(`<g stroke-width="3"><title>tips 1, sewn by rina</title>`)
+  expect first.contains(`<path d="M-191,119 -166,116 -169,141 -191,119" stroke="#00ff00"/>`)
 }
 
 test "a name can't put markup in the picture" {
