@@ -7,7 +7,7 @@ import ./crowding { Clearance }
 import ./geometry { Point, Pose }
 import ./gifts { Gifts }
 import ./grounds { Ground }
-import ./layouts { Border, Cloth, Layout, Placement, Side, Slide, Spot }
+import ./layouts { Border, Cloth, Layout, Placement, Seat, Side, Slide, Spot }
 import ./motifs { Motif, Stroke }
 import ./names { Name }
 import ./numberings { Numbering }
@@ -129,7 +129,7 @@ pub fn State.finish_change(edit self, change: Change) {
 
   @cut_rows()
   @survey = surveys.of(self)
-  @forget_older_numberings()
+  @forget_older_numberings()  // It tells this change's by the revision, so that goes up afterward.
   @latest = change
   @revision += 1
 }

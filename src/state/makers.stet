@@ -75,14 +75,21 @@ fn State.put_with_cell(edit self, id: CopyId, instance: Instance) {
   }
 }
 
-// Starts a border's row of gifts from its copies, before a refit takes them away.
-fn State.record_cells(edit self, name: Name) {
-  claim @gifts.differs_only_at(old @gifts, name)
-  claim @gifts.row(name) is some(recorded) and every id: CopyId {
-    if copy_in(@copies, name, id) is some(instance) and has_own_cell(@copies, id) {
-      recorded.holder(instance.spot.seat) == instance.maker
+// ## In a refit
+
+// If a border has no gifts yet, this starts them from its copies, before a refit takes those away.
+fn State.start_gifts(edit self, name: Name) {
+  claim @gifts.differs_only_at(old @gifts, name) and keeps_gifts(old self, self)
+  claim @gifts.row(name) is some(recorded)
+    and if (old @gifts).row(name) is none {
+      every id: CopyId {
+        if copy_in(@copies, name, id) is some(instance) and has_own_cell(@copies, id) {
+          recorded.holder(instance.spot.seat) == instance.maker
+        }
+      }
     }
-  }
+
+  if @gifts.has(name) { return }
 
   var given = Gifts.new()
   present = @copies_in(name)
@@ -95,4 +102,10 @@ fn State.record_cells(edit self, name: Name) {
   }
 
   @gifts.insert(name, given)
+}
+
+// A new copy in a border goes to whoever was given its middle, and any other to its forerunner's
+// maker.
+fn choose_maker(seat: Seat, given: Gifts?, forerunners_maker: Name?) -> Name? {
+  if given is some(border) { border.maker_of(seat) } else { forerunners_maker }
 }

@@ -32,8 +32,6 @@ fn State.refit_all(edit self, names: [Name]) {
   if @copies.size() > max_copies { fail too_many_copies() }
 }
 
-fn too_many_copies() -> Rejection { Rejection(:full, "the most is {max_copies} copies") }
-
 // Lays out a placement's unsewn copies afresh.
 fn State.refit(edit self, name: Name) {
   claim keeps_gifts(old self, self)
@@ -67,10 +65,11 @@ fn State.refit(edit self, name: Name) {
 
   // Most edits move no copy, and then there's nothing to write.
   if Set.of(spots) != Set.of(earlier_spots) {
+    @check_refit_is_not_hopeless(earlier.size, spots.size)
     restored = @numbering_to_restore(name, sewn, spots)
     if placement.layout is :border(_) {
-      if not @gifts.has(name) { @record_cells(name) }
-      @numberings.put(name, Numbering(@revision, present))
+      @start_gifts(name)
+      @save_numbering(name, present)
     }
 
     @replace_unsewn(name, earlier, spots, restored, placement.maker)
@@ -82,9 +81,8 @@ fn State.refit(edit self, name: Name) {
   proof refit_makes_whole(before, self, name, sewn, spots)
 }
 
-// Each new copy gets its number from `restored`. Without that, it takes over the number of the one
-// that was in its place, unless another has already. In a border it goes to whoever was given its
-// middle, and elsewhere to that one's maker. Failing that, it goes to `newcomer`.
+// Removes the `earlier` copies, and puts a new one in each spot. A new copy's forerunner is the one
+// that was in its place. If it has no other maker, it goes to `newcomer`.
 fn State.replace_unsewn(
   edit self,
   name: Name,
@@ -112,15 +110,21 @@ fn State.replace_unsewn(
 
   for (id, _) in earlier { @copies.remove(id) }
 
-  // This cuts a hopeless refit short. Those that follow can remove `max_copies` at most.
-  if @copies.size() + spots.size > 2 * max_copies { fail too_many_copies() }
-
   given = @gifts.get(name)
   for spot in spots {
     forerunner = earlier.first_where(((_, each)) => each.spot.seat.covers(spot.seat))
-    number = restored?.number_of(spot.seat) else forerunner?.0
-    id = if number is some(used) and not @copies.has(used) { used } else { @new_copy_id() }
-    maker = if given is some(border) { border.maker_of(spot.seat) } else { forerunner?.1.maker }
-    @copies.insert(id, Instance { placement: name, spot, maker: maker else newcomer })
+    id = @choose_number(spot.seat, restored, forerunner?.0)
+    maker = choose_maker(spot.seat, given, forerunner?.1.maker) else newcomer
+    @copies.insert(id, Instance { placement: name, spot, maker })
   }
 }
+
+// ## The limit on copies
+
+// This cuts a refit short before it writes far more copies than the limit. The refits that follow
+// it in the same change can remove `max_copies` at most.
+fn State.check_refit_is_not_hopeless(self, removed: Size, added: Size) {
+  if @copies.size() - removed + added > 2 * max_copies { fail too_many_copies() }
+}
+
+fn too_many_copies() -> Rejection { Rejection(:full, "the most is {max_copies} copies") }
