@@ -34,15 +34,10 @@ proof fn refit_makes_whole(before: State, after: State, name: Name, sewn: [Spot]
   }
 }
 
-// A border that's left alone stays whole.
-proof fn stays_whole(before: State, after: State, name: Name) {
-  claim if before.cloth == after.cloth
-      and before.placements.row(name) is some(was)
-      and keeps_layout(before, after, name)
-      and identical(before.repeated_in(was), after.repeated_in(was))
-      and keeps_spots(before, after, name)
-      and before.is_whole(name) {
-    after.is_whole(name)
+// Each border that's left alone stays whole.
+proof fn undisturbed_stay_whole(before: State, after: State) {
+  claim every name: Name {
+    if is_undisturbed(before, after, name) and before.is_whole(name) { after.is_whole(name) }
   }
 }
 

@@ -35,11 +35,7 @@ pub fn State.assign(edit self, maker: Name, selections: [Selection]) {
     }
   }
 
-  prove every other: Name {
-    if (old self).is_whole(other) { @is_whole(other) }
-  } by {
-    stays_whole(old self, self, other)
-  }
+  proof undisturbed_stay_whole(old self, self)
 }
 
 // Saves a copy that's been assigned or sewn, and gives its cell to its maker.

@@ -60,9 +60,5 @@ pub fn State.remove_placement(edit self, name: Name) {
   @gifts.remove(name)
   prove every id: CopyId { copy_in(@copies, name, id) is none }
   prove keeps_others(old @copies, @copies, name) and keeps_others(@copies, old @copies, name)
-  prove every other: Name {
-    if (old self).is_whole(other) { @is_whole(other) }
-  } by {
-    stays_whole(old self, self, other)
-  }
+  proof undisturbed_stay_whole(old self, self)
 }

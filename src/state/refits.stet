@@ -21,11 +21,7 @@ fn State.refit_all(edit self, names: [Name]) {
 
     spec before = self
     @refit(name)
-    prove every other: Name {
-      if other != name and before.is_whole(other) { @is_whole(other) }
-    } by {
-      stays_whole(before, self, other)
-    }
+    proof undisturbed_stay_whole(before, self)
   }
 
   // One border may have grown before another shrank, so only the final count matters.

@@ -39,11 +39,7 @@ pub fn State.sew(edit self, selections: [Selection], maker: Name) -> Int {
 
   // Sewing moves nothing, so it needs no refit.
   prove every name: Name { keeps_spots(old self, self, name) }
-  prove every other: Name {
-    if (old self).is_whole(other) { @is_whole(other) }
-  } by {
-    stays_whole(old self, self, other)
-  }
+  proof undisturbed_stay_whole(old self, self)
 
   marked
 }
@@ -95,11 +91,7 @@ pub fn State.unpick(edit self, selections: [Selection], maker: Name) -> Int {
     }
   }
 
-  prove every other: Name {
-    if (old self).is_whole(other) and not touched.has(other) { @is_whole(other) }
-  } by {
-    stays_whole(old self, self, other)
-  }
+  proof undisturbed_stay_whole(old self, self)
 
   prove every other: Name {
     if (old self).is_fit_to_refit(other) { @is_fit_to_refit(other) }

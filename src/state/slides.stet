@@ -38,9 +38,5 @@ pub fn State.slide(edit self, name: Name, slide: Slide) {
 
   @placements.put(name, Placement { ..placement, layout })
   proof slide_keeps_whole(old self, self, name, slide)
-  prove every other: Name {
-    if other != name and (old self).is_whole(other) { @is_whole(other) }
-  } by {
-    stays_whole(old self, self, other)
-  }
+  proof undisturbed_stay_whole(old self, self)
 }

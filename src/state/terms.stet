@@ -426,6 +426,15 @@ spec fn State.is_whole_but_for(self, waiting: [Name]) -> Bool {
   }
 }
 
+// A placement has the cloth, the layout, the motif and the spots that it had.
+spec fn is_undisturbed(before: State, after: State, name: Name) -> Bool {
+  before.cloth == after.cloth
+    and before.placements.row(name) is some(was)
+    and keeps_layout(before, after, name)
+    and identical(before.repeated_in(was), after.repeated_in(was))
+    and keeps_spots(before, after, name)
+}
+
 // A placement is as it was, but for who gets its new copies.
 spec fn keeps_layout(before: State, after: State, name: Name) -> Bool {
   match (before.placements.row(name), after.placements.row(name)) {
