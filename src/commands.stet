@@ -54,15 +54,15 @@ pub fn run(edit state: State, command: Command, author: Name, members: [Name]) -
   }
 
   // **Siblings.** An edit is made as it was seen on its target, and reaches every unsewn sibling.
-  claim if succeeds and command is :edit_motif(target, change) {
-    is_edit_made(old state, state, target, change)
+  claim if succeeds and command is :edit_motif(target, stroke_edit) {
+    is_edit_made(old state, state, target, stroke_edit)
   }
 
   // **No stroke twice.** A DRAW is refused if its target already shows that stroke. Any other edit
   // is only refused if making it fails, or cutting the rows and recounting does.
-  claim if command is :edit_motif(target, change) {
+  claim if command is :edit_motif(target, stroke_edit) {
     succeeds
-      == (not (old state).is_redrawn(target, change)
+      == (not (old state).is_redrawn(target, stroke_edit)
         and State.edit_motif never failed
         and State.finish_change never failed)
   }
@@ -70,8 +70,8 @@ pub fn run(edit state: State, command: Command, author: Name, members: [Name]) -
   // **Slips.** Only a MOVE leaves a slip to put right, and only until the next change.
   claim if succeeds {
     state.latest is some(latest)
-      and if command is :edit_motif(target, change) {
-        (old state).is_slip_of(latest.slip, target, change)
+      and if command is :edit_motif(target, stroke_edit) {
+        (old state).is_slip_of(latest.slip, target, stroke_edit)
       } else {
         latest.slip is none
       }
@@ -118,10 +118,10 @@ pub fn run(edit state: State, command: Command, author: Name, members: [Name]) -
     :set_color(name, rgb) => state.set_color(name, rgb)
     :remove_color(name) => state.remove_color(name)
     :add_motif(name, color, points) => state.add_motif(name, color, points)
-    :edit_motif(target, change) => {
-      slip = state.slip_of(target, change)
-      is_redrawn = state.would_redraw(target, change)
-      lines.push("stroke {state.edit_motif(target, change)}")
+    :edit_motif(target, stroke_edit) => {
+      slip = state.slip_of(target, stroke_edit)
+      is_redrawn = state.would_redraw(target, stroke_edit)
+      lines.push("stroke {state.edit_motif(target, stroke_edit)}")
     }
     :remove_motif(name) => state.remove_motif(name)
     :place(name, motif, layout, is_mirrored) =>

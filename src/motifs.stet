@@ -89,8 +89,8 @@ pub fn Motif.has_stroke(self, color: Name, points: [Point], pose: Pose) -> Bool 
 }
 
 // Seen in this pose, the strokes `after` are those `before` with just this edit.
-pub spec fn is_edited(before: [Stroke], after: [Stroke], change: Edit, pose: Pose) -> Bool {
-  match change {
+pub spec fn is_edited(before: [Stroke], after: [Stroke], stroke_edit: Edit, pose: Pose) -> Bool {
+  match stroke_edit {
     :draw(color, points) => after.size == before.size + 1
       and after[..before.size] == before
       and after[before.size].color == color
@@ -139,8 +139,13 @@ pub spec fn Stroke.falls_on(self, points: [Point], pose: Pose) -> Bool {
 
 // **Outlines.** If the member who draws a stroke or moves its end sees it closed, before or after,
 // then it's closed on every copy, however that's turned.
-pub spec fn leaves_no_gap(before: [Stroke], after: [Stroke], change: Edit, pose: Pose) -> Bool {
-  match change {
+pub spec fn leaves_no_gap(
+  before: [Stroke],
+  after: [Stroke],
+  stroke_edit: Edit,
+  pose: Pose,
+) -> Bool {
+  match stroke_edit {
     :draw(_, _) => after.last() is some(drawn)
       and if drawn.is_closed_on(pose) { drawn.has_no_gap() }
     :move(number, position, _) => position_of(before, number) is some(at)
@@ -161,8 +166,8 @@ spec fn Stroke.is_closed_on(self, pose: Pose) -> Bool {
 spec fn Stroke.has_no_gap(self) -> Bool { @points.first() == @points.last() }
 
 // An edit names only what's there, and stays within a motif's limits.
-pub spec fn is_fair(strokes: [Stroke], change: Edit, pose: Pose) -> Bool {
-  match change {
+pub spec fn is_fair(strokes: [Stroke], stroke_edit: Edit, pose: Pose) -> Bool {
+  match stroke_edit {
     :draw(_, points) => 2 <= points.size <= max_points - strokes.sum(stroke => stroke.points.size)
       and every point in points { pose.reaches(point) }
     :move(number, position, to) => position_of(strokes, number) is some(at)
@@ -174,13 +179,13 @@ pub spec fn is_fair(strokes: [Stroke], change: Edit, pose: Pose) -> Bool {
 }
 
 // Makes an edit as it's seen on a copy in this pose, and returns the number of its stroke.
-pub fn Motif.apply(edit self, change: Edit, pose: Pose) -> Int {
-  claim if succeeds { is_edited(old @strokes, @strokes, change, pose) }
-  claim if succeeds { leaves_no_gap(old @strokes, @strokes, change, pose) }
-  claim if is_fair(old @strokes, change, pose) { succeeds }
+pub fn Motif.apply(edit self, stroke_edit: Edit, pose: Pose) -> Int {
+  claim if succeeds { is_edited(old @strokes, @strokes, stroke_edit, pose) }
+  claim if succeeds { leaves_no_gap(old @strokes, @strokes, stroke_edit, pose) }
+  claim if is_fair(old @strokes, stroke_edit, pose) { succeeds }
   claim if (old @strokes).size >= 1 { @strokes.size >= 1 }
 
-  match change {
+  match stroke_edit {
     :draw(color, points) => {
       check_size(@point_count() + points.size)
       @strokes.push(new_stroke(@strokes_drawn + 1, color, points, pose))

@@ -67,7 +67,7 @@ pub type Command =
   | set_color(name: Name, rgb: Rgb)
   | remove_color(name: Name)
   | add_motif(name: Name, color: Name, points: List<Point>)
-  | edit_motif(target: Target, change: motifs.Edit)
+  | edit_motif(target: Target, stroke_edit: motifs.Edit)
   | remove_motif(name: Name)
   | place(name: Name, motif: Name?, layout: Layout, is_mirrored: Bool)
   | slide(name: Name, slide: Slide)

@@ -13,18 +13,18 @@ pub data Slip {
 }
 
 // Returns what it would take to put an edit right. Call this before the edit is made.
-pub fn State.slip_of(self, target: Target, change: motifs.Edit) -> Slip? {
-  claim @is_slip_of(result, target, change)
+pub fn State.slip_of(self, target: Target, stroke_edit: motifs.Edit) -> Slip? {
+  claim @is_slip_of(result, target, stroke_edit)
 
-  :move(stroke, position, to) = change else return none
+  :move(stroke, position, to) = stroke_edit else return none
   (name, motif, pose) = try @seen_on(target)
   from = try motif.point_at(stroke, position, pose)
   if from == to { none } else { Slip { target, stroke, position, from, name, motif } }
 }
 
 // Returns the latest change's slip, if this is the same MOVE but back to where the point was.
-fn State.slip_undone_by(self, target: Target, change: motifs.Edit) -> Slip? {
+fn State.slip_undone_by(self, target: Target, stroke_edit: motifs.Edit) -> Slip? {
   slip = try @latest?.slip
-  is_back = target == slip.target and change == :move(slip.stroke, slip.position, slip.from)
+  is_back = target == slip.target and stroke_edit == :move(slip.stroke, slip.position, slip.from)
   if is_back { slip } else { none }
 }

@@ -77,8 +77,8 @@ spec fn State.shows_point(self, target: Target, stroke: Int, position: Int, at: 
 }
 
 // This is a DRAW of a stroke that SHOW of its target already has.
-pub spec fn State.is_redrawn(self, target: Target, change: motifs.Edit) -> Bool {
-  change is :draw(color, points)
+pub spec fn State.is_redrawn(self, target: Target, stroke_edit: motifs.Edit) -> Bool {
+  stroke_edit is :draw(color, points)
     and @view(target) is some((name, pose))
     and @motifs.row(name) is some(motif)
     and motif.shows_stroke(color, points, pose)
@@ -86,8 +86,13 @@ pub spec fn State.is_redrawn(self, target: Target, change: motifs.Edit) -> Bool 
 
 // The target's motif has had just this edit, as it's seen there. A MOVE on a copy to where it
 // already shows the point has left the motif as it was, and one that undoes a slip has restored it.
-pub spec fn is_edit_made(before: State, after: State, target: Target, change: motifs.Edit) -> Bool {
-  if before.undoes(target, change) is some(slip) {
+pub spec fn is_edit_made(
+  before: State,
+  after: State,
+  target: Target,
+  stroke_edit: motifs.Edit,
+) -> Bool {
+  if before.undoes(target, stroke_edit) is some(slip) {
     return identical(after.motifs.row(slip.name), some(slip.motif))
       and is_carried(before, after, slip.name)
   }
@@ -97,12 +102,12 @@ pub spec fn is_edit_made(before: State, after: State, target: Target, change: mo
   now = after.motifs.row(name) else return false
   is_carried(before, after, name)
     and if target is :instance(_)
-        and change is :move(stroke, position, to)
+        and stroke_edit is :move(stroke, position, to)
         and before.shows_point(target, stroke, position, to) {
           identical(now, was)
         } else {
-          motifs.is_edited(was.strokes, now.strokes, change, pose)
-            and motifs.leaves_no_gap(was.strokes, now.strokes, change, pose)
+          motifs.is_edited(was.strokes, now.strokes, stroke_edit, pose)
+            and motifs.leaves_no_gap(was.strokes, now.strokes, stroke_edit, pose)
         }
 }
 
@@ -144,8 +149,8 @@ spec fn State.is_border_of(self, name: Name, motif: Name) -> Bool {
 
 // There's a slip just if this is a MOVE that takes a point somewhere else. It has where the point
 // is shown now, and the motif as it is now.
-pub spec fn State.is_slip_of(self, slip: Slip?, target: Target, change: motifs.Edit) -> Bool {
-  :move(stroke, position, to) = change else return slip is none
+pub spec fn State.is_slip_of(self, slip: Slip?, target: Target, stroke_edit: motifs.Edit) -> Bool {
+  :move(stroke, position, to) = stroke_edit else return slip is none
   kept = slip else return every at: Point {
     if @shows_point(target, stroke, position, at) { at == to }
   }
@@ -161,9 +166,9 @@ pub spec fn State.is_slip_of(self, slip: Slip?, target: Target, change: motifs.E
 }
 
 // The latest change's slip, if this edit moves the same point on the same target back.
-spec fn State.undoes(self, target: Target, change: motifs.Edit) -> Slip? {
+spec fn State.undoes(self, target: Target, stroke_edit: motifs.Edit) -> Slip? {
   slip = @latest?.slip else return none
-  :move(stroke, position, to) = change else return none
+  :move(stroke, position, to) = stroke_edit else return none
   if slip.target == target
       and slip.stroke == stroke
       and slip.position == position
