@@ -5,7 +5,7 @@ import ./names { Name }
 import ./protocol { Command }
 import ./queries
 import ./rejection { Rejection }
-import ./state { Change, CopyId, Slip, State, is_chosen, is_edit_made, is_slid, keeps_gifts }
+import ./state { Change, CopyId, State, is_chosen, is_edit_made, is_slid, keeps_gifts }
 
 // Carries out a command from `author`, who is one of `members`. Returns the lines of the reply.
 pub fn run(edit state: State, command: Command, author: Name, members: [Name]) -> List<Text> {
@@ -58,13 +58,15 @@ pub fn run(edit state: State, command: Command, author: Name, members: [Name]) -
     is_edit_made(old state, state, target, stroke_edit)
   }
 
-  // **No stroke twice.** A DRAW is refused if its target already shows that stroke. Any other edit
-  // is only refused if making it fails, or cutting the rows and recounting does.
-  claim if command is :edit_motif(target, stroke_edit) {
-    succeeds
-      == (not (old state).is_redrawn(target, stroke_edit)
-        and State.edit_motif never failed
-        and State.finish_change never failed)
+  // **No stroke twice.** A DRAW is refused if its target already shows that stroke.
+  claim if command is :edit_motif(target, stroke_edit)
+      and (old state).is_redrawn(target, stroke_edit) {
+    fails
+  }
+
+  // An edit is only refused if making it fails, or cutting the rows and recounting does.
+  claim if command is :edit_motif(_, _) {
+    succeeds == (State.edit_motif never failed and State.finish_change never failed)
   }
 
   // **Slips.** Only a MOVE leaves a slip to put right, and only until the next change.
@@ -110,7 +112,7 @@ pub fn run(edit state: State, command: Command, author: Name, members: [Name]) -
   // Watchers and AT rely on each change having a revision of its own.
   claim if succeeds { state.revision == (old state).revision + 1 }
 
-  var lines = List<Text>(), slip: Slip? = none, is_redrawn = false
+  var lines = List<Text>(), change = Change { author, action: action_of(command) }
   match command {
     :set_cloth(cloth) => state.set_cloth(cloth)
     :set_stitch(length) => state.set_stitch(length)
@@ -119,9 +121,9 @@ pub fn run(edit state: State, command: Command, author: Name, members: [Name]) -
     :remove_color(name) => state.remove_color(name)
     :add_motif(name, color, points) => state.add_motif(name, color, points)
     :edit_motif(target, stroke_edit) => {
-      slip = state.slip_of(target, stroke_edit)
-      is_redrawn = state.would_redraw(target, stroke_edit)
-      lines.push("stroke {state.edit_motif(target, stroke_edit)}")
+      outcome = state.edit_motif(target, stroke_edit)
+      change.slip = outcome.slip
+      lines.push("stroke {outcome.stroke}")
     }
     :remove_motif(name) => state.remove_motif(name)
     :place(name, motif, layout, is_mirrored) =>
@@ -136,11 +138,7 @@ pub fn run(edit state: State, command: Command, author: Name, members: [Name]) -
     :unpick(selections) => lines.push("marked {state.unpick(selections, author)}")
   }
 
-  state.finish_change(Change { author, action: action_of(command), slip })
-
-  // Every other refusal comes first, and some of the limits are only met in the recount.
-  if is_redrawn { fail Rejection(:exists, "there's already such a stroke") }
-
+  state.finish_change(change)
   lines.push(queries.status_line(state))
   lines
 }

@@ -127,11 +127,16 @@ pub fn State.check_revision(self, based_on: Int?) {
 pub fn State.finish_change(edit self, change: Change) {
   claim if succeeds { @is_counted() and @has_cut_rows() }
 
-  @cut_rows()
-  @survey = surveys.of(self)
+  @recount()
   @forget_older_numberings()  // It tells this change's by the revision, so that goes up afterward.
   @latest = change
   @revision += 1
+}
+
+// Brings the rows, the totals and the flags up to date, and fails if they're over a limit.
+fn State.recount(edit self) {
+  @cut_rows()
+  @survey = surveys.of(self)
 }
 
 pub fn State.set_cloth(edit self, cloth: Cloth) {

@@ -12,19 +12,26 @@ pub data Slip {
   motif: Frozen<Motif>,
 }
 
-// Returns what it would take to put an edit right. Call this before the edit is made.
-pub fn State.slip_of(self, target: Target, stroke_edit: motifs.Edit) -> Slip? {
-  claim @is_slip_of(result, target, stroke_edit)
-
+// Returns what it would take to put an edit of this motif right.
+fn SeenMotif.slip_of(self, stroke_edit: motifs.Edit) -> Slip? {
   :move(stroke, position, to) = stroke_edit else return none
-  (name, motif, pose) = try @seen_on(target)
-  from = try motif.point_at(stroke, position, pose)
-  if from == to { none } else { Slip { target, stroke, position, from, name, motif } }
+  from = try @motif.point_at(stroke, position, @pose)
+  if from == to { return none }
+  Slip { target: @target, stroke, position, from, name: @name, motif: @motif }
 }
+
+// The MOVE that takes the point back.
+fn Slip.move_back(self) -> motifs.Edit { :move(@stroke, @position, @from) }
 
 // Returns the latest change's slip, if this is the same MOVE but back to where the point was.
 fn State.slip_undone_by(self, target: Target, stroke_edit: motifs.Edit) -> Slip? {
   slip = try @latest?.slip
-  is_back = target == slip.target and stroke_edit == :move(slip.stroke, slip.position, slip.from)
-  if is_back { slip } else { none }
+  if target == slip.target and stroke_edit == slip.move_back() { slip } else { none }
+}
+
+// Restores the motif from before a slip. The MOVE back may be a slip too, if its target is there.
+fn State.put_right(edit self, slip: Slip) -> EditOutcome {
+  seen: SeenMotif? = @motif_to_edit(slip.target, slip.move_back()) catch _ { none }
+  @replace_motif(slip.name, slip.motif)
+  EditOutcome { stroke: slip.stroke, slip: seen?.slip_of(slip.move_back()) }
 }
