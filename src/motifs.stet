@@ -73,7 +73,7 @@ pub spec fn Motif.shows_point(self, number: Int, position: Int, pose: Pose, at: 
 pub fn Motif.point_at(self, number: Int, position: Int, pose: Pose) -> Point? {
   claim every at: Point { (result == at) == @shows_point(number, position, pose, at) }
 
-  points = @strokes[try @strokes.find_where(stroke => stroke.number == number)].points
+  points = @strokes[try @find_stroke(number)].points
   if 1 <= position <= points.size { pose.place(points[position - 1]) } else { none }
 }
 
@@ -211,9 +211,13 @@ pub fn Motif.apply(edit self, stroke_edit: Edit, pose: Pose) -> Int {
   }
 }
 
-fn Motif.index_of(self, number: Int) -> Size {
+// Returns where the stroke with this number is in the list.
+fn Motif.find_stroke(self, number: Int) -> Size? {
   @strokes.find_where(stroke => stroke.number == number)
-    else fail Rejection(:missing, "there's no stroke {number}")
+}
+
+fn Motif.index_of(self, number: Int) -> Size {
+  @find_stroke(number) else fail Rejection(:missing, "there's no stroke {number}")
 }
 
 // Positions count from 1. A stroke that ends where it began stays closed. Its ends are compared on
