@@ -5,7 +5,9 @@ import ./names { Name }
 import ./protocol { Command }
 import ./queries
 import ./rejection { Rejection }
-import ./state { Change, CopyId, State, is_chosen, is_edit_made, is_slid, keeps_gifts }
+import ./state {
+  Change, CopyId, State, is_chosen, is_edit_made, is_slid, keeps_gifts, unpick_action,
+}
 
 // Carries out a command from `author`, who is one of `members`. Returns the lines of the reply.
 pub fn run(edit state: State, command: Command, author: Name, members: [Name]) -> List<Text> {
@@ -155,5 +157,5 @@ table action_of(command: Command) -> Str {
   :remove_color(_) or :remove_motif(_) or :remove_placement(_) => "remove"
   :assign(_, _)       => "assign"
   :sew(_)             => "sew"
-  :unpick(_)          => "unpick"
+  :unpick(_)          => unpick_action
 }

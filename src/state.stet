@@ -47,8 +47,12 @@ pub fn Instance.is_sewn(self) -> Bool { @sewn is not none }
 
 pub fn Instance.is_row(self) -> Bool { @spot.seat is :row(_) }
 
-// Who changed the quilt, and a word for what she did.
+// Who changed the quilt, and the word that NEWS prints for what she did.
 pub data Change { author: Name, action: Text, slip: Slip? = none }
+
+// `State.rules` can't see the command, so it knows an UNPICK only by this word. No other command
+// may have it, or the store would let that one change its sender's sewn copies.
+pub const unpick_action = "unpick"
 
 // A motif, either by itself or as it's seen on one of its copies.
 pub type Target = motif(Name) | instance(CopyId)
@@ -98,7 +102,8 @@ pub State is saved_state.Stored {
   // This runs after every change, and nothing is saved if a rule is broken.
   fn rules(before: State, after: State, edit tx: saved_state.Tx) {
     sewn_is_kept = after.copies.all_old_rows(before.copies, instance => {
-      not instance.is_sewn() or after.latest == Change { author: instance.maker, action: "unpick" }
+      not instance.is_sewn()
+        or after.latest == Change { author: instance.maker, action: unpick_action }
     })
 
     kept = tx.keeps_rule("a sewn copy stays as it is until its maker unpicks it", sewn_is_kept)
