@@ -118,10 +118,10 @@ fn random_cloth(edit rng: random.Rng) -> Text {
 
 // Returns some requests, each with its sender.
 fn random_step(edit rng: random.Rng, quilt: State) -> List<(Text, Name)> {
-  rows = quilt.copies.all().to_list()
-  ((id, instance), other) = (rows[rng.below(rows.size)], rows[rng.below(rows.size)].0)
+  copies = quilt.copies.all().to_list()
+  ((id, instance), other) = (copies[rng.below(copies.size)], copies[rng.below(copies.size)].0)
   (member, border) = (circle[rng.below(3)], border_names[rng.below(2)])
-  sewn = rows.filter(((_, each)) => each.is_sewn())
+  sewn = copies.filter(((_, each)) => each.is_sewn())
   match rng.below(17) {
     0..=3 => [(random_move(edit rng), member)]
     4..=7 => [("ASSIGN {member} {id} {other}", "rina")]

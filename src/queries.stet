@@ -122,12 +122,15 @@ fn design(state: State) -> List<Text> {
     "stitch {state.stitch}",
     "clearance {state.clearance}",
   ]
-  for row in state.colors.all() { lines.push("color {row.key()} #{row.value().rgb.hex(6)}") }
-  for row in state.motifs.all() {
-    lines.push("motif {row.key()} strokes={row.value().strokes.size}")
+  for entry in state.colors.all() {
+    lines.push("color {entry.key()} #{entry.value().rgb.hex(6)}")
   }
 
-  for row in state.placements.all() { lines.push(placement_line(row.key(), row.value())) }
+  for entry in state.motifs.all() {
+    lines.push("motif {entry.key()} strokes={entry.value().strokes.size}")
+  }
+
+  for entry in state.placements.all() { lines.push(placement_line(entry.key(), entry.value())) }
   lines
 }
 

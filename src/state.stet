@@ -77,7 +77,7 @@ pub type State {
   pub readonly placements: store.Table<Name, Placement> = store.Table(),
   pub readonly copies: Copies = store.Table(),
   // Whose each stretch of a border is. What hasn't been given is the placement's maker's. A border
-  // needs no row for as long as its copies' cells are just what has been given, as they are after
+  // needs no entry for as long as its copies' cells are just what has been given, as they are after
   // it's assigned by name, or if it was saved before this table was added.
   gifts: store.Table<Name, Gifts> = store.Table(),
   // The strokes of each row, as it was last cut.

@@ -8,13 +8,13 @@ pub fn State.set_color(edit self, name: Name, rgb: Rgb) {
 
 pub fn State.remove_color(edit self, name: Name) {
   @check_color(name)
-  for row in @motifs.all() {
-    if row.value().has_color(name) { fail Rejection(:used, "motif {row.key()} has that color") }
+  for entry in @motifs.all() {
+    if entry.value().has_color(name) { fail Rejection(:used, "motif {entry.key()} has that color") }
   }
 
-  for row in @copies.all() {
-    if row.value().sewn is some(motif) and motif.has_color(name) {
-      fail Rejection(:used, "copy {row.key()} is sewn with that color")
+  for entry in @copies.all() {
+    if entry.value().sewn is some(motif) and motif.has_color(name) {
+      fail Rejection(:used, "copy {entry.key()} is sewn with that color")
     }
   }
 

@@ -114,7 +114,7 @@ fn State.check_nothing_is_sewn(self) {
     }
   }
 
-  for row in @copies.all() {
-    if row.value().is_sewn() { fail Rejection(:sewn, "copy {row.key()} is already sewn") }
+  for entry in @copies.all() {
+    if entry.value().is_sewn() { fail Rejection(:sewn, "copy {entry.key()} is already sewn") }
   }
 }

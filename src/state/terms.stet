@@ -1,4 +1,5 @@
 // The terms in which the claims about the quilt are stated. None of this runs.
+// `table.row(key)` is the store's name for a table's entry. Any other row is a row of stitches.
 part of state
 
 // ## Sewn work
@@ -201,8 +202,8 @@ pub spec fn is_slid(before: State, after: State, name: Name, slide: Slide) -> Bo
     }
 }
 
-spec fn has_slid(was: Instance, row: Instance?, layout: Layout, cloth: Cloth) -> Bool {
-  row is some(now)
+spec fn has_slid(was: Instance, after: Instance?, layout: Layout, cloth: Cloth) -> Bool {
+  after is some(now)
     and identical(now, Instance { ..was, spot: now.spot })
     and now.spot.is_slid(was.spot, layout, cloth)
 }
@@ -333,7 +334,7 @@ spec fn is_job(job: Job, stroke: Stroke, instance: Instance, stitch: StitchLengt
 // ## Makers
 
 // **Makers.** Each copy in a border belongs to whoever has the middle of its cell. That goes
-// without saying for a border that has no row of gifts.
+// without saying for a border that has no entry in `gifts`.
 pub spec fn State.follows_gifts(self) -> Bool { gives_makers(@gifts, @placements, @copies) }
 
 spec fn gives_makers(
