@@ -163,9 +163,18 @@ fn Group.contact_with(self, other: Group, clearance: Clearance) -> Contact? {
 // Segments that don't cross are closest at one of their four ends.
 pub fn Segment.contact_with(self, other: Segment, clearance: Clearance) -> Contact? {
   if @separates(other.a, other.b) and other.separates(@a, @b) { return :overlap }
-  gaps = [@gap_to(other.a), @gap_to(other.b), other.gap_to(@a), other.gap_to(@b)]
-  if gaps.any(gap => gap.square == 0) { return :overlap }
-  if gaps.any(gap => gap.square < clearance * clearance * gap.divisor) { :crowded } else { none }
+  distances = [
+    @distance_to(other.a),
+    @distance_to(other.b),
+    other.distance_to(@a),
+    other.distance_to(@b),
+  ]
+  if distances.any(each => each.square == 0) { return :overlap }
+  if distances.any(each => each.square < clearance * clearance * each.divisor) {
+    :crowded
+  } else {
+    none
+  }
 }
 
 // Returns whether the points are on opposite sides of this segment's line.
@@ -178,14 +187,14 @@ fn Segment.cross(self, p: Point) -> Int {
 }
 
 // A distance, whose square is `square / divisor`.
-pub data Gap { square: Int, divisor: Int = 1 }
+pub data ExactDistance { square: Int, divisor: Int = 1 }
 
-pub fn Segment.gap_to(self, p: Point) -> Gap {
+pub fn Segment.distance_to(self, p: Point) -> ExactDistance {
   along = (@b.x - @a.x) * (p.x - @a.x) + (@b.y - @a.y) * (p.y - @a.y)
   length_squared = distance_squared(@a, @b)
-  if along <= 0 { return Gap { square: distance_squared(@a, p) } }
-  if along >= length_squared { return Gap { square: distance_squared(@b, p) } }
-  Gap { square: @cross(p) * @cross(p), divisor: length_squared }
+  if along <= 0 { return ExactDistance { square: distance_squared(@a, p) } }
+  if along >= length_squared { return ExactDistance { square: distance_squared(@b, p) } }
+  ExactDistance { square: @cross(p) * @cross(p), divisor: length_squared }
 }
 
 fn distance_squared(p: Point, q: Point) -> Int {

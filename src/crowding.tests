@@ -31,33 +31,39 @@ test "a pile of copies is refused when it goes over either limit" {
 
 // ## A plain version, in floats, that measures every segment against every other
 
-fn plain_gap_to_point(a: Point, b: Point, p: Point) -> F64 {
+fn plain_distance_to_point(a: Point, b: Point, p: Point) -> F64 {
   (dx, dy, px, py) = (F64(b.x - a.x), F64(b.y - a.y), F64(p.x - a.x), F64(p.y - a.y))
   t = if a == b { 0.0 } else { ((px * dx + py * dy) / (dx * dx + dy * dy)).clamp(0.0, 1.0) }
   ((px - t * dx).powi(2) + (py - t * dy).powi(2)).sqrt()
 }
 
 // It solves for where the two lines meet.
-fn plain_gap(a: Point, b: Point, c: Point, d: Point) -> F64 {
+fn plain_distance(a: Point, b: Point, c: Point, d: Point) -> F64 {
   determinant = F64((b.x - a.x) * (d.y - c.y) - (b.y - a.y) * (d.x - c.x))
   s = F64((c.x - a.x) * (d.y - c.y) - (c.y - a.y) * (d.x - c.x)) / determinant
   t = F64((c.x - a.x) * (b.y - a.y) - (c.y - a.y) * (b.x - a.x)) / determinant
   if 0.0 <= s <= 1.0 and 0.0 <= t <= 1.0 { return 0.0 }
   min(
-    min(plain_gap_to_point(a, b, c), plain_gap_to_point(a, b, d)),
-    min(plain_gap_to_point(c, d, a), plain_gap_to_point(c, d, b)),
+    min(plain_distance_to_point(a, b, c), plain_distance_to_point(a, b, d)),
+    min(plain_distance_to_point(c, d, a), plain_distance_to_point(c, d, b)),
   )
 }
 
 fn plain_contact(one: [Point], other: [Point], clearance: Int) -> Contact? {
-  var gap = F64.infinity()
+  var distance = F64.infinity()
   for i in 1..one.size {
     for j in 1..other.size {
-      gap = min(gap, plain_gap(one[i - 1], one[i], other[j - 1], other[j]))
+      distance = min(distance, plain_distance(one[i - 1], one[i], other[j - 1], other[j]))
     }
   }
 
-  if gap < 1e-9 { :overlap } else if gap < F64(clearance) - 1e-9 { :crowded } else { none }
+  if distance < 1e-9 {
+    :overlap
+  } else if distance < F64(clearance) - 1e-9 {
+    :crowded
+  } else {
+    none
+  }
 }
 
 fn random_walk(edit rng: random.Rng) -> List<Point> {

@@ -16,10 +16,10 @@ pub proof fn steps_are_judged_as_flags_are(
   spec start = Point { x: at, y: row.level }
   spec end = Point { x: at + 1, y: row.level }
 
-  gap_is_closeness(step, segment.a, clearance)
-  gap_is_closeness(step, segment.b, clearance)
-  gap_is_closeness(segment, step.a, clearance)
-  gap_is_closeness(segment, step.b, clearance)
+  distance_is_closeness(step, segment.a, clearance)
+  distance_is_closeness(step, segment.b, clearance)
+  distance_is_closeness(segment, step.a, clearance)
+  distance_is_closeness(segment, step.b, clearance)
   view_keeps_closeness(row, step, segment.a, clearance)
   view_keeps_closeness(row, step, segment.b, clearance)
   view_keeps_closeness(row, segment, step.a, clearance)
@@ -31,9 +31,9 @@ pub proof fn steps_are_judged_as_flags_are(
   crossing_is_proper_or_touches(start, end, a, b, clearance)
 }
 
-proof fn gap_is_closeness(segment: Segment, p: Point, clearance: Clearance) {
-  spec gap = segment.gap_to(p)
-  claim (gap.square == 0 or gap.square < clearance * clearance * gap.divisor)
+proof fn distance_is_closeness(segment: Segment, p: Point, clearance: Clearance) {
+  spec distance = segment.distance_to(p)
+  claim (distance.square == 0 or distance.square < clearance * clearance * distance.divisor)
     == is_close(segment.a, segment.b, p.x, p.y, clearance)
 
   spec dx = segment.b.x - segment.a.x

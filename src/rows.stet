@@ -119,14 +119,14 @@ fn Steps.block(edit self, from: Int, to: Int) {
   if start < end { @are_free[start - @row.from..end - @row.from].fill(false) }
 }
 
-// Blocks the steps that have an end at any of these places.
-fn Steps.block_around(edit self, places: Places) {
+// Blocks the steps that have an end in this interval.
+fn Steps.block_around(edit self, interval: Interval) {
   claim @row == old @row
   claim every at in @row.from..@row.to {
-    @is_free(at) == ((old self).is_free(at) and not places.has(at) and not places.has(at + 1))
+    @is_free(at) == ((old self).is_free(at) and not interval.has(at) and not interval.has(at + 1))
   }
 
-  if places.low <= places.high { @block(places.low - 1, places.high + 1) }
+  if interval.low <= interval.high { @block(interval.low - 1, interval.high + 1) }
 }
 
 fn Steps.avoid_copy(edit self, obstacle: Obstacle, clearance: Clearance, edit budget: Budget) {
@@ -276,15 +276,15 @@ fn Steps.runs(self, shortest: Int) -> List<Stretch> {
 // ## One segment, and a level row
 
 // The whole millimeters along a row from `low` to `high`. There are none if `low` is the higher.
-data Places { low: Int, high: Int }
+data Interval { low: Int, high: Int }
 
-spec fn Places.has(self, x: Int) -> Bool { @low <= x <= @high }
+spec fn Interval.has(self, x: Int) -> Bool { @low <= x <= @high }
 
-const nowhere = Places { low: 1, high: 0 }
-const everywhere = Places { low: -max_reach, high: max_reach }
+const nowhere = Interval { low: 1, high: 0 }
+const everywhere = Interval { low: -max_reach, high: max_reach }
 
 // Returns the places that are on a point, or closer to it than the clearance.
-fn near_point(point: Point, level: Reach, clearance: Clearance) -> Places {
+fn near_point(point: Point, level: Reach, clearance: Clearance) -> Interval {
   claim every x: Int {
     result.has(x) == is_close_to_point(point, x, level, clearance)
   }
@@ -292,12 +292,12 @@ fn near_point(point: Point, level: Reach, clearance: Clearance) -> Places {
   room = max(clearance * clearance - 1, 0) - (level - point.y) * (level - point.y)
   if room < 0 { return nowhere }
   widest = room.isqrt()
-  Places { low: point.x - widest, high: point.x + widest }
+  Interval { low: point.x - widest, high: point.x + widest }
 }
 
 // Returns the places that are on a segment or closer than the clearance, and whose nearest point on
 // it is between its ends. Both distances below are multiplied by the segment's length.
-fn near_middle(a: Point, b: Point, level: Reach, clearance: Clearance) -> Places {
+fn near_middle(a: Point, b: Point, level: Reach, clearance: Clearance) -> Interval {
   claim every x in -max_reach..=max_reach {
     result.has(x) == is_close_to_middle(a, b, x, level, clearance)
   }
@@ -314,17 +314,17 @@ fn near_middle(a: Point, b: Point, level: Reach, clearance: Clearance) -> Places
     compares_by_root(dx * rise - dy * (x - a.x), room, widest)
   }
 
-  Places { low: max(along.low, across.low), high: min(along.high, across.high) }
+  Interval { low: max(along.low, across.low), high: min(along.high, across.high) }
 }
 
 // Returns each x for which `slope * x + offset` is from `low` to `high`.
-fn solve(slope: Int, offset: Int, low: Int, high: Int) -> Places {
+fn solve(slope: Int, offset: Int, low: Int, high: Int) -> Interval {
   claim every x in -max_reach..=max_reach { result.has(x) == (low <= slope * x + offset <= high) }
 
   if slope > 0 {
-    Places { low: (low - offset).ceil_div(slope), high: (high - offset).floor_div(slope) }
+    Interval { low: (low - offset).ceil_div(slope), high: (high - offset).floor_div(slope) }
   } else if slope < 0 {
-    Places { low: (offset - high).ceil_div(-slope), high: (offset - low).floor_div(-slope) }
+    Interval { low: (offset - high).ceil_div(-slope), high: (offset - low).floor_div(-slope) }
   } else if low <= offset <= high {
     everywhere
   } else {
