@@ -1,13 +1,6 @@
-// Fits a whole number of motifs along one side of a border. Distances are in millimeters.
-
-// A part of a side, measured from the side's middle.
-pub data Stretch { from: Int, to: Int } where from <= to
-
-pub fn Stretch.length(self) -> Int { @to - @from }
-
-pub fn Stretch.has_middle_of(self, other: Stretch) -> Bool {
-  2 * @from <= other.from + other.to < 2 * @to
-}
+// Fits a whole number of motifs along one side of a border. Distances are in millimeters, and a
+// cell is measured from its side's middle.
+import ./shapes { Stretch }
 
 // Returns the stretches before, between and after the cells that are taken by sewn copies. Some may
 // be empty.

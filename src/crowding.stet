@@ -1,6 +1,7 @@
 // Finds the copies whose stitching lines touch or come too close. All of its arithmetic is exact.
 import ./geometry { Point }
 import ./rejection { Rejection }
+import ./shapes { Bounds, enclose }
 
 // Lines that are less than this many millimeters apart are crowded.
 pub type Clearance = Int where 0 <= it <= 100
@@ -18,7 +19,6 @@ pub data Limits { clashes: Int = 100_000, comparisons: Int = 50_000_000 }
 
 // ## Outlines
 
-pub data Bounds { left: Int, right: Int, bottom: Int, top: Int }
 pub data Segment { a: Point, b: Point }
 
 // Neighboring segments are grouped, so that most can be ruled out a group at a time.
@@ -56,43 +56,6 @@ fn Segment.bounds(self) -> Bounds {
     bottom: min(@a.y, @b.y),
     top: max(@a.y, @b.y),
   }
-}
-
-// There has to be at least one point.
-pub fn Bounds.around(points: [Point]) -> Bounds {
-  claim result.has_all(points)
-
-  enclose(points.map(p => Bounds { left: p.x, right: p.x, bottom: p.y, top: p.y }))
-}
-
-pub spec fn Bounds.has_all(self, points: [Point]) -> Bool {
-  every point in points { @left <= point.x <= @right and @bottom <= point.y <= @top }
-}
-
-pub fn enclose(parts: [Bounds]) -> Bounds {
-  claim every part in parts {
-    result.left <= part.left
-      and part.right <= result.right
-      and result.bottom <= part.bottom
-      and part.top <= result.top
-  }
-
-  var whole = parts[0]
-  for part in parts {
-    whole.left = min(whole.left, part.left)
-    whole.right = max(whole.right, part.right)
-    whole.bottom = min(whole.bottom, part.bottom)
-    whole.top = max(whole.top, part.top)
-  }
-
-  whole
-}
-
-pub fn Bounds.is_near(self, other: Bounds, clearance: Clearance) -> Bool {
-  @left - clearance <= other.right
-    and other.left - clearance <= @right
-    and @bottom - clearance <= other.top
-    and other.bottom - clearance <= @top
 }
 
 // ## The search

@@ -1,8 +1,8 @@
 // Whose each stretch of a border is. Distances are in millimeters from a side's middle.
 import server/store
-import ./borders { Stretch }
 import ./layouts { Seat, Side, Spot }
 import ./names { Name }
+import ./shapes { Stretch }
 
 // From here up to the next mark, a side has been given to this maker, or to nobody.
 data Mark { from: Int, maker: Name? }

@@ -1,8 +1,8 @@
 // A ground is a rectangle of the quilt that's filled with rows of running stitch.
-import ./crowding { Bounds }
 import ./geometry { Point, max_reach }
 import ./names { Name }
 import ./rows { Row }
+import ./shapes { Bounds }
 
 pub type Spacing = Int where 2 <= it <= 100  // In millimeters.
 

@@ -1,6 +1,6 @@
 // Where the picture prints a copy's number.
-import ./crowding { Bounds }
 import ./geometry { Coordinate, Point }
+import ./shapes { Bounds }
 
 // The farthest that a number may be from its copy's lines, in millimeters.
 const max_distance = 5.0
@@ -11,7 +11,7 @@ data FinePoint { x: F64, y: F64 }
 // Returns the point that's as near as it may be to the middle of the upright rectangle around a
 // copy's lines. There has to be at least one line, of two points or more.
 pub fn point_for(lines: [List<Point>]) -> Point {
-  bounds = crowding.enclose(lines.map(line => Bounds.around(line)))
+  bounds = shapes.enclose(lines.map(line => Bounds.around(line)))
   middle = FinePoint {
     x: F64(bounds.left + bounds.right) / 2.0,
     y: F64(bounds.bottom + bounds.top) / 2.0,

@@ -1,10 +1,11 @@
 // Where a placement's copies go on the cloth.
-import ./borders { Stretch }
+import ./borders
 import ./geometry { MotifPoint, Point, Pose, Turn, max_reach }
 import ./grounds { Ground }
 import ./motifs { Motif }
 import ./names { Name }
 import ./rows { Row }
+import ./shapes { Stretch }
 
 part layout_terms
 
@@ -43,7 +44,8 @@ pub data Placement { motif: Name?, layout: Layout, is_mirrored: Bool, maker: Nam
 // last one's.
 pub type Side = bottom | right | top | left
 
-// Tells a copy's place from the others in its placement.
+// Tells a copy's place from the others in its placement. A cell is measured counterclockwise from
+// its side's middle.
 pub type Seat = numbered(Int) | along(side: Side, cell: Stretch) | row(Row)
 
 // A place for one copy. A row can be longer than a motif's reach, so its strokes are kept just as

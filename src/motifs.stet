@@ -1,10 +1,10 @@
 // A motif is a drawing that all of its copies share.
 import server/store
-import ./borders { Stretch }
 import ./geometry { MotifPoint, Point, Pose }
 import ./names { Name }
 import ./rejection { Rejection }
 import ./rows { Row }
+import ./shapes { Stretch }
 
 const max_points = 2_000
 

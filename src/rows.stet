@@ -1,9 +1,9 @@
 // Cuts a row of running stitch around the motifs' copies. All of its arithmetic is exact.
-import ./borders { Stretch }
-import ./crowding { Bounds, Clearance, Segment }
+import ./crowding { Clearance, Segment }
 import ./geometry { Coordinate, Point, Pose, Turn, max_reach }
 import ./layouts { Cloth }
 import ./rejection { Rejection }
+import ./shapes { Bounds, Stretch }
 import ./work { StitchLength }
 
 part row_terms, row_lemmas, row_flag_lemmas
@@ -62,7 +62,7 @@ pub fn Obstacle.new(strokes: [List<Point>]) -> Obstacle {
   claim every i, line in result.lines { line.points == strokes[i] }
 
   lines = strokes.map(points => Line { bounds: Bounds.around(points), points })
-  Obstacle { bounds: crowding.enclose(lines.map(line => line.bounds)), lines }
+  Obstacle { bounds: shapes.enclose(lines.map(line => line.bounds)), lines }
 }
 
 // All that decides where a row is stitched.

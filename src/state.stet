@@ -2,7 +2,6 @@
 // file of its own in state/.
 import server/saved_state
 import server/store
-import ./borders { Stretch }
 import ./crowding { Clearance }
 import ./geometry { Point, Pose }
 import ./gifts { Gifts }
@@ -13,6 +12,7 @@ import ./names { Name }
 import ./numberings { Numbering }
 import ./rejection { Rejection }
 import ./rows { Budget, Obstacle, Row, Surroundings, are_runs }
+import ./shapes { Stretch }
 import ./surveys { Survey }
 import ./work { Job, StitchLength }
 

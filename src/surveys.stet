@@ -1,9 +1,9 @@
 // After each change the whole quilt is counted and checked afresh, so nothing here can be stale.
-import ./borders { Stretch }
 import ./crowding { Contact, Outline }
 import ./layouts { Side }
 import ./names { Name }
 import ./rejection { Rejection }
+import ./shapes { Stretch }
 import ./state { CopyId, Figure, State }
 import ./work
 
