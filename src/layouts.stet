@@ -351,17 +351,30 @@ fn Border.spot(
   }
 
   seen_span = if is_mirrored { Stretch { from: -span.to, to: -span.from } } else { span }
-  along = borders.center_in(cell, seen_span)
-  (x, y) = (cloth.width / 2 - @inset, cloth.height / 2 - @inset)
-  origin = match side {
-    :bottom => Point { x: along, y: -y }
-    :right => Point { x, y: along }
-    :top => Point { x: -along, y }
-    :left => Point { x: -x, y: -along }
-  }
-
+  origin = @set_in(cloth, side, side.point_along(borders.center_in(cell, seen_span)))
   turn = Turn.of_quarters(Int(side))
   Spot { seat: :along(side, cell), pose: Pose { origin, turn, is_mirrored } }
+}
+
+// Returns the point on one of the cloth's axes that's this far along a side, counterclockwise.
+fn Side.point_along(self, along: Int) -> Point {
+  match self {
+    :bottom => Point { x: along, y: 0 }
+    :right => Point { x: 0, y: along }
+    :top => Point { x: -along, y: 0 }
+    :left => Point { x: 0, y: -along }
+  }
+}
+
+// Moves a point straight toward a side or away from it, until it's at the border's inset.
+fn Border.set_in(self, cloth: Cloth, side: Side, point: Point) -> Point {
+  (x, y) = (cloth.width / 2 - @inset, cloth.height / 2 - @inset)
+  match side {
+    :bottom => Point { ..point, y: -y }
+    :right => Point { ..point, x }
+    :top => Point { ..point, y }
+    :left => Point { ..point, x: -x }
+  }
 }
 
 // ## Slides
@@ -394,15 +407,4 @@ pub fn Layout.slid(self, cloth: Cloth, spot: Spot) -> Spot {
   }
 
   Spot { ..spot, pose: Pose { ..spot.pose, origin } }
-}
-
-// Moves a point straight toward a side or away from it, until it's at the border's inset.
-fn Border.set_in(self, cloth: Cloth, side: Side, point: Point) -> Point {
-  (x, y) = (cloth.width / 2 - @inset, cloth.height / 2 - @inset)
-  match side {
-    :bottom => Point { ..point, y: -y }
-    :right => Point { ..point, x }
-    :top => Point { ..point, y }
-    :left => Point { ..point, x: -x }
-  }
 }
