@@ -206,7 +206,7 @@ fn random_request(edit rng: random.Rng, ids: [Text]) -> Text {
     5 => "DYE {id} 1 {rng.choice(["red", "blue"]) else ""}"
     6 | 7 => "SEW {selection}"
     8 => "UNPICK {selection}"
-    9 => "ASSIGN {rng.choice(circle) else ""} {selection}"
+    9 => "ASSIGN {circle[rng.below(3)]} {selection}"
     10 => "CLOTH {200 + 2 * rng.below(150)} {200 + 2 * rng.below(150)}"
     11 => "REMOVE PLACEMENT {placement}"
     12 => "RING flower leaf {b} {rng.below(90)} {1 + rng.below(7)} {rng.below(360)} MIRRORED"

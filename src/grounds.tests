@@ -1,20 +1,6 @@
-import ./helpers { refusal, send, send_all }
+import ./helpers { quilt_of, refusal, send, send_all }
+import ./samples { field_quilt, lotus_quilt }
 import ./state { State }
-
-// The box is copy 1. The rows are copies 2 to 6, at y = -40, -20, 0, 20 and 40.
-fn field_after(lines: [Str]) -> State {
-  var quilt = State.new()
-  send_all(edit quilt, [
-    "COLOR red #ff0000",
-    "COLOR white #ffffff",
-    "CLOTH 200 200",
-    "MOTIF box red -20,-20 20,-20 20,20 -20,20 -20,-20",
-    "RING mid box 0,0 0 1 0",
-    "GROUND field white 100,40 -100,-40 20",
-  ])
-  send_all(edit quilt, lines)
-  quilt
-}
 
 // Expects one of the field's rows to have just these runs, from x to x.
 fn expect_runs(edit quilt: State, id: Int, runs: [(Int, Int)]) {
@@ -25,7 +11,7 @@ fn expect_runs(edit quilt: State, id: Int, runs: [(Int, Int)]) {
 }
 
 test "a ground's rows are listed and counted as copies" {
-  var quilt = field_after([])
+  var quilt = field_quilt()
   expect send(edit quilt, "STATUS")
     == ["quilt copies=6 stitches=211 thread=1922 overlap=0 crowded=0 outside=0 bare=0"]
   expect send(edit quilt, "SHOW 2") == ["stroke 1 white -100,-40 100,-40"]
@@ -38,7 +24,7 @@ test "a ground's rows are listed and counted as copies" {
 }
 
 test "rows follow the clearance and the stitch length" {
-  var quilt = field_after(["CLEARANCE 0"])
+  var quilt = field_quilt(["CLEARANCE 0"])
   expect_runs(edit quilt, 4, [(-100, -21), (21, 100)])
   send_all(edit quilt, ["CLEARANCE 25"])
   expect_runs(edit quilt, 2, [(-100, -35), (35, 100)])
@@ -51,7 +37,7 @@ test "rows follow the clearance and the stitch length" {
 }
 
 test "rows follow a motif's edits, and may go inside a stroke that's open" {
-  var quilt = field_after(["DRAW box red 50,10 50,-10 62,-10 62,10"])
+  var quilt = field_quilt(["DRAW box red 50,10 50,-10 62,-10 62,10"])
   expect_runs(edit quilt, 4, [(-100, -23), (23, 47), (65, 100)])
   send_all(edit quilt, ["MOVE box 2 3 80,-10", "MOVE box 2 4 80,10"])
   expect_runs(edit quilt, 4, [(-100, -23), (23, 47), (53, 77), (83, 100)])
@@ -59,12 +45,7 @@ test "rows follow a motif's edits, and may go inside a stroke that's open" {
   expect_runs(edit quilt, 4, [(-100, 100)])
 }
 
-fn small_quilt(lines: [Str]) -> State {
-  var quilt = State.new()
-  send_all(edit quilt, ["COLOR red #ff0000", "CLOTH 200 200"])
-  send_all(edit quilt, lines)
-  quilt
-}
+fn small_quilt(lines: [Str]) -> State { quilt_of(["COLOR red #ff0000", "CLOTH 200 200"], lines) }
 
 test "rows keep out of a shape only if one closed stroke outlines it" {
   var quilt = small_quilt([
@@ -98,14 +79,14 @@ test "rows keep out of all of a closed frame, and an empty one isn't flagged or 
 }
 
 test "rows go around a sewn copy in the shape that it was sewn in" {
-  var quilt = field_after(["SEW 1", "DRAW box red 0,-20 0,-50"])
+  var quilt = field_quilt(["SEW 1", "DRAW box red 0,-20 0,-50"])
   expect_runs(edit quilt, 2, [(-100, 100)])
   send_all(edit quilt, ["UNPICK 1"])
   expect_runs(edit quilt, 2, [(-100, -3), (3, 100)])
 }
 
 test "a sewn row keeps its strokes, and a motif that comes too close to it is flagged" {
-  var quilt = field_after(["ASSIGN mala 2-4"])
+  var quilt = field_quilt(["ASSIGN mala 2-4"])
   expect send(edit quilt, "SEW 2", by: "mala")[0] == "marked 1"
   expect send(edit quilt, "MAKERS")[..2]
     == ["maker mala stitches=105 left=64", "maker rina stitches=106 left=106"]
@@ -123,7 +104,7 @@ test "a sewn row keeps its strokes, and a motif that comes too close to it is fl
 }
 
 test "sewn rows don't clash with each other, and one that's sewn with no strokes stays so" {
-  var quilt = field_after(["GROUND close white -100,41 100,45 2", "CLEARANCE 71"])
+  var quilt = field_quilt(["GROUND close white -100,41 100,45 2", "CLEARANCE 71"])
   expect send(edit quilt, "SEW field close")[0] == "marked 8"
   expect send(edit quilt, "FLAGS") == []
   send_all(edit quilt, ["CLEARANCE 3"])
@@ -133,7 +114,7 @@ test "sewn rows don't clash with each other, and one that's sewn with no strokes
 }
 
 test "rows stay on the cloth, and keep their makers however they're cut" {
-  var quilt = field_after(["ASSIGN mala 2-4", "CLOTH 100 60"])
+  var quilt = field_quilt(["ASSIGN mala 2-4", "CLOTH 100 60"])
   for id in [2, 6] { expect_runs(edit quilt, id, []) }
   expect_runs(edit quilt, 4, [(-50, -23), (23, 50)])
   expect send(edit quilt, "FLAGS") == []
@@ -151,7 +132,7 @@ test "rows stay on the cloth, and keep their makers however they're cut" {
 }
 
 test "a row can cross the largest cloth, and a flat rectangle is one row" {
-  var quilt = field_after(["CLOTH 5000 5000"])
+  var quilt = field_quilt(["CLOTH 5000 5000"])
   expect refusal(edit quilt, "AT 7 ground a red 2500,2500 -2500,2500 2", by: "mala") == ""
   send_all(edit quilt, ["GROUND b red -2500,2499 -2500,-2500 2 upright"])
   expect send(edit quilt, "COPIES")[6..] == [
@@ -164,14 +145,14 @@ test "a row can cross the largest cloth, and a flat rectangle is one row" {
 }
 
 test "a ground takes its rows with it when it's removed" {
-  var quilt = field_after(["REMOVE PLACEMENT field", "REMOVE COLOR white"])
+  var quilt = field_quilt(["REMOVE PLACEMENT field", "REMOVE COLOR white"])
   expect send(edit quilt, "STATUS")[0].starts_with("quilt copies=1 stitches=33 thread=260 ")
   send_all(edit quilt, ["GROUND field red 100,40 -100,-40 100"])
   expect send(edit quilt, "SHOW 7") == ["stroke 1 red -100,-40 100,-40"]
 }
 
 test "a bad request about a ground is refused" {
-  var quilt = field_after([])
+  var quilt = field_quilt()
   for (line, reason) in [
     ("GROUND g white 100,40 120,60 5", "used"),
     ("GROUND g white -5,-99 5,99 5", "used"),
@@ -203,7 +184,7 @@ test "a bad request about a ground is refused" {
 }
 
 test "rows count toward the limit on points" {
-  var quilt = field_after(["MOTIF dot red{" 0,0".repeat(1_000)}", "RING dots dot 0,900 0 249 0"])
+  var quilt = field_quilt(["MOTIF dot red{" 0,0".repeat(1_000)}", "RING dots dot 0,900 0 249 0"])
   send_all(edit quilt, ["MOTIF last red{" 0,0".repeat(979)}", "RING one last 0,900 0 1 0"])
   expect quilt.survey.points == 250_000
   expect refusal(edit quilt, "GROUND more white -100,50 100,50 2") == "full"
@@ -211,13 +192,9 @@ test "rows count toward the limit on points" {
   expect refusal(edit quilt, "GROUND more white -100,150 100,150 2") == ""
 }
 
-const lotus: [u8] = embed "../designs/lotus.txt"
-
 test "the lotus sample's ground takes 57,181 stitches" {
   set_time_limit(120s)
-  var quilt = State.new()
-  send_all(edit quilt, (lotus.utf8() else panic("the sample is text")).lines())
-  send_all(edit quilt, ["COLOR white #ffffff"])
+  var quilt = lotus_quilt(["COLOR white #ffffff"])
   expect send(edit quilt, "GROUND field white -600,-750 600,750 5")
     == ["quilt copies=494 stitches=65732 thread=631351 overlap=0 crowded=0 outside=0 bare=0"]
 }

@@ -5,7 +5,7 @@ import ./protocol
 import ./queries
 import ./state { State }
 
-pub const circle: List<Name> = ["rina", "mala", "শেফালি"]
+pub const circle: List<Name> = ["rina", "mala", "শেফালি", "sufia"]
 
 // Returns the lines of the reply. As in the server, a refused command's edits are discarded.
 pub fn send(edit state: State, line: Str, by: Name = "rina") -> List<Text> {
@@ -19,7 +19,7 @@ fn respond(edit state: State, line: Str, author: Name) -> List<Text> {
     :command(command, based_on) => {
       state.check_revision(based_on)
       var draft = copy state
-      lines = commands.run(edit draft, command, author, circle + ["sufia"])
+      lines = commands.run(edit draft, command, author, circle)
       state = draft
       lines
     }
@@ -37,30 +37,17 @@ pub fn refusal(edit state: State, line: Str, by: Name = "rina") -> Text {
   ""
 }
 
-// A quilt with red and blue thread, and then these changes.
-pub fn quilt_after(lines: [Str]) -> State {
+// A new quilt after these requests, and then these changes.
+pub fn quilt_of(requests: [Text], lines: [Str] = []) -> State {
   var state = State.new()
-  send_all(edit state, ["COLOR red #b3261e", "COLOR blue #27346b"])
+  for request in requests { send_all(edit state, [request]) }
   send_all(edit state, lines)
   state
 }
 
-// The corners are copies 1 to 4, and the border is 5 to 16. It ends at revision 6.
-pub const bud_requests: List<Text> = [
-  "COLOR red #ff0000",
-  "CLOTH 400 300",
-  "MOTIF bud red -15,0 0,20 15,0 -15,0",
-  "CORNERS tips bud 20",
-  "BORDER edge bud 10 100 20",
-  "ASSIGN mala 6",
-]
-
-// The bud quilt, and then these changes.
-pub fn bud_quilt(lines: [Str] = []) -> State {
-  var state = State.new()
-  for line in bud_requests { send_all(edit state, [line]) }
-  send_all(edit state, lines)
-  state
+// A quilt with red and blue thread, and then these changes.
+pub fn quilt_after(lines: [Str]) -> State {
+  quilt_of(["COLOR red #b3261e", "COLOR blue #27346b"], lines)
 }
 
 // All that a member can read of a quilt, apart from its revision and its picture.

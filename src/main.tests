@@ -1,18 +1,18 @@
 // These tests run the real main on a simulated network, disk and clock.
 import tasks
-import ./helpers { bud_requests }
+import ./samples { bud_requests, field_requests, flower_requests, shared_requests }
 import server/scenarios {
   checkpoint, power_loss, send_sigterm, set_disk_fault, start, wait, write_bytes,
 }
 
 with scenarios
 
-const circle =
+const all_members =
   "MEMBERS=rina:secret-token-of-rina,mala:secret-token-of-mala,শেফালি:secret-token-of-shefali"
     + ",sufia:secret-token-of-sufia"
 
 fn with_server(scenario: fn()) {
-  scenarios.run(main, settings: [circle, "--listen", "127.0.0.1:8090"], scenario)
+  scenarios.run(main, settings: [all_members, "--listen", "127.0.0.1:8090"], scenario)
 }
 
 // Sends a request on the named connection, which stays open, and returns what comes back.
@@ -26,12 +26,15 @@ fn sign_in(connection: Str, member: Str) {
 
 fn receive(connection: Str) -> Text { write_bytes(connection, "", 1s).bytes().utf8_lossy() }
 
-// Signs Rina in on a connection of that name, and takes the quilt to revision 3.
-fn draw_flower() {
+// Signs Rina in on a connection of that name, and sends requests that all have to succeed.
+fn make_quilt(requests: [Text]) {
   sign_in("rina", "rina")
-  for request in ["COLOR red #ff0000", "MOTIF petal red 0,0 0,50", "RING flower petal 0,0 20 4 0"] {
-    expect send("rina", request).starts_with("OK ")
-  }
+  for request in requests { expect send("rina", request).starts_with("OK ") }
+}
+
+// Takes the quilt to revision 3.
+fn draw_flower() {
+  make_quilt(["COLOR red #ff0000", "MOTIF petal red 0,0 0,50", "RING flower petal 0,0 20 4 0"])
 }
 
 test "a stranger can neither see nor change anything" {
@@ -85,28 +88,13 @@ test "a confirmed change survives a power failure" {
   })
 }
 
-// Signs Rina in on a connection of that name, and shares out the bottom of a border's four cells.
-fn share_border() {
-  sign_in("rina", "rina")
-  for request in [
-    "COLOR red #ff0000",
-    "CLOTH 600 600",
-    "MOTIF wave red -45,0 0,20 45,0",
-    "BORDER edge wave 40 100 10",
-    "ASSIGN mala 1 2",
-    "ASSIGN শেফালি 3 4",
-  ] {
-    expect send("rina", request).starts_with("OK ")
-  }
-}
-
 fn first_four_makers(connection: Str) -> List<Text> {
   send(connection, "COPIES").lines()[1..5].map(line => line.words().list()[6].trim_prefix("maker="))
 }
 
 test "a border that has no copies left keeps its makers through a restart" {
   with_server(() => {
-    share_border()
+    make_quilt(shared_requests("শেফালি"))
     expect send("rina", "MOVE wave 1 3 450,0").contains("\nquilt copies=0 ")
     power_loss()
     start([])
@@ -123,7 +111,7 @@ test "a border that has no copies left keeps its makers through a restart" {
 
 test "an ASSIGN that's refused partway gives no stretch away" {
   with_server(() => {
-    share_border()
+    make_quilt(shared_requests("শেফালি"))
     expect send("rina", "SEW 16").starts_with("OK ")
     expect send("rina", "ASSIGN rina 1 3 16").starts_with("ERR sewn ")
     for request in ["UNPICK 16", "MOVE wave 1 3 450,0", "MOVE wave 1 3 45,0"] {
@@ -136,7 +124,7 @@ test "an ASSIGN that's refused partway gives no stretch away" {
 
 test "an ASSIGN that races with a slip holds if it was accepted" {
   with_server(() => {
-    share_border()
+    make_quilt(shared_requests("শেফালি"))
     sign_in("mala", "mala")
     (assigning, _) = simulate(only: [], () => {
       tasks.all(() => send("mala", "ASSIGN mala 3"), () => send("rina", "MOVE wave 1 3 450,0"))
@@ -149,25 +137,9 @@ test "an ASSIGN that races with a slip holds if it was accepted" {
   })
 }
 
-// Signs Rina in on a connection of that name, and takes the quilt to revision 6. The box is copy 1,
-// and the rows are copies 2 to 6.
-fn quilt_field() {
-  sign_in("rina", "rina")
-  for request in [
-    "COLOR red #ff0000",
-    "COLOR white #ffffff",
-    "CLOTH 200 200",
-    "MOTIF box red -20,-20 20,-20 20,20 -20,20 -20,-20",
-    "RING mid box 0,0 0 1 0",
-    "GROUND field white 100,40 -100,-40 20",
-  ] {
-    expect send("rina", request).starts_with("OK ")
-  }
-}
-
 test "sewn and unsewn rows keep their strokes and their flags through a restart" {
   with_server(() => {
-    quilt_field()
+    make_quilt(field_requests)
     sign_in("mala", "mala")
     expect send("rina", "ASSIGN mala 2-4").starts_with("OK ")
     expect send("mala", "SEW 2").starts_with("OK ")
@@ -189,7 +161,7 @@ test "sewn and unsewn rows keep their strokes and their flags through a restart"
 
 test "a row that's sewn as a motif is drawn across it is either cut first or flagged" {
   with_server(() => {
-    quilt_field()
+    make_quilt(field_requests)
     sign_in("mala", "mala")
     (sewing, _) = simulate(only: [], () => {
       tasks.all(() => send("rina", "SEW 2"), () => send("mala", "DRAW box red 0,-20 0,-50"))
@@ -207,7 +179,7 @@ test "a row that's sewn as a motif is drawn across it is either cut first or fla
 
 test "a watcher hears of a ground, and a request about one that's refused changes nothing" {
   with_server(() => {
-    quilt_field()
+    make_quilt(field_requests)
     sign_in("mala", "mala")
     _ = send("mala", "WATCH")
     expect send("rina", "GROUND top white -10,41 15,150 10 UPRIGHT").starts_with("OK 7 ")
@@ -224,25 +196,9 @@ test "a watcher hears of a ground, and a request about one that's refused change
   })
 }
 
-// Signs Rina in on a connection of that name, and takes the quilt to revision 6. The ring is copies
-// 1 to 4.
-fn place_buds() {
-  sign_in("rina", "rina")
-  for request in [
-    "COLOR red #ff0000",
-    "CLOTH 400 300",
-    "MOTIF bud red -10,0 0,20 10,0 -10,0",
-    "RING flower bud 0,0 11 4 0 MIRRORED",
-    "CORNERS tips bud 20",
-    "BORDER edge bud 10 100 30",
-  ] {
-    expect send("rina", request).starts_with("OK ")
-  }
-}
-
 test "a watcher hears of another member's slide, and it survives a restart" {
   with_server(() => {
-    place_buds()
+    make_quilt(flower_requests)
     expect send("rina", "ASSIGN mala 2-3").starts_with("OK 7 ")
     _ = send("rina", "WATCH")
     sign_in("sufia", "sufia")
@@ -265,7 +221,7 @@ test "a watcher hears of another member's slide, and it survives a restart" {
 
 test "a slide that's refused changes nothing, even if it gets partway" {
   with_server(() => {
-    place_buds()
+    make_quilt(flower_requests)
     expect send("rina", "SEW 4 20").starts_with("OK 7 ")
     questions = ["STATUS", "DESIGN", "COPIES", "FLAGS"]
     before = questions.map(question => send("rina", question))
@@ -286,7 +242,7 @@ test "a slide that's refused changes nothing, even if it gets partway" {
 
 test "a slide that races with a SEW either comes first or is refused" {
   with_server(() => {
-    place_buds()
+    make_quilt(flower_requests)
     sign_in("mala", "mala")
     (sewing, sliding) = simulate(only: [], () => {
       tasks.all(() => send("rina", "SEW 1"), () => send("mala", "RADIUS flower 40"))
@@ -303,12 +259,6 @@ test "a slide that races with a SEW either comes first or is refused" {
   })
 }
 
-// Signs Rina in on a connection of that name, and takes the quilt to revision 6.
-fn make_bud_quilt() {
-  sign_in("rina", "rina")
-  for request in bud_requests { expect send("rina", request).starts_with("OK ") }
-}
-
 // The lines of the replies, without their revisions.
 fn read_buds(connection: Str) -> List<Text> {
   questions = ["STATUS", "COPIES", "MAKERS", "SHOW bud", "SHOW 1", "SHOW 6"]
@@ -322,7 +272,7 @@ test "a slip is put right after questions, refusals and a restart, and a watcher
     ("CLOTH 280 300", "CLOTH 400 300"),
   )
   with_server(() => {
-    make_bud_quilt()
+    make_quilt(bud_requests)
     before = read_buds("rina")
     expect send("rina", slip).starts_with("OK 7 ")
     expect read_buds("rina") != before
@@ -342,7 +292,7 @@ test "a slip is put right after questions, refusals and a restart, and a watcher
 
 test "a slip that's put right as another change is made is undone just if that comes second" {
   with_server(() => {
-    make_bud_quilt()
+    make_quilt(bud_requests)
     sign_in("mala", "mala")
     expect send("rina", "MOVE 5 1 3 -50,-140").starts_with("OK 7 ")
     (moving, _) = simulate(only: [], () => {
@@ -356,7 +306,7 @@ test "a slip that's put right as another change is made is undone just if that c
 
 test "a watcher hears who made each change, and a word for what it was" {
   with_server(() => {
-    make_bud_quilt()
+    make_quilt(bud_requests)
     sign_in("mala", "mala")
     _ = send("mala", "WATCH")
     for (request, news) in [
@@ -377,7 +327,7 @@ test "a watcher hears who made each change, and a word for what it was" {
 
 test "a member who has left keeps her sewn work, and can unpick it once she's back" {
   with_server(() => {
-    make_bud_quilt()
+    make_quilt(bud_requests)
     sign_in("mala", "mala")
     expect send("mala", "SEW 6").starts_with("OK 7 ")
 
@@ -394,7 +344,7 @@ test "a member who has left keeps her sewn work, and can unpick it once she's ba
       expect send("alone", request).starts_with("ERR {reason} ")
     }
 
-    start([circle])
+    start([all_members])
     sign_in("back", "mala")
     expect send("back", "UNPICK 6").starts_with("OK 8 2\nmarked 1\n")
   })

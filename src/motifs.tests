@@ -1,5 +1,5 @@
-import ./helpers { bud_quilt, quilt_after, refusal, send, send_all }
-import ./state { State }
+import ./helpers { quilt_after, refusal, send, send_all }
+import ./samples { bud_quilt, lotus_quilt, lotus_requests }
 
 test "strokes are drawn, moved, dyed and erased, and keep their numbers" {
   var quilt = quilt_after(["MOTIF পাতা red 0,0 0,40"])
@@ -139,14 +139,10 @@ test "every other refusal comes before that of a stroke which is there already" 
     == ["ERR full the most is 250000 points in all of the copies together"]
 }
 
-const lotus: [u8] = embed "../designs/lotus.txt"
-
 test "sending the lotus sample again adds nothing to it" {
   set_time_limit(120s)
-  lines = (lotus.utf8() else panic("the sample is text")).lines()
-  var quilt = State.new()
-  send_all(edit quilt, lines)
-  for line in lines {
+  var quilt = lotus_quilt()
+  for line in lotus_requests() {
     is_setting = line.starts_with("CLOTH ") or line.starts_with("COLOR ")
     expect refusal(edit quilt, line) == if is_setting { "" } else { "exists" }
   }

@@ -1,7 +1,8 @@
 import random
-import ./helpers { bud_quilt, circle, quilt_after, readout, refusal, send, send_all }
+import ./helpers { circle, quilt_after, readout, refusal, send, send_all }
 import ./layouts { Seat }
 import ./names { Name }
+import ./samples { bud_quilt }
 import ./state { CopyId, State }
 
 fn malas_copy(number: Int) -> Text {

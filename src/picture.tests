@@ -1,5 +1,6 @@
 import random
-import ./helpers { bud_quilt, quilt_after, refusal, send, send_all }
+import ./helpers { quilt_after, refusal, send, send_all }
+import ./samples { bud_quilt }
 
 test "the picture has a line for each copy, the right way up, and shows what's sewn and flagged" {
   var quilt = quilt_after([

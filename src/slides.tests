@@ -1,25 +1,11 @@
 import random
 import ./helpers { circle, quilt_after, refusal, send, send_all }
+import ./samples { flower_quilt, lotus_quilt }
 import ./state { State }
 import ./names { Name }
 
-// The ring is copies 1 to 4, the corners are 5 to 8, and the border is 9 to 20.
-fn buds_after(lines: [Str]) -> State {
-  var quilt = State.new()
-  send_all(edit quilt, [
-    "COLOR red #ff0000",
-    "CLOTH 400 300",
-    "MOTIF bud red -10,0 0,20 10,0 -10,0",
-    "RING flower bud 0,0 11 4 0 MIRRORED",
-    "CORNERS tips bud 20",
-    "BORDER edge bud 10 100 30",
-  ])
-  send_all(edit quilt, lines)
-  quilt
-}
-
 test "a ring's copies slide, and keep their numbers, turns, mirroring and makers" {
-  var quilt = buds_after(["ASSIGN mala 2-3"])
+  var quilt = flower_quilt(["ASSIGN mala 2-3"])
   expect send(edit quilt, "STATUS")
     == ["quilt copies=20 stitches=260 thread=3300 overlap=0 crowded=4 outside=0 bare=0"]
   others = send(edit quilt, "COPIES").last_items(16)
@@ -40,7 +26,7 @@ test "a ring's copies slide, and keep their numbers, turns, mirroring and makers
 }
 
 test "corners slide along their diagonals, as far as the cloth's own corners" {
-  var quilt = buds_after(["INSET tips 50"])
+  var quilt = flower_quilt(["INSET tips 50"])
   expect send(edit quilt, "COPIES tips") == [
     "copy 5 tips at=-150,-100 turn=315.0 mirrored=no maker=rina sewn=no",
     "copy 6 tips at=150,-100 turn=45.0 mirrored=no maker=rina sewn=no",
@@ -57,7 +43,7 @@ test "corners slide along their diagonals, as far as the cloth's own corners" {
 }
 
 test "a border slides, and still remembers whose each stretch is" {
-  var quilt = buds_after(["ASSIGN mala 9-10", "INSET edge 30"])
+  var quilt = flower_quilt(["ASSIGN mala 9-10", "INSET edge 30"])
   lines = send(edit quilt, "COPIES edge")
   expect lines[0] == "copy 9 edge at=-75,-120 turn=0.0 mirrored=no maker=mala sewn=no"
   expect lines[1] == "copy 10 edge at=-25,-120 turn=0.0 mirrored=no maker=mala sewn=no"
@@ -72,7 +58,7 @@ test "a border slides, and still remembers whose each stretch is" {
 }
 
 test "a border that slides while it's bare gets its copies back at the new inset, with their makers" {
-  var quilt = buds_after(["ASSIGN mala 9-10", "MOVE bud 1 3 400,0", "INSET edge 30"])
+  var quilt = flower_quilt(["ASSIGN mala 9-10", "MOVE bud 1 3 400,0", "INSET edge 30"])
   expect send(edit quilt, "COPIES edge") == []
   send_all(edit quilt, ["MOVE bud 1 3 10,0"])
   expect send(edit quilt, "COPIES edge")[1..3] == [
@@ -82,7 +68,7 @@ test "a border that slides while it's bare gets its copies back at the new inset
 }
 
 test "rows are cut afresh after a slide" {
-  var quilt = buds_after(["GROUND field red -100,50 100,50 5", "RADIUS flower 40"])
+  var quilt = flower_quilt(["GROUND field red -100,50 100,50 5", "RADIUS flower 40"])
   expect send(edit quilt, "SHOW 21") == ["stroke 1 red -100,50 -9,50", "stroke 2 red 9,50 100,50"]
   expect send(edit quilt, "STATUS")[0].contains(" stitches=298 thread=3682 ")
 
@@ -92,13 +78,13 @@ test "rows are cut afresh after a slide" {
 }
 
 test "a slide onto a sewn row is flagged, and the row stays" {
-  var quilt = buds_after(["GROUND field red -100,50 100,50 5", "SEW field", "RADIUS flower 40"])
+  var quilt = flower_quilt(["GROUND field red -100,50 100,50 5", "SEW field", "RADIUS flower 40"])
   expect send(edit quilt, "SHOW 21") == ["stroke 1 red -100,50 100,50"]
   expect send(edit quilt, "FLAGS") == ["overlap 1 21"]
 }
 
 test "a slide off the cloth is flagged, and one to the same distance is a change too" {
-  var quilt = buds_after([])
+  var quilt = flower_quilt()
   totals = send(edit quilt, "AT 6 RADIUS flower 140")
   expect quilt.revision == 7 and send(edit quilt, "FLAGS") == ["outside 1", "outside 3"]
   expect send(edit quilt, "RADIUS flower 140") == totals and quilt.revision == 8
@@ -106,7 +92,7 @@ test "a slide off the cloth is flagged, and one to the same distance is a change
 }
 
 test "a bad slide is refused" {
-  var quilt = buds_after([])
+  var quilt = flower_quilt()
   for (line, reason) in [
     ("INSET edge 150", "cramped"),
     ("INSET tips 150", "cramped"),
@@ -132,7 +118,7 @@ test "a bad slide is refused" {
 }
 
 test "a slide is refused just if it would move a sewn copy" {
-  var quilt = buds_after(["SEW 3"])
+  var quilt = flower_quilt(["SEW 3"])
   expect send(edit quilt, "RADIUS flower 12") == ["ERR sewn copy 3 is sewn"]
   send_all(edit quilt, ["RADIUS flower 11", "UNPICK 3", "SEW tips edge", "RADIUS flower 12"])
   for line in ["INSET tips 21", "INSET edge 9"] { expect refusal(edit quilt, line) == "sewn" }
@@ -144,13 +130,9 @@ test "a slide is refused just if it would move a sewn copy" {
   expect refusal(edit quilt, "RADIUS one 3") == "sewn"
 }
 
-const lotus: [u8] = embed "../designs/lotus.txt"
-
 test "the lotus sample's halo slides clear of longer petals" {
   set_time_limit(120s)
-  var quilt = State.new()
-  send_all(edit quilt, (lotus.utf8() else panic("the sample is text")).lines())
-  send_all(edit quilt, ["ASSIGN mala 10-17", "MOVE petal 1 8 0,150"])
+  var quilt = lotus_quilt(["ASSIGN mala 10-17", "MOVE petal 1 8 0,150"])
   expect send(edit quilt, "STATUS")[0].contains(" overlap=8 ")
 
   expect send(edit quilt, "RADIUS halo 215")

@@ -1,7 +1,8 @@
 import random
 import ./geometry { Point }
-import ./helpers { bud_quilt, circle, quilt_after, readout, refusal, send, send_all }
+import ./helpers { circle, quilt_after, readout, refusal, send, send_all }
 import ./names { Name }
+import ./samples { bud_quilt }
 import ./state { State }
 
 test "a MOVE to where a turned copy already shows the point changes nothing" {
