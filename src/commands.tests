@@ -5,6 +5,7 @@ import ./crowding { Outline }
 import ./geometry { Point }
 import ./helpers { circle, quilt_after, refusal, send, send_all }
 import ./layouts { Side }
+import ./readings { FloatPoint, in_floats, parse_point, points_of }
 import ./rows { Row, plain_runs }
 
 const border_margin = 60
@@ -30,13 +31,15 @@ fn look(edit quilt: State) -> Map<Text, Seen> {
 
 fn number(text: Str) -> F64 { text.to_float() else panic("{text} isn't a number") }
 
-fn point(text: Str) -> (F64, F64) { (number(text.cut(',').0), number(text.cut(',').1 else "")) }
+fn Seen.origin(self) -> Point { parse_point(@field("at")) }
 
-fn points(strokes: [Text]) -> List<(F64, F64)> {
-  strokes.flat_map(line => line.words().list()[3..].map(word => point(word)))
+fn Seen.lines(self) -> List<List<Point>> { @strokes.map(stroke => points_of(stroke)) }
+
+fn points(strokes: [Text]) -> List<FloatPoint> {
+  strokes.flat_map(stroke => points_of(stroke)).map(point => in_floats(point))
 }
 
-fn turned(offset: (F64, F64), degrees: F64) -> (F64, F64) {
+fn turned(offset: FloatPoint, degrees: F64) -> FloatPoint {
   (x, y) = offset
   (sin, cos) = (degrees.to_radians().sin(), degrees.to_radians().cos())
   (x * cos - y * sin, x * sin + y * cos)
@@ -44,7 +47,7 @@ fn turned(offset: (F64, F64), degrees: F64) -> (F64, F64) {
 
 // Rule 3. An unsewn copy is its motif, mirrored, turned and moved as COPIES says.
 fn expect_linked(seen: Seen, motif: [Text]) {
-  (origin, actual, expected) = (point(seen.field("at")), points(seen.strokes), points(motif))
+  (origin, actual, expected) = (in_floats(seen.origin()), points(seen.strokes), points(motif))
   expect actual.size == expected.size
   for i, (x, y) in expected {
     (dx, dy) =
@@ -131,9 +134,7 @@ fn whole(value: F64) -> Int { value.to_int() else panic("{value} is too large") 
 // Rule 5. The flags for the lines that SHOW gives now. crowding.tests checks the search itself.
 fn copy_flags(copies: Map<Text, Seen>, quilt: State) -> List<Text> {
   ids = copies.keys()
-  outlines = copies.values().map(seen => Outline(seen.strokes.map(line => {
-    points([line]).map(((x, y)) => Point { x: whole(x), y: whole(y) })
-  })))
+  outlines = copies.values().map(seen => Outline(seen.lines()))
 
   var flags = List<Text>()
   for clash in crowding.find(outlines, quilt.clearance) {
@@ -281,10 +282,6 @@ test "whatever the members do, stretches are full and alternate, and flags and s
 
 // ## Grounds
 
-fn lines_of(seen: Seen) -> List<List<Point>> {
-  seen.strokes.map(line => points([line]).map(((x, y)) => Point { x: whole(x), y: whole(y) }))
-}
-
 // Both reach beyond some of the random cloths, and they're only a millimeter apart.
 const grounds: List<Text> = [
   "GROUND field red -110,-105 -5,90 39",
@@ -295,7 +292,7 @@ fn is_row(seen: Seen) -> Bool { seen.placement == "field" or seen.placement == "
 
 // Rule 9. What SHOW should give for an unsewn row, by the plain version in rows.tests.
 fn plain_strokes(seen: Seen, obstacles: [List<Point>], quilt: State) -> List<Text> {
-  (x, y) = (whole(point(seen.field("at")).0), whole(point(seen.field("at")).1))
+  (x, y) = (seen.origin().x, seen.origin().y)
   row = if seen.placement == "field" {
     Row { level: y, from: x, to: -5, is_upright: false }
   } else {
@@ -313,7 +310,7 @@ fn plain_strokes(seen: Seen, obstacles: [List<Point>], quilt: State) -> List<Tex
 // Rule 5. Every pair is checked by itself, unsewn rows included, unless both are rows.
 fn plain_clashes(copies: Map<Text, Seen>, quilt: State) -> List<Text> {
   ids = copies.keys().filter(id => copies[id].strokes.size > 0)
-  outlines = ids.map(id => Outline(lines_of(copies[id])))
+  outlines = ids.map(id => Outline(copies[id].lines()))
   var flags = List<Text>()
   for clash in crowding.find(outlines, quilt.clearance) {
     (first, second) = (ids[clash.first], ids[clash.second])
@@ -362,7 +359,7 @@ test "whatever the members do, unsewn rows fill what's free, and sewn ones stay 
       }
     }
 
-    obstacles = after.values().filter(seen => not is_row(seen)).flat_map(seen => lines_of(seen))
+    obstacles = after.values().filter(seen => not is_row(seen)).flat_map(seen => seen.lines())
     for _, seen in after {
       if is_row(seen) and seen.field("sewn") == "no" {
         expect seen.strokes == plain_strokes(seen, obstacles, quilt)
@@ -381,8 +378,8 @@ test "whatever the members do, unsewn rows fill what's free, and sewn ones stay 
 // ## Siblings
 
 // Where a point on one copy falls on a sibling, by what COPIES says of the two.
-fn carried(at: (F64, F64), from: Seen, to: Seen) -> (F64, F64) {
-  (start, end) = (point(from.field("at")), point(to.field("at")))
+fn carried(at: FloatPoint, from: Seen, to: Seen) -> FloatPoint {
+  (start, end) = (in_floats(from.origin()), in_floats(to.origin()))
   (x, y) = turned((at.0 - start.0, at.1 - start.1), -number(from.field("turn")))
   flips = from.field("mirrored") != to.field("mirrored")
   (dx, dy) = turned((if flips { -x } else { x }, y), number(to.field("turn")))
@@ -400,7 +397,7 @@ test "a point that's moved on any copy moves to the matching place on each unsew
   ])
   before = look(edit quilt)
   id = each(before.keys().filter(key => key != "2"))
-  (x, y) = point(before[id].field("at"))
+  (x, y) = in_floats(before[id].origin())
   expect refusal(edit quilt, "MOVE {id} 1 2 {x + 11.0},{y - 23.0}") == ""
 
   after = look(edit quilt)

@@ -1,20 +1,14 @@
 import random
 import ./helpers { circle, quilt_after, refusal, send, send_all }
+import ./readings { bottom_makers }
 import ./samples { shared_quilt }
 import ./state { Instance, State }
-
-// The makers of the bottom side's copies, from left to right.
-fn bottom(quilt: State) -> Text {
-  copies = quilt.copies.all().values().filter(each => each.spot.seat is :along(:bottom, _))
-  makers: List<Text> = copies.sorted_by(each => each.spot.pose.origin.x).map(each => each.maker)
-  makers.join(" ")
-}
 
 test "a border's makers are back when its motif fits again" {
   var quilt = shared_quilt(["MOVE wave 1 3 450,0"])
   expect quilt.copies.size() == 0
   send_all(edit quilt, ["MOVE wave 1 3 45,0"])
-  expect bottom(quilt) == "mala mala sufia sufia"
+  expect bottom_makers(quilt) == "mala mala sufia sufia"
   expect send(edit quilt, "MAKERS")[..3] == [
     "maker mala stitches=40 left=40",
     "maker rina stitches=240 left=240",
@@ -24,9 +18,9 @@ test "a border's makers are back when its motif fits again" {
 
 test "a copy whose middle is where two stretches meet goes to the one further counterclockwise" {
   var quilt = shared_quilt(["MOVE wave 1 3 245,0"])
-  expect quilt.copies.size() == 4 and bottom(quilt) == "sufia"
+  expect quilt.copies.size() == 4 and bottom_makers(quilt) == "sufia"
   send_all(edit quilt, ["MOVE wave 1 3 45,0"])
-  expect bottom(quilt) == "mala mala sufia sufia"
+  expect bottom_makers(quilt) == "mala mala sufia sufia"
 }
 
 test "ASSIGN gives the whole cell that a copy has at that moment" {
@@ -37,7 +31,7 @@ test "ASSIGN gives the whole cell that a copy has at that moment" {
   ]
 
   send_all(edit quilt, ["ASSIGN rina 2", "MOVE wave 1 3 45,0"])
-  expect bottom(quilt) == "rina rina sufia sufia"
+  expect bottom_makers(quilt) == "rina rina sufia sufia"
 }
 
 test "ASSIGN of a border gives all of it, even where it's bare, except what's sewn" {
@@ -56,14 +50,14 @@ test "SEW gives a copy's whole cell to its maker" {
   expect send(edit quilt, "SEW 3", by: "sufia")[0] == "marked 1"
   send_all(edit quilt, ["MOVE wave 1 3 45,0"])
   expect send(edit quilt, "UNPICK 3", by: "sufia")[0] == "marked 1"
-  expect bottom(quilt) == "sufia sufia sufia sufia"
+  expect bottom_makers(quilt) == "sufia sufia sufia sufia"
 }
 
 test "stretches stay where they are, from the side's middle, when the cloth changes" {
   var quilt = shared_quilt(["CLOTH 300 600"])
-  expect bottom(quilt) == "sufia"
+  expect bottom_makers(quilt) == "sufia"
   send_all(edit quilt, ["CLOTH 800 600"])
-  expect bottom(quilt) == "rina mala mala sufia sufia rina"
+  expect bottom_makers(quilt) == "rina mala mala sufia sufia rina"
 }
 
 test "a border's stretches go with it when it's removed" {

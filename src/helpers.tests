@@ -49,13 +49,3 @@ pub fn quilt_of(requests: [Text], lines: [Str] = []) -> State {
 pub fn quilt_after(lines: [Str]) -> State {
   quilt_of(["COLOR red #b3261e", "COLOR blue #27346b"], lines)
 }
-
-// All that a member can read of a quilt, apart from its revision and its picture.
-pub fn readout(state: State) -> List<Text> {
-  var questions: List<Text> = ["STATUS", "DESIGN", "COPIES", "FLAGS", "THREAD", "MAKERS"]
-  for name in state.motifs.all().keys() { questions.push("SHOW {name}") }
-  for id in state.copies.all().keys() { questions.push("SHOW {id}") }
-
-  var asked = copy state
-  questions.flat_map(question => send(edit asked, question))
-}

@@ -1,5 +1,6 @@
 // These tests run the real main on a simulated network, disk and clock.
 import tasks
+import ./readings { read_quilt }
 import ./samples { bud_requests, field_requests, flower_requests, shared_requests }
 import server/scenarios {
   checkpoint, power_loss, send_sigterm, set_disk_fault, start, wait, write_bytes,
@@ -259,10 +260,9 @@ test "a slide that races with a SEW either comes first or is refused" {
   })
 }
 
-// The lines of the replies, without their revisions.
-fn read_buds(connection: Str) -> List<Text> {
-  questions = ["STATUS", "COPIES", "MAKERS", "SHOW bud", "SHOW 1", "SHOW 6"]
-  questions.map(question => send(connection, question).lines()[1..].join("\n"))
+// Leaves out the first line of each reply, which has the revision.
+fn read_over(connection: Str) -> List<Text> {
+  read_quilt(question => send(connection, question).lines()[1..].map(line => "{line}"))
 }
 
 test "a slip is put right after questions, refusals and a restart, and a watcher hears of it" {
@@ -273,9 +273,9 @@ test "a slip is put right after questions, refusals and a restart, and a watcher
   )
   with_server(() => {
     make_quilt(bud_requests)
-    before = read_buds("rina")
+    before = read_over("rina")
     expect send("rina", slip).starts_with("OK 7 ")
-    expect read_buds("rina") != before
+    expect read_over("rina") != before
     expect send("rina", "CLOTH 100 100").starts_with("ERR cramped ")
     expect send("rina", "AT 6 {back}").starts_with("ERR stale ")
 
@@ -286,7 +286,7 @@ test "a slip is put right after questions, refusals and a restart, and a watcher
     sign_in("mala", "mala")
     expect send("mala", back).starts_with("OK 8 ")
     expect receive("watcher").starts_with("NEWS 8 mala ")
-    expect read_buds("mala") == before
+    expect read_over("mala") == before
   })
 }
 

@@ -1,7 +1,8 @@
 import random
-import ./helpers { circle, quilt_after, readout, refusal, send, send_all }
+import ./helpers { circle, quilt_after, refusal, send, send_all }
 import ./layouts { Seat }
 import ./names { Name }
+import ./readings { readout }
 import ./samples { bud_quilt }
 import ./state { CopyId, State }
 

@@ -1,5 +1,6 @@
 import random
 import ./helpers { quilt_after, refusal, send, send_all }
+import ./readings { FloatPoint, in_floats, parse_whole, points_of }
 import ./samples { bud_quilt }
 
 test "the picture has a line for each copy, the right way up, and shows what's sewn and flagged" {
@@ -61,13 +62,11 @@ fn numbers(edit quilt: State) -> Map<Text, (Int, Int)> {
     text = line.cut_text("<text ").1 else continue
     [_, x, _, y, _, _, rest, ..] =
       text.split('"').list() else panic("a number has a place and a fill")
-    spots[rest[1..].cut('<').0] = (whole(x), -whole(y))
+    spots[rest[1..].cut('<').0] = (parse_whole(x), -parse_whole(y))
   }
 
   spots
 }
-
-fn whole(text: Str) -> Int { text.to_int() else panic("{text} isn't a whole number") }
 
 test "each number is on its own copy, even if that's far from its origin or is sewn" {
   var quilt =
@@ -100,18 +99,15 @@ test "copies that share an origin have their numbers apart, and a frame's is by 
   expect spots["9"] is (0, 95) | (0, -95) | (95, 0) | (-95, 0)
 }
 
-type Spot = (F64, F64)
-
-fn distance(a: Spot, b: Spot) -> F64 { ((a.0 - b.0).powi(2) + (a.1 - b.1).powi(2)).sqrt() }
+fn distance(a: FloatPoint, b: FloatPoint) -> F64 {
+  ((a.0 - b.0).powi(2) + (a.1 - b.1).powi(2)).sqrt()
+}
 
 // Walks along the strokes that SHOW gives, in steps of a fifth of a millimeter at most.
-fn spots_along(strokes: [Text]) -> List<Spot> {
-  var spots = List<Spot>()
+fn spots_along(strokes: [Text]) -> List<FloatPoint> {
+  var spots = List<FloatPoint>()
   for stroke in strokes {
-    points: List<Spot> = stroke.words().list()[3..].map(word => {
-      (F64(whole(word.cut(',').0)), F64(whole(word.cut(',').1 else "")))
-    })
-
+    points = points_of(stroke).map(point => in_floats(point))
     for i in 1..points.size {
       (a, b) = (points[i - 1], points[i])
       steps = 1 + ((5.0 * distance(a, b)).to_int() else panic("a line has a length"))

@@ -1,5 +1,6 @@
 import random
 import ./helpers { circle, quilt_after, refusal, send, send_all }
+import ./readings { readout }
 import ./samples { flower_quilt, lotus_quilt }
 import ./state { State }
 import ./names { Name }
@@ -169,12 +170,6 @@ fn random_request(edit rng: random.Rng, quilt: State) -> (Text, Name) {
   }
 }
 
-fn answers(edit quilt: State) -> List<Text> {
-  ["STATUS", "DESIGN", "COPIES", "FLAGS", "THREAD", "MAKERS", "PICTURE"].flat_map(
-    question => send(edit quilt, question)
-  )
-}
-
 test "whatever came before, placements that have slid are as if they had been made that way" {
   set_time_limit(120s)
   var rng = random.new(each(0..24))
@@ -190,7 +185,7 @@ test "whatever came before, placements that have slid are as if they had been ma
       send_all(edit slid, ["RADIUS flower {radius}", "INSET tips {corners}", "INSET edge {border}"])
     }
 
-    if step >= 15 { expect answers(edit slid) == answers(edit made) }
+    if step >= 15 { expect readout(slid) == readout(made) }
     (request, author) = random_request(edit rng, made)
     expect refusal(edit slid, request, author) == refusal(edit made, request, author)
   }
@@ -211,6 +206,6 @@ test "whatever came before, a slide there and back leaves no trace" {
     expect refusal(edit quilt, "{slide} {distance + 2 + rng.below(100)}")
       == if is_sewn { "sewn" } else { "" }
     send_all(edit quilt, ["{slide} {distance}"])
-    expect answers(edit quilt) == answers(edit twin)
+    expect readout(quilt) == readout(twin)
   }
 }

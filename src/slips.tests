@@ -1,7 +1,8 @@
 import random
 import ./geometry { Point }
-import ./helpers { circle, quilt_after, readout, refusal, send, send_all }
+import ./helpers { circle, quilt_after, refusal, send, send_all }
 import ./names { Name }
+import ./readings { points_of, readout }
 import ./samples { bud_quilt }
 import ./state { State }
 
@@ -103,13 +104,7 @@ fn Handle.move_to(self, to: Point) -> Text { "MOVE {@target} {@stroke} {@positio
 
 // Returns the stroke's points as SHOW gives them.
 fn Handle.points(self, edit quilt: State) -> List<Point> {
-  send(edit quilt, "SHOW {@target}")[@stroke - 1].words().list()[3..].map(word => {
-    (x, y) = word.cut(',')
-    Point {
-      x: x.to_int() else panic("{word} has no x"),
-      y: y?.to_int() else panic("{word} has no y"),
-    }
-  })
+  points_of(send(edit quilt, "SHOW {@target}")[@stroke - 1])
 }
 
 fn Handle.point(self, edit quilt: State) -> Point { @points(edit quilt)[@position - 1] }

@@ -1,4 +1,5 @@
 import ./helpers { quilt_after, refusal, send, send_all }
+import ./readings { bottom_copies, bottom_makers }
 
 // The bottom of the border has five cells of 100 mm, which hold copies 1 to 5.
 fn bordered(ending: Str = "") -> State {
@@ -6,14 +7,8 @@ fn bordered(ending: Str = "") -> State {
 }
 
 // Where the first stroke of each copy on the bottom side starts and ends, from left to right.
-fn bottom_side(quilt: State) -> List<(Int, Int)> {
-  var ends = List<(Int, Int)>()
-  for figure in quilt.figures() {
-    points = figure.motif.strokes[0].placed(figure.instance.spot.pose)
-    if figure.instance.spot.seat is :along(:bottom, _) { ends.push((points[0].x, points[1].x)) }
-  }
-
-  ends.sorted()
+fn bottom_ends(quilt: State) -> List<(Int, Int)> {
+  bottom_copies(quilt).map(figure => (figure.lines()[0][0].x, figure.lines()[0][1].x))
 }
 
 test "an edit reaches every sibling but the sewn one, until that's unpicked" {
@@ -34,22 +29,22 @@ test "an edit reaches every sibling but the sewn one, until that's unpicked" {
 test "a border is refitted on each side of its sewn copies" {
   var quilt = bordered()
   send_all(edit quilt, ["SEW 3", "MOVE wave 1 2 40,20"])
-  expect bottom_side(quilt)
+  expect bottom_ends(quilt)
     == [(-237, -197), (-170, -130), (-103, -63), (-40, 40), (63, 103), (130, 170), (197, 237)]
 
   send_all(edit quilt, ["MOVE wave 1 2 100,20"])
-  expect bottom_side(quilt) == [(-200, -100), (-40, 40), (100, 200)]
+  expect bottom_ends(quilt) == [(-200, -100), (-40, 40), (100, 200)]
 
   send_all(edit quilt, ["UNPICK 3"])
-  expect bottom_side(quilt) == [(-238, -138), (-113, -13), (12, 112), (137, 237)]
+  expect bottom_ends(quilt) == [(-238, -138), (-113, -13), (12, 112), (137, 237)]
 }
 
 test "sewing a copy doesn't disturb the others at the next refit" {
   var quilt = bordered("MIRRORED")
   send_all(edit quilt, ["MOVE wave 1 2 51,20"])
-  (before, ids) = (bottom_side(quilt), quilt.copies.all().keys())
+  (before, ids) = (bottom_ends(quilt), quilt.copies.all().keys())
   send_all(edit quilt, ["SEW {each(ids)}", "DYE wave 1 blue"])
-  expect (bottom_side(quilt), quilt.copies.all().keys()) == (before, ids)
+  expect (bottom_ends(quilt), quilt.copies.all().keys()) == (before, ids)
 }
 
 test "nothing else can be done to a sewn copy, or to the cloth under it" {
@@ -164,9 +159,7 @@ fn makers_of_old_quilt(lines: [(Str, Name)]) -> Text {
   quilt.gifts.clear()
 
   for (line, author) in lines { expect refusal(edit quilt, line, author) == "" }
-  copies = quilt.copies.all().values().filter(each => each.spot.seat is :along(:bottom, _))
-  makers: List<Text> = copies.sorted_by(each => each.spot.pose.origin.x).map(each => each.maker)
-  makers.join(" ")
+  bottom_makers(quilt)
 }
 
 test "in an old quilt each copy's cell is its maker's, and the rest is the border's own maker's" {
@@ -189,9 +182,8 @@ test "in an old quilt each copy's cell is its maker's, and the rest is the borde
 // The bottom side from left to right, as d for a plain copy and b for a mirrored one. Sewn copies
 // are in capitals.
 fn facings(quilt: State) -> Text {
-  copies = quilt.copies.all().values().filter(each => each.spot.seat is :along(:bottom, _))
-  letters: List<Text> = copies.sorted_by(each => each.spot.pose.origin.x).map(each => {
-    match (each.spot.pose.is_mirrored, each.is_sewn()) {
+  letters: List<Text> = bottom_copies(quilt).map(figure => {
+    match (figure.instance.spot.pose.is_mirrored, figure.instance.is_sewn()) {
       (false, false) => "d"
       (false, true) => "D"
       (true, false) => "b"
