@@ -1,5 +1,6 @@
 import random
-import ./helpers { circle, quilt_after, refusal, send, send_all }
+import ./busy { Pick, Request, busy_quilt, move_wave, random_cloth, unpick_all }
+import ./helpers { circle, refusal, send, send_all }
 import ./readings { bottom_makers }
 import ./samples { shared_quilt }
 import ./state { Instance, State }
@@ -77,44 +78,24 @@ test "a ring that's added beside a shared border is all its own maker's" {
 
 const border_names: List<Text> = ["edge", "hem"]
 
-// Two borders, a ring and the corners share one motif.
-fn busy_quilt() -> State {
-  quilt_after([
-    "CLOTH 400 300",
-    "MOTIF wave red -20,0 0,20 20,0",
-    "BORDER edge wave 20 40 7",
-    "BORDER hem wave 50 0 30 MIRRORED",
-    "RING flower wave 0,0 30 3 0",
-    "CORNERS tips wave 30",
-  ])
-}
-
 // About one in five is too wide for some side.
 fn random_move(edit rng: random.Rng) -> Text {
-  "MOVE wave 1 3 {rng.below(if rng.below(3) == 0 { 600 } else { 70 })},0"
+  move_wave(rng.below(if rng.below(3) == 0 { 600 } else { 70 }))
 }
 
-fn random_cloth(edit rng: random.Rng) -> Text {
-  "CLOTH {102 + 2 * rng.below(200)} {102 + 2 * rng.below(200)}"
-}
-
-// Returns some requests, each with its sender.
-fn random_step(edit rng: random.Rng, quilt: State) -> List<(Text, Name)> {
-  copies = quilt.copies.all().to_list()
-  ((id, instance), other) = (copies[rng.below(copies.size)], copies[rng.below(copies.size)].0)
-  (member, border) = (circle[rng.below(3)], border_names[rng.below(2)])
-  sewn = copies.filter(((_, each)) => each.is_sewn())
+fn random_step(edit rng: random.Rng, quilt: State) -> List<Request> {
+  (pick, other) = (Pick(edit rng, quilt), Pick(edit rng, quilt).id)
+  (member, border) = (pick.member, border_names[rng.below(2)])
+  sewn = quilt.copies.all().to_list().filter(((_, each)) => each.is_sewn())
   match rng.below(17) {
     0..=3 => [(random_move(edit rng), member)]
-    4..=7 => [("ASSIGN {member} {id} {other}", "rina")]
-    8 => [("ASSIGN {member} {border} {id}", "rina")]
-    9 | 10 => [("SEW {id}", instance.maker)]
+    4..=7 => [("ASSIGN {member} {pick.id} {other}", "rina")]
+    8 => [("ASSIGN {member} {border} {pick.id}", "rina")]
+    9 | 10 => [pick.sew()]
     11 => [("SEW {border}", member)]
     12 => sewn.first_items(1).map(((first, each)) => ("UNPICK {first}", each.maker))
-    13 | 14 => {
-      unpicks: List<(Text, Name)> = circle.map(each => ("UNPICK edge hem flower tips", each))
-      unpicks + [(random_cloth(edit rng), member)]
-    }
+    13 | 14 =>
+      circle.map(each => unpick_all(quilt, each)) + [(random_cloth(edit rng, 102, 200), member)]
     15 => [("INSET {border} {rng.below(51)}", member)]
     else => [("REMOVE PLACEMENT edge", member), ("BORDER edge wave 20 40 7", member)]
   }
@@ -136,7 +117,10 @@ test "whatever came before, a slip that's put right leaves every copy's place, m
     expect send(edit quilt, "COPIES") == before
 
     cloth: Text = "CLOTH {quilt.cloth.width} {quilt.cloth.height}"
-    if refusal(edit quilt, random_cloth(edit rng)) != "sewn" { send_all(edit quilt, [cloth]) }
+    if refusal(edit quilt, random_cloth(edit rng, 102, 200)) != "sewn" {
+      send_all(edit quilt, [cloth])
+    }
+
     expect send(edit quilt, "COPIES") == before
   }
 }

@@ -1,5 +1,6 @@
 import random
-import ./helpers { circle, quilt_after, refusal, send, send_all }
+import ./busy { Pick, Request, busy_quilt, move_wave, unpick_all }
+import ./helpers { refusal, send, send_all }
 import ./layouts { Seat }
 import ./names { Name }
 import ./readings { readout }
@@ -27,6 +28,12 @@ test "a border doesn't get its old numbers once another change has come between"
   expect send(edit quilt, "COPIES").has(malas_copy(17))
 }
 
+test "a slide there and back comes between too" {
+  var quilt =
+    bud_quilt(["MOVE bud 1 3 40,0", "INSET tips 30", "INSET tips 20", "MOVE bud 1 3 15,0"])
+  expect send(edit quilt, "COPIES").has(malas_copy(17))
+}
+
 test "a border doesn't get its old numbers from just some of its cells, or when it's made again" {
   var resized = bud_quilt(["CLOTH 280 300", "CLOTH 400 340"])
   expect send(edit resized, "COPIES").any(line => line.starts_with("copy 7 edge at=-25,-160 "))
@@ -44,17 +51,16 @@ test "the cells that a border had before an UNPICK bring back its numbers too" {
 
 // ## Random histories
 
-// Returns a request with its sender. There are few sizes, so a border often gets its cells back,
-// and often gets only some of them.
-fn random_request(edit rng: random.Rng, quilt: State) -> (Text, Name) {
-  copies = quilt.copies.all().to_list()
-  ((id, instance), member) = (copies[rng.below(copies.size)], circle[rng.below(3)])
+// There are few sizes, so a border often gets its cells back, and often gets only some of them.
+fn random_request(edit rng: random.Rng, quilt: State) -> Request {
+  pick = Pick(edit rng, quilt)
+  (member, maker) = (pick.member, pick.instance.maker)
   match rng.below(20) {
-    0..=7 => ("MOVE wave 1 3 {[20, 21, 50, 500][rng.below(4)]},0", member)
+    0..=7 => (move_wave([20, 21, 50, 500][rng.below(4)]), member)
     8..=11 => ("CLOTH {[400, 560][rng.below(2)]} {[300, 180][rng.below(2)]}", member)
-    12 => ("ASSIGN {member} {id}", member)
-    13 => ("SEW {if rng.below(2) == 0 { "{id}" } else { "edge" }}", instance.maker)
-    14..=16 => ("UNPICK edge hem tips", instance.maker)
+    12 => pick.assign()
+    13 => if rng.below(2) == 0 { pick.sew() } else { ("SEW edge", maker) }
+    14..=16 => unpick_all(quilt, maker)
     17 => ("INSET hem {rng.below(51)}", member)
     _ if quilt.placements.has("edge") => ("REMOVE PLACEMENT edge", member)
     else => ("BORDER edge wave 20 40 7", member)
@@ -68,14 +74,7 @@ fn numbers_in(quilt: State, placement: Name) -> Map<Seat, CopyId> {
 test "whatever the members do, numbers come back when the cells do at once, and at no other time" {
   set_time_limit(120s)
   var rng = random.new(each(0..12)), highest = 0, returns = 0
-  var quilt = quilt_after([
-    "CLOTH 400 300",
-    "MOTIF wave red -20,0 0,20 20,0",
-    "CORNERS tips wave 30",
-    "BORDER edge wave 20 40 7",
-    "BORDER hem wave 50 0 30 MIRRORED",
-  ])
-  var two_ago = copy quilt
+  var quilt = busy_quilt(), two_ago = copy quilt
   for _ in 0..150 {
     before = copy quilt
     for id in before.copies.all().keys() { highest = max(highest, Int(id)) }

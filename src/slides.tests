@@ -1,9 +1,9 @@
 import random
-import ./helpers { circle, quilt_after, refusal, send, send_all }
+import ./busy { Distances, Pick, Request, busy_quilt, move_wave, random_cloth, unpick_all }
+import ./helpers { circle, refusal, send, send_all }
 import ./readings { readout }
 import ./samples { flower_quilt, lotus_quilt }
 import ./state { State }
-import ./names { Name }
 
 test "a ring's copies slide, and keep their numbers, turns, mirroring and makers" {
   var quilt = flower_quilt(["ASSIGN mala 2-3"])
@@ -145,44 +145,57 @@ test "the lotus sample's halo slides clear of longer petals" {
 
 // ## Random histories
 
-// The ring's copies are at odd angles, so their places are rounded.
-fn busy_quilt(radius: Int, corners: Int, border: Int) -> State {
-  quilt_after([
-    "CLOTH 400 300",
-    "MOTIF wave red -20,0 0,20 31,0",
-    "RING flower wave 7,-3 {radius} 7 13 MIRRORED",
-    "CORNERS tips wave {corners} MIRRORED",
-    "BORDER edge wave {border} 40 7 MIRRORED",
-    "GROUND field blue -90,-140 90,140 70",
-  ])
+const start = Distances { flower: 30, tips: 20, edge: 10, hem: 40 }
+
+// The wave is lopsided, so it matters which copies are mirrored.
+fn quilt_to_slide(at: Distances) -> State {
+  var quilt = busy_quilt(wave: "-20,0 0,20 31,0", at: at)
+  send_all(edit quilt, ["GROUND field blue -90,-140 90,140 70"])
+  quilt
 }
 
-// Returns a request with its sender. It doesn't depend on where the copies are, and sews no row.
-fn random_request(edit rng: random.Rng, quilt: State) -> (Text, Name) {
-  copies = quilt.copies.all().to_list().filter(((_, each)) => not each.is_row())
-  ((id, instance), member) = (copies[rng.below(copies.size)], circle[rng.below(3)])
+// Each placement's slide, and the distance that takes it there.
+fn slides_to(at: Distances) -> List<(Text, Int)> {
+  [
+    ("RADIUS flower", at.flower),
+    ("INSET tips", at.tips),
+    ("INSET edge", at.edge),
+    ("INSET hem", at.hem),
+  ]
+}
+
+// It doesn't depend on where the copies are, and sews no row.
+fn random_request(edit rng: random.Rng, quilt: State) -> Request {
+  pick = Pick(edit rng, quilt, includes_rows: false)
   match rng.below(10) {
-    0..=2 => ("MOVE wave 1 3 {rng.below(if rng.below(4) == 0 { 400 } else { 70 })},0", member)
-    3..=5 => ("ASSIGN {member} {id}", member)
-    6 => ("SEW {id}", instance.maker)
-    7 => ("CLOTH {300 + 2 * rng.below(100)} {300 + 2 * rng.below(100)}", member)
-    else => ("UNPICK flower tips edge", member)
+    0..=2 => (move_wave(rng.below(if rng.below(4) == 0 { 400 } else { 70 })), pick.member)
+    3..=5 => pick.assign()
+    6 => pick.sew()
+    7 => (random_cloth(edit rng, 300, 100), pick.member)
+    else => unpick_all(quilt, pick.member)
   }
 }
 
 test "whatever came before, placements that have slid are as if they had been made that way" {
   set_time_limit(120s)
   var rng = random.new(each(0..24))
-  (radius, corners, border) = (rng.below(2_501), rng.below(150), rng.below(150))
-  var slid = busy_quilt(30, 20, 10), made = busy_quilt(radius, corners, border)
+  end = Distances {
+    flower: rng.below(2_501),
+    tips: rng.below(150),
+    edge: rng.below(150),
+    hem: rng.below(150),
+  }
+
+  var slid = quilt_to_slide(start), made = quilt_to_slide(end)
   for step in 0..30 {
     if step == 15 {
       for member in circle {
-        _ = send(edit slid, "UNPICK flower tips edge", member)
-        _ = send(edit made, "UNPICK flower tips edge", member)
+        (unpick, _) = unpick_all(made, member)
+        _ = send(edit slid, unpick, member)
+        _ = send(edit made, unpick, member)
       }
 
-      send_all(edit slid, ["RADIUS flower {radius}", "INSET tips {corners}", "INSET edge {border}"])
+      for (slide, distance) in slides_to(end) { send_all(edit slid, ["{slide} {distance}"]) }
     }
 
     if step >= 15 { expect readout(slid) == readout(made) }
@@ -194,18 +207,21 @@ test "whatever came before, placements that have slid are as if they had been ma
 // Rule 8. The twin is never slid, so a trace that only a later refit shows is caught too.
 test "whatever came before, a slide there and back leaves no trace" {
   set_time_limit(120s)
-  var rng = random.new(each(100..112)), quilt = busy_quilt(30, 20, 10), twin = copy quilt
-  slides: List<(Text, Int)> = [("RADIUS flower", 30), ("INSET tips", 20), ("INSET edge", 10)]
-  for _ in 0..30 {
+  var rng = random.new(each(100..112)), quilt = quilt_to_slide(start), twin = copy quilt
+  slides = slides_to(start)
+  for _ in 0..40 {
     (request, author) = random_request(edit rng, quilt)
     expect send(edit quilt, request, author) == send(edit twin, request, author)
 
-    (slide, distance) = slides[rng.below(3)]
+    (slide, distance) = slides[rng.below(slides.size)]
     name = slide.cut(' ').1 else panic("a slide names a placement")
     is_sewn = send(edit quilt, "COPIES {name}").any(line => line.ends_with(" sewn=yes"))
     expect refusal(edit quilt, "{slide} {distance + 2 + rng.below(100)}")
       == if is_sewn { "sewn" } else { "" }
     send_all(edit quilt, ["{slide} {distance}"])
     expect readout(quilt) == readout(twin)
+
+    // The slides have come between this request and the next, so something has to for the twin too.
+    send_all(edit twin, ["CLEARANCE 3"])
   }
 }

@@ -1,7 +1,7 @@
 import random
+import ./busy { Pick, Request, busy_quilt, unpick_all }
 import ./geometry { Point }
 import ./helpers { circle, quilt_after, refusal, send, send_all }
-import ./names { Name }
 import ./readings { points_of, readout }
 import ./samples { bud_quilt }
 import ./state { State }
@@ -82,19 +82,11 @@ test "a slip isn't put right once another change has come between" {
 
 // ## Random histories
 
-// The copies are turned and mirrored every way. Stroke 1 is closed, and stroke 2 only looks closed
-// on some of them.
-fn busy_quilt() -> State {
-  quilt_after([
-    "CLOTH 300 200",
-    "MOTIF wave red -20,0 0,20 20,0 -20,0",
-    "DRAW wave blue 1,5 9,9 -4,12 2,5",
-    "RING flower wave 7,-3 30 7 13 MIRRORED",
-    "CORNERS tips wave 30",
-    "BORDER edge wave 20 40 7",
-    "BORDER hem wave 50 0 30 MIRRORED",
-    "GROUND field blue -90,-40 90,40 40",
-  ])
+// Stroke 1 is closed, and stroke 2 only looks closed on some of the copies.
+fn quilt_to_slip() -> State {
+  var quilt = busy_quilt(wave: "-20,0 0,20 20,0 -20,0", cloth: "300 200")
+  send_all(edit quilt, ["DRAW wave blue 1,5 9,9 -4,12 2,5", "GROUND field blue -90,-40 90,40 40"])
+  quilt
 }
 
 // One point of one stroke, on the motif or on a copy.
@@ -132,15 +124,14 @@ fn random_point(edit rng: random.Rng, near: Point, reach: Int) -> Point {
 
 // Edits on turned copies leave the motif's points between whole millimeters.
 fn make_random_change(edit rng: random.Rng, edit quilt: State) {
-  copies = quilt.copies.all().to_list()
-  ((id, instance), member) = (copies[rng.below(copies.size)], circle[rng.below(3)])
+  pick = Pick(edit rng, quilt)
   handle = random_handle(edit rng, editable_copies(quilt))
-  (request, author): (Text, Name) = match rng.below(8) {
-    0..=2 => (handle.move_to(random_point(edit rng, handle.point(edit quilt), 6)), member)
-    3 | 4 => ("ASSIGN {member} {id}", member)
-    5 => ("SEW {id}", instance.maker)
-    6 => ("UNPICK flower tips edge hem field", member)
-    else => ("INSET edge {rng.below(40)}", member)
+  (request, author): Request = match rng.below(8) {
+    0..=2 => (handle.move_to(random_point(edit rng, handle.point(edit quilt), 6)), pick.member)
+    3 | 4 => pick.assign()
+    5 => pick.sew()
+    6 => unpick_all(quilt, pick.member)
+    else => ("INSET edge {rng.below(40)}", pick.member)
   }
 
   _ = send(edit quilt, request, author)
@@ -148,7 +139,7 @@ fn make_random_change(edit rng: random.Rng, edit quilt: State) {
 
 test "whatever came before, a MOVE to where any copy shows the point leaves the quilt as it is" {
   set_time_limit(120s)
-  var rng = random.new(each(0..6)), quilt = busy_quilt()
+  var rng = random.new(each(0..6)), quilt = quilt_to_slip()
   for _ in 0..30 {
     before = copy quilt
     handle = random_handle(edit rng, editable_copies(quilt))
@@ -170,7 +161,7 @@ fn random_slip(edit rng: random.Rng, points: [Point], from: Point) -> Point {
 
 test "whatever came before, a point that's moved and at once moved back leaves the quilt as it was" {
   set_time_limit(120s)
-  var rng = random.new(each(100..110)), quilt = busy_quilt()
+  var rng = random.new(each(100..110)), quilt = quilt_to_slip()
   for step in 0..30 {
     make_random_change(edit rng, edit quilt)
     send_all(edit quilt, ["CLEARANCE 3"])  // So that what follows can't put that change right.
@@ -191,7 +182,7 @@ test "whatever came before, a point that's moved and at once moved back leaves t
 
 test "whatever came before, any other MOVE after a slip is made as if a change had come between" {
   set_time_limit(120s)
-  var rng = random.new(each(200..206)), quilt = busy_quilt()
+  var rng = random.new(each(200..206)), quilt = quilt_to_slip()
   for _ in 0..30 {
     make_random_change(edit rng, edit quilt)
 
