@@ -56,3 +56,17 @@ class Client:
 
 def name(prefix, number):
     return f"{prefix}{number}".ljust(100, "x")
+
+
+def border_of_dashes(points):
+    """Returns a client whose quilt has 5,000 copies in one border. Each has this many points."""
+    client = Client()
+    dash = "MOTIF dash red" + " 0,0 2,0" * (points // 2)
+    for request in ["CLOTH 5000 5000", "COLOR red #ff0000", dash]:
+        client.ask(request)
+    assert client.ask("BORDER edge dash 10 0 2")[-1].startswith("quilt copies=5000 ")
+    return client
+
+
+def assign_every_other(client, maker, first):
+    client.ask(f"ASSIGN {maker} " + " ".join(str(i) for i in range(first, 5_001, 2)))

@@ -4,7 +4,7 @@ largest quilt that the limits allow."""
 import socket
 import xml.etree.ElementTree as xml
 
-from harness import MAKERS, SAMPLE, Client, name, server
+from harness import MAKERS, SAMPLE, Client, assign_every_other, border_of_dashes, name, server
 
 
 def sample_with_many_watchers():
@@ -84,12 +84,9 @@ def most_stretches_a_slip_and_a_kill():
         return sorted(line.split(" ", 2)[2] for line in client.ask("COPIES"))
 
     with server("stretches"):
-        client = Client()
-        for request in ["CLOTH 5000 5000", "COLOR red #ff0000", "MOTIF dash red 0,0 2,0"]:
-            client.ask(request)
-        assert client.ask("BORDER edge dash 10 0 2")[-1].startswith("quilt copies=5000 ")
+        client = border_of_dashes(points=2)
         for first, maker in enumerate(MAKERS, 1):
-            client.ask(f"ASSIGN {maker} " + " ".join(str(i) for i in range(first, 5_001, 2)))
+            assign_every_other(client, maker, first)
         before = places_and_makers()
         client.ask("MOVE dash 1 2 2500,0")
         client.ask("CLOTH 100 100")
@@ -105,11 +102,8 @@ def most_stretches_a_slip_and_a_kill():
 def largest_slides_and_a_kill():
     queries = ["STATUS", "DESIGN", "COPIES", "FLAGS", "MAKERS"]
     with server("slides"):
-        client = Client()
-        for request in ["CLOTH 5000 5000", "COLOR red #ff0000", "MOTIF dash red" + " 0,0 2,0" * 25]:
-            client.ask(request)
-        assert client.ask("BORDER edge dash 10 0 2")[-1].startswith("quilt copies=5000 ")
-        client.ask(f"ASSIGN {MAKERS[0]} " + " ".join(str(i) for i in range(1, 5_001, 2)))
+        client = border_of_dashes(points=50)
+        assign_every_other(client, MAKERS[0], 1)
         before = [client.ask(query) for query in queries]
         client.ask("INSET edge 2499")
 

@@ -1,16 +1,13 @@
 #!/usr/bin/env python3
 """Puts slips right on the largest quilt that the limits allow, through the built server."""
-from harness import MAKERS, Client, server
+from harness import MAKERS, Client, assign_every_other, border_of_dashes, server
 
 
 def largest_slips_and_a_kill():
     queries = ["STATUS", "COPIES", "FLAGS", "MAKERS", "SHOW dash"]
     with server("slips"):
-        client = Client()
-        for request in ["CLOTH 5000 5000", "COLOR red #ff0000", "MOTIF dash red" + " 0,0 2,0" * 25]:
-            client.ask(request)
-        assert client.ask("BORDER edge dash 10 0 2")[-1].startswith("quilt copies=5000 ")
-        client.ask(f"ASSIGN {MAKERS[0]} " + " ".join(str(i) for i in range(1, 5_001, 2)))
+        client = border_of_dashes(points=50)
+        assign_every_other(client, MAKERS[0], 1)
         before = [client.ask(query) for query in queries]
         point = client.ask("SHOW 1")[0].split()[4]
         assert client.ask("MOVE 1 1 2 0,-2490")[-1].startswith("quilt copies=4 ")
