@@ -1,4 +1,6 @@
 import ./helpers { quilt_after, refusal, send, send_all }
+import ./readings { bottom_copies }
+import ./samples { bordered }
 import ./state { State }
 
 test "any run of cells divides into the same cells again" {
@@ -16,9 +18,7 @@ test "any run of cells divides into the same cells again" {
 }
 
 // The short sides have 200 mm for motifs that take 100, and the long sides have 300.
-fn bordered(ending: Str) -> State {
-  quilt_after(["CLOTH 400 500", "MOTIF wave red 0,0 80,20", "BORDER edge wave 30 100 20 {ending}"])
-}
+fn small_border(ending: Str = "") -> State { bordered(ending, cloth: "400 500") }
 
 fn strokes(edit quilt: State) -> List<Text> {
   ids = quilt.copies.all().keys()
@@ -26,7 +26,7 @@ fn strokes(edit quilt: State) -> List<Text> {
 }
 
 test "a border goes counterclockwise from the bottom left, with its motifs' tops inward" {
-  var quilt = bordered("")
+  var quilt = small_border()
   expect strokes(edit quilt) == [
     "-90,-220 -10,-200", "10,-220 90,-200",
     "170,-140 150,-60", "170,-40 150,40", "170,60 150,140",
@@ -36,12 +36,12 @@ test "a border goes counterclockwise from the bottom left, with its motifs' tops
 }
 
 test "every other motif of a mirrored border is turned over within its own cell" {
-  var quilt = bordered("MIRRORED")
+  var quilt = small_border("MIRRORED")
   expect strokes(edit quilt)[..2] == ["-90,-220 -10,-200", "90,-220 10,-200"]
 }
 
 test "a border is refitted when its motif or the cloth changes" {
-  var quilt = bordered("")
+  var quilt = small_border()
   send_all(edit quilt, ["MOVE wave 1 2 81,20"])
   expect quilt.copies.size() == 1 + 2 + 1 + 2
   expect strokes(edit quilt)[0] == "-41,-220 40,-200"
@@ -54,7 +54,7 @@ test "a border is refitted when its motif or the cloth changes" {
 }
 
 test "an edit that doesn't change a motif's width leaves its copies in their places" {
-  var quilt = bordered("MIRRORED")
+  var quilt = small_border("MIRRORED")
   before = send(edit quilt, "COPIES")
   send_all(edit quilt, ["DRAW 4 blue 160,0 120,5"])
   expect send(edit quilt, "COPIES") == before
@@ -62,7 +62,7 @@ test "an edit that doesn't change a motif's width leaves its copies in their pla
 }
 
 test "a bad border is refused" {
-  var quilt = bordered("")
+  var quilt = small_border()
   send_all(edit quilt, ["MOTIF bar red 0,0 0,9"])
   for (line, reason) in [
     ("BORDER more wave 30 100 0", "bad"),
@@ -75,4 +75,43 @@ test "a bad border is refused" {
   ] {
     expect (line, refusal(edit quilt, line)) == (line, reason)
   }
+}
+
+// ## Mirrored borders
+
+// The bottom side from left to right, as d for a plain copy and b for a mirrored one. Sewn copies
+// are in capitals.
+fn facings(quilt: State) -> Text {
+  letters: List<Text> = bottom_copies(quilt).map(figure => {
+    match (figure.instance.spot.pose.is_mirrored, figure.instance.is_sewn()) {
+      (false, false) => "d"
+      (false, true) => "D"
+      (true, false) => "b"
+      (true, true) => "B"
+    }
+  })
+
+  letters.join("")
+}
+
+// The bottom of the border starts with ten cells of 50 mm, which hold copies 1 to 10.
+fn mirrored_after(lines: [Str]) -> Text {
+  var quilt =
+    quilt_after(["CLOTH 600 600", "MOTIF f red 0,0 40,0 40,20", "BORDER b f 20 50 10 MIRRORED"])
+  send_all(edit quilt, lines)
+  facings(quilt)
+}
+
+test "a mirrored border alternates on both sides of a sewn copy" {
+  expect mirrored_after(["SEW 5"]) == "dbdbDbdbdb"
+  expect mirrored_after(["SEW 5", "MOVE f 1 2 50,0"]) == "bdbDbdbd"
+  expect mirrored_after(["SEW 6", "MOVE f 1 2 50,0"]) == "bdbdBdbd"
+  expect mirrored_after(["SEW 1", "MOVE f 1 2 50,0"]) == "Dbdbdbdb"
+  expect mirrored_after(["SEW 10", "MOVE f 1 2 50,0"]) == "dbdbdbdB"
+  expect mirrored_after(["SEW 5", "MOVE f 1 2 50,0", "UNPICK 5"]) == "dbdbdbdb"
+}
+
+test "where the copies between two sewn ones can't alternate, only the last pair is alike" {
+  expect mirrored_after(["SEW 2 7", "MOVE f 1 2 50,0"]) == "BdbdDbd"
+  expect mirrored_after(["SEW 2 7", "MOVE f 1 2 60,0"]) == "BdbDbd"
 }

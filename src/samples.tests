@@ -1,5 +1,5 @@
 // The quilts that several files' tests start from. main.tests sends the same requests to a server.
-import ./helpers { quilt_of }
+import ./helpers { quilt_after, quilt_of }
 import ./names { Name }
 import ./state { State }
 
@@ -55,6 +55,11 @@ pub fn shared_requests(partner: Name) -> List<Text> {
 }
 
 pub fn shared_quilt(lines: [Str] = []) -> State { quilt_of(shared_requests("sufia"), lines) }
+
+// On this cloth, the bottom of the border has five cells of 100 mm, which hold copies 1 to 5.
+pub fn bordered(ending: Str = "", cloth: Str = "700 400") -> State {
+  quilt_after(["CLOTH {cloth}", "MOTIF wave red 0,0 80,20", "BORDER edge wave 30 100 20 {ending}"])
+}
 
 const lotus: [u8] = embed "../designs/lotus.txt"
 
