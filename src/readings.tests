@@ -29,6 +29,8 @@ pub fn readout(state: State) -> List<Text> {
 
 pub fn parse_whole(text: Str) -> Int { text.to_int() else panic("{text} isn't a whole number") }
 
+pub fn parse_float(text: Str) -> F64 { text.to_float() else panic("{text} isn't a number") }
+
 pub fn parse_point(word: Str) -> Point {
   (x, y) = word.cut(',')
   Point { x: parse_whole(x), y: parse_whole(y else "") }
@@ -43,6 +45,43 @@ pub fn points_of(stroke: Str) -> List<Point> {
 pub type FloatPoint = (F64, F64)
 
 pub fn in_floats(point: Point) -> FloatPoint { (F64(point.x), F64(point.y)) }
+
+pub fn float_points(strokes: [Text]) -> List<FloatPoint> {
+  strokes.flat_map(stroke => points_of(stroke)).map(point => in_floats(point))
+}
+
+pub fn turned(offset: FloatPoint, degrees: F64) -> FloatPoint {
+  (x, y) = offset
+  (sin, cos) = (degrees.to_radians().sin(), degrees.to_radians().cos())
+  (x * cos - y * sin, x * sin + y * cos)
+}
+
+// ## Each copy
+
+// What COPIES and SHOW say about one copy.
+pub data Seen { placement: Text, fields: Map<Text, Text>, strokes: List<Text> }
+
+pub fn Seen.field(self, name: Str) -> Text { @fields.get(name) else panic("COPIES has no {name}") }
+
+pub fn Seen.origin(self) -> Point { parse_point(@field("at")) }
+
+pub fn Seen.turn(self) -> F64 { parse_float(@field("turn")) }
+
+pub fn Seen.lines(self) -> List<List<Point>> { @strokes.map(stroke => points_of(stroke)) }
+
+// Every copy, by its number.
+pub fn look(edit quilt: State) -> Map<Text, Seen> {
+  var copies = Map<Text, Seen>()
+  for line in send(edit quilt, "COPIES") {
+    words = line.words().list()
+    var fields = Map<Text, Text>()
+    for word in words[3..] { fields[word.cut('=').0] = word.cut('=').1 else "" }
+    strokes = send(edit quilt, "SHOW {words[1]}")
+    copies[words[1]] = Seen { placement: words[2], fields, strokes }
+  }
+
+  copies
+}
 
 // ## The bottom of a border
 

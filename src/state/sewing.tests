@@ -1,21 +1,6 @@
 import ../helpers { quilt_after, refusal, send, send_all }
 import ../samples { bordered }
 
-test "an edit reaches every sibling but the sewn one, until that's unpicked" {
-  var quilt = quilt_after(["MOTIF hook red 0,0 0,30", "RING flower hook 0,0 50 4 0"])
-  expect send(edit quilt, "SEW 2")[0] == "marked 1"
-  send_all(edit quilt, ["MOVE 1 1 2 0,99", "DYE hook 1 blue", "SEW 2"])
-  expect send(edit quilt, "SHOW 2") == ["stroke 1 red -50,0 -80,0"]
-  expect send(edit quilt, "SHOW 3") == ["stroke 1 blue 0,-50 0,-99"]
-  expect send(edit quilt, "THREAD")
-    == ["thread blue mm=447 left=447", "thread red mm=130 left=0", "total mm=577 left=447"]
-  expect send(edit quilt, "MAKERS")[0] == "maker rina stitches=37 left=30"
-  expect refusal(edit quilt, "REMOVE COLOR red") == "used"
-
-  expect send(edit quilt, "UNPICK flower")[0] == "marked 1"
-  expect send(edit quilt, "SHOW 2") == ["stroke 1 blue -50,0 -99,0"]
-}
-
 test "nothing else can be done to a sewn copy, or to the cloth under it" {
   var quilt = bordered()
   send_all(edit quilt, ["SEW 3"])

@@ -1,9 +1,8 @@
 import random
-import ./busy { Distances, Pick, Request, busy_quilt, move_wave, random_cloth, unpick_all }
-import ./helpers { circle, refusal, send, send_all }
-import ./readings { readout }
-import ./samples { flower_quilt, lotus_quilt }
-import ./state { State }
+import ../busy { Distances, Pick, Request, busy_quilt, move_wave, random_cloth, unpick_all }
+import ../helpers { circle, refusal, send, send_all }
+import ../readings { readout }
+import ../samples { flower_quilt, lotus_quilt }
 
 test "a ring's copies slide, and keep their numbers, turns, mirroring and makers" {
   var quilt = flower_quilt(["ASSIGN mala 2-3"])

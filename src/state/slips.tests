@@ -1,10 +1,8 @@
 import random
-import ./busy { Pick, Request, busy_quilt, unpick_all }
-import ./geometry { Point }
-import ./helpers { circle, quilt_after, refusal, send, send_all }
-import ./readings { points_of, readout }
-import ./samples { bud_quilt }
-import ./state { State }
+import ../busy { Pick, Request, busy_quilt, unpick_all }
+import ../helpers { circle, quilt_after, refusal, send, send_all }
+import ../readings { points_of, readout }
+import ../samples { bud_quilt }
 
 test "a MOVE to where a turned copy already shows the point changes nothing" {
   var quilt = bud_quilt()
