@@ -70,8 +70,8 @@ test "a border's stretches go with it when it's removed" {
 test "a ring that's added beside a shared border is all its own maker's" {
   var quilt = shared_quilt(["RING r wave 0,0 100 23 313"])
   lines = send(edit quilt, "COPIES r")
-  expect lines[3] == "copy 20 r at=0,100 turn=0.0 mirrored=no maker=rina sewn=no"
-  expect lines.all(line => line.contains(" maker=rina "))
+  expect lines.size == 23 and lines[0].starts_with("copy 17 r ")
+  expect lines.all(line => line.ends_with(" maker=rina sewn=no"))
 }
 
 // ## Random histories

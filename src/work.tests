@@ -42,7 +42,7 @@ test "a copy belongs to whoever placed it, until it's assigned" {
     == ["maker mala stitches=176 left=176", "total stitches=176 left=176"]
 }
 
-test "a maker keeps her part of a border through a refit, and new ground goes to its own maker" {
+test "a maker keeps her part of a border through a refit, and what's added goes to the border's maker" {
   var quilt =
     quilt_after(["CLOTH 400 400", "MOTIF wave red 0,0 80,0", "BORDER edge wave 30 100 20"])
   send_all(edit quilt, ["ASSIGN শেফালি edge", "ASSIGN mala 1", "MOVE wave 1 2 30,0"])
