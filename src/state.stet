@@ -133,7 +133,9 @@ pub fn State.finish_change(edit self, change: Change) {
   claim if succeeds { @is_counted() and @has_cut_rows() }
 
   @recount()
-  @forget_older_numberings()  // It tells this change's by the revision, so that goes up afterward.
+
+  // This change's numberings are known by the old revision, so that has to go up afterward.
+  @forget_older_numberings()
   @latest = change
   @revision += 1
 }
