@@ -1,12 +1,18 @@
 # Quilt Design Circle
 
-A TCP server on which a cooperative's members design one kantha quilt together. They draw motifs and
-place linked copies in rings, in corners and along borders, and quilt the ground between them in rows.
-After each change the server carries the edit into every copy that isn't sewn yet, refits the borders,
-cuts the unsewn rows around the motifs, flags crowding, recounts stitches and thread, saves it all, and
-tells whoever is watching.
+This is a TCP server on which a cooperative's members design one kantha quilt together, and share out the
+sewing. A kantha is a quilt that's embroidered in running stitch.
 
-## Running it
+A member draws a *motif*, which is made of lines of stitching called *strokes*. She places linked *copies* of it
+in a ring, in the corners or along a border, and each such set is a *placement*. She can fill the cloth between
+them with a *ground* of straight *rows*. Each copy has a *maker*, who marks it as sewn.
+
+When anyone edits a motif, its copies all follow, except those that are sewn. The server then refits the borders,
+cuts the unsewn rows around the motifs, flags copies that come too close, and recounts the stitches and thread.
+It saves each change before it replies, and tells whoever is watching.
+
+## From a design to a picture
+Build the server and start it. It keeps the quilt in the folder `data`, which shouldn't exist yet for this example.
 
     stet build
     MEMBERS=rina:change-this-token-1,mala:change-this-token-2 tmp/main --listen 127.0.0.1:7000 --data data
@@ -14,43 +20,66 @@ tells whoever is watching.
 `MEMBERS` gives each member a name and a token, which should be 16 random bytes or more. The protocol
 isn't encrypted, so reach it from other villages through an SSH or TLS tunnel.
 
-In another bash shell, this loads a sample design and saves its picture as tmp/lotus.svg:
+Run the rest in another bash shell, in the same folder. These two functions sign a member in, and send a request
+and print the lines of its reply:
 
-    exec 3<> /dev/tcp/127.0.0.1/7000
-    { echo HELLO change-this-token-1; cat designs/lotus.txt; echo PICTURE; } >&3
-    sed -n '/^<svg/,/^<\/svg/p; /^<\/svg/q' <&3 > tmp/lotus.svg
+    sign_in() { exec 3<> /dev/tcp/127.0.0.1/7000; ask HELLO "$1"; }
+    ask() {
+      echo "$*" >&3
+      read -r word rest <&3
+      if [ "$word" = OK ]; then head -n "${rest#* }" <&3; else echo "$word $rest"; fi
+    }
+
+Rina designs a small cloth with four petals and a border, and gives the petals to Mala. The comments show what's
+printed.
+
+    sign_in change-this-token-1
+    # welcome rina
+    ask CLOTH 400 400
+    # quilt copies=0 stitches=0 thread=0 overlap=0 crowded=0 outside=0 bare=0
+    ask COLOR লাল '#b3261e'
+    # quilt copies=0 stitches=0 thread=0 overlap=0 crowded=0 outside=0 bare=0
+    ask MOTIF petal লাল 0,0 15,30 0,60 -15,30 0,0
+    # quilt copies=0 stitches=0 thread=0 overlap=0 crowded=0 outside=0 bare=0
+    ask RING flower petal 0,0 20 4 0
+    # quilt copies=4 stitches=108 thread=940 overlap=0 crowded=0 outside=0 bare=0
+    ask MOTIF hill লাল -20,0 0,30 20,0
+    # quilt copies=4 stitches=108 thread=940 overlap=0 crowded=0 outside=0 bare=0
+    ask BORDER edge hill 10 50 10
+    # quilt copies=28 stitches=468 thread=5092 overlap=0 crowded=0 outside=0 bare=0
+    ask ASSIGN mala flower
+    # quilt copies=28 stitches=468 thread=5092 overlap=0 crowded=0 outside=0 bare=0
+
+Mala sews the top petal, which is copy 1, and then makes the petal longer. Copy 3 follows, and the sewn one doesn't.
+
+    sign_in change-this-token-2
+    # welcome mala
+    ask SEW 1
+    # marked 1
+    # quilt copies=28 stitches=468 thread=5092 overlap=0 crowded=0 outside=0 bare=0
+    ask MOVE petal 1 3 0,100
+    # stroke 1
+    # quilt copies=28 stitches=516 thread=5320 overlap=0 crowded=0 outside=0 bare=0
+    ask SHOW 3
+    # stroke 1 লাল 0,-20 -15,-50 0,-120 15,-50 0,-20
+    ask SHOW 1
+    # stroke 1 লাল 0,20 15,50 0,80 -15,50 0,20
+
+She checks how much each maker has left to sew, and saves a picture that she can print at its real size.
+
+    ask MAKERS
+    # maker mala stitches=156 left=129
+    # maker rina stitches=360 left=360
+    # total stitches=516 left=489
+    ask PICTURE > tmp/quilt.svg
+
+designs/lotus.txt is a full-sized design, with one request on each line. To load it, start the server on another
+new folder, sign in, and run `while read -r line; do ask "$line"; done < designs/lotus.txt`.
 
 ## The protocol
 A request is one line of UTF-8 words, and the first has to be `HELLO token`. The reply is
 `OK revision n` followed by n lines, or `ERR reason message`. A refused request changes nothing. The
-revision counts the quilt's changes, and the reply to a change ends with the new totals. On a new quilt:
-
-    > HELLO change-this-token-1
-    OK 0 1
-    welcome rina
-    > COLOR লাল #b3261e
-    OK 1 1
-    quilt copies=0 stitches=0 thread=0 overlap=0 crowded=0 outside=0 bare=0
-    > MOTIF petal লাল 0,0 0,50
-    OK 2 1
-    quilt copies=0 stitches=0 thread=0 overlap=0 crowded=0 outside=0 bare=0
-    > RING flower petal 0,0 20 4 0
-    OK 3 1
-    quilt copies=4 stitches=44 thread=600 overlap=0 crowded=0 outside=0 bare=0
-    > SEW 1
-    OK 4 2
-    marked 1
-    quilt copies=4 stitches=44 thread=600 overlap=0 crowded=0 outside=0 bare=0
-    > MOVE 2 1 2 -100,0
-    OK 5 2
-    stroke 1
-    quilt copies=4 stitches=62 thread=690 overlap=0 crowded=0 outside=0 bare=0
-    > SHOW 3
-    OK 5 1
-    stroke 1 লাল 0,-20 0,-100
-    > SHOW 1
-    OK 5 1
-    stroke 1 লাল 0,20 0,70
+revision counts the quilt's changes, and the reply to a change ends with the new totals.
 
 Lengths are whole millimeters. A point is `x,y` from the cloth's center, with y up. Names may be in
 any script, and copies have numbers. To edit a motif, give its name and points from its own origin, or
@@ -105,105 +134,59 @@ change may or may not have been saved, and if it began with `AT` it's safe to se
 You may send many requests at once, and each is answered before the next is begun. Read the replies
 before you hang up, or the rest of the requests may be dropped.
 
-A quilt can have 1,000 each of colors, motifs and placements, 5,000 copies, 2,000 points in a motif,
-250,000 points in all, and 100,000 pairs of copies that clash. Rows count as copies. A pile of lines
-that would take over about a second to check, or to cut the rows around, is refused too.
+## Limits
+- A quilt can have 1,000 each of colors, motifs and placements, 5,000 copies, 2,000 points in a motif,
+  250,000 points in all, and 100,000 pairs of copies that clash. Rows count as copies.
+- A pile of lines that would take over about a second to check, or to cut the rows around, is refused too.
+  "About a second" is a rough figure, and a contrived change has taken 2.7 s.
+- Rows keep out of a shape only if one closed stroke outlines it, so they run through a leaf that's drawn as two
+  halves. They also keep out of all of a closed frame, so a frame around the quilt leaves every row inside it
+  empty. Neither is flagged.
+- A DRAW that's sent again through a border's copy isn't caught if the first one shifted that copy, and the motif
+  then gets a second stroke. It's safe to send again if it begins with `AT`, or gives the motif's name.
 
-## What's proved, and what's tested
-The proofs start from a request that has been parsed, and take Stet's libraries for saving data and checking
-tokens on trust. They don't rule out a panic. Those about borders, makers and totals follow a quilt from when
-it's new, through every change that's saved, so they don't vouch for what an earlier version saved.
+## What's proved
+A proof covers every input, while a test covers only those that it tries. `stet prove` checks these rules:
 
-Any change may still be refused by a limit, or when its borders are refitted, its rows are cut or its work is
-recounted. Those refusals are only tested, and so is the rule for whether a placement fits the cloth.
+- **Sewn work stays as it is.** No request changes or removes a sewn copy, or changes the cloth or the stitch
+  length under it, until its maker unpicks it. A SEW that's accepted marks just those of the sender's copies that
+  it names, as they look at that moment.
+- **An edit reaches every unsewn copy of its motif.** Each point goes exactly where it was put, on the copy as
+  it lay then, and each unsewn copy shows the motif mirrored, turned and moved as that copy is. Only that motif's
+  borders can shift. A DRAW is refused if its motif or copy already shows that stroke.
+- **A slip can be put right.** If a MOVE takes a point somewhere else, and the very next change is the same MOVE
+  back to where it was shown, the earlier motif comes back exactly, in place of an ordinary edit.
+- **A slide moves one placement.** Each of its copies keeps its number, maker and turn. Sliding straight back
+  restores their places, if they began at the distance that DESIGN shows.
+- **Borders hold whole motifs.** Each copy fits in its own length of the side, and no bare stretch has room for
+  another. In a MIRRORED border neighbors face opposite ways, except perhaps just before a sewn copy that has
+  another sewn one earlier on its side.
+- **Makers keep their parts of a border.** Once the server has noted who has which part, each copy belongs to the
+  maker who has its middle. Only ASSIGN, SEW and removing the border change who has a part.
+- **Unsewn rows keep clear.** They stay on the cloth, don't touch or crowd a motif's copy, and keep out of its
+  closed strokes. They stitch every free run that's at least two stitch lengths long.
+- **The totals add up.** Each stroke of each copy is counted once, for its maker and in its color, and the shares
+  add up exactly to the totals that STATUS gives.
+- **Only members get in.** A connection can't read or change the quilt until its token has been accepted, and
+  its changes are made in that member's name.
 
-**Sewn work**, rows included
-- No command changes or removes a sewn copy's saved place, strokes or maker, except an UNPICK from that
-  maker which names it or its placement. The cloth and the stitch length don't change under it either.
-  That only its maker's UNPICK touches it is also checked before every save.
-- A SEW that's accepted marks each of its sender's copies that it names, where it is and with the
-  strokes that it showed at that moment, and nothing else marks a copy. An UNPICK that's accepted
-  unmarks each that it names. That a maker's SEW or UNPICK is accepted is only tested.
+The proofs start from a request that has been parsed. They take Stet's libraries for saving data and checking
+tokens on trust, and they don't rule out a panic. They follow a quilt from when it's new, so they don't vouch for
+what an earlier version saved.
 
-**Edits**
-- An edit that's accepted makes just that change to the motif, and each point falls on exactly the
-  millimeter that was given, on the copy as it lay then. Every unsewn sibling then shows the edited
-  motif, and every other copy but an unsewn row shows what it did. Only that motif's borders can move.
-  The two MOVEs under Slips give the motif that's described there, and reach the siblings in the same way.
-- A stroke that's closed by DRAW or MOVE has no gap on any unsewn sibling. A closed stroke stays closed
-  when either end is moved. Those two MOVEs are exceptions to both.
-- SHOW gives a copy's strokes with each point mirrored, turned and moved as that copy is. Writing them
-  out is only tested, as is the place and the turn that a new ring or new corners give each copy.
-- An edit of a motif or an unsewn copy is made if it names only what's there, keeps within a motif's
-  limits, has its points within 2,499 mm of that motif's or copy's origin, and doesn't draw a stroke again.
-- A DRAW is refused if SHOW of its motif or copy already has a stroke of that color, with those points in that
-  order. That the reason is `exists`, and that every other refusal comes first, are only tested.
+## What's only tested
+`stet test --scripts` checks the rest, including these:
 
-**Slips**
-- If a MOVE takes a point somewhere else, and the very next change is the same MOVE back to where SHOW had it,
-  the motif is exactly as it was. That MOVE is made even if the copy that it names is gone. No other edit
-  brings back an earlier motif in this way.
-- Any other MOVE on an unsewn copy, to where SHOW already has that point, leaves the motif as it is.
-- Only tested: that the MOVE back passes the refit and the limits, that it works after a restart, and that
-  every copy is then back in its place with its maker and its number. That copies come back in the same way
-  when a CLOTH or another edit is put back at once is only tested too.
+- Requests are accepted and refused when they should be, and for the right reasons. That includes the limits.
+- Rings, corners and grounds put the right copies in the right places, and a border's copies point inward.
+- Each copy gets the right number, and ASSIGN gives it to the right maker. The server correctly notes who has
+  which part of a border.
+- When a change is put back at once, every copy is back in its place with its maker and its number, and the rows
+  and the flags come back too.
+- The flags report each overlap, crowded pair, bare stretch and copy that's off the cloth.
+- The replies, the news and the picture are written correctly. That includes each name's line in MAKERS and
+  THREAD, and the work that's left.
+- Members can act at once, and `AT` refuses a change once the quilt has moved on.
+- A refused change leaves no trace, and a confirmed one survives a crash or a power failure.
 
-**Slides**
-- A RADIUS or INSET that's accepted changes that one distance of that one placement, and puts each of its
-  copies at the new distance. Each keeps its number, maker, turn and mirroring, and in a border its place
-  along the side. No copy comes or goes, and no other copy moves. Unsewn rows are cut afresh.
-- A slide is made if the placement has such a distance, the new one fits the cloth and no sewn copy would
-  move. Otherwise it's refused.
-- Sliding there and back leaves every placement as it was, and every copy in its place with its maker. For
-  a ring or corners, the proof supposes that the copies began at the distance that DESIGN shows.
-- Only tested: that they always do begin there, that the slide back is accepted, that the rows and the flags
-  come back too, and that a placement that has slid is just like one that was made that way.
-
-**Borders**, after every change
-- Each copy has its own length of the side between the margins, called its cell, and is set in by the
-  border's inset. All of its points fall within that length, with half of the gap free at each end. It may
-  still hang over the cloth's edge or cross a copy on the next side.
-- No bare stretch has room for another motif, and no unsewn copy's cell has room for two. A refit works out
-  as many cells as fit in each stretch, with lengths that differ by a millimeter at most.
-- In a MIRRORED border, neighbors face opposite ways, except perhaps just before a sewn copy that has
-  another sewn one earlier on its side (NOTES.md). No other border has a mirrored copy. A border that
-  an earlier version saved out of step is mended at its next refit.
-- Only tested: that a copy's top points inward, that the saved border has exactly as many copies as the
-  refit worked out, and which number each gets.
-
-**Makers**, after every change
-- Where a border has a record of whose each stretch is, each of its copies belongs to whoever has the middle
-  of its cell. No command but ASSIGN, SEW and REMOVE PLACEMENT changes whose a stretch is in that record.
-- Giving a cell to a maker gives her every millimeter of it, and no other.
-- Only tested: that ASSIGN and SEW give just the cells that they should, and who has each copy in rings and
-  corners. So is the starting of a record from a border's copies, which happens at the first refit that moves
-  them, if the border is new, was saved before records were kept, or was just assigned by name.
-
-**Rows**, after every change
-- An unsewn row has one stroke for each unbroken run of free 1 mm steps that's at least two stitch lengths
-  long, and no other. They're in its ground's color, and are numbered from 1 in the row's direction.
-- A step is free just if it's on the cloth, neither overlaps nor crowds a stroke that a motif's copy
-  shows, and isn't inside a closed one by the even-odd rule. Overlap and crowding mean just what they do
-  when FLAGS compares two straight lines.
-- Only tested: that a ground has the right rows in the right places, that grounds don't meet, and that a
-  row can't be edited.
-
-**Totals**, rows included
-- The work that's counted is each stroke of each copy, once, for that copy's maker and in that stroke's
-  color, with its stitches and thread as NOTES.md gives them. The shares add up exactly to the total.
-- MAKERS and THREAD end with the same totals that STATUS gives, and those are up to date after every
-  change. Their lines for each name, and what's left to sew, are only tested.
-- Each change adds one to the revision.
-
-**Members**
-- A connection neither reads nor changes the quilt until its token has been accepted, and its commands run
-  in the name of that token's owner. Until then, the only reply to a line is one of three fixed refusals.
-  The BYE lines aren't covered.
-
-**The rest is only tested:**
-- all of the flags, including overlaps, crowding, and what comes too close to a sewn row
-- that the changes other than edits, slides, SEW and UNPICK do what they're asked to, and that rings and
-  corners keep all their copies
-- parsing, news, the picture and where it prints each number, and the other replies
-- that AT refuses a change once the quilt has moved on, and what happens when members act at once
-- that a refused change leaves no trace, and that a confirmed one survives a crash or a power failure
+NOTES.md has the exact rules, and AGENTS.md says where things are in the code.
