@@ -257,6 +257,7 @@ fn Steps.runs(self, shortest: Int) -> List<Stretch> {
 
   var runs = List<Stretch>(), start = @row.from
   for at in @row.from..@row.to + 1 {
+    // The steps from `start` up to here are free, and the one before them isn't.
     invariant @row.from <= start <= at and not @is_free(start - 1)
     invariant every step in start..at { @is_free(step) }
     invariant every from in @row.from..start {

@@ -9,6 +9,7 @@ pub fn State.assign(edit self, maker: Name, selections: [Selection]) {
   claim keeps_sewn(old @copies, @copies)
   claim if succeeds and (old self).has_whole_borders() { @has_whole_borders() }
 
+  // No cell overlaps another, so giving one leaves the other copies with their makers.
   proof whole_has_own_cells(self)
   for id in @select(selections, each => not each.is_sewn()) {
     invariant if (old self).has_whole_borders() and (old self).follows_gifts() {
